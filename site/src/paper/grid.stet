@@ -13,6 +13,10 @@ pub data Edge { from: Point, to: Point }
 
 pub fn Edge.reversed(self) -> Edge { Edge { from: @to, to: @from } }
 
+pub fn Edge.is_shorter_than(self, length: Int) -> Bool {
+  (@to.x - @from.x).pow(2) + (@to.y - @from.y).pow(2) < length.pow(2)
+}
+
 // This is positive if the point is to the right of the edge's line, and zero if it's on that line.
 pub fn Edge.turn(self, point: Point) -> Int {
   (@to.x - @from.x) * (point.y - @from.y) - (@to.y - @from.y) * (point.x - @from.x)

@@ -13,16 +13,35 @@ pub fn square() -> List<Edge> {
   ]
 }
 
-// The area is doubled so that it's a whole number.
-pub fn double_area(outline: [Edge]) -> Int { outline.sum(edge => edge.sweep()) }
+// The area is doubled so that it's a whole number. Claims use this version, which can't overflow.
+pub spec fn swept(edges: [Edge]) -> Int { edges.sum(edge => edge.sweep()) }
+
+pub fn double_area(outline: [Edge]) -> Int {
+  claim result == swept(outline)
+
+  outline.sum(edge => edge.sweep())
+}
 
 // How many times the outline goes clockwise round the point, which is 1 inside and 0 outside.
 pub fn winding(outline: [Edge], point: Point) -> Int { outline.sum(edge => edge.crossing(point)) }
 
+// Whether the edges lead from `start` to `end` without a break.
+pub spec fn leads(edges: [Edge], start: Point, end: Point) -> Bool {
+  edges.size > 0
+    and edges[0].from == start
+    and edges[edges.size - 1].to == end
+    and every at in 1..edges.size { edges[at - 1].to == edges[at].from }
+}
+
+pub spec fn is_closed(edges: [Edge]) -> Bool {
+  edges.size > 0 and leads(edges, edges[0].from, edges[0].from)
+}
+
 // The same outline, with a corner at the point if that's partway along one of its edges.
 fn with_corner(outline: [Edge], corner: Point) -> List<Edge> {
-  claim double_area(result) == double_area(outline)
+  claim swept(result) == swept(outline)
   claim every point: Point { winding(result, point) == winding(outline, point) }
+  claim if is_closed(outline) { is_closed(result) }
 
   at = outline.find_where(edge => edge.has(corner) and edge.from != corner and edge.to != corner)
     else return outline
@@ -30,28 +49,37 @@ fn with_corner(outline: [Edge], corner: Point) -> List<Edge> {
   outline[..at] + halves + outline[at + 1..]
 }
 
+fn starting_at(outline: [Edge], corner: Point) -> List<Edge> {
+  claim swept(result) == swept(outline)
+  claim every point: Point { winding(result, point) == winding(outline, point) }
+  claim if is_closed(outline) { leads(result, corner, corner) }
+
+  at = outline.find_where(edge => edge.from == corner) else panic("the point isn't on the outline")
+  outline[at..] + outline[..at]
+}
+
 // The part of the outline from `start` on to `end`, and the part from there back to `start`.
-pub fn arcs(outline: [Edge], start: Point, end: Point) -> (List<Edge>, List<Edge>)? {
-  claim if result is some((near, far)) {
-    double_area(near) + double_area(far) == double_area(outline) and every point: Point {
-      winding(near, point) + winding(far, point) == winding(outline, point)
-    }
+pub fn arcs(outline: [Edge], start: Point, end: Point) -> (List<Edge>, List<Edge>) {
+  claim swept(result.0) + swept(result.1) == swept(outline)
+  claim every point: Point {
+    winding(result.0, point) + winding(result.1, point) == winding(outline, point)
   }
 
-  ring = with_corner(with_corner(outline, start), end)
-  first = try ring.find_where(edge => edge.from == start)
-  turned = ring[first..] + ring[..first]
-  prove double_area(turned) == double_area(ring)
-  middle = try turned.find_where(edge => edge.from == end)
-  proof sum_join(turned[..middle], turned[middle..], edge => edge.sweep())
-  prove double_area(turned[..middle]) + double_area(turned[middle..]) == double_area(turned)
-  (turned[..middle], turned[middle..])
+  claim if is_closed(outline) and start != end {
+    leads(result.0, start, end) and leads(result.1, end, start)
+  }
+
+  ring = starting_at(with_corner(with_corner(outline, start), end), start)
+  at = ring.find_where(edge => edge.from == end) else panic("the point isn't on the outline")
+  (ring[..at], ring[at..])
 }
 
 // The other side of a cut: the same edges, walked the other way.
 pub fn backward(edges: [Edge]) -> List<Edge> {
-  claim double_area(result) == -double_area(edges)
+  claim swept(result) == -swept(edges)
   claim every point: Point { winding(result, point) == -winding(edges, point) }
+  claim result.size == edges.size
+  claim every at, edge in result { edge == edges[edges.size - 1 - at].reversed() }
 
   var back = List<Edge>()
   for edge in reverse edges { back.push(edge.reversed()) }
