@@ -1,5 +1,6 @@
 // Cuts for the tests to share. All of their measurements are in millimeters.
 import ./grid { Point, units_per_mm }
+import ./plane { Spot }
 import ./sheet { Sheet }
 
 pub fn path(corners: [(Int, Int)]) -> List<Point> {
@@ -18,4 +19,17 @@ pub fn sheet_with(paths: [List<Point>]) -> Sheet {
   }
 
   made
+}
+
+pub fn spots(corners: [(Int, Int)]) -> List<Spot> { corners.map(((x, y)) => Spot(F64(x), F64(y))) }
+
+// The corners to the nearest millimeter, sorted, so that it doesn't matter where a ring starts.
+pub fn whole_corners(corners: [Spot]) -> List<(Int, Int)> {
+  var found = List<(Int, Int)>()
+  for corner in corners {
+    whole = (corner.x.round().to_int_clamped(), corner.y.round().to_int_clamped())
+    if not found.has(whole) { found.push(whole) }
+  }
+
+  found.sorted()
 }

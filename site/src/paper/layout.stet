@@ -1,0 +1,115 @@
+// Where each piece lies on the table, once it has swung over its hinge.
+import math { pi }
+
+import ./grid { side_mm, units_per_mm }
+import ./outline { double_area }
+import ./plane { Line, Spot, line_of, spot_of }
+import ./sheet { Sheet }
+
+pub const center = Spot(F64(side_mm) / 2.0, F64(side_mm) / 2.0)
+
+// How far above the table a swinging piece is seen from, in millimeters.
+const eye_height = 700.0
+
+pub data Flip { number: Int, hinge: Line }
+
+pub data Piece {
+  key number: Int,
+  // The piece turns over its own hinge, then over its holder's, and so on up to the square.
+  flips: List<Flip>,
+  // Its corners in the uncut sheet, and its corners on the table.
+  home: List<Spot>,
+  corners: List<Spot>,
+  area: F64,
+}
+
+pub fn lay_out(sheet: Sheet) -> List<Piece> {
+  // Each piece is laid out once.
+  claim result.size == sheet.pieces.size
+  claim every at, piece in result { piece.number == at }
+
+  List.filled_by(sheet.pieces.size, number => lay(sheet, number))
+}
+
+fn lay(sheet: Sheet, number: Int) -> Piece {
+  flips = flips_of(sheet, number)
+  home = sheet.pieces[number].map(edge => spot_of(edge.from))
+  corners = home.map(spot => flipped(spot, flips))
+  area = F64(double_area(sheet.pieces[number])) / F64(2 * units_per_mm * units_per_mm)
+  Piece { number, flips, home, corners, area }
+}
+
+fn flips_of(sheet: Sheet, piece: Int) -> List<Flip> {
+  var flips = List<Flip>(), number = piece
+  while number != 0 {
+    cut = sheet.cuts[number - 1]
+    flips.push(Flip { number, hinge: line_of(cut.hinge) })
+    number = cut.holder
+  }
+
+  flips
+}
+
+fn flipped(home: Spot, flips: [Flip]) -> Spot {
+  var spot = home
+  for flip in flips { spot = flip.hinge.mirror(spot) }
+  spot
+}
+
+pub fn Piece.to_table(self, home: Spot) -> Spot { flipped(home, @flips) }
+
+pub fn Piece.line_to_table(self, home: Line) -> Line {
+  Line { from: @to_table(home.from), to: @to_table(home.to) }
+}
+
+pub fn Piece.to_home(self, on_table: Spot) -> Spot {
+  var spot = on_table
+  for flip in reverse @flips { spot = flip.hinge.mirror(spot) }
+  spot
+}
+
+// Two flips over one line bring a piece back to where it was.
+pub fn Piece.is_in_place(self) -> Bool {
+  for at, corner in @corners {
+    if corner.distance(@home[at]) > 0.001 { return false }
+  }
+
+  true
+}
+
+pub fn Piece.swings_with(self, cut: Int) -> Bool { @flips.any(flip => flip.number == cut) }
+
+// Where the corners are seen while one cut's door opens, from shut at 0 to flat at 1.
+pub fn Piece.corners_during(self, cut: Int, progress: F64) -> List<Spot> {
+  at = @flips.find_where(flip => flip.number == cut) else return @corners
+  @home.map(spot => {
+    ajar = swung(flipped(spot, @flips[..at]), @flips[at].hinge, progress * pi)
+    flipped(ajar, @flips[at + 1..])
+  })
+}
+
+// The part of a door that's nearer the eye looks wider.
+fn swung(spot: Spot, hinge: Line, angle: F64) -> Spot {
+  foot = hinge.foot(spot)
+  height = foot.distance(spot) * angle.sin()
+  flat = foot.toward(spot, angle.cos())
+  hinge.middle().toward(flat, 1.0 + height / eye_height)
+}
+
+// How far the design reaches from the middle of the sheet, across or down.
+pub fn extent(pieces: [Piece]) -> F64 {
+  var farthest = center.x
+  for piece in pieces {
+    for corner in piece.corners {
+      farthest = max(farthest, max((corner.x - center.x).abs(), (corner.y - center.y).abs()))
+    }
+  }
+
+  farthest
+}
+
+// The share of the paper that's flipped, to the nearest percent.
+pub fn percent_flipped(pieces: [Piece]) -> Int {
+  area = math.sum_of(pieces, piece => if piece.is_in_place() { 0.0 } else { piece.area })
+  (100.0 * area / F64(side_mm * side_mm)).round().to_int_clamped(0, 100)
+}
