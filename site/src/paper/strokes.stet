@@ -1,0 +1,80 @@
+// Ways to tidy a drawn line before it's cut.
+import ./plane { Line, Spot }
+
+pub fn length(stroke: [Spot]) -> F64 {
+  var total = 0.0
+  for at in 1..stroke.size { total += stroke[at - 1].distance(stroke[at]) }
+  total
+}
+
+// The same line, with a spot at least every millimeter.
+pub fn sampled(stroke: [Spot]) -> List<Spot> {
+  var samples: List<Spot> = [stroke.first() else return []]
+  for at in 1..stroke.size {
+    (from, to) = (stroke[at - 1], stroke[at])
+    steps = from.distance(to).ceil().to_int_clamped()
+    for step in 1..=steps { samples.push(from.toward(to, F64(step) / F64(steps))) }
+  }
+
+  samples
+}
+
+// Takes the tremble out of a freehand line, and leaves its ends where they are.
+pub fn steadied(stroke: [Spot]) -> List<Spot> { blurred(blurred(blurred(sampled(stroke)))) }
+
+fn blurred(spots: [Spot]) -> List<Spot> {
+  List.filled_by(spots.size, at => {
+    if at == 0 or at == spots.size - 1 { return spots[at] }
+    (spots[at - 1] + spots[at] * 2.0 + spots[at + 1]) / 4.0
+  })
+}
+
+// Drops the spots that are within `tolerance` of a straight line between the ones that are kept.
+pub fn simplified(stroke: [Spot], tolerance: F64) -> List<Spot> {
+  if stroke.size < 3 { return stroke }
+  var kept: List<Spot> = [stroke[0]], anchor = 0
+  for at in 2..stroke.size {
+    shortcut = Line { from: stroke[anchor], to: stroke[at] }
+    if stroke[anchor..at].any(spot => shortcut.distance(spot) > tolerance) {
+      anchor = at - 1
+      kept.push(stroke[anchor])
+    }
+  }
+
+  kept + [stroke[stroke.size - 1]]
+}
+
+// A smooth line through all of the pins.
+pub fn curve_through(pins: [Spot]) -> List<Spot> {
+  var curve: List<Spot> = [pins.first() else return []]
+  for at in 1..pins.size {
+    (from, to) = (pins[at - 1], pins[at])
+    gap = from.distance(to)
+
+    // Handles that grow with the gap keep a short span from looping between two long ones.
+    leaving = from + heading(pins, at - 1) * (gap * 0.37)
+    arriving = to - heading(pins, at) * (gap * 0.37)
+    steps = gap.ceil().to_int_clamped()
+    for step in 1..=steps {
+      curve.push(bezier(from, leaving, arriving, to, F64(step) / F64(steps)))
+    }
+  }
+
+  curve
+}
+
+// The curve passes a pin halfway between the directions in and out. Its ends are left free.
+fn heading(pins: [Spot], at: Int) -> Spot {
+  if at == 0 or at == pins.size - 1 { return Spot(0.0, 0.0) }
+  unit(unit(pins[at] - pins[at - 1]) + unit(pins[at + 1] - pins[at]))
+}
+
+fn unit(direction: Spot) -> Spot {
+  size = direction.dot(direction).sqrt()
+  if size == 0.0 { direction } else { direction / size }
+}
+
+fn bezier(a: Spot, b: Spot, c: Spot, d: Spot, t: F64) -> Spot {
+  (ab, bc, cd) = (a.toward(b, t), b.toward(c, t), c.toward(d, t))
+  ab.toward(bc, t).toward(bc.toward(cd, t), t)
+}
