@@ -1,0 +1,115 @@
+import random
+
+import ./outline { winding }
+import ./samples { notch, path, sheet_with, spots, whole_corners }
+import ./strokes { curve_through, steadied }
+
+fn after(take sheet: Sheet, stroke: [Spot]) -> Sheet {
+  cut_along(edit sheet, stroke)
+  sheet
+}
+
+fn reason_for(take sheet: Sheet, corners: [(Int, Int)]) -> Refusal? {
+  cut_along(edit sheet, spots(corners)) catch miss { return miss.reason }
+  none
+}
+
+test "an end may overshoot its edge, meet it or stop just short" {
+  (first, last) = (each(-20, 0, 3), each(-7, 0, 4))
+  stroke = spots([(40, first), (40, 30), (100, 30), (100, last)])
+  expect after(Sheet(), stroke) == sheet_with([notch(40, 100, 30)])
+}
+
+test "a slanted line is cut from where it crosses the edge" {
+  sheet = after(Sheet(), spots([(13, -7), (60, 40), (111, -11)]))
+  expect sheet.cuts[0].path == path([(20, 0), (60, 40), (100, 0)])
+}
+
+test "an end by a corner goes to the edge that the other end is on" {
+  sheet = after(Sheet(), spots([(1, 3), (40, 40), (80, 0)]))
+  expect sheet.cuts[0].path == path([(1, 0), (1, 3), (40, 40), (80, 0)])
+}
+
+test "a line over a flap cuts the flap where it lies" {
+  sheet = after(sheet_with([notch(40, 100, 30)]), spots([(50, 9), (50, -20), (80, -20), (80, 9)]))
+  expect sheet == sheet_with([notch(40, 100, 30), notch(50, 80, 20)])
+}
+
+test "an edge at an awkward slope takes hinges side by side, and their edges take more" {
+  var sheet = after(Sheet(), spots([(11, 0), (48, 71), (137, 0)]))
+  sheet = after(sheet, spots([(120, 10), (130, 50), (90, 35)]))
+  sheet = after(sheet, spots([(90, 35), (95, 80), (60, 58)]))
+  sheet = after(sheet, spots([(120, 20), (145, 25), (125, 40)]))
+  expect sheet.cuts.map(cut => cut.holder) == [0, 0, 0, 0]
+}
+
+test "each line that has no hinge gets its own reason" {
+  expect reason_for(Sheet(), []) == :misses_paper
+  expect reason_for(Sheet(), [(10, -9), (90, -30)]) == :misses_paper
+  expect reason_for(Sheet(), [(10, 0), (90, 0)]) == :misses_paper
+  expect reason_for(Sheet(), [(50, 50), (90, 50), (70, 90), (50, 50)]) == :island
+  expect reason_for(Sheet(), [(50, 5), (70, 50), (90, 0)]) == :starts_inside
+  expect reason_for(Sheet(), [(50, 0), (70, 50), (90, 5)]) == :ends_inside
+  expect reason_for(Sheet(), [(50, -5), (-5, 50)]) == :two_edges
+  expect reason_for(Sheet(), [(50, -5), (50, 155)]) == :two_edges
+  expect reason_for(Sheet(), [(30, 0), (60, 40), (30, 40), (60, 0)]) == :crosses_itself
+  expect reason_for(Sheet(), [(30, 0), (40, 20), (50, -9), (60, 20), (70, 0)]) == :leaves_paper
+  expect reason_for(Sheet(), [(50, 0), (70, 50), (30, 50), (50, 0)]) == :too_small
+  expect reason_for(Sheet(), List.filled_by(40, i => (i, i % 2 * 140))) == :too_long
+}
+
+test "a curved edge is no hinge" {
+  arch = after(Sheet(), curve_through(spots([(40, 0), (50, 25), (75, 35), (100, 25), (110, 0)])))
+  expect reason_for(arch, [(60, 20), (75, 70), (90, 20)]) == :curved_edge
+}
+
+test "a cut between two edges of a flap points at both, where they lie" {
+  var sheet = sheet_with([notch(40, 100, 30)])
+  cut_along(edit sheet, spots([(30, -10), (70, -40)])) catch miss {
+    ends = miss.edges.map(line => whole_corners([line.from, line.to]))
+    expect ends == [[(40, -30), (40, 0)], [(40, -30), (100, -30)]]
+  }
+
+  expect sheet.cuts.size == 1
+}
+
+// A line from a random straight edge back to it, which may run into anything on its way.
+fn random_stroke(sheet: Sheet, edit rng: random.Rng) -> List<Spot> {
+  piece = lay_out(sheet)[rng.below(sheet.pieces.size)]
+  edges = straight_edges(sheet, piece.number)
+  line = line_of(edges.get(rng.below(edges.size + 1)) else return [])
+  depth = rng.float() * line.length() * 0.6
+  pins = [-1.0, depth, depth * rng.float(), -1.0].map(inward => {
+    piece.to_table(line.from.toward(line.to, rng.float()) + line.inward() * inward)
+  })
+
+  match rng.below(4) {
+    0 => curve_through(pins)
+    1 => steadied(pins)
+    else => pins
+  }
+}
+
+test "after a long session of cutting, every scrap is in exactly one piece" {
+  set_time_limit(120s)
+  var rng = random.new(each(1, 2, 3, 4)), sheet = Sheet()
+  for _ in 0..300 {
+    cut_along(edit sheet, random_stroke(sheet, edit rng)) catch _ {}
+  }
+
+  expect sheet.cuts.size >= 15
+  for x in 701..side by 59_999 {
+    for y in 301..side by 59_999 {
+      windings = sheet.pieces.map(piece => winding(piece, Point { x, y }))
+      expect windings.filter(turns => turns != 0) == [1]
+    }
+  }
+
+  // Each piece still touches the one that it hangs from, at both ends of its hinge.
+  pieces = lay_out(sheet)
+  for at, cut in sheet.cuts {
+    for end in [spot_of(cut.hinge.from), spot_of(cut.hinge.to)] {
+      expect pieces[at + 1].to_table(end).distance(pieces[cut.holder].to_table(end)) < 1e-6
+    }
+  }
+}
