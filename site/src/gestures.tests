@@ -1,0 +1,44 @@
+// What the page tests share. Their measurements are millimeters on the table.
+import test_tabs { BrowserTab, css, open_tab }
+
+import ./paper/plane { Spot }
+
+pub fn blank_sheet() -> BrowserTab { open_tab("/") }
+
+pub fn point(tab: BrowserTab, x: Int, y: Int) { tab.point_at(css("#stage"), F64(x), F64(y)) }
+
+pub fn begin_drag(tab: BrowserTab, corners: [(Int, Int)]) {
+  for at, (x, y) in corners {
+    point(tab, x, y)
+    if at == 0 { tab.pointer_down() }
+  }
+}
+
+pub fn drag(tab: BrowserTab, corners: [(Int, Int)]) {
+  begin_drag(tab, corners)
+  tab.pointer_up()
+}
+
+pub fn headline(tab: BrowserTab) -> Text { tab.texts(css(".coach strong")).join("") }
+
+pub fn piece_count(tab: BrowserTab) -> Int { tab.count(css("#stage .piece")) }
+
+pub fn corners_of(tab: BrowserTab, selector: Str) -> List<Spot> {
+  data = tab.attribute(css(selector), "d") else panic("that isn't a path")
+  data.replace("M", "").replace("Z", "").split(' ').list().map(pair => {
+    (x, y) = pair.cut(',')
+    Spot(x.to_float() else panic("no x"), y?.to_float() else panic("no y"))
+  })
+}
+
+// The left, top, right and bottom of a drawn path.
+pub fn bounds_of(tab: BrowserTab, selector: Str) -> List<Int> {
+  corners = corners_of(tab, selector)
+  xs = corners.map(spot => spot.x.round().to_int_clamped()).sorted()
+  ys = corners.map(spot => spot.y.round().to_int_clamped()).sorted()
+  [xs[0], ys[0], xs[xs.size - 1], ys[ys.size - 1]]
+}
+
+pub fn piece_bounds(tab: BrowserTab, number: Int) -> List<Int> {
+  bounds_of(tab, "#stage [data-piece='{number}']")
+}

@@ -1,0 +1,30 @@
+// The design that's being worked on, and what the page has to say about the last thing done to it.
+import ./paper/layout { lay_out }
+import ./paper/plane { Spot }
+import ./paper/scissors { Miss, cut_along }
+import ./paper/sheet { Sheet }
+import ./paper/wording { journey }
+
+pub type Notice = quiet | done(title: Text, detail: Text) | refused(miss: Miss, stroke: List<Spot>)
+
+pub var sheet = Sheet()
+pub var notice = Notice.quiet
+
+pub live pieces = lay_out(@sheet)
+
+pub fn cut(stroke: [Spot]) {
+  var next = @sheet
+  cut_along(edit next, stroke) catch miss {
+    @notice = :refused(miss, stroke)
+    return
+  }
+
+  @sheet = next
+  number = @sheet.cuts.size
+  @notice = :done(
+    "Piece {number} {journey(@sheet, @pieces[number])}.",
+    "Cut that piece again from the same edge, and its middle flips the other way.",
+  )
+}
+
+pub fn clear_notice() { @notice = :quiet }
