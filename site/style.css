@@ -49,6 +49,9 @@
   stroke-linejoin: round;
   vector-effect: non-scaling-stroke;
 }
+.door { fill: #57525c; filter: drop-shadow(2px 4px 3px rgb(0 0 0 / 0.45)) }
+.ghost { fill: var(--blade); opacity: 0.3 }
+.hinge { stroke: var(--hinge); stroke-width: 3.5px }
 .draft { stroke: var(--blade) }
 .refused { stroke: var(--refused); stroke-dasharray: 7 7 }
 .blamed { stroke: var(--hinge); stroke-width: 5px }

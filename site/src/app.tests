@@ -1,6 +1,8 @@
-import test_tabs { css }
+import test_tabs { css, wait }
 
-import ./gestures { begin_drag, blank_sheet, drag, headline, piece_bounds, piece_count }
+import ./gestures {
+  begin_drag, blank_sheet, bounds_of, drag, headline, piece_bounds, piece_count, point,
+}
 
 with test_tabs
 
@@ -45,6 +47,7 @@ test "a second finger doesn't disturb the first one's line" {
   tab.finger_move(stage, 40.0, 70.0)
   tab.finger_move(stage, -9.0, 70.0)
   tab.finger_up()
+  wait(1s)
   expect piece_bounds(tab, 1) == [-40, 30, 0, 70]
 }
 
@@ -53,4 +56,32 @@ test "the view draws back for a long flap, and the pointer still lands where it 
   drag(tab, [(30, -9), (30, 130), (60, 130), (60, -9)])
   drag(tab, [(40, 9), (40, -120), (50, -120), (50, 9)])
   expect piece_bounds(tab, 2) == [40, 0, 50, 120]
+}
+
+test "the hinge lights up, and a ghost shows where the line would land" {
+  tab = blank_sheet()
+  point(tab, 152, 40)
+  expect bounds_of(tab, ".hinge") == [150, 0, 150, 150]
+  point(tab, 100, 40)
+  expect tab.count(css(".hinge")) == 0
+  begin_drag(tab, [(159, 40), (110, 40), (110, 90)])
+  expect bounds_of(tab, ".ghost") == [150, 40, 190, 90]
+  point(tab, 159, 90)
+  tab.pointer_up()
+  wait(1s)
+  begin_drag(tab, [(140, 50), (170, 50), (170, 80)])
+  expect bounds_of(tab, ".ghost") == [130, 50, 150, 80]
+}
+
+test "a piece swings over like a door, unless motion is reduced" {
+  tab = blank_sheet()
+  begin_drag(tab, [(30, -9), (30, 40), (110, 40), (110, -9)])
+  tab.pointer_up()
+  wait(280ms)
+  expect 0 < piece_bounds(tab, 1)[3] < 40
+  tab.set_reduced_motion(true)
+  begin_drag(tab, [(30, 159), (30, 130), (110, 130), (110, 159)])
+  tab.pointer_up()
+  expect piece_bounds(tab, 1) == [30, -40, 110, 0]
+  expect piece_bounds(tab, 2) == [30, 150, 110, 170]
 }

@@ -1,5 +1,5 @@
 // What the page tests share. Their measurements are millimeters on the table.
-import test_tabs { BrowserTab, css, open_tab }
+import test_tabs { BrowserTab, css, open_tab, wait }
 
 import ./paper/plane { Spot }
 
@@ -17,6 +17,7 @@ pub fn begin_drag(tab: BrowserTab, corners: [(Int, Int)]) {
 pub fn drag(tab: BrowserTab, corners: [(Int, Int)]) {
   begin_drag(tab, corners)
   tab.pointer_up()
+  wait(2s)
 }
 
 pub fn headline(tab: BrowserTab) -> Text { tab.texts(css(".coach strong")).join("") }

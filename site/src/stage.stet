@@ -1,13 +1,16 @@
 // The table that the sheet lies on, where cuts are drawn.
 import ./hand
-import ./paper/layout { center }
-import ./paper/plane { Spot }
+import ./motion
+import ./paper/layout { Piece, center }
+import ./paper/plane { Line, Spot }
 import ./paper/scissors { Miss }
 import ./studio
 import ./svg { closed_path, line_path, open_path, view_box }
 
+live shown = if motion.swing is some(swing) { swing.shown() } else { studio.pieces }
+
 // The view leaves room for most flaps, and draws back for one that reaches further.
-live extent = max(135.0, layout.extent(studio.pieces) + 10.0)
+live extent = max(135.0, layout.extent(@shown) + 10.0)
 
 // The square view is centered in the element, and fills its shorter side.
 fn spot_at(event: PointerEvent) -> Spot {
@@ -25,13 +28,38 @@ pub view Stage() {
     on.pointermove={hand.move(event.id, spot_at(event))}
     on.pointerup={hand.release(event.id, spot_at(event))}
     on.pointercancel={hand.interrupt(event.id)}
+    on.pointerleave={hand.leave()}
   >
-    for piece in studio.pieces {
+    for piece in @shown {
       <path class="piece" data-piece={piece.number} d={closed_path(piece.corners)}/>
     }
+    if motion.swing is some(swing) {
+      <Door pieces={@shown.filter(piece => piece.swings_with(swing.cut))} lift={swing.lift()}/>
+    }
+    if hand.hinge is some(hinge) { <Preview hinge={hinge} stroke={hand.stroke}/> }
     if studio.notice is :refused(miss, stroke) { <RefusedLine miss={miss} stroke={stroke}/> }
     if not hand.marks.is_empty() { <path class="line draft" d={open_path(hand.stroke)}/> }
   </svg>
+}
+
+// A door catches the light and casts a shadow as it rises.
+view Door(pieces: [Piece], lift: F64) {
+  <g class="door" opacity={lift}>
+    for piece in pieces { <path d={closed_path(piece.corners)}/> }
+  </g>
+}
+
+// Shows the hinge, and a ghost of the line where it would land.
+view Preview(hinge: Line, stroke: [Spot]) {
+  on_paper = stroke.filter(spot => (spot - hinge.from).dot(hinge.inward()) > -0.01)
+
+  if on_paper.last() is some(tip) {
+    <path
+      class="ghost"
+      d={closed_path(on_paper.map(spot => hinge.mirror(spot)) + [hinge.foot(tip)])}
+    />
+  }
+  <path class="line hinge" d={line_path(hinge)}/>
 }
 
 view RefusedLine(miss: Miss, stroke: [Spot]) {

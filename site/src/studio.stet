@@ -1,4 +1,6 @@
 // The design that's being worked on, and what the page has to say about the last thing done to it.
+import ./motion
+import ./paper/aim { possible_hinges }
 import ./paper/layout { lay_out }
 import ./paper/plane { Spot }
 import ./paper/scissors { Miss, cut_along }
@@ -11,6 +13,7 @@ pub var sheet = Sheet()
 pub var notice = Notice.quiet
 
 pub live pieces = lay_out(@sheet)
+pub live hinges = possible_hinges(@sheet, @pieces)
 
 pub fn cut(stroke: [Spot]) {
   var next = @sheet
@@ -20,6 +23,7 @@ pub fn cut(stroke: [Spot]) {
   }
 
   @sheet = next
+  motion.play([@sheet])
   number = @sheet.cuts.size
   @notice = :done(
     "Piece {number} {journey(@sheet, @pieces[number])}.",

@@ -58,8 +58,10 @@ fn flipped(home: Spot, flips: [Flip]) -> Spot {
 
 pub fn Piece.to_table(self, home: Spot) -> Spot { flipped(home, @flips) }
 
+// A mirrored edge is turned round, so that it still has its paper on the right.
 pub fn Piece.line_to_table(self, home: Line) -> Line {
-  Line { from: @to_table(home.from), to: @to_table(home.to) }
+  (from, to) = (@to_table(home.from), @to_table(home.to))
+  if @flips.size % 2 == 0 { Line { from, to } } else { Line { from: to, to: from } }
 }
 
 pub fn Piece.to_home(self, on_table: Spot) -> Spot {
