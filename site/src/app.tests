@@ -85,3 +85,15 @@ test "a piece swings over like a door, unless motion is reduced" {
   expect piece_bounds(tab, 1) == [30, -40, 110, 0]
   expect piece_bounds(tab, 2) == [30, 150, 110, 170]
 }
+
+test "a flap that lands on other paper is named, and striped where it overlaps" {
+  tab = blank_sheet()
+  drag(tab, [(50, -9), (50, 70), (70, 70), (70, -9)])
+  expect tab.count(css(".overlap")) == 0
+  drag(tab, [(58, 20), (15, 20), (15, 45), (58, 45)])
+  expect headline(tab) == "Piece 2 flipped over an edge of cut 1."
+  expect tab.has_text(css(".coach"), "Piece 2 collides with the square.")
+  expect bounds_of(tab, ".overlap") == [50, 20, 85, 45]
+  expect tab.attribute(css(".overlap"), "clip-path") == "url(#under-0)"
+  expect bounds_of(tab, "#under-0 path") == [0, 0, 150, 150]
+}

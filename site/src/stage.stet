@@ -1,4 +1,5 @@
 // The table that the sheet lies on, where cuts are drawn.
+import ./drawings { Overlaps, Pieces }
 import ./hand
 import ./motion
 import ./paper/layout { Piece, center }
@@ -30,11 +31,11 @@ pub view Stage() {
     on.pointercancel={hand.interrupt(event.id)}
     on.pointerleave={hand.leave()}
   >
-    for piece in @shown {
-      <path class="piece" data-piece={piece.number} d={closed_path(piece.corners)}/>
-    }
+    <Pieces pieces={@shown} color="#1c1a1f"/>
     if motion.swing is some(swing) {
       <Door pieces={@shown.filter(piece => piece.swings_with(swing.cut))} lift={swing.lift()}/>
+    } else {
+      <Overlaps pieces={studio.pieces} collisions={studio.collisions}/>
     }
     if hand.hinge is some(hinge) { <Preview hinge={hinge} stroke={hand.stroke}/> }
     if studio.notice is :refused(miss, stroke) { <RefusedLine miss={miss} stroke={stroke}/> }

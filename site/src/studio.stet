@@ -1,6 +1,7 @@
 // The design that's being worked on, and what the page has to say about the last thing done to it.
 import ./motion
 import ./paper/aim { possible_hinges }
+import ./paper/collisions { collisions_among }
 import ./paper/layout { lay_out }
 import ./paper/plane { Spot }
 import ./paper/scissors { Miss, cut_along }
@@ -13,6 +14,7 @@ pub var sheet = Sheet()
 pub var notice = Notice.quiet
 
 pub live pieces = lay_out(@sheet)
+pub live collisions = collisions_among(@pieces)
 pub live hinges = possible_hinges(@sheet, @pieces)
 
 pub fn cut(stroke: [Spot]) {
@@ -24,11 +26,21 @@ pub fn cut(stroke: [Spot]) {
 
   @sheet = next
   motion.play([@sheet])
-  number = @sheet.cuts.size
-  @notice = :done(
-    "Piece {number} {journey(@sheet, @pieces[number])}.",
-    "Cut that piece again from the same edge, and its middle flips the other way.",
-  )
+  announce(@sheet.cuts.size)
+}
+
+fn announce(number: Int) {
+  struck = @collisions.first_where(it => {
+    @pieces[it.over].swings_with(number) or @pieces[it.under].swings_with(number)
+  })
+
+  detail: Text = if struck is some(collision) {
+    "{collision.sentence()} The stripes show where the paper lies double."
+  } else {
+    "Cut that piece again from the same edge, and its middle flips the other way."
+  }
+
+  @notice = :done("Piece {number} {journey(@sheet, @pieces[number])}.", detail)
 }
 
 pub fn clear_notice() { @notice = :quiet }
