@@ -52,7 +52,8 @@
 .door { fill: #57525c; filter: drop-shadow(2px 4px 3px rgb(0 0 0 / 0.45)) }
 .ghost { fill: var(--blade); opacity: 0.3 }
 .hinge { stroke: var(--hinge); stroke-width: 3.5px }
-.draft { stroke: var(--blade) }
+.draft, .cursor { stroke: var(--blade) }
+.pin { fill: white; stroke: var(--blade); stroke-width: 0.8 }
 .refused { stroke: var(--refused); stroke-dasharray: 7 7 }
 .blamed { stroke: var(--hinge); stroke-width: 5px }
 
@@ -71,3 +72,29 @@
 .coach span { color: var(--muted-foreground) }
 .coach.refusing { background: color-mix(in srgb, var(--refused) 12%, var(--background)) }
 .coach.refusing span { color: inherit }
+
+/* The side panels */
+
+.panel {
+  display: flex;
+  flex: none;
+  flex-direction: column;
+  gap: 1.4rem;
+  padding: 1rem;
+  overflow-y: auto;
+}
+.panel section { display: grid; gap: 0.6rem }
+.panel h2 { margin: 0; font-size: 1.1rem }
+.panel p { margin: 0 }
+.toolbox { width: 16.5rem; border-right: 1px solid var(--border) }
+
+.choices { display: grid; grid-template-columns: repeat(3, minmax(0, 1fr)); gap: 0.4rem }
+.choices button {
+  flex-direction: column;
+  gap: 0.3rem;
+  height: auto;
+  padding: 0.6rem 0 0.45rem;
+  font-size: 0.8rem;
+}
+.choices svg { width: 1.4rem; height: 1.4rem }
+.choices [aria-pressed="true"] { background: var(--foreground); color: var(--background) }

@@ -1,13 +1,15 @@
 import ./coach { Coach }
-import ./hand
+import ./commands
 import ./stage { Stage }
+import ./toolbox { Toolbox }
 
 view Page() {
-  <div class="app" on.keydown.escape={hand.drop()}>
+  <div class="app" on.keydown={commands.hear(event)}>
     <header class="masthead">
       <h1><img src="/icon.svg" alt=""/>"Offcuts " <em>"Flipped Outward"</em></h1>
     </header>
     <main class="workshop">
+      <Toolbox/>
       <section class="bench" aria-label="Design">
         <Stage/>
         <Coach/>

@@ -1,6 +1,7 @@
 // The two lines under the table, which say what just happened or what to do next.
 import icons { Icon }
 
+import ./hand
 import ./studio
 
 pub view Coach() {
@@ -16,11 +17,11 @@ pub view Coach() {
       }
       :quiet => {
         <Icon name={icons.scissors}/>
-        <Words
-          title="Draw a cut that starts and ends on the same edge."
-          detail="Drag in from an edge, wander over the dark paper, and come back out."
-        />
+        <Words title="Draw a cut that starts and ends on the same edge." detail={hand.tool.how}/>
       }
+    }
+    if hand.is_pinning {
+      <button class="small" on.click={hand.drop()}>"Drop this line"</button>
     }
   </div>
 }

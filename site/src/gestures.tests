@@ -2,6 +2,7 @@
 import test_tabs { BrowserTab, css, open_tab, wait }
 
 import ./paper/plane { Spot }
+import ./paper/samples { whole_corners }
 
 pub fn blank_sheet() -> BrowserTab { open_tab("/") }
 
@@ -42,4 +43,18 @@ pub fn bounds_of(tab: BrowserTab, selector: Str) -> List<Int> {
 
 pub fn piece_bounds(tab: BrowserTab, number: Int) -> List<Int> {
   bounds_of(tab, "#stage [data-piece='{number}']")
+}
+
+pub fn click_at(tab: BrowserTab, corners: [(Int, Int)]) {
+  for (x, y) in corners {
+    point(tab, x, y)
+    tab.pointer_down()
+    tab.pointer_up()
+  }
+
+  wait(2s)
+}
+
+pub fn piece_corners(tab: BrowserTab, number: Int) -> List<(Int, Int)> {
+  whole_corners(corners_of(tab, "#stage [data-piece='{number}']"))
 }

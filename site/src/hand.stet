@@ -1,56 +1,144 @@
 // The line that's being drawn, from the first press until it's cut or dropped.
-import ./paper/aim { entry_hinge, hinge_near }
+import ./paper/aim { entry_hinge, grid_mm, hinge_near, snapped }
+import ./paper/layout { center }
 import ./paper/plane { Spot }
-import ./paper/strokes { steadied }
+import ./paper/scissors { has_come_out }
+import ./paper/strokes { curve_through, steadied }
 import ./studio
 
-// A press that moves fewer millimeters than this is a tap, and not a line.
+pub table Tool | label: Str | how: Str {
+  freehand     | "Freehand" | "Drag in from an edge, wander over the dark paper, and come back out."
+  straight     | "Straight" | "Click on an edge, then at each corner, and last on the same edge again."
+  curve        | "Curve"    | "Click on an edge, then at each bend, and last on the same edge again."
+}
+
+// Two spots that are fewer millimeters apart than this count as the same one.
 const tap_distance = 2.0
+
+pub var tool = Tool.freehand
+pub var uses_grid = true
+
+// The trail of a freehand line, or the pins of any other.
+pub var marks = List<Spot>()
+
+// Where the pointer or the keyboard's cursor is, whether or not it's held down.
+pub var tip: Spot? = none
 
 // The pointer that's held down. Others are ignored until it's lifted.
 var holder: Int? = none
-pub var marks = List<Spot>()
 
-// Where the pointer is, whether or not it's held down.
-pub var tip: Spot? = none
+// Where a line has only just ended, so that a double click there doesn't start another.
+var fresh_end: Spot? = none
 
-pub live stroke = steadied(@marks)
+pub live is_pinning = @tool != :freehand and not @marks.is_empty()
+
+// The line so far, and on to where its next pin would go.
+pub live stroke = if @is_pinning and @tip is some(spot) and not is_last_mark(spot) {
+  shaped(@marks + [spot])
+} else {
+  shaped(@marks)
+}
 
 // The edge that the line would hinge on, or before there's a line, the one under the pointer.
-pub live hinge = if @marks.is_empty() and @tip is some(spot) {
+pub live hinge = if @stroke.size <= 1 and @tip is some(spot) {
   hinge_near(studio.hinges, spot)
 } else {
   entry_hinge(studio.pieces, studio.hinges, @stroke)
 }
 
+fn shaped(spots: [Spot]) -> List<Spot> {
+  match @tool {
+    :freehand => steadied(spots)
+    :straight => strokes.sampled(spots)
+    :curve => curve_through(spots)
+  }
+}
+
+fn is_last_mark(spot: Spot) -> Bool {
+  @marks.last() is some(last) and last.distance(spot) < tap_distance
+}
+
+fn aimed(spot: Spot) -> Spot {
+  if @tool == :freehand { spot } else { snapped(studio.hinges, spot, @uses_grid) }
+}
+
+pub fn choose(chosen: Tool) {
+  if @tool == :freehand or chosen == :freehand { drop() }
+  @tool = chosen
+  studio.clear_notice()
+}
+
+pub fn set_grid(is_on: Bool) { @uses_grid = is_on }
+
 pub fn press(pointer: Int, spot: Spot) {
   if @holder is some(other) and other != pointer { return }
-  studio.clear_notice()
   @holder = pointer
+  @tip = aimed(spot)
+  if @tool != :freehand { return pin() }
+  studio.clear_notice()
   @marks = [spot]
 }
 
 pub fn move(pointer: Int, spot: Spot) {
-  if @holder is none or @holder == pointer { @tip = spot }
-  if @holder != pointer { return }
+  if @holder is none or @holder == pointer { @tip = aimed(spot) }
+  if @holder != pointer or @tool != :freehand { return }
   if @marks.last() is some(last) and last.distance(spot) >= 1.0 { @marks.push(spot) }
 }
 
 pub fn release(pointer: Int, spot: Spot) {
   if @holder != pointer { return }
   move(pointer, spot)
-  finish()
+  @holder = none
+  if @tool == :freehand { return finish() }
+
+  // Dragging with a tool that takes clicks puts a pin at each end of the drag.
+  if @marks.last() is some(last) and last.distance(spot) > grid_mm { pin() }
 }
 
-pub fn finish() {
-  if strokes.length(@stroke) >= tap_distance { studio.cut(@stroke) }
-  drop()
+pub fn interrupt(pointer: Int) {
+  if @holder == pointer { drop() }
 }
 
 pub fn leave() { @tip = none }
 
-pub fn interrupt(pointer: Int) {
-  if @holder == pointer { drop() }
+// Moves the keyboard's cursor by one square of the grid, and keeps it within `extent` of the
+// middle.
+pub fn nudge(direction: Spot, extent: F64) {
+  if @tool == :freehand { choose(:straight) }
+  next = if @tip is some(spot) { spot + direction * grid_mm } else { Spot(center.x, 0.0) }
+  if max((next.x - center.x).abs(), (next.y - center.y).abs()) < extent { @tip = aimed(next) }
+}
+
+// The line is cut once it comes back out of the paper, or if it's pinned twice in one place.
+pub fn pin() {
+  spot = @tip else return
+  if @tool == :freehand { return }
+  if @fresh_end is some(end) and end.distance(spot) < tap_distance { return }
+  studio.clear_notice()
+  is_repeat = is_last_mark(spot)
+  if not is_repeat { @marks.push(spot) }
+  if is_repeat or has_come_out(studio.pieces, shaped(@marks)) {
+    finish()
+    remember_end(spot)
+  }
+}
+
+action remember_end(spot: Spot) {
+  restart if running
+
+  @fresh_end = spot
+  await sleep(400ms)
+  @fresh_end = none
+}
+
+pub fn unpin() {
+  if @is_pinning { _ = @marks.pop() }
+}
+
+pub fn finish() {
+  line = shaped(@marks)
+  drop()
+  if strokes.length(line) >= tap_distance { studio.cut(line) }
 }
 
 pub fn drop() {

@@ -2,6 +2,7 @@
 import ./drawings { Overlaps, Pieces }
 import ./hand
 import ./motion
+import ./paper/aim { grid_mm }
 import ./paper/layout { Piece, center }
 import ./paper/plane { Line, Spot }
 import ./paper/scissors { Miss }
@@ -19,12 +20,28 @@ fn spot_at(event: PointerEvent) -> Spot {
   center + offset * (2.0 * @extent / max(1.0, min(event.width, event.height)))
 }
 
+fn steer(event: KeyEvent) {
+  if event.alt or event.ctrl or event.meta { return }
+  match event.key {
+    "ArrowLeft" => hand.nudge(Spot(-1.0, 0.0), @extent)
+    "ArrowRight" => hand.nudge(Spot(1.0, 0.0), @extent)
+    "ArrowUp" => hand.nudge(Spot(0.0, -1.0), @extent)
+    "ArrowDown" => hand.nudge(Spot(0.0, 1.0), @extent)
+    "Enter" | " " => if not event.repeat { hand.pin() }
+    else => return
+  }
+
+  event.prevent_default()
+}
+
 pub view Stage() {
   <svg
     id="stage"
     viewBox={view_box(@extent)}
     role="application"
-    aria-label="Cutting table"
+    aria-label="Cutting table. The arrow keys move the scissors, and Enter pins the line."
+    tabindex="0"
+    on.keydown={steer(event)}
     on.pointerdown={if event.button == 0 { hand.press(event.id, spot_at(event)) }}
     on.pointermove={hand.move(event.id, spot_at(event))}
     on.pointerup={hand.release(event.id, spot_at(event))}
@@ -37,10 +54,35 @@ pub view Stage() {
     } else {
       <Overlaps pieces={studio.pieces} collisions={studio.collisions}/>
     }
+    if hand.tool != :freehand and hand.uses_grid { <Grid/> }
     if hand.hinge is some(hinge) { <Preview hinge={hinge} stroke={hand.stroke}/> }
     if studio.notice is :refused(miss, stroke) { <RefusedLine miss={miss} stroke={stroke}/> }
     if not hand.marks.is_empty() { <path class="line draft" d={open_path(hand.stroke)}/> }
+    if hand.tool != :freehand { <Pins/> }
   </svg>
+}
+
+view Grid() {
+  half = grid_mm / 2.0
+
+  <pattern
+    id="dots"
+    x={-half}
+    y={-half}
+    width={grid_mm}
+    height={grid_mm}
+    patternUnits="userSpaceOnUse"
+  >
+    <circle cx={half} cy={half} r="0.3" fill="#8d867c" opacity="0.6"/>
+  </pattern>
+  <rect x="-1000" y="-1000" width="2000" height="2000" fill="url(#dots)"/>
+}
+
+view Pins() {
+  for at, mark in hand.marks key at { <circle class="pin" cx={mark.x} cy={mark.y} r="1.5"/> }
+  if hand.tip is some(tip) {
+    <circle class="line cursor" cx={tip.x} cy={tip.y} r="2.6"/>
+  }
 }
 
 // A door catches the light and casts a shadow as it rises.

@@ -5,6 +5,8 @@ import ./scissors { reach, straight_edges }
 import ./sheet { Sheet }
 import ./strokes { sampled }
 
+pub const grid_mm = 5.0
+
 // Every edge on the table that could be a hinge.
 pub fn possible_hinges(sheet: Sheet, pieces: [Piece]) -> List<Line> {
   pieces.flat_map(piece => {
@@ -23,4 +25,11 @@ pub fn entry_hinge(pieces: [Piece], hinges: [Line], stroke: [Spot]) -> Line? {
   entry = try sampled(stroke).first_where(spot => outlines.any(sides => surrounds(sides, spot)))
   close = hinges.filter(line => line.distance(entry) <= reach)
   close.min_by(line => line.distance(entry) + line.distance(tip) / 20.0)
+}
+
+// Where a pin goes. A straight edge draws it more strongly than the grid does.
+pub fn snapped(hinges: [Line], spot: Spot, uses_grid: Bool) -> Spot {
+  on_grid = if uses_grid { spot.rounded(grid_mm) } else { spot }
+  edge = hinge_near(hinges, spot) else return on_grid
+  if edge.distance(spot) <= grid_mm / 2.0 { edge.nearest(on_grid) } else { on_grid }
 }

@@ -18,3 +18,10 @@ test "there's none for a line that's off the paper, or began in the middle of it
   expect entered_by(Sheet(), [(50, -40), (50, -10)]).is_empty()
   expect entered_by(Sheet(), [(50, 40), (50, -10)]).is_empty()
 }
+
+test "a pin snaps to a slanted edge that's off the grid" {
+  slope = [Line { from: Spot(0.0, 2.0), to: Spot(50.0, 52.0) }]
+  expect whole_corners([snapped(slope, Spot(20.0, 21.0), true)]) == [(19, 21)]
+  expect snapped(slope, Spot(31.0, 12.0), true) == Spot(30.0, 10.0)
+  expect snapped(slope, Spot(31.0, 12.0), false) == Spot(31.0, 12.0)
+}

@@ -35,6 +35,12 @@ pub fn cut_along(edit sheet: Sheet, stroke: [Spot]) fails Miss {
   sheet.cut(path) catch reason { fail Miss { reason } }
 }
 
+// Whether the line has been on the paper, and has now reached an edge or gone past one.
+pub fn has_come_out(pieces: [Piece], stroke: [Spot]) -> Bool {
+  (_, samples) = follow(pieces, stroke)
+  samples.any(it => it.is_on_paper()) and not samples[samples.size - 1].is_on_paper()
+}
+
 fn propose(sheet: Sheet, stroke: [Spot]) -> List<Point> fails Miss {
   if strokes.length(stroke) > longest_stroke { fail Miss { reason: :too_long } }
   (piece, samples) = follow(lay_out(sheet), stroke)

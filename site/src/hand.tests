@@ -1,0 +1,58 @@
+import test_tabs { css, wait }
+
+import ./gestures {
+  blank_sheet, click_at, corners_of, drag, headline, piece_bounds, piece_corners, piece_count,
+}
+
+with test_tabs
+
+test "straight lines snap to the grid, and are cut when they come back to the edge" {
+  tab = blank_sheet()
+  tab.click("Straight")
+  click_at(tab, [(31, 1), (49, 41)])
+  expect tab.count(css(".pin")) == 2 and piece_count(tab) == 1
+  click_at(tab, [(81, -1)])
+  expect piece_corners(tab, 1) == [(30, 0), (50, -40), (80, 0)]
+  tab.click("Snap to a grid")
+  click_at(tab, [(31, 149), (49, 121), (81, 151)])
+  expect piece_corners(tab, 2) == [(31, 150), (49, 179), (81, 150)]
+}
+
+test "a curve is smooth, and passes through its pins" {
+  tab = blank_sheet()
+  tab.click("Curve")
+  click_at(tab, [(0, 30), (40, 60), (0, 90)])
+  expect piece_bounds(tab, 1) == [-40, 30, 0, 90]
+  expect corners_of(tab, "#stage [data-piece='1']").size > 15
+}
+
+test "a double click ends a line, and doesn't start another" {
+  tab = blank_sheet()
+  tab.click("Straight")
+  click_at(tab, [(30, 0), (50, 40), (80, 0), (80, 0)])
+  expect piece_count(tab) == 2 and tab.count(css(".pin")) == 0
+  click_at(tab, [(80, 0), (100, 40), (100, 40)])
+  expect headline(tab) == "That cut stops in the middle of the paper."
+}
+
+test "a half-made line can lose a pin, be dropped, or be left for the freehand tool" {
+  tab = blank_sheet()
+  tab.click("Straight")
+  drag(tab, [(30, 0), (50, 40)])
+  expect tab.count(css(".pin")) == 2
+  tab.press("backspace")
+  expect tab.count(css(".pin")) == 1
+  tab.click("Drop this line")
+  expect tab.count(css(".pin")) == 0
+  click_at(tab, [(30, 0), (50, 40)])
+  tab.click("Freehand")
+  expect tab.count(css(".draft")) == 0 and piece_count(tab) == 1
+}
+
+test "a cut can be made with the keyboard alone" {
+  tab = blank_sheet()
+  tab.focus(css("#stage"))
+  for key in "down enter down down right space up up right right enter".words() { tab.press(key) }
+  wait(1s)
+  expect piece_corners(tab, 1) == [(75, 0), (80, -10), (90, 0)]
+}
