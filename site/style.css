@@ -27,7 +27,7 @@
 .masthead h1 img { display: inline; width: 2rem; margin-right: 0.5rem; vertical-align: middle }
 
 .workshop { display: flex; flex: 1; min-height: 0 }
-.bench { display: flex; flex: 1; flex-direction: column; min-width: 0 }
+.bench { position: relative; display: flex; flex: 1; flex-direction: column; min-width: 0 }
 
 /* The table */
 
@@ -35,12 +35,15 @@
   flex: 1 1 0;
   width: 100%;
   min-height: 0;
-  background-color: #f7f1e3;
   cursor: crosshair;
   touch-action: none;
   user-select: none;
   outline-offset: -2px;
 }
+
+.corner { position: absolute; top: 0.75rem; display: flex; gap: 0.4rem; background: none }
+.corner.left { left: 0.75rem }
+.corner.right { right: 0.75rem }
 
 .line {
   fill: none;
@@ -49,7 +52,10 @@
   stroke-linejoin: round;
   vector-effect: non-scaling-stroke;
 }
-.door { fill: #57525c; filter: drop-shadow(2px 4px 3px rgb(0 0 0 / 0.45)) }
+.door {
+  fill: color-mix(in srgb, currentColor 72%, white);
+  filter: drop-shadow(2px 4px 3px rgb(0 0 0 / 0.45));
+}
 .ghost { fill: var(--blade); opacity: 0.3 }
 .hinge { stroke: var(--hinge); stroke-width: 3.5px }
 .draft, .cursor { stroke: var(--blade) }
@@ -98,3 +104,10 @@
 }
 .choices svg { width: 1.4rem; height: 1.4rem }
 .choices [aria-pressed="true"] { background: var(--foreground); color: var(--background) }
+
+.swatches { display: flex; gap: 0.6rem }
+.swatches button { width: 2.3rem; height: 2.3rem; padding: 0; border-radius: 50% }
+.swatches svg { width: 100%; height: 100%; border-radius: 50%; box-shadow: 0 0 0 1px var(--border) }
+.swatches [aria-pressed="true"] svg {
+  box-shadow: 0 0 0 2px var(--background), 0 0 0 4px var(--foreground);
+}

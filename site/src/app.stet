@@ -1,7 +1,9 @@
+import widgets/tooltips { Tooltips }
+
 import ./coach { Coach }
 import ./commands
 import ./stage { Stage }
-import ./toolbox { Toolbox }
+import ./toolbox { TableButtons, Toolbox }
 
 view Page() {
   <div class="app" on.keydown={commands.hear(event)}>
@@ -12,8 +14,10 @@ view Page() {
       <Toolbox/>
       <section class="bench" aria-label="Design">
         <Stage/>
+        <TableButtons/>
         <Coach/>
       </section>
     </main>
+    <Tooltips/>
   </div>
 }

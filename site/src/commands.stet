@@ -2,8 +2,9 @@
 import widgets/shortcuts { Command }
 
 import ./hand { Tool }
+import ./studio
 
-pub type Action = choose(Tool) | unpin | drop
+pub type Action = choose(Tool) | unpin | drop | undo | redo | new_sheet
 
 pub const all: List<Command<Action>> = [
   Command { id: Action.choose(:freehand), label: "Cut freehand", keys: "f" },
@@ -11,6 +12,8 @@ pub const all: List<Command<Action>> = [
   Command { id: Action.choose(:curve), label: "Cut a curve", keys: "c" },
   Command { id: Action.unpin, label: "Take back the last pin", keys: "backspace" },
   Command { id: Action.drop, label: "Drop the line", keys: "escape" },
+  Command { id: Action.undo, label: "Undo", keys: "mod+z" },
+  Command { id: Action.redo, label: "Redo", keys: "mod+shift+z" },
 ]
 
 var listener = shortcuts.Listener()
@@ -24,5 +27,14 @@ pub fn run(action: Action) {
     :choose(tool) => hand.choose(tool)
     :unpin => hand.unpin()
     :drop => hand.drop()
+    :undo => if hand.marks.is_empty() { studio.step_back() } else { hand.unpin() }
+    :redo => {
+      hand.drop()
+      studio.step_forward()
+    }
+    :new_sheet => {
+      hand.drop()
+      studio.start_over()
+    }
   }
 }

@@ -4,7 +4,7 @@ import ./paper/layout { Piece }
 import ./svg { closed_path }
 
 pub view Pieces(pieces: [Piece], color: Literal) {
-  <g fill={color}>
+  <g class="paper" fill={color}>
     for piece in pieces {
       <path class="piece" data-piece={piece.number} d={closed_path(piece.corners)}/>
     }

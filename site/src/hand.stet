@@ -131,8 +131,9 @@ action remember_end(spot: Spot) {
   @fresh_end = none
 }
 
+// A freehand line has no pins, so it goes all at once.
 pub fn unpin() {
-  if @is_pinning { _ = @marks.pop() }
+  if @is_pinning { _ = @marks.pop() } else { drop() }
 }
 
 pub fn finish() {

@@ -38,6 +38,8 @@ pub view Stage() {
   <svg
     id="stage"
     viewBox={view_box(@extent)}
+    style.background-color={studio.stock.light}
+    style.color={studio.stock.dark}
     role="application"
     aria-label="Cutting table. The arrow keys move the scissors, and Enter pins the line."
     tabindex="0"
@@ -48,7 +50,7 @@ pub view Stage() {
     on.pointercancel={hand.interrupt(event.id)}
     on.pointerleave={hand.leave()}
   >
-    <Pieces pieces={@shown} color="#1c1a1f"/>
+    <Pieces pieces={@shown} color={studio.stock.dark}/>
     if motion.swing is some(swing) {
       <Door pieces={@shown.filter(piece => piece.swings_with(swing.cut))} lift={swing.lift()}/>
     } else {

@@ -1,30 +1,42 @@
 // The design that's being worked on, and what the page has to say about the last thing done to it.
+import storage
+import extra/undo { History }
+
 import ./motion
 import ./paper/aim { possible_hinges }
 import ./paper/collisions { collisions_among }
 import ./paper/layout { lay_out }
+import ./paper/pattern { Pattern, pattern_of }
 import ./paper/plane { Spot }
 import ./paper/scissors { Miss, cut_along }
 import ./paper/sheet { Sheet }
 import ./paper/wording { journey }
+import ./stock { Stock }
 
 pub type Notice = quiet | done(title: Text, detail: Text) | refused(miss: Miss, stroke: List<Spot>)
 
-pub var sheet = Sheet()
-pub var notice = Notice.quiet
+live saved_pattern =
+  storage.slot("pattern", Pattern { cuts: [] }, on.outside_change: follow_other_tab())
 
+live saved_stock = storage.slot("stock", Stock.ink)
+
+pub var sheet = @saved_pattern.value.cut_out()
+pub var notice = Notice.quiet
+pub var history = History<Sheet>.new(max_steps: 200)
+
+pub live stock = @saved_stock.value
 pub live pieces = lay_out(@sheet)
 pub live collisions = collisions_among(@pieces)
 pub live hinges = possible_hinges(@sheet, @pieces)
 
 pub fn cut(stroke: [Spot]) {
-  var next = @sheet
+  var next = copy @sheet
   cut_along(edit next, stroke) catch miss {
     @notice = :refused(miss, stroke)
     return
   }
 
-  @sheet = next
+  change_to(next)
   motion.play([@sheet])
   announce(@sheet.cuts.size)
 }
@@ -44,3 +56,37 @@ fn announce(number: Int) {
 }
 
 pub fn clear_notice() { @notice = :quiet }
+
+pub fn choose_stock(chosen: Stock) { @saved_stock.set(chosen) }
+
+pub fn start_over() { change_to(Sheet()) }
+
+pub fn step_back() {
+  if @history.undo(edit @sheet) { save() }
+}
+
+pub fn step_forward() {
+  if @history.redo(edit @sheet) { save() }
+}
+
+fn change_to(next: Sheet) {
+  @history.change(edit @sheet, it => it = next)
+  save()
+}
+
+fn save() {
+  @saved_pattern.set(pattern_of(@sheet))
+  forget_last_sheet()
+}
+
+// Undo would erase the other tab's work, so the history goes.
+fn follow_other_tab() {
+  @sheet = @saved_pattern.value.cut_out()
+  @history.clear()
+  forget_last_sheet()
+}
+
+fn forget_last_sheet() {
+  motion.settle()
+  clear_notice()
+}

@@ -1,11 +1,15 @@
 // The choices that shape the next cut.
 import icons { Icon }
 
+import ./commands
 import ./hand { Tool }
+import ./stock { Stock }
+import ./studio
 
 pub view Toolbox() {
   <aside class="panel toolbox" aria-label="Tools">
     <Tools/>
+    <Papers/>
   </aside>
 }
 
@@ -35,4 +39,55 @@ view Tools() {
       "Snap to a grid"
     </label>
   </section>
+}
+
+view Papers() {
+  <section>
+    <h2>"Paper"</h2>
+    <div class="swatches" role="group" aria-label="Paper">
+      for choice in Stock.all {
+        <button
+          class="plain"
+          aria-label={choice.label}
+          data-tip={choice.label}
+          aria-pressed={studio.stock == choice}
+          on.click={studio.choose_stock(choice)}
+        >
+          <svg viewBox="0 0 20 20" aria-hidden="true">
+            <rect width="20" height="20" fill={choice.light}/>
+            <path d="M0,0H10V4a6,6 0 0 0 0,12V20H0Z M10,4a6,6 0 0 1 0,12Z" fill={choice.dark}/>
+          </svg>
+        </button>
+      }
+    </div>
+  </section>
+}
+
+// These sit in the corners of the table, which flaps seldom reach.
+pub view TableButtons() {
+  <div class="corner left light">
+    <button
+      class="icon"
+      aria-label="Undo"
+      data-tip="Undo"
+      disabled={not studio.history.can_undo() and not hand.is_pinning}
+      on.click={commands.run(:undo)}
+    >
+      <Icon name={icons.undo_2}/>
+    </button>
+    <button
+      class="icon"
+      aria-label="Redo"
+      data-tip="Redo"
+      disabled={not studio.history.can_redo()}
+      on.click={commands.run(:redo)}
+    >
+      <Icon name={icons.redo_2}/>
+    </button>
+  </div>
+  <div class="corner right light">
+    <button disabled={studio.sheet.cuts.is_empty()} on.click={commands.run(:new_sheet)}>
+      <Icon name={icons.square}/>"New sheet"
+    </button>
+  </div>
 }
