@@ -56,10 +56,12 @@
   fill: color-mix(in srgb, currentColor 72%, white);
   filter: drop-shadow(2px 4px 3px rgb(0 0 0 / 0.45));
 }
-.ghost { fill: var(--blade); opacity: 0.3 }
+.reflection { fill: var(--blade); opacity: 0.3 }
 .hinge { stroke: var(--hinge); stroke-width: 3.5px }
 .draft, .cursor { stroke: var(--blade) }
 .pin { fill: white; stroke: var(--blade); stroke-width: 0.8 }
+.chosen { stroke: var(--blade) }
+.gap { stroke: var(--blade); stroke-width: 2px; stroke-dasharray: 1 5 }
 .refused { stroke: var(--refused); stroke-dasharray: 7 7 }
 .blamed { stroke: var(--hinge); stroke-width: 5px }
 
@@ -111,3 +113,24 @@
 .swatches [aria-pressed="true"] svg {
   box-shadow: 0 0 0 2px var(--background), 0 0 0 4px var(--foreground);
 }
+
+.inventory { width: 17.5rem; border-left: 1px solid var(--border) }
+.inventory small { display: block; color: var(--muted-foreground) }
+
+.bar { height: 1.1rem; overflow: hidden; border: 1px solid var(--muted-foreground); border-radius: 3px }
+.bar div { height: 100%; transition: width 0.7s }
+
+.offcuts, .collisions { display: grid; margin: 0; padding: 0; line-height: 1.3; list-style: none }
+.collisions { gap: 0.5rem }
+.collisions li { margin: 0; padding-left: 0.6rem; border-left: 4px solid #ffb81f }
+.offcuts li {
+  display: flex;
+  align-items: center;
+  gap: 0.7rem;
+  margin: 0 -0.4rem;
+  padding: 0.3rem 0.4rem;
+  border-radius: var(--radius);
+}
+.offcuts li:hover { background: var(--muted) }
+.offcuts li > svg { flex: none; width: 2.6rem; height: 2.6rem; padding: 0.3rem; border-radius: 4px }
+.offcuts p { flex: 1 }

@@ -2,6 +2,7 @@ import widgets/tooltips { Tooltips }
 
 import ./coach { Coach }
 import ./commands
+import ./inventory { Inventory }
 import ./stage { Stage }
 import ./toolbox { TableButtons, Toolbox }
 
@@ -17,6 +18,7 @@ view Page() {
         <TableButtons/>
         <Coach/>
       </section>
+      <Inventory/>
     </main>
     <Tooltips/>
   </div>

@@ -65,12 +65,12 @@ test "the hinge lights up, and a ghost shows where the line would land" {
   point(tab, 100, 40)
   expect tab.count(css(".hinge")) == 0
   begin_drag(tab, [(159, 40), (110, 40), (110, 90)])
-  expect bounds_of(tab, ".ghost") == [150, 40, 190, 90]
+  expect bounds_of(tab, ".reflection") == [150, 40, 190, 90]
   point(tab, 159, 90)
   tab.pointer_up()
   wait(1s)
   begin_drag(tab, [(140, 50), (170, 50), (170, 80)])
-  expect bounds_of(tab, ".ghost") == [130, 50, 150, 80]
+  expect bounds_of(tab, ".reflection") == [130, 50, 150, 80]
 }
 
 test "a piece swings over like a door, unless motion is reduced" {

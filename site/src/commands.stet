@@ -4,7 +4,7 @@ import widgets/shortcuts { Command }
 import ./hand { Tool }
 import ./studio
 
-pub type Action = choose(Tool) | unpin | drop | undo | redo | new_sheet
+pub type Action = choose(Tool) | unpin | drop | undo | redo | new_sheet | remove(Int) | replay
 
 pub const all: List<Command<Action>> = [
   Command { id: Action.choose(:freehand), label: "Cut freehand", keys: "f" },
@@ -23,18 +23,17 @@ pub fn hear(event: KeyEvent) {
 }
 
 pub fn run(action: Action) {
+  // A half-made line would make no sense on a sheet that has changed under it.
+  if action is :redo | :new_sheet | :remove(_) | :replay { hand.drop() }
+
   match action {
     :choose(tool) => hand.choose(tool)
     :unpin => hand.unpin()
     :drop => hand.drop()
     :undo => if hand.marks.is_empty() { studio.step_back() } else { hand.unpin() }
-    :redo => {
-      hand.drop()
-      studio.step_forward()
-    }
-    :new_sheet => {
-      hand.drop()
-      studio.start_over()
-    }
+    :redo => studio.step_forward()
+    :new_sheet => studio.start_over()
+    :remove(number) => studio.remove(number)
+    :replay => studio.replay()
   }
 }

@@ -1,10 +1,19 @@
 // What the page tests share. Their measurements are millimeters on the table.
+import json
 import test_tabs { BrowserTab, css, open_tab, wait }
 
+import ./paper/grid { Point }
+import ./paper/pattern { pattern_of }
 import ./paper/plane { Spot }
-import ./paper/samples { whole_corners }
+import ./paper/samples { sheet_with, whole_corners }
 
-pub fn blank_sheet() -> BrowserTab { open_tab("/") }
+pub fn tab_with(paths: [List<Point>]) -> BrowserTab {
+  tab = open_tab("/")
+  tab.store(:local, "pattern", json.encode(pattern_of(sheet_with(paths))))
+  tab
+}
+
+pub fn blank_sheet() -> BrowserTab { tab_with([]) }
 
 pub fn point(tab: BrowserTab, x: Int, y: Int) { tab.point_at(css("#stage"), F64(x), F64(y)) }
 

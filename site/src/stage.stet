@@ -1,6 +1,7 @@
 // The table that the sheet lies on, where cuts are drawn.
 import ./drawings { Overlaps, Pieces }
 import ./hand
+import ./inventory
 import ./motion
 import ./paper/aim { grid_mm }
 import ./paper/layout { Piece, center }
@@ -18,6 +19,13 @@ live extent = max(135.0, layout.extent(@shown) + 10.0)
 fn spot_at(event: PointerEvent) -> Spot {
   offset = Spot(event.x - event.width / 2.0, event.y - event.height / 2.0)
   center + offset * (2.0 * @extent / max(1.0, min(event.width, event.height)))
+}
+
+// Any swing ends first, so that the line is drawn on the sheet that it will cut.
+fn press(event: PointerEvent) {
+  if event.button != 0 { return }
+  motion.settle()
+  hand.press(event.id, spot_at(event))
 }
 
 fn steer(event: KeyEvent) {
@@ -44,7 +52,7 @@ pub view Stage() {
     aria-label="Cutting table. The arrow keys move the scissors, and Enter pins the line."
     tabindex="0"
     on.keydown={steer(event)}
-    on.pointerdown={if event.button == 0 { hand.press(event.id, spot_at(event)) }}
+    on.pointerdown={press(event)}
     on.pointermove={hand.move(event.id, spot_at(event))}
     on.pointerup={hand.release(event.id, spot_at(event))}
     on.pointercancel={hand.interrupt(event.id)}
@@ -57,6 +65,10 @@ pub view Stage() {
       <Overlaps pieces={studio.pieces} collisions={studio.collisions}/>
     }
     if hand.tool != :freehand and hand.uses_grid { <Grid/> }
+    if inventory.pointed_at is some(number) and @shown.get(number) is some(piece) {
+      <path class="line gap" d={closed_path(piece.home)}/>
+      <path class="line chosen" d={closed_path(piece.corners)}/>
+    }
     if hand.hinge is some(hinge) { <Preview hinge={hinge} stroke={hand.stroke}/> }
     if studio.notice is :refused(miss, stroke) { <RefusedLine miss={miss} stroke={stroke}/> }
     if not hand.marks.is_empty() { <path class="line draft" d={open_path(hand.stroke)}/> }
@@ -100,7 +112,7 @@ view Preview(hinge: Line, stroke: [Spot]) {
 
   if on_paper.last() is some(tip) {
     <path
-      class="ghost"
+      class="reflection"
       d={closed_path(on_paper.map(spot => hinge.mirror(spot)) + [hinge.foot(tip)])}
     />
   }

@@ -6,7 +6,7 @@ import ./motion
 import ./paper/aim { possible_hinges }
 import ./paper/collisions { collisions_among }
 import ./paper/layout { lay_out }
-import ./paper/pattern { Pattern, pattern_of }
+import ./paper/pattern { Pattern, pattern_of, stages, without_cut }
 import ./paper/plane { Spot }
 import ./paper/scissors { Miss, cut_along }
 import ./paper/sheet { Sheet }
@@ -60,6 +60,24 @@ pub fn clear_notice() { @notice = :quiet }
 pub fn choose_stock(chosen: Stock) { @saved_stock.set(chosen) }
 
 pub fn start_over() { change_to(Sheet()) }
+
+pub fn remove(number: Int) {
+  count = @sheet.cuts.size
+  change_to(without_cut(@sheet, number))
+  others = count - 1 - @sheet.cuts.size
+  also: Text = if others == 0 {
+    ""
+  } else {
+    ", with {others.with_noun("cut", "cuts")} that hinged on it"
+  }
+
+  @notice = :done("Cut {number} is removed{also}.", "Undo will bring it back.")
+}
+
+pub fn replay() {
+  clear_notice()
+  motion.play(stages(@sheet))
+}
 
 pub fn step_back() {
   if @history.undo(edit @sheet) { save() }

@@ -28,3 +28,14 @@ pub fn without_cut(sheet: Sheet, number: Int) -> Sheet {
   _ = cuts.remove(number - 1)
   Pattern { cuts }.cut_out()
 }
+
+// The sheet as it was after each of its cuts, in order.
+pub fn stages(sheet: Sheet) -> List<Sheet> {
+  var made = Sheet(), found = List<Sheet>()
+  for cut in sheet.cuts {
+    made.cut(cut.path) catch _ { panic("each of these cuts has been made before") }
+    found.push(made)
+  }
+
+  found
+}

@@ -1,0 +1,59 @@
+import test_tabs { css, wait }
+
+import ./gestures { blank_sheet, bounds_of, headline, piece_bounds, piece_count, tab_with }
+import ./paper/samples { notch, path }
+
+with test_tabs
+
+const on_edge = path([(50, 60), (60, 80), (70, 60)])
+
+test "a whole sheet has nothing to list" {
+  tab = blank_sheet()
+  expect tab.texts(css(".balance span")) == ["100% in place", "0% flipped"]
+  expect tab.count(css(".offcuts li")) == 0 and tab.is_disabled("Replay")
+}
+
+test "the balance counts a band that's flipped back as in place" {
+  tab = tab_with([notch(30, 120, 60), notch(45, 105, 30)])
+
+  // The outer band is 5,400 - 1,800 of the sheet's 22,500 square millimeters.
+  expect tab.texts(css(".balance span")) == ["84% in place", "16% flipped"]
+  expect tab.attribute(css(".bar div"), "style")?.contains("84%") == true
+  expect tab.texts(css(".offcuts strong")) == ["Piece 1", "Piece 2"]
+  expect tab.texts(css(".offcuts small"))
+    == ["flipped over the top edge", "flipped back into place"]
+  expect tab.count(css(".collisions")) == 0
+}
+
+test "collisions are listed with their size" {
+  tab = tab_with([notch(40, 60, 60), path([(40, 20), (10, 20), (10, 40), (40, 40)])])
+  expect tab.is_visible("1 collision")
+  expect tab.has_text(css(".collisions"), "Piece 2 collides with the square.")
+  expect tab.texts(css(".collisions small")) == ["They overlap by about 200 mm²."]
+}
+
+test "pointing at a row outlines its piece, and the gap that it left" {
+  tab = tab_with([notch(10, 20, 10), notch(30, 120, 60)])
+  tab.hover(css(".offcuts strong", text: "Piece 2"))
+  expect bounds_of(tab, ".chosen") == [30, -60, 120, 0]
+  expect bounds_of(tab, ".gap") == [30, 0, 120, 60]
+}
+
+test "removing a cut says what went with it, and can be undone" {
+  tab = tab_with([notch(30, 120, 60), notch(45, 105, 30), on_edge])
+  tab.click("Remove cut 1")
+  expect headline(tab) == "Cut 1 is removed, with 1 cut that hinged on it."
+  expect piece_count(tab) == 2 and piece_bounds(tab, 1) == [45, -30, 105, 0]
+  tab.click("Undo")
+  tab.click("Remove cut 3")
+  expect headline(tab) == "Cut 3 is removed." and piece_count(tab) == 3
+}
+
+test "a replay makes the cuts again one at a time" {
+  tab = tab_with([notch(30, 120, 60), notch(45, 105, 30), on_edge])
+  tab.click("Replay")
+  wait(100ms)
+  expect piece_count(tab) == 2
+  wait(3s)
+  expect piece_count(tab) == 4 and tab.count(css(".door")) == 0
+}
