@@ -59,6 +59,7 @@
 .reflection { fill: var(--blade); opacity: 0.3 }
 .hinge { stroke: var(--hinge); stroke-width: 3.5px }
 .draft, .cursor { stroke: var(--blade) }
+.echo { stroke: var(--blade); opacity: 0.5 }
 .pin { fill: white; stroke: var(--blade); stroke-width: 0.8 }
 .chosen { stroke: var(--blade) }
 .gap { stroke: var(--blade); stroke-width: 2px; stroke-dasharray: 1 5 }

@@ -4,6 +4,7 @@ import ./paper/layout { center }
 import ./paper/plane { Spot }
 import ./paper/scissors { has_come_out }
 import ./paper/strokes { curve_through, steadied }
+import ./paper/symmetry { Repeat }
 import ./studio
 
 pub table Tool | label: Str | how: Str {
@@ -17,6 +18,7 @@ const tap_distance = 2.0
 
 pub var tool = Tool.freehand
 pub var uses_grid = true
+pub var repeat = Repeat.once
 
 // The trail of a freehand line, or the pins of any other.
 pub var marks = List<Spot>()
@@ -69,6 +71,8 @@ pub fn choose(chosen: Tool) {
 }
 
 pub fn set_grid(is_on: Bool) { @uses_grid = is_on }
+
+pub fn set_repeat(chosen: Repeat) { @repeat = chosen }
 
 pub fn press(pointer: Int, spot: Spot) {
   if @holder is some(other) and other != pointer { return }
@@ -139,7 +143,7 @@ pub fn unpin() {
 pub fn finish() {
   line = shaped(@marks)
   drop()
-  if strokes.length(line) >= tap_distance { studio.cut(line) }
+  if strokes.length(line) >= tap_distance { studio.cut(line, @repeat) }
 }
 
 pub fn drop() {

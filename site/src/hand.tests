@@ -56,3 +56,29 @@ test "a cut can be made with the keyboard alone" {
   wait(1s)
   expect piece_corners(tab, 1) == [(75, 0), (80, -10), (90, 0)]
 }
+
+test "a repeated cut turns round the sheet, and is undone in one step" {
+  tab = blank_sheet()
+  tab.click("Straight")
+  tab.click("Four sides")
+  click_at(tab, [(30, 0), (50, 20)])
+  expect tab.count(css(".echo")) == 3
+  click_at(tab, [(80, 0)])
+  expect piece_corners(tab, 2) == [(150, 30), (150, 80), (170, 50)]
+  expect piece_corners(tab, 4) == [(-20, 100), (0, 70), (0, 120)]
+  expect headline(tab) == "Pieces 1 to 4 are cut and flipped."
+  tab.click("Undo")
+  tab.click("Two sides")
+  click_at(tab, [(30, 0), (50, 20), (80, 0)])
+  expect piece_count(tab) == 3 and piece_corners(tab, 2) == [(70, 150), (100, 170), (120, 150)]
+}
+
+test "a copy that doesn't fit is explained, and the rest are cut" {
+  tab = blank_sheet()
+  tab.click("Straight")
+  click_at(tab, [(150, 45), (100, 50), (150, 55)])
+  tab.click("Four sides")
+  click_at(tab, [(30, 0), (50, 20), (80, 0)])
+  expect piece_count(tab) == 5
+  expect tab.has_text(css(".coach"), "It was left uncut on 1 side. That cut leaves the paper")
+}

@@ -2,34 +2,39 @@
 import math { pi }
 
 import ./paper/layout { Piece, lay_out }
+import ./paper/pattern { stages }
 import ./paper/sheet { Sheet }
 
-const swing_ms = 700.0
-
-// `pieces` are those of the sheet just after this cut.
-pub data Swing { pieces: List<Piece>, cut: Int, progress: F64 = 0.0 }
+// The doors of cut `first` and of any later cuts open together.
+pub data Swing { pieces: List<Piece>, first: Int, progress: F64 = 0.0 }
 
 pub var swing: Swing? = none
 
 pub fn Swing.shown(self) -> List<Piece> {
-  @pieces.map(piece => Piece { ..piece, corners: piece.corners_during(@cut, @progress) })
+  @pieces.map(piece => Piece { ..piece, corners: piece.corners_during(@first, @progress) })
 }
 
 // How upright the door is, from 0 to 1.
 pub fn Swing.lift(self) -> F64 { (@progress * pi).sin() }
 
-// Swings open the last cut of each sheet in turn.
-pub action play(sheets: List<Sheet>) {
+pub fn play(sheet: Sheet, first: Int) {
+  if Window.matches_media("(prefers-reduced-motion: reduce)") { return }
+  animate([Swing { pieces: lay_out(sheet), first }], 700ms)
+}
+
+// A replay is asked for, so it plays even if motion is reduced.
+pub fn replay(sheet: Sheet) {
+  animate(stages(sheet).map(it => Swing { pieces: lay_out(it), first: it.cuts.size }), 420ms)
+}
+
+action animate(swings: List<Swing>, duration: Duration) {
   restart if running
 
-  @swing = none
-  if Window.matches_media("(prefers-reduced-motion: reduce)") { return }
-  duration = if sheets.size == 1 { swing_ms } else { swing_ms * 0.6 }
-  for sheet in sheets {
-    @swing = Swing { pieces: lay_out(sheet), cut: sheet.cuts.size }
+  for next in swings {
+    @swing = next
     began = await Window.next_frame()
     loop {
-      time = (await Window.next_frame() - began) / duration
+      time = (await Window.next_frame() - began) / F64(duration.ms())
       if time >= 1.0 { break }
       if edit @swing is some(door) { door.progress = time * time * (3.0 - 2.0 * time) }
     }
@@ -39,6 +44,6 @@ pub action play(sheets: List<Sheet>) {
 }
 
 pub fn settle() {
-  play.stop()
+  animate.stop()
   @swing = none
 }

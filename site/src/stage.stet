@@ -60,7 +60,7 @@ pub view Stage() {
   >
     <Pieces pieces={@shown} color={studio.stock.dark}/>
     if motion.swing is some(swing) {
-      <Door pieces={@shown.filter(piece => piece.swings_with(swing.cut))} lift={swing.lift()}/>
+      <Door pieces={@shown.filter(piece => piece.swings_since(swing.first))} lift={swing.lift()}/>
     } else {
       <Overlaps pieces={studio.pieces} collisions={studio.collisions}/>
     }
@@ -71,7 +71,7 @@ pub view Stage() {
     }
     if hand.hinge is some(hinge) { <Preview hinge={hinge} stroke={hand.stroke}/> }
     if studio.notice is :refused(miss, stroke) { <RefusedLine miss={miss} stroke={stroke}/> }
-    if not hand.marks.is_empty() { <path class="line draft" d={open_path(hand.stroke)}/> }
+    if not hand.marks.is_empty() { <Draft/> }
     if hand.tool != :freehand { <Pins/> }
   </svg>
 }
@@ -90,6 +90,13 @@ view Grid() {
     <circle cx={half} cy={half} r="0.3" fill="#8d867c" opacity="0.6"/>
   </pattern>
   <rect x="-1000" y="-1000" width="2000" height="2000" fill="url(#dots)"/>
+}
+
+view Draft() {
+  for at, line in hand.repeat.copies(hand.stroke) key at {
+    <path class="line echo" d={open_path(line)}/>
+  }
+  <path class="line draft" d={open_path(hand.stroke)}/>
 }
 
 view Pins() {

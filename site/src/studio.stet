@@ -6,10 +6,12 @@ import ./motion
 import ./paper/aim { possible_hinges }
 import ./paper/collisions { collisions_among }
 import ./paper/layout { lay_out }
-import ./paper/pattern { Pattern, pattern_of, stages, without_cut }
+import ./paper/pattern { Pattern, pattern_of, without_cut }
 import ./paper/plane { Spot }
-import ./paper/scissors { Miss, cut_along }
+import ./paper/refusal { Refusal }
+import ./paper/scissors { Miss }
 import ./paper/sheet { Sheet }
+import ./paper/symmetry { Repeat, cut_repeated }
 import ./paper/wording { journey }
 import ./stock { Stock }
 
@@ -29,30 +31,40 @@ pub live pieces = lay_out(@sheet)
 pub live collisions = collisions_among(@pieces)
 pub live hinges = possible_hinges(@sheet, @pieces)
 
-pub fn cut(stroke: [Spot]) {
+pub fn cut(stroke: [Spot], repeat: Repeat) {
   var next = copy @sheet
-  cut_along(edit next, stroke) catch miss {
+  skipped = cut_repeated(edit next, stroke, repeat) catch miss {
     @notice = :refused(miss, stroke)
     return
   }
 
+  first = @sheet.cuts.size + 1
   change_to(next)
-  motion.play([@sheet])
-  announce(@sheet.cuts.size)
+  motion.play(@sheet, first)
+  @notice = :done(title_for(first), detail_for(first, skipped))
 }
 
-fn announce(number: Int) {
-  struck = @collisions.first_where(it => {
-    @pieces[it.over].swings_with(number) or @pieces[it.under].swings_with(number)
-  })
-
-  detail: Text = if struck is some(collision) {
-    "{collision.sentence()} The stripes show where the paper lies double."
-  } else {
-    "Cut that piece again from the same edge, and its middle flips the other way."
+// These two describe the cuts from number `first` on, which have just been made.
+fn title_for(first: Int) -> Text {
+  if first < @sheet.cuts.size {
+    return "Pieces {first} to {@sheet.cuts.size} are cut and flipped."
   }
 
-  @notice = :done("Piece {number} {journey(@sheet, @pieces[number])}.", detail)
+  "Piece {first} {journey(@sheet, @pieces[first])}."
+}
+
+fn detail_for(first: Int, skipped: [Refusal]) -> Text {
+  if skipped.first() is some(reason) {
+    return "It was left uncut on {skipped.size.with_noun("side", "sides")}. {reason.title}"
+  }
+
+  for collision in @collisions {
+    if @pieces[collision.over].swings_since(first) or @pieces[collision.under].swings_since(first) {
+      return "{collision.sentence()} The stripes show where the paper lies double."
+    }
+  }
+
+  "Cut a piece again from the same edge, and its middle flips the other way."
 }
 
 pub fn clear_notice() { @notice = :quiet }
@@ -76,7 +88,7 @@ pub fn remove(number: Int) {
 
 pub fn replay() {
   clear_notice()
-  motion.play(stages(@sheet))
+  motion.replay(@sheet)
 }
 
 pub fn step_back() {

@@ -3,12 +3,14 @@ import icons { Icon }
 
 import ./commands
 import ./hand { Tool }
+import ./paper/symmetry { Repeat }
 import ./stock { Stock }
 import ./studio
 
 pub view Toolbox() {
   <aside class="panel toolbox" aria-label="Tools">
     <Tools/>
+    <Repeats/>
     <Papers/>
   </aside>
 }
@@ -38,6 +40,29 @@ view Tools() {
       />
       "Snap to a grid"
     </label>
+  </section>
+}
+
+// A square with a flap on one, two or four of its sides.
+table emblem(repeat: Repeat) -> Str {
+  :once      => "M5,5H19V19H5Z M9,5l3,-4 3,4 -3,4z"
+  :opposite  => "M5,5H19V19H5Z M9,5l3,-4 3,4 -3,4z m0,14l3,-4 3,4 -3,4z"
+  :all_round => "M5,5H19V19H5Z M9,5l3,-4 3,4 -3,4z m0,14l3,-4 3,4 -3,4z M1,12l4,-3 4,3 -4,3z m14,0l4,-3 4,3 -4,3z"
+}
+
+view Repeats() {
+  <section>
+    <h2>"Repeat"</h2>
+    <div class="choices" role="group" aria-label="Repeat">
+      for repeat in Repeat.all {
+        <button aria-pressed={hand.repeat == repeat} on.click={hand.set_repeat(repeat)}>
+          <svg viewBox="0 0 24 24" aria-hidden="true">
+            <path d={emblem(repeat)} fill="currentColor" fill-rule="evenodd"/>
+          </svg>
+          {repeat.label}
+        </button>
+      }
+    </div>
   </section>
 }
 

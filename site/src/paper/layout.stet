@@ -79,14 +79,19 @@ pub fn Piece.is_in_place(self) -> Bool {
   true
 }
 
-pub fn Piece.swings_with(self, cut: Int) -> Bool { @flips.any(flip => flip.number == cut) }
+// Whether cut `first`, or any later one, moved the piece.
+pub fn Piece.swings_since(self, first: Int) -> Bool { @flips.any(flip => flip.number >= first) }
 
-// Where the corners are seen while one cut's door opens, from shut at 0 to flat at 1.
-pub fn Piece.corners_during(self, cut: Int, progress: F64) -> List<Spot> {
-  at = @flips.find_where(flip => flip.number == cut) else return @corners
-  @home.map(spot => {
-    ajar = swung(flipped(spot, @flips[..at]), @flips[at].hinge, progress * pi)
-    flipped(ajar, @flips[at + 1..])
+// Where the corners are seen while the doors from cut `first` on open, from shut at 0 to flat at 1.
+pub fn Piece.corners_during(self, first: Int, progress: F64) -> List<Spot> {
+  if not @swings_since(first) { return @corners }
+  @home.map(home => {
+    var spot = home
+    for flip in @flips {
+      spot = swung(spot, flip.hinge, if flip.number >= first { progress * pi } else { pi })
+    }
+
+    spot
   })
 }
 
