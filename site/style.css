@@ -23,10 +23,11 @@
   border-bottom: 1px solid var(--border);
 }
 .masthead h1 { margin: 0; font-size: 1.4rem; white-space: nowrap }
+.masthead [role="tablist"] { margin: 0; border: none; box-shadow: none }
 .masthead h1 em { font-weight: 400 }
 .masthead h1 img { display: inline; width: 2rem; margin-right: 0.5rem; vertical-align: middle }
 
-.workshop { display: flex; flex: 1; min-height: 0 }
+.screen, .workshop { display: flex; flex: 1; min-width: 0; min-height: 0; margin: 0; padding: 0 }
 .bench { position: relative; display: flex; flex: 1; flex-direction: column; min-width: 0 }
 
 /* The table */
@@ -38,8 +39,9 @@
   cursor: crosshair;
   touch-action: none;
   user-select: none;
-  outline-offset: -2px;
+  outline: none;
 }
+#stage:focus-visible { outline: 2px solid var(--blade); outline-offset: -2px }
 
 .corner { position: absolute; top: 0.75rem; display: flex; gap: 0.4rem; background: none }
 .corner.left { left: 0.75rem }
@@ -61,6 +63,8 @@
 .draft, .cursor { stroke: var(--blade) }
 .echo { stroke: var(--blade); opacity: 0.5 }
 .pin { fill: white; stroke: var(--blade); stroke-width: 0.8 }
+.hint { fill: #b8431f; font: italic 7.5px var(--font-heading); text-anchor: end }
+.hint path { stroke: var(--blade); stroke-width: 3px; stroke-dasharray: 0 8 }
 .chosen { stroke: var(--blade) }
 .gap { stroke: var(--blade); stroke-width: 2px; stroke-dasharray: 1 5 }
 .refused { stroke: var(--refused); stroke-dasharray: 7 7 }
@@ -115,7 +119,7 @@
   box-shadow: 0 0 0 2px var(--background), 0 0 0 4px var(--foreground);
 }
 
-.inventory { width: 17.5rem; border-left: 1px solid var(--border) }
+.inventory { width: 18.75rem; border-left: 1px solid var(--border) }
 .inventory small { display: block; color: var(--muted-foreground) }
 
 .bar { height: 1.1rem; overflow: hidden; border: 1px solid var(--muted-foreground); border-radius: 3px }
@@ -135,3 +139,42 @@
 .offcuts li:hover { background: var(--muted) }
 .offcuts li > svg { flex: none; width: 2.6rem; height: 2.6rem; padding: 0.3rem; border-radius: 4px }
 .offcuts p { flex: 1 }
+
+.gallery { display: grid; grid-template-columns: 1fr 1fr; gap: 0.6rem }
+.gallery button { display: grid; gap: 0.2rem; font-size: 0.85rem; text-align: center }
+.gallery svg { width: 100%; height: auto; border: 1px solid var(--border); border-radius: var(--radius) }
+.gallery button:hover svg { border-color: var(--foreground) }
+
+/* The cutting guide */
+
+.lectern { flex: 1; min-width: 0; padding: 1rem; overflow-y: auto; background: var(--muted) }
+.lectern > button { display: flex; margin: 0 max(0px, 50% - 36rem) 0.75rem auto }
+
+.guide {
+  display: flex;
+  flex-wrap: wrap;
+  align-items: end;
+  gap: 1rem 2rem;
+  max-width: 72rem;
+  margin: auto;
+  padding: clamp(1rem, 3vw, 2rem);
+  background: white;
+  color: #111;
+  box-shadow: 0 2px 12px rgb(0 0 0 / 0.12);
+}
+.guide > :not(figure) { flex-basis: 100% }
+.guide h2 { margin: 0 0 0.4rem; font: 700 1.7rem var(--font-heading) }
+.guide header p { max-width: 46rem }
+.guide figure { max-width: 100%; margin: 0; break-inside: avoid }
+.guide svg { max-width: 100%; height: auto }
+.guide figcaption { color: #555; text-align: center }
+.guide .finished { flex: 1 1 20rem; max-width: 130mm }
+.guide ol { columns: 20rem; column-gap: 3rem; padding-left: 2rem }
+.guide li { margin: 0; padding: 0.15rem 0; break-inside: avoid }
+.guide li::marker { color: #b8431f; font-weight: 700 }
+
+@media print {
+  .masthead, .lectern > button, .panel, .corner, .coach, .hint { display: none }
+  .app:has(.guide), .screen:has(.guide) { display: block; height: auto }
+  .lectern, .guide { padding: 0; overflow: visible; background: none; box-shadow: none }
+}

@@ -1,25 +1,66 @@
+import icons { Icon }
+import widgets/tabs
 import widgets/tooltips { Tooltips }
 
 import ./coach { Coach }
 import ./commands
+import ./guide { Guide }
 import ./inventory { Inventory }
 import ./stage { Stage }
+import ./studio
 import ./toolbox { TableButtons, Toolbox }
+
+table Screen | label: Str {
+  design     | "Design"
+  guide      | "Cutting guide"
+}
+
+var screen = Screen.design
+
+fn show(chosen: Screen) {
+  commands.run(:drop)
+  @screen = chosen
+}
 
 view Page() {
   <div class="app" on.keydown={commands.hear(event)}>
     <header class="masthead">
       <h1><img src="/icon.svg" alt=""/>"Offcuts " <em>"Flipped Outward"</em></h1>
+      <tabs.Tabs
+        id="screens"
+        aria-label="Views"
+        items={Screen.all}
+        selected={@screen}
+        on.select={show(value)}
+      >
+        view label(choice) { {choice.label} }
+      </tabs.Tabs>
     </header>
-    <main class="workshop">
-      <Toolbox/>
-      <section class="bench" aria-label="Design">
-        <Stage/>
-        <TableButtons/>
-        <Coach/>
-      </section>
-      <Inventory/>
-    </main>
+    <tabs.Panel id="screens" class="screen">
+      match @screen {
+        :design => <Workshop/>
+        :guide => <Lectern/>
+      }
+    </tabs.Panel>
     <Tooltips/>
   </div>
+}
+
+view Workshop() {
+  <main class="workshop">
+    <Toolbox/>
+    <div class="bench">
+      <Stage/>
+      <TableButtons/>
+      <Coach/>
+    </div>
+    <Inventory/>
+  </main>
+}
+
+view Lectern() {
+  <main class="lectern">
+    <button on.click={Window.print()}><Icon name={icons.printer}/>"Print"</button>
+    <Guide sheet={studio.sheet}/>
+  </main>
 }

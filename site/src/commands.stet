@@ -2,9 +2,19 @@
 import widgets/shortcuts { Command }
 
 import ./hand { Tool }
+import ./paper/examples { Example }
 import ./studio
 
-pub type Action = choose(Tool) | unpin | drop | undo | redo | new_sheet | remove(Int) | replay
+pub type Action =
+  | choose(Tool)
+  | unpin
+  | drop
+  | undo
+  | redo
+  | new_sheet
+  | remove(Int)
+  | replay
+  | show(Example)
 
 pub const all: List<Command<Action>> = [
   Command { id: Action.choose(:freehand), label: "Cut freehand", keys: "f" },
@@ -24,7 +34,7 @@ pub fn hear(event: KeyEvent) {
 
 pub fn run(action: Action) {
   // A half-made line would make no sense on a sheet that has changed under it.
-  if action is :redo | :new_sheet | :remove(_) | :replay { hand.drop() }
+  if action is :redo | :new_sheet | :remove(_) | :replay | :show(_) { hand.drop() }
 
   match action {
     :choose(tool) => hand.choose(tool)
@@ -35,5 +45,6 @@ pub fn run(action: Action) {
     :new_sheet => studio.start_over()
     :remove(number) => studio.remove(number)
     :replay => studio.replay()
+    :show(example) => studio.open(example.name, example.pattern.cut_out())
   }
 }

@@ -22,7 +22,8 @@ test "a curve is smooth, and passes through its pins" {
   tab = blank_sheet()
   tab.click("Curve")
   click_at(tab, [(0, 30), (40, 60), (0, 90)])
-  expect piece_bounds(tab, 1) == [-40, 30, 0, 90]
+  expect piece_bounds(tab, 1) == [-40, 29, 0, 91]
+  expect [(0, 30), (0, 90)].all(end => piece_corners(tab, 1).has(end))
   expect corners_of(tab, "#stage [data-piece='1']").size > 15
 }
 

@@ -4,7 +4,9 @@ import ./hand
 import ./inventory
 import ./motion
 import ./paper/aim { grid_mm }
+import ./paper/examples
 import ./paper/layout { Piece, center }
+import ./paper/pattern { pattern_of }
 import ./paper/plane { Line, Spot }
 import ./paper/scissors { Miss }
 import ./studio
@@ -14,6 +16,8 @@ live shown = if motion.swing is some(swing) { swing.shown() } else { studio.piec
 
 // The view leaves room for most flaps, and draws back for one that reaches further.
 live extent = max(135.0, layout.extent(@shown) + 10.0)
+
+live is_untouched = studio.sheet.cuts.is_empty() or pattern_of(studio.sheet) == examples.starter
 
 // The square view is centered in the element, and fills its shorter side.
 fn spot_at(event: PointerEvent) -> Spot {
@@ -65,6 +69,7 @@ pub view Stage() {
       <Overlaps pieces={studio.pieces} collisions={studio.collisions}/>
     }
     if hand.tool != :freehand and hand.uses_grid { <Grid/> }
+    if @is_untouched and hand.tool == :freehand { <Hint/> }
     if inventory.pointed_at is some(number) and @shown.get(number) is some(piece) {
       <path class="line gap" d={closed_path(piece.home)}/>
       <path class="line chosen" d={closed_path(piece.corners)}/>
@@ -74,6 +79,17 @@ pub view Stage() {
     if not hand.marks.is_empty() { <Draft/> }
     if hand.tool != :freehand { <Pins/> }
   </svg>
+}
+
+view Hint() {
+  start = examples.first_cut[examples.first_cut.size - 1]
+
+  <g class="hint">
+    <path class="line" d={open_path(examples.first_cut)}/>
+    <circle cx={start.x} cy={start.y} r="2"/>
+    <text x={start.x - 5.0} y={start.y - 1.5}>"Drag along"</text>
+    <text x={start.x - 5.0} y={start.y + 6.5}>"the dots"</text>
+  </g>
 }
 
 view Grid() {

@@ -5,8 +5,9 @@ import extra/undo { History }
 import ./motion
 import ./paper/aim { possible_hinges }
 import ./paper/collisions { collisions_among }
+import ./paper/examples
 import ./paper/layout { lay_out }
-import ./paper/pattern { Pattern, pattern_of, without_cut }
+import ./paper/pattern { pattern_of, without_cut }
 import ./paper/plane { Spot }
 import ./paper/refusal { Refusal }
 import ./paper/scissors { Miss }
@@ -18,7 +19,7 @@ import ./stock { Stock }
 pub type Notice = quiet | done(title: Text, detail: Text) | refused(miss: Miss, stroke: List<Spot>)
 
 live saved_pattern =
-  storage.slot("pattern", Pattern { cuts: [] }, on.outside_change: follow_other_tab())
+  storage.slot("pattern", examples.starter, on.outside_change: follow_other_tab())
 
 live saved_stock = storage.slot("stock", Stock.ink)
 
@@ -72,6 +73,12 @@ pub fn clear_notice() { @notice = :quiet }
 pub fn choose_stock(chosen: Stock) { @saved_stock.set(chosen) }
 
 pub fn start_over() { change_to(Sheet()) }
+
+pub fn open(name: Str, opened: Sheet) {
+  change_to(opened)
+  motion.play(@sheet, 1)
+  @notice = :done("This is {name}.", "Carry on cutting it, or press Replay to see how it was made.")
+}
 
 pub fn remove(number: Int) {
   count = @sheet.cuts.size

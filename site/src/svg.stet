@@ -1,6 +1,6 @@
 // The text of SVG attributes. Every drawing is measured in millimeters.
 import ./paper/layout { center }
-import ./paper/plane { Line, Spot }
+import ./paper/plane { Bounds, Line, Spot, bounds_of }
 
 pub fn open_path(spots: [Spot]) -> Text {
   if spots.is_empty() { return "" }
@@ -18,12 +18,7 @@ pub fn view_box(extent: F64) -> Text {
 
 // A box that just holds the corners.
 pub fn view_box_round(corners: [Spot]) -> Text {
-  var low = corners[0], high = corners[0]
-  for corner in corners {
-    low = Spot(min(low.x, corner.x), min(low.y, corner.y))
-    high = Spot(max(high.x, corner.x), max(high.y, corner.y))
-  }
-
+  Bounds { low, high } = bounds_of(corners)
   [low.x, low.y, high.x - low.x, high.y - low.y].map(number).join(" ")
 }
 

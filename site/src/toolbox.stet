@@ -2,6 +2,7 @@
 import icons { Icon }
 
 import ./commands
+import ./gallery { Gallery }
 import ./hand { Tool }
 import ./paper/symmetry { Repeat }
 import ./stock { Stock }
@@ -12,6 +13,7 @@ pub view Toolbox() {
     <Tools/>
     <Repeats/>
     <Papers/>
+    <Gallery/>
   </aside>
 }
 

@@ -60,3 +60,26 @@ pub fn sides_of(corners: [Spot]) -> List<Line> {
 pub fn surrounds(sides: [Line], spot: Spot) -> Bool {
   sides.count(line => line.x_at(spot.y) is some(x) and x > spot.x) % 2 == 1
 }
+
+// How far the spot is inside the outline. It's negative outside.
+pub fn depth_in(sides: [Line], spot: Spot) -> F64 {
+  var gap = F64.infinity()
+  for line in sides { gap = min(gap, line.distance(spot)) }
+  if surrounds(sides, spot) { gap } else { -gap }
+}
+
+pub data Bounds { low: Spot, high: Spot }
+
+pub fn bounds_of(corners: [Spot]) -> Bounds {
+  var low = corners[0], high = corners[0]
+  for corner in corners {
+    low = Spot(min(low.x, corner.x), min(low.y, corner.y))
+    high = Spot(max(high.x, corner.x), max(high.y, corner.y))
+  }
+
+  Bounds { low, high }
+}
+
+pub fn Bounds.has(self, spot: Spot) -> Bool {
+  @low.x <= spot.x <= @high.x and @low.y <= spot.y <= @high.y
+}

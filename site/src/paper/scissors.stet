@@ -3,7 +3,7 @@
 // or stops just short. This file only proposes a path, and Sheet.cut decides.
 import ./grid { Edge, Point, side, units_per_mm }
 import ./layout { Piece, lay_out }
-import ./plane { Line, Spot, line_of, sides_of, spot_of, surrounds }
+import ./plane { Line, Spot, bounds_of, depth_in, line_of, sides_of, spot_of, surrounds }
 import ./refusal { Refusal }
 import ./sheet { Sheet }
 import ./strokes { sampled, simplified }
@@ -57,18 +57,13 @@ fn propose(sheet: Sheet, stroke: [Spot]) -> List<Point> fails Miss {
 fn follow(pieces: [Piece], stroke: [Spot]) -> (Piece, List<Sample>) {
   spots = sampled(stroke)
   piece = pieces.max_by(piece => {
-    sides = sides_of(piece.corners)
-    (spots.count(spot => surrounds(sides, spot)), piece.number)
+    (bounds, sides) = (bounds_of(piece.corners), sides_of(piece.corners))
+    (spots.count(spot => bounds.has(spot) and surrounds(sides, spot)), piece.number)
   }) else panic("a sheet has at least one piece")
 
   sides = sides_of(piece.home)
-  (piece, spots.map(spot => sample_at(sides, piece.to_home(spot))))
-}
-
-fn sample_at(sides: [Line], home: Spot) -> Sample {
-  var gap = F64.infinity()
-  for line in sides { gap = min(gap, line.distance(home)) }
-  Sample { home, depth: if surrounds(sides, home) { gap } else { -gap } }
+  homes = spots.map(spot => piece.to_home(spot))
+  (piece, homes.map(home => Sample { home, depth: depth_in(sides, home) }))
 }
 
 fn Sample.is_on_paper(self) -> Bool { @depth > grain_mm }

@@ -63,10 +63,20 @@ pub fn curve_through(pins: [Spot]) -> List<Spot> {
   curve
 }
 
-// The curve passes a pin halfway between the directions in and out. Its ends are left free.
+// The curve passes a pin halfway between the directions in and out.
 fn heading(pins: [Spot], at: Int) -> Spot {
-  if at == 0 or at == pins.size - 1 { return Spot(0.0, 0.0) }
+  if pins.size == 2 { return unit(pins[1] - pins[0]) }
+  if at == 0 { return matching(heading(pins, 1), pins[1] - pins[0]) }
+  if at == pins.size - 1 {
+    return matching(heading(pins, at - 1), pins[at] - pins[at - 1])
+  }
+
   unit(unit(pins[at] - pins[at - 1]) + unit(pins[at + 1] - pins[at]))
+}
+
+// The first and last spans bend as much at one end as at the other, like an arc of a circle.
+fn matching(other_end: Spot, span: Spot) -> Spot {
+  Line { from: Spot(0.0, 0.0), to: span }.mirror(other_end)
 }
 
 fn unit(direction: Spot) -> Spot {

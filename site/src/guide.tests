@@ -1,0 +1,44 @@
+import test_tabs { css }
+
+import ./gestures { blank_sheet, bounds_of, click_at, tab_with }
+import ./paper/samples { notch, path }
+
+with test_tabs
+
+const sideways = path([(40, 20), (10, 20), (10, 40), (40, 40)])
+
+test "the guide numbers each cut where it's made, and each piece where it lands" {
+  tab = tab_with([notch(40, 60, 60), notch(45, 55, 10), sideways])
+  tab.click("Cutting guide")
+  expect tab.texts(css(".guide li")) == [
+    "Cut from the top edge. Flip it over the top edge.",
+    "Cut from the top edge. Leave it in place.",
+    "Cut from an edge of cut 1. Flip it over an edge of cut 1. Piece 3 collides with the square.",
+  ]
+  expect tab.texts(css(".template text")) == ["1", "2", "3"]
+  expect bounds_of(tab, ".cut:nth-child(3)") == [10, 20, 40, 40]
+  expect tab.attribute(css(".template text", text: "3"), "x") == "10"
+  expect tab.attribute(css(".template text", text: "1"), "y") == "60"
+  expect tab.count(css(".fold")) == 2 and bounds_of(tab, ".fold:last-child") == [40, 20, 40, 40]
+  expect bounds_of(tab, ".finished [data-piece='3']") == [40, 20, 70, 40]
+  expect tab.attribute(css(".finished text", text: "1"), "y")?.starts_with("-") == true
+  expect tab.is_visible("It fits on a light sheet 27 cm square.")
+}
+
+test "the printed square is 15 cm wide" {
+  tab = tab_with([notch(40, 60, 60)])
+  tab.click("Cutting guide")
+  tab.set_printing(true)
+  expect (tab.bounding_box(css(".template rect")).width / 96.0 * 25.4).is_near(150.0, 0.3)
+  expect not tab.is_visible("Design")
+}
+
+test "a whole sheet's guide says so, and opening it drops a half-made line" {
+  tab = blank_sheet()
+  tab.click("Straight")
+  click_at(tab, [(30, 0), (50, 40)])
+  tab.click("Cutting guide")
+  expect tab.has_text(css(".guide"), "There are no cuts yet.")
+  tab.click("Design")
+  expect tab.count(css(".pin")) == 0
+}

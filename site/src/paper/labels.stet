@@ -1,0 +1,50 @@
+// Where the numbers and the hinge marks go on the cutting guide.
+import ./grid { Edge }
+import ./plane { Spot, depth_in, sides_of, spot_of }
+import ./sheet { Sheet }
+import ./strokes { sampled }
+
+// Two numbers that are this many millimeters apart don't crowd each other.
+const elbow_room = 8.0
+
+// A spot on each cut's line, as near to its middle as the earlier numbers allow.
+pub fn on_cuts(sheet: Sheet) -> List<Spot> {
+  var placed = List<Spot>()
+  for cut in sheet.cuts {
+    line = sampled(cut.path.map(spot_of))
+    best = List
+      .filled_by(line.size, at => at)
+      .max_by(at => { (room_at(line[at], placed), -(2 * at + 1 - line.size).abs()) })
+    placed.push(line[best else panic("a cut has points")])
+  }
+
+  placed
+}
+
+fn room_at(spot: Spot, placed: [Spot]) -> F64 {
+  var room = elbow_room
+  for other in placed { room = min(room, other.distance(spot)) }
+  room
+}
+
+// A spot that's well inside the outline, even if that's a thin band round an empty middle.
+pub fn inside(corners: [Spot]) -> Spot {
+  sides = sides_of(corners)
+  var tries = List<Spot>()
+  for at in 0..sides.size by sides.size / 40 + 1 {
+    // A flipped piece has its paper on the other side of each edge.
+    for depth in [0.5, 2.0, 5.0, 10.0, -0.5, -2.0, -5.0, -10.0] {
+      tries.push(sides[at].middle() + sides[at].inward() * depth)
+    }
+  }
+
+  tries.max_by(spot => depth_in(sides, spot)) else panic("an outline has edges")
+}
+
+// The hinges of nested bands lie along one another, so only the outermost is marked.
+pub fn outer_hinges(sheet: Sheet) -> List<Edge> {
+  hinges = sheet.cuts.map(cut => cut.hinge)
+  hinges.filter(
+    inner => not hinges.any(it => it != inner and it.has(inner.from) and it.has(inner.to))
+  )
+}

@@ -1,0 +1,17 @@
+import ./layout { lay_out }
+import ./plane { surrounds }
+import ./samples { notch, sheet_with }
+
+const thin_bands = [notch(30, 120, 60), notch(32, 118, 58), notch(34, 116, 56)]
+
+test "the numbers of close bands stay on their own lines, and clear of each other" {
+  [a, b, c] = on_cuts(sheet_with(thin_bands)) else panic("there are three cuts")
+  expect a == Spot(75.0, 60.0) and b.y == 58.0 and c.y == 56.0
+  expect a.distance(b) >= 8.0 and a.distance(c) >= 8.0 and b.distance(c) >= 8.0
+}
+
+test "a thin band's number is on the band" {
+  for piece in lay_out(sheet_with(thin_bands)) {
+    expect surrounds(sides_of(piece.corners), inside(piece.corners))
+  }
+}
