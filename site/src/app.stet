@@ -1,9 +1,11 @@
 import icons { Icon }
 import widgets/tabs
+import widgets/toasts { ToastList }
 import widgets/tooltips { Tooltips }
 
 import ./coach { Coach }
 import ./commands
+import ./filing { FileButtons }
 import ./guide { Guide }
 import ./inventory { Inventory }
 import ./stage { Stage }
@@ -35,6 +37,7 @@ view Page() {
       >
         view label(choice) { {choice.label} }
       </tabs.Tabs>
+      <div class="row end"><FileButtons/></div>
     </header>
     <tabs.Panel id="screens" class="screen">
       match @screen {
@@ -42,6 +45,7 @@ view Page() {
         :guide => <Lectern/>
       }
     </tabs.Panel>
+    <ToastList/>
     <Tooltips/>
   </div>
 }

@@ -1,4 +1,4 @@
-// Parts of drawings. They have no state, so the saved files use them as well as the page.
+// Parts of drawings that the table, the examples and the guide share.
 import ./paper/collisions { Collision }
 import ./paper/layout { Piece }
 import ./svg { closed_path }

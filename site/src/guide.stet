@@ -1,4 +1,4 @@
-// The numbered cutting guide. The page and the saved file both draw this one view.
+// The numbered cutting guide. It's shown, printed and saved from this one view.
 import ./drawings { Overlaps, Pieces }
 import ./paper/collisions { Collision, collisions_among }
 import ./paper/grid { side_mm }

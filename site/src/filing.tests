@@ -1,0 +1,47 @@
+import test_tabs { css, wait }
+
+import ./gestures { headline, piece_bounds, piece_count, tab_with }
+import ./paper/samples { notch }
+
+with test_tabs
+
+test "a saved design shows each piece where it lies, and opens again" {
+  tab = tab_with([notch(30, 120, 60), notch(45, 105, 30)])
+  tab.click("Pine")
+  tab.click("Save design")
+  text = tab.downloads()[0].text()
+  expect text.starts_with(`<svg xmlns="http://www.w3.org/2000/svg" width="310mm"`)
+  expect text.split_text("<path").list().size == 1 + 3
+  expect text.contains("120,-60 30,-60") and text.contains("105,30 45,30")
+
+  tab.click("New sheet")
+  tab.click("Ink")
+  tab.add_file("mine.svg", "image/svg+xml", text.bytes)
+  tab.type(css("input[type=file]"), "mine.svg")
+  wait(1s)
+  expect headline(tab) == "This is mine.svg."
+  expect piece_count(tab) == 3 and piece_bounds(tab, 2) == [45, 0, 105, 30]
+  expect tab.attribute(css("#stage .paper"), "fill") == "#143b30"
+}
+
+test "a saved guide has the numbered template and the steps" {
+  tab = tab_with([notch(30, 120, 60), notch(45, 105, 30)])
+  tab.click("Save guide")
+  wait(1s)
+  text = tab.downloads()[0].text()
+  expect text.contains(`d="M45,0 45,30 105,30 105,0"`) and text.contains(">2</text>")
+  expect text.contains("<li>Cut from the top edge. Leave it in place.</li>")
+}
+
+test "a file that isn't a whole design is refused, and the sheet stays as it was" {
+  text = each(
+    "<svg></svg>",
+    `<svg><metadata>ink {"cuts":[[[0,0],[5`,
+    `<svg><metadata>ink {"cuts":[[[0,900000],[800000,800000],[900000,0]]]}</metadata></svg>`,
+  )
+  tab = tab_with([notch(30, 120, 60)])
+  tab.add_file("odd.svg", "image/svg+xml", text.bytes)
+  tab.type(css("input[type=file]"), "odd.svg")
+  expect tab.has_text(css(".toasts"), "odd.svg isn't a design that was saved here")
+  expect piece_count(tab) == 2
+}
