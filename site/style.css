@@ -30,6 +30,8 @@
 .screen, .workshop { display: flex; flex: 1; min-width: 0; min-height: 0; margin: 0; padding: 0 }
 .bench { position: relative; display: flex; flex: 1; flex-direction: column; min-width: 0 }
 
+.help ol { padding-left: 1.3rem }
+
 /* The table */
 
 #stage {
@@ -172,6 +174,27 @@
 .guide ol { columns: 20rem; column-gap: 3rem; padding-left: 2rem }
 .guide li { margin: 0; padding: 0.15rem 0; break-inside: avoid }
 .guide li::marker { color: #b8431f; font-weight: 700 }
+
+/* Smaller screens, and paper */
+
+/* The table comes first, and the panels follow it. */
+@media screen and (max-width: 66rem) {
+  .app { height: auto; min-height: 100dvh }
+  .workshop { flex-wrap: wrap; align-content: start }
+  .bench { flex-basis: 100%; order: -1 }
+  #stage { flex: none; height: min(100vw + 4rem, 100svh - 9rem); min-height: 16rem }
+  .coach { border-bottom: 1px solid var(--border) }
+  .panel { flex: 1 1 18rem; border: none }
+  .gallery { grid-template-columns: repeat(4, 1fr) }
+}
+
+@media screen and (max-width: 40rem) {
+  .masthead { gap: 0.2rem 1rem; padding: 0.5rem }
+  .masthead h1 { font-size: 1.25rem }
+  .masthead > .row { --gap: 0.25rem; flex: 1 1 100%; justify-content: space-between }
+  .masthead > .row > button { padding-inline: 0.5rem; font-size: 0.85rem }
+  .coach { height: 6.5rem; padding: 0 0.8rem; font-size: 0.9rem }
+}
 
 @media print {
   .masthead, .lectern > button, .panel, .corner, .coach, .hint { display: none }

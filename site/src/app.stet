@@ -7,6 +7,7 @@ import ./coach { Coach }
 import ./commands
 import ./filing { FileButtons }
 import ./guide { Guide }
+import ./help { Help }
 import ./inventory { Inventory }
 import ./stage { Stage }
 import ./studio
@@ -37,7 +38,7 @@ view Page() {
       >
         view label(choice) { {choice.label} }
       </tabs.Tabs>
-      <div class="row end"><FileButtons/></div>
+      <div class="row end"><Help/><FileButtons/></div>
     </header>
     <tabs.Panel id="screens" class="screen">
       match @screen {

@@ -1,4 +1,4 @@
-import test_tabs { css, wait }
+import test_tabs { css, open_tab, wait }
 
 import ./gestures {
   begin_drag, blank_sheet, bounds_of, drag, headline, piece_bounds, piece_count, point,
@@ -96,4 +96,28 @@ test "a flap that lands on other paper is named, and striped where it overlaps" 
   expect bounds_of(tab, ".overlap") == [50, 20, 85, 45]
   expect tab.attribute(css(".overlap"), "clip-path") == "url(#under-0)"
   expect bounds_of(tab, "#under-0 path") == [0, 0, 150, 150]
+}
+
+test "the help opens, lists the shortcuts and closes" {
+  tab = blank_sheet()
+  tab.click("How it works")
+  expect tab.is_visible("Cut a curve")
+  tab.click("Close")
+  expect not tab.is_visible("Cut a curve")
+  tab.press("c")
+  expect tab.attribute("Curve", "aria-pressed") == "true"
+}
+
+test "both screens fit a phone" {
+  tab = open_tab("/")
+  tab.resize(360, 740)
+  expect not tab.overflows_horizontally(css("html"))
+  tab.click("Cutting guide")
+  expect not tab.overflows_horizontally(css("html"))
+  expect not tab.overflows_horizontally(css(".lectern"))
+}
+
+test "pressing things at random breaks nothing" {
+  set_time_limit(120s)
+  open_tab("/").run_random_steps(60)
 }
