@@ -46,9 +46,8 @@ fn propose(sheet: Sheet, stroke: [Spot]) -> List<Point> fails Miss {
   (piece, samples) = follow(lay_out(sheet), stroke)
   (first, last) = passage(samples)
   (start, end) = (shore(samples, first, first - 1), shore(samples, last, last + 1))
-  outline = sheet.pieces[piece.number]
   (from, to) = hinge_between(straight_edges(sheet, piece.number), start, end)
-    else fail why_no_hinge(piece, outline, start, end)
+    else fail why_no_hinge(sheet, piece, start, end)
   if from == to { fail Miss { reason: :too_small } }
   exact_path(from, samples[first..last + 1].map(sample => sample.home), to)
 }
@@ -141,24 +140,27 @@ fn point_on(edge: Edge, spot: Spot) -> Point {
   Point { x: edge.from.x + across / steps * step, y: edge.from.y + down / steps * step }
 }
 
-fn why_no_hinge(piece: Piece, outline: [Edge], start: Spot, end: Spot) -> Miss {
-  (first, second) = (nearest_side(outline, start), nearest_side(outline, end))
-  match (first.distance(start) <= reach, second.distance(end) <= reach) {
-    (false, false) => Miss { reason: :island }
-    (false, true) => Miss { reason: :starts_inside, edges: [piece.line_to_table(second)] }
-    (true, false) => Miss { reason: :ends_inside, edges: [piece.line_to_table(first)] }
-    (true, true) => {
-      is_curved = min(first.length(), second.length()) < F64(shortest_straight / units_per_mm)
-      Miss {
-        reason: if is_curved { :curved_edge } else { :two_edges },
-        edges: [piece.line_to_table(first), piece.line_to_table(second)],
-      }
+fn why_no_hinge(sheet: Sheet, piece: Piece, start: Spot, end: Spot) -> Miss {
+  outline = sheet.pieces[piece.number]
+  (first, second) = (edge_in_reach(outline, start), edge_in_reach(outline, end))
+  straight = straight_edges(sheet, piece.number)
+  reason: Refusal = match (first, second) {
+    (none, none) => :island
+    (none, some(_)) => :starts_inside
+    (some(_), none) => :ends_inside
+    (some(a), some(b)) => if straight.has(a) and straight.has(b) {
+      :two_edges
+    } else {
+      :curved_edge
     }
   }
+
+  reached = [first, second].filter_map(edge => edge)
+  Miss { reason, edges: reached.map(edge => piece.line_to_table(line_of(edge))) }
 }
 
-fn nearest_side(outline: [Edge], spot: Spot) -> Line {
-  outline.map(line_of).min_by(line => line.distance(spot)) else panic("an outline has edges")
+fn edge_in_reach(outline: [Edge], spot: Spot) -> Edge? {
+  landings(outline, spot).min_by(landing => landing.gap)?.edge
 }
 
 // An end that's off the grain gets a short edge of its own, so that the long ones stay on it.

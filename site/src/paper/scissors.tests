@@ -63,6 +63,11 @@ test "a curved edge is no hinge" {
   expect reason_for(arch, [(60, 20), (75, 70), (90, 20)]) == :curved_edge
 }
 
+test "the short stretch of a side that's left between two gaps isn't called curved" {
+  sheet = sheet_with([notch(20, 40, 10), notch(45, 60, 10)])
+  expect reason_for(sheet, [(42, -5), (42, 30), (-5, 30)]) == :two_edges
+}
+
 test "a cut between two edges of a flap points at both, where they lie" {
   var sheet = sheet_with([notch(40, 100, 30)])
   cut_along(edit sheet, spots([(30, -10), (70, -40)])) catch miss {
