@@ -171,7 +171,7 @@
 .guide svg { max-width: 100%; height: auto }
 .guide figcaption { color: #555; text-align: center }
 .guide .finished { flex: 1 1 20rem; max-width: 130mm }
-.guide ol { columns: 20rem; column-gap: 3rem; padding-left: 2rem }
+.guide ol { columns: 24rem; column-gap: 3rem; padding-left: 2rem }
 .guide li { margin: 0; padding: 0.15rem 0; break-inside: avoid }
 .guide li::marker { color: #b8431f; font-weight: 700 }
 

@@ -90,7 +90,7 @@ view Finished(pieces: [Piece], overlaps: [Collision]) {
     <Pieces pieces={pieces} color="#2b292e"/>
     <Overlaps pieces={pieces} collisions={overlaps}/>
     for piece in pieces[1..] {
-      <Number number={piece.number} spot={labels.inside(piece.corners)} radius={4.2}/>
+      <Number number={piece.number} spot={labels.inside(piece.corners)} radius={5.0}/>
     }
   </svg>
 }

@@ -1,24 +1,32 @@
 // Where the numbers and the hinge marks go on the cutting guide.
 import ./grid { Edge }
-import ./plane { Spot, depth_in, sides_of, spot_of }
+import ./plane { Line, Spot, depth_in, sides_of, spot_of }
 import ./sheet { Sheet }
 import ./strokes { sampled }
 
 // Two numbers that are this many millimeters apart don't crowd each other.
 const elbow_room = 8.0
 
-// A spot on each cut's line, as near to its middle as the earlier numbers allow.
+// A spot on each cut's line, as near to its middle as the earlier numbers and its corners allow.
 pub fn on_cuts(sheet: Sheet) -> List<Spot> {
   var placed = List<Spot>()
   for cut in sheet.cuts {
     line = sampled(cut.path.map(spot_of))
-    best = List
-      .filled_by(line.size, at => at)
-      .max_by(at => { (room_at(line[at], placed), -(2 * at + 1 - line.size).abs()) })
+    best = List.filled_by(line.size, at => at).max_by(at => {
+      (room_at(line[at], placed), is_plain_at(line, at), -(2 * at + 1 - line.size).abs())
+    })
+
     placed.push(line[best else panic("a cut has points")])
   }
 
   placed
+}
+
+// A number hides the line under it, which does no harm where that runs nearly straight.
+fn is_plain_at(line: [Spot], at: Int) -> Bool {
+  if at < 10 or at + 10 >= line.size { return false }
+  chord = Line { from: line[at - 10], to: line[at + 10] }
+  line[at - 10..at + 10].all(spot => chord.distance(spot) < 1.5)
 }
 
 fn room_at(spot: Spot, placed: [Spot]) -> F64 {

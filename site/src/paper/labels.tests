@@ -1,6 +1,6 @@
 import ./layout { lay_out }
 import ./plane { surrounds }
-import ./samples { notch, sheet_with }
+import ./samples { notch, path, sheet_with }
 
 const thin_bands = [notch(30, 120, 60), notch(32, 118, 58), notch(34, 116, 56)]
 
@@ -14,4 +14,9 @@ test "a thin band's number is on the band" {
   for piece in lay_out(sheet_with(thin_bands)) {
     expect surrounds(sides_of(piece.corners), inside(piece.corners))
   }
+}
+
+test "a number doesn't hide the tip of a point" {
+  peak = sheet_with([path([(40, 0), (70, 40), (100, 0)])])
+  expect on_cuts(peak)[0].distance(Spot(70.0, 40.0)) > 6.0
 }
