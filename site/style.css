@@ -25,7 +25,7 @@
 .masthead h1 { margin: 0; font-size: 1.4rem; white-space: nowrap }
 .masthead [role="tablist"] { margin: 0; border: none; box-shadow: none }
 .masthead h1 em { font-weight: 400 }
-.masthead h1 img { display: inline; width: 2rem; margin-right: 0.5rem; vertical-align: middle }
+.masthead h1 img { display: inline; width: 2rem; margin-right: 0.5rem; vertical-align: -0.55rem }
 
 .screen, .workshop { display: flex; flex: 1; min-width: 0; min-height: 0; margin: 0; padding: 0 }
 .bench { position: relative; display: flex; flex: 1; flex-direction: column; min-width: 0 }
@@ -193,6 +193,7 @@
   .masthead h1 { font-size: 1.25rem }
   .masthead > .row { --gap: 0.25rem; flex: 1 1 100%; justify-content: space-between }
   .masthead > .row > button { padding-inline: 0.5rem; font-size: 0.85rem }
+  .hint { font-size: 10px }
   .coach { height: 6.5rem; padding: 0 0.8rem; font-size: 0.9rem }
 }
 

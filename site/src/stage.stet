@@ -74,7 +74,9 @@ pub view Stage() {
       <path class="line gap" d={closed_path(piece.home)}/>
       <path class="line chosen" d={closed_path(piece.corners)}/>
     }
-    if hand.hinge is some(hinge) { <Preview hinge={hinge} stroke={hand.stroke}/> }
+    if motion.swing is none and hand.hinge is some(hinge) {
+      <Preview hinge={hinge} stroke={hand.stroke}/>
+    }
     if studio.notice is :refused(miss, stroke) { <RefusedLine miss={miss} stroke={stroke}/> }
     if not hand.marks.is_empty() { <Draft/> }
     if hand.tool != :freehand { <Pins/> }

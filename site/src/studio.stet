@@ -77,7 +77,8 @@ pub fn start_over() { change_to(Sheet()) }
 pub fn open(name: Str, opened: Sheet) {
   change_to(opened)
   motion.play(@sheet, 1)
-  @notice = :done("This is {name}.", "Carry on cutting it, or press Replay to see how it was made.")
+  @notice =
+    :done("This is {name}.", "Replay shows how it was made, and Undo brings back what you had.")
 }
 
 pub fn remove(number: Int) {
