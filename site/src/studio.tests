@@ -1,6 +1,9 @@
 import test_tabs { css, open_tab, wait }
 
-import ./gestures { begin_drag, blank_sheet, click_at, drag, piece_bounds, piece_count }
+import ./gestures {
+  begin_drag, blank_sheet, click_at, drag, headline, piece_bounds, piece_count, tab_with,
+}
+import ./paper/grid { Point, side }
 
 with test_tabs
 
@@ -67,4 +70,23 @@ test "cutting goes on when the browser can't save" {
   tab.set_storage_full(true)
   drag(tab, top_notch)
   expect piece_count(tab) == 2
+}
+
+// Nested bands with wobbly bottoms, which have as many points as long freehand cuts.
+fn wobbly_band(number: Int) -> List<Point> {
+  (left, depth) = (10_000 * (number + 1), 2_000_000 - 15_000 * number)
+  step = (side - 2 * left) / 100
+  bottom = List.filled_by(101, i => Point { x: left + i * step, y: depth + i % 2 * 5000 })
+  [Point { x: left, y: 0 }] + bottom + [Point { x: side - left, y: 0 }]
+}
+
+test "the page takes a 99th cut, and explains why it won't take another" {
+  set_time_limit(120s)
+  tab = tab_with(List.filled_by(98, number => wobbly_band(number)))
+  drag(tab, [(30, 159), (40, 130), (50, 159)])
+  expect headline(tab) == "Piece 99 flipped over the bottom edge."
+  drag(tab, [(70, 159), (80, 130), (90, 159)])
+  expect headline(tab) == "This sheet has all the cuts it can hold."
+  tab.reload()
+  expect piece_count(tab) == 100
 }

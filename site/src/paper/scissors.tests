@@ -118,3 +118,19 @@ test "after a long session of cutting, every scrap is in exactly one piece" {
     }
   }
 }
+
+test "a shaky hand can still cut nested bands" {
+  var rng = random.new(each(1, 2, 3, 4, 5, 6, 7, 8)), sheet = Sheet()
+  for radius in [50.0, -38.0, 26.0, -14.0] {
+    (first, last) = (rng.float() * 0.1 - 0.05, 3.09 + rng.float() * 0.1)
+    var trail = List<Spot>()
+    for step in 0..=40 {
+      angle = first + (last - first) * F64(step) / 40.0
+      trail.push(Spot(75.0 + rng.float(), rng.float()) + Spot(angle.cos(), angle.sin()) * radius)
+    }
+
+    cut_along(edit sheet, steadied(trail))
+  }
+
+  expect lay_out(sheet).map(piece => piece.is_in_place()) == [true, false, true, false, true]
+}
