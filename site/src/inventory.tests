@@ -1,6 +1,8 @@
 import test_tabs { css, wait }
 
-import ./gestures { blank_sheet, bounds_of, headline, piece_bounds, piece_count, tab_with }
+import ./gestures {
+  begin_drag, blank_sheet, bounds_of, headline, piece_bounds, piece_count, tab_with,
+}
 import ./paper/samples { notch, path }
 
 with test_tabs
@@ -36,6 +38,7 @@ test "pointing at a row outlines its piece, and the gap that it left" {
   tab = tab_with([notch(10, 20, 10), notch(30, 120, 60)])
   tab.hover(css(".offcuts strong", text: "Piece 2"))
   expect bounds_of(tab, ".chosen") == [30, -60, 120, 0]
+  expect bounds_of(tab, ".offcuts li:last-child > svg path") == [30, -60, 120, 0]
   expect bounds_of(tab, ".gap") == [30, 0, 120, 60]
 }
 
@@ -55,5 +58,13 @@ test "a replay makes the cuts again one at a time" {
   wait(100ms)
   expect piece_count(tab) == 2
   wait(3s)
+  expect piece_count(tab) == 4 and tab.count(css(".door")) == 0
+}
+
+test "starting a line ends a replay, so the line is drawn on the real sheet" {
+  tab = tab_with([notch(30, 120, 60), notch(45, 105, 30), on_edge])
+  tab.click("Replay")
+  wait(100ms)
+  begin_drag(tab, [(-9, 100)])
   expect piece_count(tab) == 4 and tab.count(css(".door")) == 0
 }
