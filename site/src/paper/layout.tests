@@ -1,4 +1,5 @@
 import ./samples { notch, path, sheet_with, whole_corners }
+import ./sessions { Style, random_sheet }
 
 test "a piece flips outward over whichever side it was cut from" {
   pieces = lay_out(sheet_with([
@@ -37,4 +38,48 @@ test "a door starts shut, stands on its hinge halfway, and ends flat" {
   expect whole_corners(flap.corners_during(1, 0.5)) == [(40, 0), (60, 0), (80, 0)]
   expect whole_corners(flap.corners_during(1, 1.0)) == [(40, 0), (60, -30), (80, 0)]
   expect square.corners_during(1, 0.5) == square.corners
+}
+
+// Twice the triangle's area. Its sign says which side of the line from `a` to `b` has `c`.
+fn side_of(a: Spot, b: Spot, c: Spot) -> F64 {
+  (b.x - a.x) * (c.y - a.y) - (b.y - a.y) * (c.x - a.x)
+}
+
+// A mirror image is as far from each end of the hinge as the original is, and on its other side.
+test "each piece is the mirror image of the gap that it left in its holder" (
+  style: Style,
+  seed: u32,
+) {
+  sheet = random_sheet(style, seed)
+  pieces = lay_out(sheet)
+  expect pieces[0].corners == sheet.pieces[0].map(edge => spot_of(edge.from))
+  for at, cut in sheet.cuts {
+    (piece, holder) = (pieces[at + 1], pieces[cut.holder])
+    (from, to) = (holder.to_table(spot_of(cut.hinge.from)), holder.to_table(spot_of(cut.hinge.to)))
+    expect piece.corners.size == sheet.pieces[at + 1].size
+    for corner, edge in sheet.pieces[at + 1] {
+      home = spot_of(edge.from)
+      (shut, open) = (holder.to_table(home), piece.corners[corner])
+      expect [from, to].all(end => open.distance(end).is_near(shut.distance(end), 1e-6))
+      expect side_of(from, to, open).is_near(-side_of(from, to, shut), 1e-6)
+      expect piece.to_table(home) == open and piece.to_home(open).distance(home) < 1e-6
+    }
+  }
+}
+
+test "the newest door swings from its gap to where it lands, with all that it holds" (
+  style: Style,
+  seed: u32,
+) {
+  sheet = random_sheet(style, seed)
+  (pieces, newest) = (lay_out(sheet), sheet.cuts.size)
+  earlier = lay_out(sheet_with(sheet.cuts[..newest - 1].map(cut => cut.path)))
+  for piece in pieces {
+    was = earlier[if piece.number == newest { sheet.cuts[newest - 1].holder } else { piece.number }]
+    (shut, flat) = (piece.corners_during(newest, 0.0), piece.corners_during(newest, 1.0))
+    for at, home in piece.home {
+      expect shut[at].distance(was.to_table(home)) < 1e-6
+      expect flat[at].distance(piece.corners[at]) < 1e-6
+    }
+  }
 }

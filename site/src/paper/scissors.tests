@@ -2,6 +2,7 @@ import random
 
 import ./outline { winding }
 import ./samples { notch, path, sheet_with, spots, whole_corners }
+import ./sessions { random_stroke }
 import ./strokes { curve_through, steadied }
 
 fn after(take sheet: Sheet, stroke: [Spot]) -> Sheet {
@@ -76,23 +77,6 @@ test "a cut between two edges of a flap points at both, where they lie" {
   }
 
   expect sheet.cuts.size == 1
-}
-
-// A line from a random straight edge back to it, which may run into anything on its way.
-fn random_stroke(sheet: Sheet, edit rng: random.Rng) -> List<Spot> {
-  piece = lay_out(sheet)[rng.below(sheet.pieces.size)]
-  edges = straight_edges(sheet, piece.number)
-  line = line_of(edges.get(rng.below(edges.size + 1)) else return [])
-  depth = rng.float() * line.length() * 0.6
-  pins = [-1.0, depth, depth * rng.float(), -1.0].map(inward => {
-    piece.to_table(line.from.toward(line.to, rng.float()) + line.inward() * inward)
-  })
-
-  match rng.below(4) {
-    0 => curve_through(pins)
-    1 => steadied(pins)
-    else => pins
-  }
 }
 
 test "after a long session of cutting, every scrap is in exactly one piece" {

@@ -1,0 +1,75 @@
+// Sheets that have been cut at random, for the tests to share.
+import random
+
+import ./grid { Edge, Point, side, units_per_mm }
+import ./layout { lay_out }
+import ./plane { Spot, line_of }
+import ./scissors { cut_along, straight_edges }
+import ./sheet { Sheet }
+import ./strokes { curve_through, steadied }
+
+// Ruled cuts join the dots of a coarse grid, so they often share their ends or fall in line. Drawn
+// ones go through the scissors, and have curves and awkward slopes.
+pub type Style = ruled | drawn
+
+const dot_spacing = 10 * units_per_mm
+
+pub fn random_sheet(style: Style, seed: u32, cuts: Int = 14) -> Sheet {
+  var rng = random.new(seed), sheet = Sheet()
+  for _ in 0..20_000 {
+    if sheet.cuts.size == cuts { return sheet }
+    match style {
+      :ruled => sheet.cut(ruled_path(sheet, edit rng)) catch _ {}
+      :drawn => cut_along(edit sheet, random_stroke(sheet, edit rng)) catch _ {}
+    }
+  }
+
+  panic("the sheet refuses nearly every cut")
+}
+
+// A path between two edges that are in line, so it may go round any gaps between them.
+fn ruled_path(sheet: Sheet, edit rng: random.Rng) -> List<Point> {
+  piece = sheet.pieces[rng.below(sheet.pieces.size)]
+  first = piece[rng.below(piece.size)]
+  in_line = piece.filter(edge => edge.is_in_line_with(first))
+  last = in_line[rng.below(in_line.size)]
+  (start, end) = (dot_on(first, edit rng), dot_on(last, edit rng))
+  inward = line_of(first).inward() * F64(1 + rng.below(7))
+  var path: List<Point> = [start]
+  for anchor in [start, end] {
+    for _ in 0..rng.below(3) { path.push(dot_near(anchor, inward, edit rng)) }
+  }
+
+  path + [end]
+}
+
+fn dot_on(edge: Edge, edit rng: random.Rng) -> Point {
+  (across, down) = (edge.to.x - edge.from.x, edge.to.y - edge.from.y)
+  steps = across.gcd(down) / dot_spacing
+  step = rng.below(steps + 1)
+  Point { x: edge.from.x + across / steps * step, y: edge.from.y + down / steps * step }
+}
+
+// `offset` is counted in dots.
+fn dot_near(anchor: Point, offset: Spot, edit rng: random.Rng) -> Point {
+  x = anchor.x + (offset.x.round().to_int_clamped() + rng.below(5) - 2) * dot_spacing
+  y = anchor.y + (offset.y.round().to_int_clamped() + rng.below(5) - 2) * dot_spacing
+  Point { x: x.clamp(0, side), y: y.clamp(0, side) }
+}
+
+// A line from a random straight edge back to it, which may run into anything on its way.
+pub fn random_stroke(sheet: Sheet, edit rng: random.Rng) -> List<Spot> {
+  piece = lay_out(sheet)[rng.below(sheet.pieces.size)]
+  edges = straight_edges(sheet, piece.number)
+  line = line_of(edges.get(rng.below(edges.size + 1)) else return [])
+  depth = rng.float() * line.length() * 0.6
+  pins = [-1.0, depth, depth * rng.float(), -1.0].map(inward => {
+    piece.to_table(line.from.toward(line.to, rng.float()) + line.inward() * inward)
+  })
+
+  match rng.below(4) {
+    0 => curve_through(pins)
+    1 => steadied(pins)
+    else => pins
+  }
+}
