@@ -1,0 +1,120 @@
+// A door takes along what hangs from it, so the order of the cuts doesn't change the design.
+import random
+
+import ./grid { Point, edges_along, side }
+import ./layout { lay_out }
+import ./outline { winding }
+import ./plane { Spot, spot_of }
+import ./samples { notch, path, sheet_with, whole_corners }
+import ./sessions { Style, random_sheet }
+import ./sheet { Sheet }
+
+// Where a scatter of the sheet's points have gone, whatever the pieces are numbered.
+fn landings(sheet: Sheet) -> List<Spot> {
+  pieces = lay_out(sheet)
+  var found = List<Spot>()
+  for x in 7001..side by 149_999 {
+    for y in 3001..side by 149_999 {
+      point = Point { x, y }
+      at = sheet.pieces.find_where(piece => winding(piece, point) == 1)
+        else panic("a scrap is lost")
+      found.push(pieces[at].to_table(spot_of(point)))
+    }
+  }
+
+  found
+}
+
+fn look_alike(a: Sheet, b: Sheet) -> Bool {
+  others = landings(b)
+  for at, spot in landings(a) {
+    if spot.distance(others[at]) > 1e-6 { return false }
+  }
+
+  lay_out(a).map(piece => piece.area).sorted() == lay_out(b).map(piece => piece.area).sorted()
+}
+
+// Each `order` from 0 to one less than the number of orders gives a different one.
+fn in_order(take paths: List<List<Point>>, order: Int) -> List<List<Point>> {
+  var ordered = List<List<Point>>(), rest = order
+  for left in reverse 1..=paths.size {
+    ordered.push(paths.remove(rest % left))
+    rest /= left
+  }
+
+  ordered
+}
+
+test "four nested bands come out the same in all 24 orders, on any edge" {
+  peak = path([(10, 0), (80, 70), (150, 0)])
+
+  // The last two are on a slanted cut edge, one on the square and one on the flap.
+  ((x, y), (across, down), needs_peak) = each(
+    ((20, 0), (1, 0), false),
+    ((150, 20), (0, 1), false),
+    ((130, 150), (-1, 0), false),
+    ((0, 130), (0, -1), false),
+    ((25, 15), (1, 1), true),
+    ((75, 65), (-1, -1), true),
+  )
+  bands = List.filled_by(4, band => {
+    corners = [(2 + 5 * band, 0), (23, 20 - 4 * band), (48 - 5 * band, 0)]
+    path(corners.map(((on, off)) => (x + on * across - off * down, y + on * down + off * across)))
+  })
+
+  first = List.filled(if needs_peak { 1 } else { 0 }, peak)
+  inward = sheet_with(first + bands)
+  expect look_alike(sheet_with(first + in_order(bands, each(0..24))), inward)
+}
+
+test "a door takes along a flap that hinges on a cut edge" {
+  (gap, door) = (notch(60, 100, 50), notch(20, 120, 70))
+  flap = path([(60, 10), (40, 20), (60, 40)])
+  cuts = each([gap, flap, door], [gap, door, flap], [door, gap, flap])
+  pieces = lay_out(sheet_with(cuts))
+  [from_gap, from_flap] = [gap, flap].map(
+    cut => pieces[1 + (cuts.find(cut) else panic("it's cut"))]
+  ) else panic("there are two")
+  expect whole_corners(from_flap.corners) == [(60, -40), (60, -10), (80, -20)]
+  expect from_gap.is_in_place()
+}
+
+test "a door on a cut edge takes along a flap, and the flap that hangs from that" {
+  gap = notch(60, 140, 80)
+  flap = path([(60, 20), (40, 20), (40, 60), (60, 60)])
+  tab = path([(40, 30), (45, 35), (40, 50)])
+  door = path([(60, 10), (20, 10), (20, 70), (60, 70)])
+  pieces = lay_out(sheet_with([gap, flap, tab, door]))
+  expect pieces[2].is_in_place()
+  expect whole_corners(pieces[3].corners) == [(35, 35), (40, 30), (40, 50)]
+}
+
+test "a flap stays where it is if a door has only one end of its hinge" {
+  gap = path([(40, 0), (40, 10), (30, 10), (30, 20), (80, 20), (80, 0)])
+  flap = path([(35, 20), (40, 30), (40, 50), (70, 20)])
+  door = path([(40, 5), (10, 5), (10, 45), (40, 45)])
+  expect lay_out(sheet_with([gap, flap, door]))[2] == lay_out(sheet_with([gap, flap]))[2]
+}
+
+test "a band that uses up its edge leaves no hinge for a wider one" {
+  (inner, outer) = (path([(0, 0), (75, 20), (150, 0)]), path([(0, 0), (75, 40), (150, 0)]))
+  expect sheet_with([outer, inner]).cuts.size == 2
+  var sheet = sheet_with([inner])
+  expect sheet.cut(outer) fails :two_edges
+}
+
+fn touch(a: [Point], b: [Point]) -> Bool {
+  others = edges_along(b)
+  edges_along(a).any(edge => others.any(other => edge.meets(other)))
+}
+
+test "cuts that don't touch can change places" (style: Style, seed: u32) {
+  sheet = random_sheet(style, seed)
+  var paths = sheet.cuts.map(cut => cut.path), rng = random.new(seed)
+  for _ in 0..200 {
+    at = rng.below(paths.size - 1)
+    if not touch(paths[at], paths[at + 1]) { paths.swap(at, at + 1) }
+  }
+
+  expect look_alike(sheet_with(paths), sheet)
+}
