@@ -1,4 +1,7 @@
+import ./grid { edges_along }
+import ./outline { square }
 import ./samples { notch, path, sheet_with }
+import ./sessions { Style, random_sheet }
 
 test "a sheet comes back from its saved text" {
   sheet = sheet_with([notch(45, 105, 45), notch(30, 120, 60), path([(0, 90), (9, 99), (0, 120)])])
@@ -16,4 +19,32 @@ test "removing a cut keeps the bands inside it, but not the flaps on its edge" {
   sheet = sheet_with([notch(30, 120, 60), notch(45, 105, 45), on_edge])
   expect without_cut(sheet, 1) == sheet_with([notch(45, 105, 45)])
   expect without_cut(sheet, 2) == sheet_with([notch(30, 120, 60), on_edge])
+}
+
+// The cuts that still have an edge under each end of their hinge, once one cut has gone.
+fn survivors(sheet: Sheet, removed: Int) -> List<List<Point>> {
+  var edges = square(), paths = List<List<Point>>()
+  for at, cut in sheet.cuts {
+    in_line = edges.filter(edge => cut.hinge.turn(edge.from) == 0 and cut.hinge.turn(edge.to) == 0)
+    is_held = [cut.hinge.from, cut.hinge.to].all(end => in_line.any(edge => edge.has(end)))
+    if at + 1 == removed or not is_held { continue }
+    paths.push(cut.path)
+    edges += edges_along(cut.path)
+  }
+
+  paths
+}
+
+test "removing any cut takes just the cuts that lose their hinge" (style: Style, seed: u32) {
+  sheet = random_sheet(style, seed)
+  for number in 1..=sheet.cuts.size {
+    expect without_cut(sheet, number) == sheet_with(survivors(sheet, number))
+  }
+}
+
+test "a replay passes through each earlier sheet, and ends at this one" (style: Style, seed: u32) {
+  sheet = random_sheet(style, seed)
+  paths = sheet.cuts.map(cut => cut.path)
+  expect stages(sheet) == List.filled_by(paths.size, at => sheet_with(paths[..at + 1]))
+  expect stages(sheet).last() == sheet
 }
