@@ -83,3 +83,23 @@ test "a copy that doesn't fit is explained, and the rest are cut" {
   expect piece_count(tab) == 5
   expect tab.has_text(css(".coach"), "It was left uncut on 1 side. That cut leaves the paper")
 }
+
+test "the right mouse button neither starts a line nor ends one" {
+  tab = blank_sheet()
+  tab.click("Straight")
+  tab.right_click(css("#stage"))
+  expect tab.count(css(".pin")) == 0
+  tab.click(css("#stage"))
+  expect tab.count(css(".pin")) == 1
+  tab.right_click(css("#stage"))
+  expect tab.count(css(".pin")) == 1
+}
+
+test "the right mouse button leaves a freehand line's refusal on show" {
+  tab = blank_sheet()
+  drag(tab, [(60, -9), (-9, 60)])
+  tab.right_click(css("#stage"))
+  expect tab.count(css(".refused")) == 1
+  tab.click(css("#stage"))
+  expect tab.count(css(".refused")) == 0
+}
