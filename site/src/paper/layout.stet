@@ -4,7 +4,7 @@ import math { pi }
 import ./grid { side_mm, units_per_mm }
 import ./outline { double_area }
 import ./plane { Line, Spot, line_of, spot_of }
-import ./sheet { Sheet }
+import ./sheet { Sheet, depth }
 
 pub const center = Spot(F64(side_mm) / 2.0, F64(side_mm) / 2.0)
 
@@ -28,7 +28,25 @@ pub fn lay_out(sheet: Sheet) -> List<Piece> {
   claim result.size == sheet.pieces.size
   claim every at, piece in result { piece.number == at }
 
+  // It turns over its own hinge, and then over each of its holders' hinges up to the square.
+  claim every at, piece in result { climbs(sheet, piece.flips, at, 0) }
+  claim terminates
+
+  // Every corner of its outline makes just those flips.
+  claim every at, piece in result {
+    identical(piece.corners, sheet.pieces[at].map(edge => flipped(spot_of(edge.from), piece.flips)))
+  }
+
   List.filled_by(sheet.pieces.size, number => lay(sheet, number))
+}
+
+// Whether the flips are over the hinges that join piece `from` to piece `to`, in order.
+spec fn climbs(sheet: Sheet, flips: [Flip], from: Int, to: Int) -> Bool {
+  (flips.first()?.number else to) == from and every at, flip in flips {
+    sheet.cuts.get(flip.number - 1) is some(cut)
+      and identical(flip.hinge, line_of(cut.hinge))
+      and (flips.get(at + 1)?.number else to) == cut.holder
+  }
 }
 
 fn lay(sheet: Sheet, number: Int) -> Piece {
@@ -40,8 +58,16 @@ fn lay(sheet: Sheet, number: Int) -> Piece {
 }
 
 fn flips_of(sheet: Sheet, piece: Int) -> List<Flip> {
+  require 0 <= piece < sheet.pieces.size
+  claim climbs(sheet, result, piece, 0)
+  claim terminates
+
   var flips = List<Flip>(), number = piece
   while number != 0 {
+    invariant 0 <= number < sheet.pieces.size
+    invariant climbs(sheet, flips, piece, number)
+    decreases depth(sheet.cuts, number, sheet.cuts.size)
+
     cut = sheet.cuts[number - 1]
     flips.push(Flip { number, hinge: line_of(cut.hinge) })
     number = cut.holder

@@ -1,8 +1,10 @@
 // The sheet, and the pieces that it has been cut into. A piece keeps the coordinates that it had
 // in the uncut sheet, however often it's flipped. layout.stet works out where it lies now.
 import ./grid { Edge, Point, edges_along, side, units_per_mm }
-import ./outline { arcs, backward, double_area, is_closed, square, swept, winding }
+import ./outline { arcs, backward, double_area, is_closed, leads, square, swept, winding }
 import ./refusal { Refusal }
+
+part proofs/holders
 
 // A cut's number has to fit in its badge on the guide.
 pub const max_cuts = 99
@@ -26,6 +28,25 @@ pub type Sheet { pub readonly pieces: List<List<Edge>>, pub readonly cuts: List<
   claim every point: Point {
     if point.x < side and point.y < side { @pieces.sum(piece => winding(piece, point)) == 1 }
   }
+  // Following the holders always ends at the square.
+  claim hangs_from_square(@cuts)
+
+// Each piece is one step further from the square than its holder, so no holders go round in a ring.
+pub spec fn hangs_from_square(cuts: [Cut]) -> Bool {
+  every at, cut in cuts {
+    cut.holder <= cuts.size
+      and depth(cuts, at + 1, cuts.size) == depth(cuts, cut.holder, cuts.size) + 1
+  }
+}
+
+// How many hinges there are between a piece and the square, counting no further than `limit`.
+pub spec fn depth(cuts: [Cut], piece: Int, limit: Int) -> Int {
+  claim 0 <= result <= max(limit, 0)
+  decreases max(limit, 0)
+
+  if limit <= 0 or piece < 1 or piece > cuts.size { return 0 }
+  1 + depth(cuts, cuts[piece - 1].holder, limit - 1)
+}
 
 pub fn Sheet.new() -> Sheet { Sheet { pieces: [square()], cuts: [] } }
 
@@ -35,6 +56,21 @@ pub fn Sheet.cut(edit self, path: [Point]) fails Refusal {
 
   // The new piece hinges between the two ends of its cut, on one straight edge of its holder.
   claim if succeeds { is_hinged(@cuts[@cuts.size - 1], path, old @pieces) }
+
+  // The cut is the path that was given, and it frees what lies between that path and the hinge.
+  claim if succeeds { follows(@cuts[@cuts.size - 1], path) }
+  claim if succeeds { frees_one_piece(@cuts[@cuts.size - 1], old @pieces, @pieces) }
+
+  // Earlier cuts keep their paths and hinges, and the new door takes just the flaps that it holds.
+  claim if succeeds {
+    every at, earlier in old @cuts {
+      (now, door) = (@cuts[at], @cuts.size)
+      is_taken = earlier.holder == @cuts[door - 1].holder and is_on(@pieces[door], earlier.hinge)
+      now.path == earlier.path
+        and now.hinge == earlier.hinge
+        and now.holder == (if is_taken { door } else { earlier.holder })
+    }
+  }
 
   if @cuts.size >= max_cuts { fail Refusal.sheet_full }
   if path.size > max_points { fail Refusal.too_long }
@@ -53,6 +89,43 @@ pub fn Sheet.cut(edit self, path: [Point]) fails Refusal {
   @pieces[holder] = kept
   @pieces.push(freed)
   @cuts.push(cut)
+  proof door_keeps_hanging(old @cuts, @cuts)
+}
+
+spec fn follows(cut: Cut, path: [Point]) -> Bool {
+  (cut.path == path or cut.path == path.reversed())
+    and cut.path.first() == cut.hinge.from
+    and cut.path.last() == cut.hinge.to
+}
+
+// The holder is divided, the freed piece is added at the end, and no other piece changes.
+spec fn frees_one_piece(cut: Cut, was: [List<Edge>], now: [List<Edge>]) -> Bool {
+  cut.holder < was.size
+    and now.size == was.size + 1
+    and is_divided(was[cut.holder], cut, now[cut.holder], now[was.size])
+    and every at, piece in was { at == cut.holder or now[at] == piece }
+}
+
+// The kept outline begins with the cut, and the freed one ends with the cut's other side. The rest
+// of the freed one goes from end to end of the hinge, and never behind it.
+spec fn is_divided(piece: [Edge], cut: Cut, kept: [Edge], freed: [Edge]) -> Bool {
+  steps = cut.path.size - 1
+  if steps < 1 or kept.size < steps or freed.size < steps { return false }
+  (near, far) = (freed[..freed.size - steps], kept[steps..])
+  (every at in 0..steps {
+    step = Edge { from: cut.path[at], to: cut.path[at + 1] }
+    kept[at] == step and freed[freed.size - 1 - at] == step.reversed()
+  })
+    and leads(near, cut.hinge.from, cut.hinge.to)
+    and leads(far, cut.hinge.to, cut.hinge.from)
+    and (every edge in near { cut.hinge.turn(edge.to) >= 0 })
+    and every point: Point {
+      winding(kept, point) + winding(freed, point) == winding(piece, point)
+    }
+}
+
+spec fn is_on(piece: [Edge], hinge: Edge) -> Bool {
+  (any edge in piece { edge.from == hinge.from }) and (any edge in piece { edge.from == hinge.to })
 }
 
 spec fn is_hinged(cut: Cut, path: [Point], pieces: [List<Edge>]) -> Bool {
@@ -87,11 +160,7 @@ fn divide(piece: [Edge], cut: Cut) -> (List<Edge>, List<Edge>) fails Refusal {
   claim if succeeds { swept(result.0) + swept(result.1) == swept(piece) }
 
   claim if succeeds { swept(result.0) > 0 and swept(result.1) > 0 }
-  claim if succeeds {
-    every point: Point {
-      winding(result.0, point) + winding(result.1, point) == winding(piece, point)
-    }
-  }
+  claim if succeeds { is_divided(piece, cut, result.0, result.1) }
 
   seam = edges_along(cut.path)
   ends = [cut.hinge.from, cut.hinge.to]
