@@ -2,6 +2,9 @@
 // without losing or doubling any of what it surrounds.
 import ./grid { Edge, Point, edges_along, side }
 
+part proofs/levels
+part proofs/tangles
+
 pub fn square() -> List<Edge> {
   (top_left, top_right) = (Point { x: 0, y: 0 }, Point { x: side, y: 0 })
   (bottom_left, bottom_right) = (Point { x: 0, y: side }, Point { x: side, y: side })
@@ -37,15 +40,47 @@ pub spec fn is_closed(edges: [Edge]) -> Bool {
   edges.size > 0 and leads(edges, edges[0].from, edges[0].from)
 }
 
+// No two of the edges cross or touch, except where one ends and another begins.
+pub spec fn is_untangled(edges: [Edge]) -> Bool {
+  (every edge in edges { edge.from != edge.to }) and every i, a in edges {
+    every j, b in edges { i == j or are_apart(a, b) }
+  }
+}
+
+pub spec fn are_apart(a: Edge, b: Edge) -> Bool {
+  opaque
+
+  a.from != b.from
+    and a.to != b.to
+    and a != b.reversed()
+    and not (straddles(a, b) and straddles(b, a))
+    and not is_partway(a.from, b)
+    and not is_partway(a.to, b)
+    and not is_partway(b.from, a)
+    and not is_partway(b.to, a)
+}
+
+// Whether the edge has an end on each side of the other's line.
+pub spec fn straddles(edge: Edge, other: Edge) -> Bool {
+  (first, second) = (other.turn(edge.from), other.turn(edge.to))
+  (first < 0 and second > 0) or (first > 0 and second < 0)
+}
+
+pub spec fn is_partway(point: Point, edge: Edge) -> Bool {
+  edge.has(point) and point != edge.from and point != edge.to
+}
+
 // The same outline, with a corner at the point if that's partway along one of its edges.
 fn with_corner(outline: [Edge], corner: Point) -> List<Edge> {
   claim swept(result) == swept(outline)
   claim every point: Point { winding(result, point) == winding(outline, point) }
   claim if is_closed(outline) { is_closed(result) }
+  claim if is_untangled(outline) { is_untangled(result) }
 
   at = outline.find_where(edge => edge.has(corner) and edge.from != corner and edge.to != corner)
     else return outline
   halves = [Edge { from: outline[at].from, to: corner }, Edge { from: corner, to: outline[at].to }]
+  proof halving_keeps_untangled(outline, at, corner)
   outline[..at] + halves + outline[at + 1..]
 }
 
@@ -53,6 +88,7 @@ fn starting_at(outline: [Edge], corner: Point) -> List<Edge> {
   claim swept(result) == swept(outline)
   claim every point: Point { winding(result, point) == winding(outline, point) }
   claim if is_closed(outline) { leads(result, corner, corner) }
+  claim if is_untangled(outline) { is_untangled(result) }
 
   at = outline.find_where(edge => edge.from == corner) else panic("the point isn't on the outline")
   outline[at..] + outline[..at]
@@ -68,6 +104,8 @@ pub fn arcs(outline: [Edge], start: Point, end: Point) -> (List<Edge>, List<Edge
   claim if is_closed(outline) and start != end {
     leads(result.0, start, end) and leads(result.1, end, start)
   }
+
+  claim if is_untangled(outline) { is_untangled(result.0) and is_untangled(result.1) }
 
   ring = starting_at(with_corner(with_corner(outline, start), end), start)
   at = ring.find_where(edge => edge.from == end) else panic("the point isn't on the outline")

@@ -1,7 +1,9 @@
 // The sheet, and the pieces that it has been cut into. A piece keeps the coordinates that it had
 // in the uncut sheet, however often it's flipped. layout.stet works out where it lies now.
 import ./grid { Edge, Point, edges_along, side, units_per_mm }
-import ./outline { arcs, backward, double_area, is_closed, leads, square, swept, winding }
+import ./outline {
+  arcs, backward, double_area, is_closed, is_untangled, leads, square, swept, winding,
+}
 import ./refusal { Refusal }
 
 part proofs/holders
@@ -24,6 +26,8 @@ pub type Sheet { pub readonly pieces: List<List<Edge>>, pub readonly cuts: List<
   // No paper is lost or made, and no piece is open, empty or inside out.
   claim @pieces.sum(piece => swept(piece)) == 2 * side * side
   claim every piece in @pieces { is_closed(piece) and swept(piece) > 0 }
+  // No outline crosses or touches itself.
+  claim every piece in @pieces { is_untangled(piece) }
   // Between them, the outlines go round each point of the sheet exactly once.
   claim every point: Point {
     if point.x < side and point.y < side { @pieces.sum(piece => winding(piece, point)) == 1 }
@@ -154,9 +158,11 @@ fn offers(piece: [Edge], hinge: Edge) -> Bool {
 
 // Returns the outline that stays, and then the one that's freed.
 fn divide(piece: [Edge], cut: Cut) -> (List<Edge>, List<Edge>) fails Refusal {
-  proved require is_closed(piece) and cut.hinge.from != cut.hinge.to
+  proved require is_closed(piece) and is_untangled(piece)
+  proved require cut.path.size >= 3 and cut.hinge.from != cut.hinge.to
   proved require cut.path.first() == cut.hinge.from and cut.path.last() == cut.hinge.to
   claim if succeeds { is_closed(result.0) and is_closed(result.1) }
+  claim if succeeds { is_untangled(result.0) and is_untangled(result.1) }
   claim if succeeds { swept(result.0) + swept(result.1) == swept(piece) }
 
   claim if succeeds { swept(result.0) > 0 and swept(result.1) > 0 }
@@ -165,20 +171,27 @@ fn divide(piece: [Edge], cut: Cut) -> (List<Edge>, List<Edge>) fails Refusal {
   seam = edges_along(cut.path)
   ends = [cut.hinge.from, cut.hinge.to]
   if crosses_itself(seam) { fail Refusal.crosses_itself }
-  if seam.any(step => piece.any(edge => step.meets(edge, allowed: ends))) {
-    fail Refusal.leaves_paper
-  }
-
   (near, far) = arcs(piece, cut.hinge.from, cut.hinge.to)
+  if touch(seam, near, ends) or touch(seam, far, ends) { fail Refusal.leaves_paper }
   if near.any(edge => cut.hinge.turn(edge.to) < 0) { fail Refusal.blocked_hinge }
-  (kept, freed) = (seam + far, near + backward(seam))
+  other_side = backward(seam)
+  proof outline.seam_closes_both(seam, other_side, near, far, cut.hinge)
+  (kept, freed) = (seam + far, near + other_side)
   if cut.hinge.is_shorter_than(shortest_hinge) { fail Refusal.too_small }
   if min(double_area(kept), double_area(freed)) < 2 * smallest_area { fail Refusal.too_small }
   (kept, freed)
 }
 
+fn touch(seam: [Edge], arc: [Edge], allowed: [Point]) -> Bool {
+  seam.any(step => arc.any(edge => step.meets(edge, allowed: allowed)))
+}
+
 fn crosses_itself(seam: [Edge]) -> Bool {
+  claim result or outline.keeps_clear(seam, seam.size)
+
   for at, step in seam {
+    invariant outline.keeps_clear(seam, at)
+
     if step.from == step.to { return true }
     if at == 0 { continue }
     if step.meets(seam[at - 1], allowed: [step.from]) { return true }
