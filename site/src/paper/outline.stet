@@ -4,6 +4,8 @@ import ./grid { Edge, Point, edges_along, side }
 
 part proofs/levels
 part proofs/tangles
+part proofs/sides
+part proofs/inside
 
 pub fn square() -> List<Edge> {
   (top_left, top_right) = (Point { x: 0, y: 0 }, Point { x: side, y: 0 })
@@ -27,6 +29,11 @@ pub fn double_area(outline: [Edge]) -> Int {
 
 // How many times the outline goes clockwise round the point, which is 1 inside and 0 outside.
 pub fn winding(outline: [Edge], point: Point) -> Int { outline.sum(edge => edge.crossing(point)) }
+
+// The outline goes round no point the wrong way.
+pub spec fn is_clockwise(edges: [Edge]) -> Bool {
+  every point: Point { winding(edges, point) >= 0 }
+}
 
 // Whether the edges lead from `start` to `end` without a break.
 pub spec fn leads(edges: [Edge], start: Point, end: Point) -> Bool {

@@ -2,7 +2,7 @@
 // in the uncut sheet, however often it's flipped. layout.stet works out where it lies now.
 import ./grid { Edge, Point, edges_along, side, units_per_mm }
 import ./outline {
-  arcs, backward, double_area, is_closed, is_untangled, leads, square, swept, winding,
+  arcs, backward, double_area, is_clockwise, is_closed, is_untangled, leads, square, swept, winding,
 }
 import ./refusal { Refusal }
 
@@ -26,14 +26,20 @@ pub type Sheet { pub readonly pieces: List<List<Edge>>, pub readonly cuts: List<
   // No paper is lost or made, and no piece is open, empty or inside out.
   claim @pieces.sum(piece => swept(piece)) == 2 * side * side
   claim every piece in @pieces { is_closed(piece) and swept(piece) > 0 }
-  // No outline crosses or touches itself.
-  claim every piece in @pieces { is_untangled(piece) }
+  // No outline crosses or touches itself, or goes round any point the wrong way.
+  claim every piece in @pieces { is_untangled(piece) and is_clockwise(piece) }
   // Between them, the outlines go round each point of the sheet exactly once.
   claim every point: Point {
     if point.x < side and point.y < side { @pieces.sum(piece => winding(piece, point)) == 1 }
   }
   // Following the holders always ends at the square.
   claim hangs_from_square(@cuts)
+
+// Every scrap of the sheet is in exactly one piece.
+pub proof fn each_scrap_appears_once(sheet: Sheet, point: Point) {
+  require point.x < side and point.y < side
+  claim sheet.pieces.count(piece => winding(piece, point) != 0) == 1
+}
 
 // Each piece is one step further from the square than its holder, so no holders go round in a ring.
 pub spec fn hangs_from_square(cuts: [Cut]) -> Bool {
@@ -160,9 +166,11 @@ fn offers(piece: [Edge], hinge: Edge) -> Bool {
 fn divide(piece: [Edge], cut: Cut) -> (List<Edge>, List<Edge>) fails Refusal {
   proved require is_closed(piece) and is_untangled(piece)
   proved require cut.path.size >= 3 and cut.hinge.from != cut.hinge.to
+  proved require winding(piece, cut.path[1]) > 0 or winding(piece, cut.path[cut.path.size - 2]) > 0
   proved require cut.path.first() == cut.hinge.from and cut.path.last() == cut.hinge.to
   claim if succeeds { is_closed(result.0) and is_closed(result.1) }
   claim if succeeds { is_untangled(result.0) and is_untangled(result.1) }
+  claim if succeeds { is_clockwise(result.0) and is_clockwise(result.1) }
   claim if succeeds { swept(result.0) + swept(result.1) == swept(piece) }
 
   claim if succeeds { swept(result.0) > 0 and swept(result.1) > 0 }
@@ -179,6 +187,8 @@ fn divide(piece: [Edge], cut: Cut) -> (List<Edge>, List<Edge>) fails Refusal {
   (kept, freed) = (seam + far, near + other_side)
   if cut.hinge.is_shorter_than(shortest_hinge) { fail Refusal.too_small }
   if min(double_area(kept), double_area(freed)) < 2 * smallest_area { fail Refusal.too_small }
+  spec on_paper = if winding(piece, cut.path[1]) > 0 { 1 } else { cut.path.size - 2 }
+  proof outline.both_go_clockwise(kept, freed, on_paper)
   (kept, freed)
 }
 

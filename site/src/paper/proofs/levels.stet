@@ -6,6 +6,8 @@ part of outline
 
 spec fn level(point: Point) -> Int { point.y * (side + 1) - point.x }
 
+proof fn levels_differ(a: Point, b: Point) { claim a == b or level(a) != level(b) }
+
 spec fn drop(edge: Edge) -> Int { level(edge.to) - level(edge.from) }
 
 spec fn sign(number: Int) -> Int {
