@@ -34,6 +34,12 @@ pub type Sheet { pub readonly pieces: List<List<Edge>>, pub readonly cuts: List<
   }
   // Following the holders always ends at the square.
   claim hangs_from_square(@cuts)
+  // These are README.md's limits, written out again so that a slip in a constant is caught.
+  claim @cuts.size <= 99
+  claim every cut in @cuts {
+    cut.path.size <= 1500 and not cut.hinge.is_shorter_than(2 * units_per_mm)
+  }
+  claim every piece in @pieces { swept(piece) >= 2 * 4 * units_per_mm * units_per_mm }
 
 // Every scrap of the sheet is in exactly one piece.
 pub proof fn each_scrap_appears_once(sheet: Sheet, point: Point) {
@@ -173,7 +179,8 @@ fn divide(piece: [Edge], cut: Cut) -> (List<Edge>, List<Edge>) fails Refusal {
   claim if succeeds { is_clockwise(result.0) and is_clockwise(result.1) }
   claim if succeeds { swept(result.0) + swept(result.1) == swept(piece) }
 
-  claim if succeeds { swept(result.0) > 0 and swept(result.1) > 0 }
+  claim if succeeds { min(swept(result.0), swept(result.1)) >= 2 * smallest_area }
+  claim if succeeds { not cut.hinge.is_shorter_than(shortest_hinge) }
   claim if succeeds { is_divided(piece, cut, result.0, result.1) }
 
   seam = edges_along(cut.path)
