@@ -26,3 +26,37 @@ test "edges may be allowed to share a corner, but not to double back from it" {
   expect not edge(0, 5, 10, 5).meets(edge(10, 5, 3, 9), allowed: [corner])
   expect edge(0, 5, 10, 5).meets(edge(10, 5, 3, 5), allowed: [corner])
 }
+
+// A model that walks along the edge, one whole point at a time.
+fn points_on(line: Edge) -> List<Point> {
+  (across, down) = (line.to.x - line.from.x, line.to.y - line.from.y)
+  steps = max(1, across.gcd(down))
+  List.filled_by(steps + 1, at => Point {
+    x: line.from.x + across / steps * at,
+    y: line.from.y + down / steps * at,
+  })
+}
+
+const dots = List.filled_by(25, at => Point { x: at % 5, y: at / 5 })
+const small_edges = dots.flat_map(from => dots.map(to => Edge { from, to }))
+
+test "every small edge has just the points that a walk along it visits" {
+  for line in small_edges {
+    expect dots.all(dot => line.has(dot) == points_on(line).has(dot))
+  }
+}
+
+test "small edges are in line just if a walk along one can go on along the other" {
+  lines = small_edges.filter(line => line.from != line.to)
+  for line in lines {
+    (start, next) = (line.from, points_on(line)[1])
+    walk = List.filled_by(
+      9,
+      at => (start.x + (next.x - start.x) * (at - 4), start.y + (next.y - start.y) * (at - 4)),
+    )
+    for other in lines {
+      places = (walk.find((other.from.x, other.from.y)), walk.find((other.to.x, other.to.y)))
+      expect line.is_in_line_with(other) == (places is (some(first), some(last)) and first < last)
+    }
+  }
+}

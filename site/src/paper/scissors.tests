@@ -2,7 +2,7 @@ import random
 
 import ./outline { winding }
 import ./samples { notch, path, sheet_with, spots, whole_corners }
-import ./sessions { random_stroke }
+import ./sessions { Style, random_sheet, random_stroke }
 import ./strokes { curve_through, steadied }
 
 fn after(take sheet: Sheet, stroke: [Spot]) -> Sheet {
@@ -117,4 +117,53 @@ test "a shaky hand can still cut nested bands" {
   }
 
   expect lay_out(sheet).map(piece => piece.is_in_place()) == [true, false, true, false, true]
+}
+
+test "an end that stops just over 4 mm short isn't joined" {
+  stroke = spots([(40, 0), (70, 40)]) + [Spot(100.0, 4.1)]
+  expect after(Sheet(), stroke) fails Miss { reason: :ends_inside, .. }
+}
+
+test "an edge is straight from 8 mm, or if it's in line with an earlier hinge" {
+  gap = path([(40, 0), (40, 8), (60, 8), (70, 7), (70, 0)])
+  [left, _, _, right] = grid.edges_along(gap) else panic("it has four edges")
+  straight = straight_edges(sheet_with([gap, path([(43, 8), (50, 20), (57, 8)])]), 0)
+  expect straight.has(left) and not straight.has(right)
+  expect straight.has(Edge { from: gap[1], to: path([(43, 8)])[0] })
+}
+
+test "a line may be 5 m long, and no longer" {
+  // 49 runs of 98 mm and 49 steps of 2 mm, after a first run of 100 mm, come to 5,000 mm.
+  var comb: List<(Int, Int)> = [(10, 0)]
+  for tooth in 0..49 {
+    y = if tooth % 2 == 0 { 100 } else { 2 }
+    comb += [(10 + 2 * tooth, y), (12 + 2 * tooth, y)]
+  }
+
+  expect reason_for(Sheet(), comb + [(108, 2)]) is none
+  expect reason_for(Sheet(), comb + [(108, 1)]) == :too_long
+}
+
+test "where two pieces lie double, a line cuts the one on top" {
+  sheet = sheet_with([notch(60, 70, 80), path([(60, 20), (10, 20), (10, 60), (60, 60)])])
+  expect after(sheet, spots([(108, 30), (90, 40), (108, 50)])).cuts[2].holder == 2
+}
+
+test "a cut is made where its line was drawn, on any piece" (style: Style, seed: u32) {
+  sheet = random_sheet(style, seed)
+  var rng = random.new(seed), cuts = 0
+  while cuts < 3 {
+    stroke = random_stroke(sheet, edit rng)
+    next = after(sheet, stroke) catch _ { continue }
+    cuts += 1
+    cut = next.cuts[sheet.cuts.size]
+    (holder, drawn) = (lay_out(sheet)[cut.holder], sides_of(stroke))
+    for at, point in cut.path {
+      spot = holder.to_table(spot_of(point))
+
+      // An end may go 4 mm to its edge, and 1 mm on to a corner. The rest are only rounded.
+      slack = if at == 0 or at == cut.path.size - 1 { 5.0 } else { 0.05 }
+      expect drawn[..drawn.size - 1].any(line => line.distance(spot) <= slack)
+    }
+  }
 }
