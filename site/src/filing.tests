@@ -45,3 +45,17 @@ test "a file that isn't a whole design is refused, and the sheet stays as it was
   expect tab.has_text(css(".toasts"), "odd.svg isn't a design that was saved here")
   expect piece_count(tab) == 2
 }
+
+test "a design with many curved cuts opens exactly as it was saved" {
+  tab = tab_with([])
+  tab.click("Lotus")
+  tab.click("Save design")
+  saved = tab.downloads()[0]
+  tab.click("New sheet")
+  tab.add_file("lotus.svg", "image/svg+xml", saved.body)
+  tab.type(css("input[type=file]"), "lotus.svg")
+  wait(1s)
+  tab.reload()
+  tab.click("Save design")
+  expect piece_count(tab) == 25 and tab.downloads().last() == saved
+}

@@ -68,3 +68,13 @@ test "starting a line ends a replay, so the line is drawn on the real sheet" {
   begin_drag(tab, [(-9, 100)])
   expect piece_count(tab) == 4 and tab.count(css(".door")) == 0
 }
+
+test "where two flaps collide, one is striped where it lies on the other" {
+  from_left = path([(60, 10), (40, 30), (60, 50)])
+  from_right = path([(90, 10), (110, 30), (90, 50)])
+  tab = tab_with([notch(60, 90, 60), from_left, from_right])
+  expect tab.has_text(css(".collisions"), "Piece 3 collides with piece 2.")
+  expect tab.texts(css(".collisions small")) == ["They overlap by about 50 mm²."]
+  expect bounds_of(tab, ".overlap") == [70, 10, 90, 50]
+  expect bounds_of(tab, "#under-0 path") == [60, 10, 80, 50]
+}

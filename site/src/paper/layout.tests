@@ -1,3 +1,4 @@
+import ./grid { Point }
 import ./samples { notch, path, sheet_with, whole_corners }
 import ./sessions { Style, random_sheet }
 
@@ -82,4 +83,10 @@ test "the newest door swings from its gap to where it lands, with all that it ho
       expect flat[at].distance(piece.corners[at]) < 1e-6
     }
   }
+}
+
+test "even a sliver counts as flipped" {
+  sliver =
+    path([(0, 0)]) + [Point { x: 75 * units_per_mm, y: units_per_mm / 10 }] + path([(150, 0)])
+  expect not lay_out(sheet_with([sliver]))[1].is_in_place()
 }

@@ -1,5 +1,6 @@
 import ./layout { lay_out }
 import ./samples { notch, path, sheet_with }
+import ./sessions { Style, random_sheet }
 
 fn journeys(sheet: Sheet) -> List<Text> { lay_out(sheet)[1..].map(piece => journey(sheet, piece)) }
 
@@ -23,4 +24,21 @@ test "flips that cancel are left out, and the rest are given in order" {
     "flipped over the top edge",
     "flipped over an edge of cut 1, then over the top edge",
   ]
+}
+
+test "an inner hinge is named for its own cut, and not for another that's in line with it" {
+  sheet =
+    sheet_with([notch(10, 50, 30), notch(80, 120, 30), path([(90, 30), (100, 50), (110, 30)])])
+  expect journeys(sheet)[2] == "flipped over an edge of cut 2"
+}
+
+test "a piece's route agrees with whether it's in place" (style: Style, seed: u32) {
+  sheet = random_sheet(style, seed)
+  for piece in lay_out(sheet) {
+    flips = route(sheet, piece).split_text("over ").list().size - 1
+    if flips == 0 { expect piece.is_in_place() }
+
+    // An odd number of flips leaves a piece face down.
+    if flips % 2 == 1 { expect not piece.is_in_place() }
+  }
 }
