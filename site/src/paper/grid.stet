@@ -13,7 +13,9 @@ pub data Edge { from: Point, to: Point }
 
 pub fn Edge.reversed(self) -> Edge { Edge { from: @to, to: @from } }
 
-pub fn Edge.is_shorter_than(self, length: Int) -> Bool {
+pub fn Edge.is_shorter_than(self, length: Coordinate) -> Bool {
+  claim never panics
+
   (@to.x - @from.x).pow(2) + (@to.y - @from.y).pow(2) < length.pow(2)
 }
 
