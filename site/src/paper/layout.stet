@@ -64,7 +64,6 @@ fn flips_of(sheet: Sheet, piece: Int) -> List<Flip> {
 
   var flips = List<Flip>(), number = piece
   while number != 0 {
-    invariant 0 <= number < sheet.pieces.size
     invariant climbs(sheet, flips, piece, number)
     decreases depth(sheet.cuts, number, sheet.cuts.size)
 

@@ -207,8 +207,6 @@ fn crosses_itself(seam: [Edge]) -> Bool {
   claim result or outline.keeps_clear(seam, seam.size)
 
   for at, step in seam {
-    invariant outline.keeps_clear(seam, at)
-
     if step.from == step.to { return true }
     if at == 0 { continue }
     if step.meets(seam[at - 1], allowed: [step.from]) { return true }

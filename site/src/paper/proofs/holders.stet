@@ -17,7 +17,6 @@ proof fn door_keeps_hanging(was: [Cut], now: [Cut]) {
     if piece == now.size { level + 1 } else if earlier > level { earlier + 1 } else { earlier }
   })
 
-  prove is_ranked(now, ranks)
   prove every at, cut in now {
     depth(now, at + 1, now.size) == depth(now, cut.holder, now.size) + 1
   } by {

@@ -31,7 +31,6 @@ proof fn passing_shifts(other: Edge, edge: Edge, height: Int) {
   require passing(edge, height) != 0
   claim shifts_by_ends(other, edge, height)
 
-  not_beside_itself(other)
   if are_abreast(other, edge, other.from) { east_from_between(other, edge, other.from) }
   if are_abreast(other, edge, other.to) { east_from_between(other, edge, other.to) }
 }
@@ -49,7 +48,6 @@ proof fn shifts_cancel(ring: [Edge], edge: Edge, height: Int, count: Int) {
     == in_shadow(ring[0].from, edge, height) - in_shadow(ring[count - 1].to, edge, height)
 
   if count > 1 { shifts_cancel(ring, edge, height, count - 1) }
-  prove shifts_by_ends(ring[count - 1], edge, height)
 }
 
 proof fn same_along_edge(ring: [Edge], at: Int, height: Int) {
@@ -101,14 +99,6 @@ proof fn outside_by_corner(ring: [Edge], at: Int, neighbor: Int, corner: Point) 
     prove i == at or (are_apart(other, edge) and are_apart(other, ring[neighbor]))
     seen_from_end(other, edge, corner)
   }
-
-  prove ring[neighbor].crossing(corner) == 0
-  sum_differs_at(
-    ring,
-    neighbor,
-    other => passing_east(other, edge, height),
-    other => other.crossing(corner),
-  )
 }
 
 // This is 1 if there's paper just east of the corner where the two edges join, and otherwise 0.
@@ -143,10 +133,6 @@ proof fn leads_add_up(a: Edge, b: Edge, c: Edge, point: Point) {
 
   prove lead(a, c, point) * drop(b).abs()
     == lead(a, b, point) * drop(c).abs() - lead(c, b, point) * drop(a).abs()
-
-  product_sign(lead(a, c, point), drop(b).abs())
-  product_sign(lead(a, b, point), drop(c).abs())
-  product_sign(lead(c, b, point), drop(a).abs())
 }
 
 // Whether a ray that goes east from the point hits the edge.
@@ -179,7 +165,6 @@ proof fn first_hit_is_nearest(ring: [Edge], point: Point, count: Int) {
 
   if count > 0 {
     first_hit_is_nearest(ring, point, count - 1)
-    prove lead(ring[count - 1], ring[count - 1], point) == 0
     prove every at in 0..count - 1 {
       if first == count - 1 and is_hit(ring[at], point) { lead(ring[at], ring[first], point) >= 0 }
     } by {
@@ -194,7 +179,6 @@ proof fn seen_past_first_hit(other: Edge, edge: Edge, point: Point) {
   claim other.crossing(point) == passing_east(other, edge, level(point))
 
   crossing_by_levels(other, point)
-  not_beside_itself(edge)
   if passing(other, level(point)) != 0 {
     east_at_every_level(other, edge, point)
     east_from_between(other, edge, point)
@@ -225,16 +209,9 @@ proof fn no_less_than_outside(ring: [Edge], point: Point) {
       other => passing_east(other, edge, level(point)),
       other => other.crossing(point),
     )
-    crossing_by_levels(edge, point)
-    not_beside_itself(edge)
     same_along_edge(ring, first, level(point))
     same_all_round(ring, first)
   }
-}
-
-proof fn misses_edge_to_west(edge: Edge, point: Point) {
-  require edge.from.x <= point.x and edge.to.x <= point.x
-  claim edge.crossing(point) == 0
 }
 
 // Which of the first `count` edges ends furthest to the east.
@@ -254,25 +231,19 @@ proof fn outside_is_not_positive(ring: [Edge]) {
 
   at = furthest_east(ring, ring.size)
   (corner, next) = (ring[at].to, if at + 1 == ring.size { 0 } else { at + 1 })
-  prove every edge in ring { edge.to.x <= corner.x }
   prove every i, edge in ring { edge.crossing(corner) == 0 } by {
     prove edge.from == ring[if i == 0 { ring.size - 1 } else { i - 1 }].to
-    misses_edge_to_west(edge, corner)
   }
 
-  outside_by_corner(ring, at, next, corner)
+  // The winding outside is the corner's less its wedge, and that's never negative.
   wedges_agree(ring[at], ring[next])
+  outside_by_corner(ring, at, next, corner)
   same_all_round(ring, at)
 }
 
 proof fn wedges_fill_corner(first: Edge, second: Edge) {
   require first.to == second.from and first.from != first.to and second.from != second.to
   claim wedge(first, second, first.to) + wedge(first.reversed(), second.reversed(), first.to) == 1
-
-  prove downward(first) == downward(first.reversed())
-    and downward(second) == downward(second.reversed())
-  prove straddles(second, first) == straddles(second.reversed(), first.reversed())
-  prove is_east(second, first) == is_east(second.reversed(), first.reversed())
 }
 
 // Two outlines run opposite ways through the start of `kept[at]`, and between them go round it.
@@ -291,7 +262,11 @@ pub proof fn both_go_clockwise(kept: [Edge], freed: [Edge], at: Int) {
   same_all_round(freed, freed.size - at)
   outside_is_not_positive(kept)
   outside_is_not_positive(freed)
+
+  // The windings outside the two add up to at least 0, and neither is positive.
   prove outside(kept, kept[0]) == 0 and outside(freed, freed[0]) == 0
+
+  // No point's winding is less than that.
   prove every point: Point { winding(kept, point) >= 0 and winding(freed, point) >= 0 } by {
     no_less_than_outside(kept, point)
     no_less_than_outside(freed, point)

@@ -81,12 +81,10 @@ proof fn abreast_is_off_line(edge: Edge, other: Edge, point: Point) {
   claim other.turn(edge.to) != 0 or level(edge.to) != level(point)
   claim other.turn(edge.from) != 0 or other.turn(edge.to) != 0
 
-  levels_differ(edge.from, point)
-  levels_differ(edge.to, point)
+  // An end that's on the other's line, and level with part of it, would touch it.
   levels_differ(other.from, point)
   levels_differ(other.to, point)
   levels_differ(downward(edge).from, downward(other).from)
-  levels_differ(downward(edge).to, downward(other).to)
   in_line_both_ways(other, edge)
   partway_by_levels(edge.from, other)
   partway_by_levels(edge.to, other)
@@ -103,6 +101,8 @@ proof fn lead_from_one_side(edge: Edge, other: Edge, point: Point) {
   lead_by_ends(edge, other, point)
   product_sign(westing(top, other), level(bottom) - level(point))
   product_sign(westing(bottom, other), level(point) - level(top))
+
+  // The lead weighs the westings of the two ends, which have the same sign.
   westing_is_turn(edge.from, other)
   westing_is_turn(edge.to, other)
   abreast_is_off_line(edge, other, point)
@@ -112,8 +112,6 @@ proof fn east_at_every_level(edge: Edge, other: Edge, point: Point) {
   require are_abreast(edge, other, point)
   claim lead(edge, other, point) != 0
   claim is_east(edge, other) == (lead(edge, other, point) > 0)
-
-  prove lead(edge, other, point) == -lead(other, edge, point)
 
   if straddles(edge, other) {
     lead_from_one_side(other, edge, point)
@@ -140,7 +138,6 @@ proof fn one_is_east(first: Edge, second: Edge) {
   claim is_east(first, second) != is_east(second, first)
 
   nearer = if drop(first).abs() < drop(second).abs() { first.from } else { second.to }
-  prove first.from != second.to
   east_at_every_level(first, second, nearer)
   east_at_every_level(second, first, nearer)
 }

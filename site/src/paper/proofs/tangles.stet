@@ -26,25 +26,18 @@ proof fn half_has_same_sides(half: Edge, edge: Edge, corner: Point, point: Point
   claim if is_partway(point, half) { is_partway(point, edge) }
 
   partway_by_levels(corner, edge)
-  turn_by_ends(edge, half, point)
   prove edge.turn(half.from) == 0 and edge.turn(half.to) == 0
   prove edge.turn(point) * drop(half) == half.turn(point) * drop(edge)
   product_sign(edge.turn(point), drop(half))
   product_sign(half.turn(point), drop(edge))
-  partway_by_levels(point, half)
-  partway_by_levels(point, edge)
 }
 
 proof fn in_line_both_ways(a: Edge, b: Edge) {
   require a.from != a.to
   claim if a.turn(b.from) == 0 and a.turn(b.to) == 0 { b.turn(a.from) == 0 and b.turn(a.to) == 0 }
-
-  turn_by_ends(a, b, a.from)
-  turn_by_ends(a, b, a.to)
-  product_sign(b.turn(a.from), drop(a))
-  product_sign(b.turn(a.to), drop(a))
 }
 
+// Edges that shared such a point would either cross there, or overlap along one line.
 proof fn share_no_inner_point(a: Edge, b: Edge, point: Point) {
   require are_apart(a, b) and is_partway(point, a)
   claim not is_partway(point, b)
@@ -54,8 +47,6 @@ proof fn share_no_inner_point(a: Edge, b: Edge, point: Point) {
     partway_by_levels(point, b)
     lies_between(a, b, point)
     lies_between(b, a, point)
-    in_line_both_ways(a, b)
-    in_line_both_ways(b, a)
     partway_by_levels(a.from, b)
     partway_by_levels(a.to, b)
     partway_by_levels(b.from, a)
@@ -73,11 +64,6 @@ proof fn half_stays_apart(half: Edge, edge: Edge, corner: Point, other: Edge) {
   share_no_inner_point(edge, other, corner)
 }
 
-proof fn halves_are_apart(first: Edge, second: Edge) {
-  require first.to == second.from and is_partway(first.to, Edge { from: first.from, to: second.to })
-  claim are_apart(first, second) and are_apart(second, first)
-}
-
 proof fn halving_keeps_untangled(outline: [Edge], at: Int, corner: Point) {
   require 0 <= at < outline.size and is_partway(corner, outline[at])
 
@@ -88,7 +74,6 @@ proof fn halving_keeps_untangled(outline: [Edge], at: Int, corner: Point) {
   }
 
   if is_untangled(outline) {
-    halves_are_apart(first, second)
     prove every i, other in outline {
       if i != at {
         are_apart(first, other)
@@ -135,10 +120,6 @@ proof fn arc_stays_between(arc: [Edge], hinge: Edge, at: Int) {
   require is_untangled(arc) and leads(arc, hinge.from, hinge.to) and hinge.from != hinge.to
   require 0 <= at < arc.size
   claim stays_between(arc[at], hinge) and (arc.size == 1 or arc[at] != hinge)
-
-  last = arc.size - 1
-  prove at == 0 or (are_apart(arc[at], arc[0]) and are_apart(arc[at - 1], arc[last]))
-  prove at == last or (are_apart(arc[at], arc[last]) and are_apart(arc[at + 1], arc[0]))
 }
 
 proof fn step_is_apart(step: Edge, edge: Edge, hinge: Edge) {
@@ -148,15 +129,6 @@ proof fn step_is_apart(step: Edge, edge: Edge, hinge: Edge) {
   claim if stays_between(edge, hinge) {
     are_apart(step.reversed(), edge) and are_apart(edge, step.reversed())
   }
-}
-
-proof fn join_is_untangled(first: [Edge], second: [Edge]) {
-  require is_untangled(first) and is_untangled(second)
-  require every a in first {
-    every b in second { are_apart(a, b) and are_apart(b, a) }
-  }
-
-  claim is_untangled(first + second)
 }
 
 spec fn is_other_side(back: [Edge], seam: [Edge]) -> Bool {
@@ -178,6 +150,7 @@ proof fn seam_is_untangled(seam: [Edge], back: [Edge], hinge: Edge) {
   }
 }
 
+// A seam that keeps clear of itself and of both arcs makes an untangled outline with each.
 pub proof fn seam_closes_both(seam: [Edge], back: [Edge], near: [Edge], far: [Edge], hinge: Edge) {
   require keeps_clear(seam, seam.size)
     and leads(seam, hinge.from, hinge.to)
@@ -208,7 +181,4 @@ pub proof fn seam_closes_both(seam: [Edge], back: [Edge], near: [Edge], far: [Ed
     arc_stays_between(near, hinge, j)
     step_is_apart(seam[seam.size - 1 - i], edge, hinge)
   }
-
-  join_is_untangled(seam, far)
-  join_is_untangled(near, back)
 }
