@@ -5,7 +5,7 @@ Cut a shape from the edge of a dark square, and it swings outward like a door. T
 It's written in Stet, whose pages are experimental. This one has been tried only in Chromium.
 
     stet run --watch    # serves the page, and needs Node 22.15 or later
-    stet test           # most of the page's tests need Chromium
+    stet test --scripts # most of the page's tests need Chromium
     stet prove
     stet release        # writes the site to site/dist
 
@@ -21,17 +21,32 @@ The browser keeps the current design. Undo lasts until a reload, or until anothe
 ## Its rules
 
 **Every scrap of the sheet appears exactly once, in place or flipped.**
-It's proved that, after any cuts, each piece has a closed outline and a positive area, and that the areas add up to exactly the sheet's. It's also proved that the outlines between them go round each point of the sheet once, where a turn the wrong way counts as minus one. So no scrap is lost. That none is doubled also needs each outline never to cross itself, which is checked on every cut and is otherwise only tested. It's proved that the layout has one entry for each piece. Mirroring and drawing the pieces is only tested.
+It's proved that, after any cuts, each scrap is in exactly one piece, where a scrap is a point on a grid of 1/20,000 mm. Each piece has a closed outline that never crosses or touches itself, and their areas add up to exactly the sheet's. It's also proved that the layout has each piece once, with all of its corners. Drawing the pieces is only tested.
 
 **A piece hinges on the edge where its cut began and ended.**
-It's proved that a new piece's hinge joins the two ends of its cut, and that each end is on an edge of the cut piece that lies along that hinge. Turning a drawn line into that cut, and swinging the piece over the hinge, are only tested.
+It's proved that a new piece's hinge joins the two ends of its cut, and that each end is on an edge of the cut piece that lies along that hinge. The new piece's outline follows the cut, and gets from one end to the other without going behind the hinge. It hangs from the piece that it was cut from. No other piece's outline changes, and every earlier cut keeps its path and its hinge. Turning a drawn line into that cut is only tested.
+
+**A door takes along whatever hangs from it.**
+It's proved that a new piece takes over just those of its holder's flaps that have both ends of their hinge on it, and that following the holders always ends at the square. It's also proved that a piece's flips are over its own hinge and then each of its holders', in order. The mirroring itself is only tested. So is the result that nested bands, and any other cuts that don't touch, come out the same in any order.
 
 **A cut with no single straight hinge is explained and left uncut.**
-It's proved that no cut is made without such a hinge, and that a refused line leaves the sheet as it was. That good cuts are accepted, and that each refusal gives the right reason, are only tested.
+It's proved that no cut is made without such a hinge, and that a refused line leaves the sheet as it was. It's also proved that no sheet has more than 99 cuts, a cut of over 1,500 points, a hinge under 2 mm or a piece under 4 mm². That good cuts are accepted, and that each refusal gives the right reason, are only tested.
 
-The claims and the code share the formulas for a single edge in grid.stet, such as whether a point is on it, and those are only tested. So are the collisions, the balance, the guide, the files and the controls.
+The proofs rest on the checks that refuse a bad cut, such as one that crosses itself. Nothing checks the pieces afterward. The claims and the code share the formulas for a single edge in grid.stet, such as whether a point is on it, and those are only tested.
+
+These are only tested too:
+
+- **On sheets that are cut at random:** where the pieces land, the collisions, which are compared with exact overlaps, removing a cut, replaying, and saving and opening a design.
+- **On examples:** the balance, the guide, the stripes, undo, the browser's copy of the design, and the controls. The 15 cm square is measured in Chromium, both on the page and in the saved guide, but not on a printer.
 
 ## Where the brief was silent
+
+Two questions are open:
+
+- **Should a door be refused if it has just one end of an earlier hinge, or has its holder's own hinge?** Today it's cut, and the earlier piece stays where it is, even if that leaves its hinge without paper. Refusing it would stop some saved designs from opening.
+- **Should an edge that's been used up still be a hinge?** Today it isn't. So of two bands that both run from corner to corner, the outer has to be cut first, and a band can't go between two that share its ends.
+
+These are decided:
 
 - A door takes along whatever hangs from it. So cutting round a gap flips that gap's flap back, and nested bands come out the same in any order.
 - An end may overshoot its edge, or stop up to 4 mm short of it. A line cuts only the piece that it lies on most.
@@ -42,6 +57,6 @@ The claims and the code share the formulas for a single edge in grid.stet, such 
 
 ## The code
 
-site/src/paper has the rules, with no vars or views. Begin at sheet.stet, which works in whole numbers on the uncut square. scissors.stet proposes a cut for a drawn line, and layout.stet says where the pieces land. In site/src, studio.stet holds the design, hand.stet holds the line that's being drawn, and app.stet puts the views together.
+site/src/paper has the rules, with no vars or views. Begin at sheet.stet, which works in whole numbers on the uncut square. scissors.stet proposes a cut for a drawn line, and layout.stet says where the pieces land. The lemmas are in its folder proofs, and sessions.tests cuts the random sheets. In site/src, studio.stet holds the design, hand.stet holds the line that's being drawn, and app.stet puts the views together.
 
 The page uses Stet's look, icons, tabs, dialog, toasts, tooltips, shortcuts, file button and undo. It leaves out extra/zoomable, because that pans on a drag, and here a drag cuts. The view draws back by itself to fit the design.

@@ -96,6 +96,20 @@ test "a flap stays where it is if a door has only one end of its hinge" {
   expect lay_out(sheet_with([gap, flap, door]))[2] == lay_out(sheet_with([gap, flap]))[2]
 }
 
+test "a flap stays where it is if a door that's cut from it has an end of its own hinge" {
+  gap = path([(0, 50), (20, 50), (40, 30), (0, 30)])
+  flap = path([(0, 50), (30, 90), (40, 50), (20, 50)])
+  door = path([(10, 50), (30, 70), (30, 50)])
+  pieces = lay_out(sheet_with([gap, flap, door]))
+  expect pieces[2].flips == lay_out(sheet_with([gap, flap]))[2].flips
+  expect pieces[3].is_in_place()
+}
+
+test "two bands that share their ends leave no hinge for one between them" {
+  var sheet = sheet_with([20, 60].map(depth => path([(40, 0), (75, depth), (110, 0)])))
+  expect sheet.cut(path([(40, 0), (75, 40), (110, 0)])) fails :two_edges
+}
+
 test "a band that uses up its edge leaves no hinge for a wider one" {
   (inner, outer) = (path([(0, 0), (75, 20), (150, 0)]), path([(0, 0), (75, 40), (150, 0)]))
   expect sheet_with([outer, inner]).cuts.size == 2
