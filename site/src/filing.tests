@@ -1,7 +1,7 @@
 import test_tabs { css, wait }
 
 import ./gestures { headline, piece_bounds, piece_count, tab_with }
-import ./paper/samples { notch }
+import ./paper/samples { notch, wobbly_band }
 
 with test_tabs
 
@@ -58,4 +58,17 @@ test "a design with many curved cuts opens exactly as it was saved" {
   tab.reload()
   tab.click("Save design")
   expect piece_count(tab) == 25 and tab.downloads().last() == saved
+}
+
+test "a full sheet opens whole" {
+  set_time_limit(120s)
+  tab = tab_with(List.filled_by(99, number => wobbly_band(number)))
+  tab.set_reduced_motion(true)
+  tab.click("Save design")
+  tab.click("New sheet")
+  expect piece_count(tab) == 1
+  tab.add_file("full.svg", "image/svg+xml", tab.downloads()[0].body)
+  tab.type(css("input[type=file]"), "full.svg")
+  wait(1s)
+  expect piece_count(tab) == 100
 }

@@ -3,7 +3,7 @@ import test_tabs { css, open_tab, wait }
 import ./gestures {
   begin_drag, blank_sheet, click_at, drag, headline, piece_bounds, piece_count, tab_with,
 }
-import ./paper/grid { Point, side }
+import ./paper/samples { wobbly_band }
 
 with test_tabs
 
@@ -70,14 +70,6 @@ test "cutting goes on when the browser can't save" {
   tab.set_storage_full(true)
   drag(tab, top_notch)
   expect piece_count(tab) == 2
-}
-
-// Nested bands with wobbly bottoms, which have as many points as long freehand cuts.
-fn wobbly_band(number: Int) -> List<Point> {
-  (left, depth) = (10_000 * (number + 1), 2_000_000 - 15_000 * number)
-  step = (side - 2 * left) / 100
-  bottom = List.filled_by(101, i => Point { x: left + i * step, y: depth + i % 2 * 5000 })
-  [Point { x: left, y: 0 }] + bottom + [Point { x: side - left, y: 0 }]
 }
 
 test "the page takes a 99th cut, and explains why it won't take another" {

@@ -1,5 +1,5 @@
-// Cuts for the tests to share. All of their measurements are in millimeters.
-import ./grid { Point, units_per_mm }
+// Cuts for the tests to share. Their arguments are measured in millimeters.
+import ./grid { Point, side, units_per_mm }
 import ./plane { Spot }
 import ./sheet { Sheet }
 
@@ -10,6 +10,14 @@ pub fn path(corners: [(Int, Int)]) -> List<Point> {
 // A rectangle that's cut from the top edge.
 pub fn notch(left: Int, right: Int, depth: Int) -> List<Point> {
   path([(left, 0), (left, depth), (right, depth), (right, 0)])
+}
+
+// Nested bands with wobbly bottoms, which have as many points as long freehand cuts.
+pub fn wobbly_band(number: Int) -> List<Point> {
+  (left, depth) = (10_000 * (number + 1), 2_000_000 - 15_000 * number)
+  step = (side - 2 * left) / 100
+  bottom = List.filled_by(101, i => Point { x: left + i * step, y: depth + i % 2 * 5000 })
+  [Point { x: left, y: 0 }] + bottom + [Point { x: side - left, y: 0 }]
 }
 
 pub fn sheet_with(paths: [List<Point>]) -> Sheet {
