@@ -96,6 +96,14 @@ test "a flap stays where it is if a door has only one end of its hinge" {
   expect lay_out(sheet_with([gap, flap, door]))[2] == lay_out(sheet_with([gap, flap]))[2]
 }
 
+test "a door round a flap takes it along, even if an earlier door has carried off an end of its hinge" {
+  gap = path([(40, 0), (40, 10), (30, 10), (30, 20), (80, 20), (80, 0)])
+  flap = path([(35, 20), (40, 30), (40, 50), (70, 20)])
+  door = path([(40, 5), (10, 5), (10, 45), (40, 45)])
+  pieces = lay_out(sheet_with([gap, flap, door, notch(5, 145, 100)]))
+  expect whole_corners(pieces[2].corners) == [(35, -20), (40, -10), (40, 10), (70, -20)]
+}
+
 test "a flap stays where it is if a door that's cut from it has an end of its own hinge" {
   gap = path([(0, 50), (20, 50), (40, 30), (0, 30)])
   flap = path([(0, 50), (30, 90), (40, 50), (20, 50)])
