@@ -140,3 +140,12 @@ test "cuts that don't touch can change places" (style: Style, seed: u32) {
 
   expect look_alike(sheet_with(paths), sheet)
 }
+
+test "a door that's cut round a whole design mirrors every piece of it" (seed: u32) {
+  design = random_sheet(:stepped, seed, cuts: 30)
+  pieces = lay_out(sheet_with(design.cuts.map(cut => cut.path) + [notch(5, 145, 145)]))
+  for piece in lay_out(design)[1..] {
+    mirrored = piece.corners.map(corner => Spot(corner.x, -corner.y))
+    expect whole_corners(pieces[piece.number].corners) == whole_corners(mirrored)
+  }
+}

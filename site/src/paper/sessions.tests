@@ -9,8 +9,10 @@ import ./sheet { Sheet }
 import ./strokes { curve_through, steadied }
 
 // Ruled cuts join the dots of a coarse grid, so they often share their ends or fall in line. Drawn
-// ones go through the scissors, and have curves and awkward slopes.
-pub type Style = ruled | drawn
+// ones go through the scissors, and have curves and awkward slopes. Stepped ones turn only at right
+// angles, so a door often has part of another's hinge, and they keep clear of all sides but the
+// top.
+pub type Style = ruled | drawn | stepped
 
 const dot_spacing = 10 * units_per_mm
 
@@ -21,19 +23,40 @@ pub fn random_sheet(style: Style, seed: u32, cuts: Int = 14) -> Sheet {
     match style {
       :ruled => sheet.cut(ruled_path(sheet, edit rng)) catch _ {}
       :drawn => cut_along(edit sheet, random_stroke(sheet, edit rng)) catch _ {}
+      :stepped => sheet.cut(stepped_path(sheet, edit rng)) catch _ {}
     }
   }
 
   panic("the sheet refuses nearly every cut")
 }
 
-// A path between two edges that are in line, so it may go round any gaps between them.
-fn ruled_path(sheet: Sheet, edit rng: random.Rng) -> List<Point> {
+// A dot on each of two edges that are in line, so a path may go round any gaps between them. The
+// first of the edges is returned too.
+fn ends_in_line(sheet: Sheet, edit rng: random.Rng) -> (Edge, Point, Point) {
   piece = sheet.pieces[rng.below(sheet.pieces.size)]
   first = piece[rng.below(piece.size)]
   in_line = piece.filter(edge => edge.is_in_line_with(first))
   last = in_line[rng.below(in_line.size)]
-  (start, end) = (dot_on(first, edit rng), dot_on(last, edit rng))
+  (first, dot_on(first, edit rng), dot_on(last, edit rng))
+}
+
+fn stepped_path(sheet: Sheet, edit rng: random.Rng) -> List<Point> {
+  (first, start, end) = ends_in_line(sheet, edit rng)
+  var path: List<Point> = [start], here = start, is_across = first.from.x == first.to.x
+  for left in reverse 0..2 + rng.below(4) {
+    step = (rng.below(9) - 4) * dot_spacing
+    (x, y) = if left == 0 { (end.x, end.y) } else { (here.x + step, here.y + step) }
+    if is_across { here.x = x.clamp(0, side) } else { here.y = y.clamp(0, side) }
+    path.push(here)
+    is_across = not is_across
+  }
+
+  path.push(end)
+  if path.all(point => 0 < point.x < side and point.y < side) { path } else { [] }
+}
+
+fn ruled_path(sheet: Sheet, edit rng: random.Rng) -> List<Point> {
+  (first, start, end) = ends_in_line(sheet, edit rng)
   inward = line_of(first).inward() * F64(1 + rng.below(7))
   var path: List<Point> = [start]
   for anchor in [start, end] {
