@@ -27,7 +27,7 @@ It's proved that, after any cuts, each scrap is in exactly one piece, where a sc
 It's proved that a new piece's hinge joins the two ends of its cut, and that each end is on an edge of the cut piece that lies along that hinge. The new piece's outline follows the cut, and gets from one end to the other without going behind the hinge. It hangs from the piece that it was cut from. No other piece's outline changes, and every earlier cut keeps its path and its hinge. Turning a drawn line into that cut is only tested.
 
 **A door takes along whatever hangs from it.**
-It's proved that a new piece takes over just those of its holder's flaps that have both ends of their hinge on it, and that following the holders always ends at the square. It's also proved that a piece's flips are over its own hinge and then each of its holders', in order. The mirroring itself is only tested. So is the result that nested bands, and any other cuts that don't touch, come out the same in any order.
+It's proved that a new piece takes over just those of its holder's flaps that have both ends of their hinge on it, counting an end that has lost its paper if the cut goes round it, and that following the holders always ends at the square. It's also proved that a piece's flips are over its own hinge and then each of its holders', in order. The mirroring itself is only tested. So is the result that nested bands, and any other cuts that don't touch, come out the same in any order.
 
 **A cut with no single straight hinge is explained and left uncut.**
 It's proved that no cut is made without such a hinge, and that a refused line leaves the sheet as it was. It's also proved that no sheet has more than 99 cuts, a cut of over 1,500 points, a hinge under 2 mm or a piece under 4 mm². That good cuts are accepted, and that each refusal gives the right reason, are only tested.

@@ -80,8 +80,10 @@ pub fn Sheet.cut(edit self, path: [Point]) fails Refusal {
   // Earlier cuts keep their paths and hinges, and the new door takes just the flaps that it holds.
   claim if succeeds {
     every at, earlier in old @cuts {
-      (now, door) = (@cuts[at], @cuts.size)
-      is_taken = earlier.holder == @cuts[door - 1].holder and is_on(@pieces[door], earlier.hinge)
+      (now, cut, door) = (@cuts[at], @cuts[@cuts.size - 1], @cuts.size)
+      is_taken = earlier.holder == cut.holder
+        and is_carried(earlier.hinge.from, cut, @pieces[cut.holder], @pieces[door])
+        and is_carried(earlier.hinge.to, cut, @pieces[cut.holder], @pieces[door])
       now.path == earlier.path
         and now.hinge == earlier.hinge
         and now.holder == (if is_taken { door } else { earlier.holder })
@@ -97,7 +99,9 @@ pub fn Sheet.cut(edit self, path: [Point]) fails Refusal {
 
   // A door takes along whatever hangs from it, so cutting round a gap flips that gap's flap back.
   for edit earlier in @cuts {
-    if earlier.holder == holder and has_both_ends(freed, earlier.hinge) {
+    if earlier.holder == holder
+        and goes_with(earlier.hinge.from, cut, kept, freed)
+        and goes_with(earlier.hinge.to, cut, kept, freed) {
       earlier.holder = @pieces.size
     }
   }
@@ -140,8 +144,14 @@ spec fn is_divided(piece: [Edge], cut: Cut, kept: [Edge], freed: [Edge]) -> Bool
     }
 }
 
-spec fn is_on(piece: [Edge], hinge: Edge) -> Bool {
-  (any edge in piece { edge.from == hinge.from }) and (any edge in piece { edge.from == hinge.to })
+// The point is a corner of the door, or else it's a corner of neither piece, and the cut and its
+// hinge go round it.
+spec fn is_carried(point: Point, cut: Cut, kept: [Edge], freed: [Edge]) -> Bool {
+  opaque
+
+  turns = winding(edges_along(cut.path), point) + cut.hinge.reversed().crossing(point)
+  (any edge in freed { edge.from == point })
+    or (turns != 0 and every edge in kept { edge.from != point })
 }
 
 spec fn is_hinged(cut: Cut, path: [Point], pieces: [List<Edge>]) -> Bool {
@@ -216,6 +226,13 @@ fn crosses_itself(seam: [Edge]) -> Bool {
   false
 }
 
-fn has_both_ends(piece: [Edge], hinge: Edge) -> Bool {
-  piece.any(edge => edge.from == hinge.from) and piece.any(edge => edge.from == hinge.to)
+// Whether an end of an earlier hinge goes with the door that this cut frees. An end is on neither
+// piece if another door has carried off its paper, and then it goes if the cut surrounds it.
+fn goes_with(end: Point, cut: Cut, kept: [Edge], freed: [Edge]) -> Bool {
+  require cut.path.size >= 3
+  claim result == is_carried(end, cut, kept, freed)
+
+  if freed.any(edge => edge.from == end) { return true }
+  winding(edges_along(cut.path), end) != cut.hinge.crossing(end)
+    and not kept.any(edge => edge.from == end)
 }
