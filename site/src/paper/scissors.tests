@@ -59,6 +59,16 @@ test "each line that has no hinge gets its own reason" {
   expect reason_for(Sheet(), List.filled_by(40, i => (i, i % 2 * 140))) == :too_long
 }
 
+test "a line across a narrow band starts on one edge and ends on another" {
+  band = sheet_with([notch(30, 120, 60), notch(33, 117, 57)])
+  expect reason_for(band, [(50, -62), (100, -55)]) == :two_edges
+}
+
+test "an end that just misses a corner, and leaves by the next edge, still goes to that corner" {
+  sheet = after(Sheet(), spots([(100, 0), (60, 33), (-10, -2)]))
+  expect [sheet.cuts[0].hinge.from, sheet.cuts[0].hinge.to] == path([(0, 0), (100, 0)])
+}
+
 test "a curved edge is no hinge" {
   arch = after(Sheet(), curve_through(spots([(40, 0), (50, 25), (75, 35), (100, 25), (110, 0)])))
   expect reason_for(arch, [(60, 20), (75, 70), (90, 20)]) == :curved_edge
