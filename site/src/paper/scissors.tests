@@ -177,3 +177,25 @@ test "a cut is made where its line was drawn, on any piece" (style: Style, seed:
     }
   }
 }
+
+test "a line that runs on past the paper hinges where it crosses the edge, or by a corner" (
+  style: Style,
+  seed: u32,
+) {
+  sheet = random_sheet(style, seed)
+  pieces = lay_out(sheet)
+  var rng = random.new(seed), cuts = 0
+  while cuts < 8 {
+    stroke = random_stroke(sheet, edit rng)
+    ends = [stroke.first(), stroke.last()].filter_map(end => end)
+    if pieces.any(piece => ends.any(end => surrounds(sides_of(piece.corners), end))) { continue }
+    cut = (after(sheet, stroke) catch _ { continue }).cuts[sheet.cuts.size]
+    cuts += 1
+    (holder, drawn) = (pieces[cut.holder], sides_of(stroke)[..stroke.size - 1])
+    for end in [cut.hinge.from, cut.hinge.to].map(point => holder.to_table(spot_of(point))) {
+      // The line is followed in steps of a millimeter.
+      is_crossed = drawn.any(line => line.distance(end) <= 1.0)
+      expect is_crossed or holder.corners.any(corner => corner.distance(end) <= 4.05)
+    }
+  }
+}
