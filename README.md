@@ -49,7 +49,7 @@ Two questions are open:
 These are decided:
 
 - A door takes along whatever hangs from it. So cutting round a gap flips that gap's flap back, and nested bands come out the same in any order.
-- An end may overshoot its edge, or stop up to 4 mm short of it. A line cuts only the piece that it lies on most.
+- An end may overshoot its edge, or stop up to 4 mm short of it. It may cross another edge instead only within 4 mm of its own edge's corner. A line cuts only the piece that it lies on most.
 - An edge counts as straight from 8 mm, or if it's in line with an earlier hinge.
 - A collision is shown and not refused. Overlaps are measured in rows of 1/8 mm, so a thinner one may be missed, and one under 1/4 mm² is ignored.
 - Removing a cut also removes the cuts that hinged on its edges.

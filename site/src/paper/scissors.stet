@@ -26,6 +26,9 @@ pub data Miss { reason: Refusal, edges: List<Line> = [] }
 // `depth` is how far the spot is inside the piece, and is negative outside it.
 data Sample { home: Spot, depth: F64 }
 
+// One end of the stretch that's cut. `crossed` is none if the line stops on the paper.
+data Shore { spot: Spot, crossed: Edge? }
+
 data Landing { edge: Edge, point: Point, gap: F64 }
 
 pub fn cut_along(edit sheet: Sheet, stroke: [Spot]) fails Miss {
@@ -45,9 +48,11 @@ fn propose(sheet: Sheet, stroke: [Spot]) -> List<Point> fails Miss {
   if strokes.length(stroke) > longest_stroke { fail Miss { reason: :too_long } }
   (piece, samples) = follow(lay_out(sheet), stroke)
   (first, last) = passage(samples)
-  (start, end) = (shore(samples, first, first - 1), shore(samples, last, last + 1))
+  outline = sheet.pieces[piece.number]
+  start = shore(outline, samples, first, first - 1)
+  end = shore(outline, samples, last, last + 1)
   (from, to) = hinge_between(straight_edges(sheet, piece.number), start, end)
-    else fail why_no_hinge(sheet, piece, start, end)
+    else fail why_no_hinge(sheet, piece, start.spot, end.spot)
   if from == to { fail Miss { reason: :too_small } }
   exact_path(from, samples[first..last + 1].map(sample => sample.home), to)
 }
@@ -91,13 +96,19 @@ fn passage(samples: [Sample]) -> (Int, Int) fails Miss {
 }
 
 // Where the line meets the edge between two samples, or where it stops if it never gets there.
-fn shore(samples: [Sample], inside: Int, outside: Int) -> Spot {
+fn shore(outline: [Edge], samples: [Sample], inside: Int, outside: Int) -> Shore {
   on_paper = samples[inside]
-  off_paper = samples.get(outside) else return on_paper.home
-  on_paper.home.toward(
-    off_paper.home,
-    min(1.0, on_paper.depth / (on_paper.depth - off_paper.depth)),
-  )
+  off_paper = samples.get(outside) else return Shore { spot: on_paper.home, crossed: none }
+  share = min(1.0, on_paper.depth / (on_paper.depth - off_paper.depth))
+  spot = on_paper.home.toward(off_paper.home, share)
+  Shore { spot, crossed: edge_in_reach(outline, spot) }
+}
+
+// A line that crosses one edge is joined to another only if it has just missed that one's corner.
+fn Shore.may_join(self, edge: Edge) -> Bool {
+  crossed = @crossed else return true
+  crossed.is_in_line_with(edge)
+    or [edge.from, edge.to].any(corner => spot_of(corner).distance(@spot) <= reach)
 }
 
 // A short edge counts as straight if it's what earlier cuts have left of a long one.
@@ -109,10 +120,10 @@ pub fn straight_edges(sheet: Sheet, piece: Int) -> List<Edge> {
 }
 
 // Near a corner an end is within reach of two edges, so this looks for one that suits both ends.
-fn hinge_between(edges: [Edge], start: Spot, end: Spot) -> (Point, Point)? {
+fn hinge_between(edges: [Edge], start: Shore, end: Shore) -> (Point, Point)? {
   var pairs = List<(Landing, Landing)>()
-  for from in landings(edges, start) {
-    for to in landings(edges, end) {
+  for from in landings(edges.filter(edge => start.may_join(edge)), start.spot) {
+    for to in landings(edges.filter(edge => end.may_join(edge)), end.spot) {
       if from.edge.is_in_line_with(to.edge) { pairs.push((from, to)) }
     }
   }
