@@ -20,3 +20,9 @@ test "a number doesn't hide the tip of a point" {
   peak = sheet_with([path([(40, 0), (70, 40), (100, 0)])])
   expect on_cuts(peak)[0].distance(Spot(70.0, 40.0)) > 6.0
 }
+
+test "two flaps that swing opposite ways from one stretch of a cut have their hinge marked" {
+  flaps = [50, 20].map(y => path([(50, 30), (60, y), (70, 30)]))
+  marks = outer_hinges(sheet_with([notch(40, 100, 30)] + flaps))
+  expect marks.any(mark => mark.has(flaps[0][0]) and mark.has(flaps[0][2]))
+}
