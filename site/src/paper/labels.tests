@@ -1,6 +1,7 @@
 import ./layout { lay_out }
 import ./plane { surrounds }
 import ./samples { notch, path, sheet_with }
+import ./sessions { Style, random_sheet }
 
 const thin_bands = [notch(30, 120, 60), notch(32, 118, 58), notch(34, 116, 56)]
 
@@ -25,4 +26,14 @@ test "two flaps that swing opposite ways from one stretch of a cut have their hi
   flaps = [50, 20].map(y => path([(50, 30), (60, y), (70, 30)]))
   marks = outer_hinges(sheet_with([notch(40, 100, 30)] + flaps))
   expect marks.any(mark => mark.has(flaps[0][0]) and mark.has(flaps[0][2]))
+}
+
+test "every hinge is marked from end to end, and nothing else is" (style: Style, seed: u32) {
+  sheet = random_sheet(style, seed)
+  (hinges, marks) = (sheet.cuts.map(cut => cut.hinge), outer_hinges(sheet))
+  for hinge in hinges {
+    expect marks.any(mark => mark.has(hinge.from) and mark.has(hinge.to))
+  }
+
+  expect marks.all(mark => hinges.has(mark))
 }
