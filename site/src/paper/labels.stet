@@ -52,7 +52,7 @@ pub fn inside(corners: [Spot]) -> Spot {
 // The hinges of nested bands lie along one another, so only the outermost is marked.
 pub fn outer_hinges(sheet: Sheet) -> List<Edge> {
   hinges = sheet.cuts.map(cut => cut.hinge)
-  hinges.filter(
-    inner => not hinges.any(it => it != inner and it.has(inner.from) and it.has(inner.to))
-  )
+  hinges.filter(inner => not hinges.any(outer => covers(outer, inner) and not covers(inner, outer)))
 }
+
+fn covers(outer: Edge, inner: Edge) -> Bool { outer.has(inner.from) and outer.has(inner.to) }
