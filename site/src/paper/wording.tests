@@ -32,6 +32,12 @@ test "an inner hinge is named for its own cut, and not for another that's in lin
   expect journeys(sheet)[2] == "flipped over an edge of cut 2"
 }
 
+test "an inner hinge isn't named for a cut whose edge only ends where the hinge begins" {
+  next_door = path([(100, 30), (130, 30), (100, 10)])
+  sheet = sheet_with([notch(40, 100, 30), next_door, path([(100, 30), (110, 50), (120, 30)])])
+  expect journeys(sheet)[2] == "flipped over an edge of cut 2"
+}
+
 test "a piece's route agrees with whether it's in place" (style: Style, seed: u32) {
   sheet = random_sheet(style, seed)
   for piece in lay_out(sheet) {
