@@ -48,3 +48,14 @@ test "a piece's route agrees with whether it's in place" (style: Style, seed: u3
     if flips % 2 == 1 { expect not piece.is_in_place() }
   }
 }
+
+test "a hinge that lies along one edge of a cut is named for that cut" (style: Style, seed: u32) {
+  sheet = random_sheet(style, seed)
+  for at, cut in sheet.cuts {
+    for edge in edges_along(cut.path) {
+      for later in sheet.cuts.filter(it => edge.has(it.hinge.from) and edge.has(it.hinge.to)) {
+        expect hinge_name(sheet, later.hinge) == "an edge of cut {at + 1}"
+      }
+    }
+  }
+}
