@@ -32,9 +32,14 @@ pub fn hinge_name(sheet: Sheet, hinge: Edge) -> Text {
   if hinge.from.x == side and hinge.to.x == side { return "the right edge" }
   if hinge.from.y == side and hinge.to.y == side { return "the bottom edge" }
   if hinge.from.x == 0 and hinge.to.x == 0 { return "the left edge" }
-  at = sheet.cuts.find_where(cut => {
-    edges_along(cut.path).any(edge => edge.has(hinge.from) and share_a_line(edge, hinge))
-  }) else panic("every inner edge was made by a cut")
 
+  // A hinge that reaches from one edge to another is named for the cut that it starts on.
+  at = cut_with_edge(sheet, edge => edge.has(hinge.from) and edge.has(hinge.to))
+    else cut_with_edge(sheet, edge => edge.has(hinge.from) and share_a_line(edge, hinge))
+    else panic("every inner edge was made by a cut")
   "an edge of cut {at + 1}"
+}
+
+fn cut_with_edge(sheet: Sheet, suits: fn(Edge) -> Bool) -> Int? {
+  sheet.cuts.find_where(cut => edges_along(cut.path).any(suits))
 }
