@@ -1,6 +1,6 @@
 #!/usr/bin/env node
-// Saves the guide from the built page, opens that file in Chromium, and measures its square. This
-// is a script because a page test's tab can only load the page itself.
+// Saves the guide from the built page, opens that file in Chromium, measures its square and looks at
+// its cuts. This is a script because a page test's tab can only load the page itself.
 import assert from "node:assert/strict";
 import { spawn } from "node:child_process";
 import { once } from "node:events";
@@ -60,24 +60,61 @@ async function openTab(send, url, selector) {
   const { targetId } = await send("Target.createTarget", { url: "about:blank" });
   const { sessionId } = await send("Target.attachToTarget", { targetId, flatten: true });
   const command = (method, params) => send(method, params, sessionId);
+  const options = { returnByValue: true, awaitPromise: true };
   const evaluate = async (expression) =>
-    (await command("Runtime.evaluate", { expression, returnByValue: true })).result.value;
+    (await command("Runtime.evaluate", { expression, ...options })).result.value;
   await command("Page.navigate", { url });
   await until(selector, () => evaluate(`document.querySelector("${selector}") !== null`));
   return { command, evaluate };
 }
 
-async function checkGuide(send, url, folder) {
+// Returns a tab that shows the saved guide of one of the examples.
+async function saveGuide(send, page, folder, example) {
+  const file = path.join(folder, "offcuts-guide.html");
+  fs.rmSync(file, { force: true });
+  for (const label of [example, "Save guide"]) {
+    await page.evaluate(
+      `[...document.querySelectorAll("button")].find((it) => it.textContent === "${label}").click()`,
+    );
+  }
+  await until("the download", () => fs.existsSync(file) && fs.statSync(file).size > 0);
+  return openTab(send, pathToFileURL(file).href, ".guide li");
+}
+
+// This runs in the guide's tab. It paints the template, and returns the numbers of the cuts that are
+// no darker than the paper somewhere along their length.
+async function findHiddenCuts() {
+  const svg = document.querySelector(".template svg");
+  const box = svg.viewBox.baseVal;
+  const picture = new Image();
+  picture.src = `data:image/svg+xml,${encodeURIComponent(new XMLSerializer().serializeToString(svg))}`;
+  await picture.decode();
+  const [scale, size] = [10, 10 * box.width];
+  const canvas = new OffscreenCanvas(size, size).getContext("2d", { willReadFrequently: true });
+  canvas.drawImage(picture, 0, 0, size, size);
+  return [...svg.querySelectorAll(".cut")].flatMap((cut, at) => {
+    for (let mm = 0; mm < cut.getTotalLength(); mm += 0.5) {
+      const { x, y } = cut.getPointAtLength(mm);
+      const [, green] = canvas.getImageData((x - box.x) * scale, (y - box.y) * scale, 1, 1).data;
+      if (green > 200) return [at + 1];
+    }
+    return [];
+  });
+}
+
+async function checkGuides(send, url, folder) {
   await send("Browser.setDownloadBehavior", { behavior: "allow", downloadPath: folder });
   const page = await openTab(send, url, "#stage .piece");
-  await page.evaluate(
-    `[...document.querySelectorAll("button")].find((it) => it.textContent === "Save guide").click()`,
-  );
-  const file = path.join(folder, "offcuts-guide.html");
-  await until("the download", () => fs.existsSync(file) && fs.statSync(file).size > 0);
+  await checkSize(await saveGuide(send, page, folder, "Garden"));
 
-  // A print is shrunk if it's wider than its page, which is 190 mm on A4 with the usual margins.
-  const guide = await openTab(send, pathToFileURL(file).href, ".guide li");
+  await page.command("Page.bringToFront");
+  const guide = await saveGuide(send, page, folder, "Whirlpool");
+  const hidden = await guide.evaluate(`(${findHiddenCuts})()`);
+  assert.ok(!hidden.includes(5), "the small half circle is hidden under its number");
+}
+
+// A print is shrunk if it's wider than its page, which is 190 mm on A4 with the usual margins.
+async function checkSize(guide) {
   for (const [media, widthMm] of [["screen", 340], ["print", 190]]) {
     const width = Math.floor(widthMm * pixelsPerMm);
     await guide.command("Emulation.setEmulatedMedia", { media });
@@ -115,7 +152,7 @@ const browser = spawn(chromium, flags, { stdio, timeout: 120_000 });
 const closed = once(browser, "close");
 try {
   const stopped = closed.then(() => assert.fail("Chromium stopped early"));
-  await Promise.race([checkGuide(connect(browser), url, folder), stopped]);
+  await Promise.race([checkGuides(connect(browser), url, folder), stopped]);
 } finally {
   browser.kill();
   await closed;
