@@ -72,6 +72,7 @@ async function openTab(send, url, selector) {
 async function saveGuide(send, page, folder, example) {
   const file = path.join(folder, "offcuts-guide.html");
   fs.rmSync(file, { force: true });
+  await page.command("Page.bringToFront");
   for (const label of [example, "Save guide"]) {
     await page.evaluate(
       `[...document.querySelectorAll("button")].find((it) => it.textContent === "${label}").click()`,
@@ -105,12 +106,12 @@ async function findHiddenCuts() {
 async function checkGuides(send, url, folder) {
   await send("Browser.setDownloadBehavior", { behavior: "allow", downloadPath: folder });
   const page = await openTab(send, url, "#stage .piece");
-  await checkSize(await saveGuide(send, page, folder, "Garden"));
-
-  await page.command("Page.bringToFront");
-  const guide = await saveGuide(send, page, folder, "Whirlpool");
-  const hidden = await guide.evaluate(`(${findHiddenCuts})()`);
-  assert.ok(!hidden.includes(5), "the small half circle is hidden under its number");
+  for (const example of ["Garden", "Lotus", "Whirlpool", "Shutters"]) {
+    const guide = await saveGuide(send, page, folder, example);
+    const hidden = await guide.evaluate(`(${findHiddenCuts})()`);
+    assert.deepEqual(hidden, [], `in ${example}, parts of these cuts can't be seen: ${hidden}`);
+    await checkSize(guide);
+  }
 }
 
 // A print is shrunk if it's wider than its page, which is 190 mm on A4 with the usual margins.
