@@ -79,8 +79,9 @@ view Template(sheet: Sheet) {
         />
       }
     </g>
+    // A number can be as large as its cut, so the lines have to show through it.
     for at, spot in labels.on_cuts(sheet) key at {
-      <Number number={at + 1} spot={spot} radius={3.0}/>
+      <Number number={at + 1} spot={spot} radius={3.0} opacity={0.65}/>
     }
   </svg>
 }
@@ -95,12 +96,13 @@ view Finished(pieces: [Piece], overlaps: [Collision]) {
   </svg>
 }
 
-view Number(number: Int, spot: Spot, radius: F64) {
+view Number(number: Int, spot: Spot, radius: F64, opacity: F64 = 1.0) {
   <circle
     cx={spot.x}
     cy={spot.y}
     r={radius}
     fill="white"
+    fill-opacity={opacity}
     stroke="#b8431f"
     stroke-width={radius / 9.0}
   />

@@ -22,7 +22,7 @@ pub fn on_cuts(sheet: Sheet) -> List<Spot> {
   placed
 }
 
-// A number hides the line under it, which does no harm where that runs nearly straight.
+// A number dims the line under it, which matters least where that runs nearly straight.
 fn is_plain_at(line: [Spot], at: Int) -> Bool {
   if at < 10 or at + 10 >= line.size { return false }
   chord = Line { from: line[at - 10], to: line[at + 10] }
