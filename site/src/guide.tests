@@ -1,6 +1,7 @@
 import test_tabs { css }
 
 import ./gestures { blank_sheet, bounds_of, click_at, tab_with }
+import ./paper/plane { Spot }
 import ./paper/samples { notch, path }
 
 with test_tabs
@@ -23,6 +24,15 @@ test "the guide numbers each cut where it's made, and each piece where it lands"
   expect bounds_of(tab, ".finished [data-piece='3']") == [40, 20, 70, 40]
   expect tab.attribute(css(".finished text", text: "1"), "y")?.starts_with("-") == true
   expect tab.is_visible("It fits on a light sheet 27 cm square.")
+}
+
+test "the numbers of narrow bands don't cover one another in the finished design" {
+  tab = tab_with(List.filled_by(4, band => notch(40 + 2 * band, 110 - 2 * band, 40 - 2 * band)))
+  tab.click("Cutting guide")
+  [first, third] = [1, 3].map(
+    n => tab.bounding_box(css(".finished > svg > circle:nth-of-type({n})"))
+  ) else panic("there are two")
+  expect Spot(first.x, first.y).distance(Spot(third.x, third.y)) > first.width * 0.9
 }
 
 test "the printed square is 15 cm wide" {
