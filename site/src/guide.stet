@@ -90,8 +90,8 @@ view Finished(pieces: [Piece], overlaps: [Collision]) {
   <svg viewBox={view_box(extent(pieces) + 6.0)} role="img" aria-label="The finished design">
     <Pieces pieces={pieces} color="#2b292e"/>
     <Overlaps pieces={pieces} collisions={overlaps}/>
-    for piece in pieces[1..] {
-      <Number number={piece.number} spot={labels.inside(piece.corners)} radius={5.0}/>
+    for at, spot in labels.on_pieces(pieces[1..]) key at {
+      <Number number={at + 1} spot={spot} radius={5.0}/>
     }
   </svg>
 }

@@ -1,5 +1,6 @@
 // Where the numbers and the hinge marks go on the cutting guide.
 import ./grid { Edge }
+import ./layout { Piece }
 import ./plane { Line, Spot, depth_in, sides_of, spot_of }
 import ./sheet { Sheet }
 import ./strokes { sampled }
@@ -35,8 +36,10 @@ fn room_at(spot: Spot, placed: [Spot]) -> F64 {
   room
 }
 
+pub fn on_pieces(pieces: [Piece]) -> List<Spot> { pieces.map(piece => inside(piece.corners)) }
+
 // A spot that's well inside the outline, even if that's a thin band round an empty middle.
-pub fn inside(corners: [Spot]) -> Spot {
+fn inside(corners: [Spot]) -> Spot {
   sides = sides_of(corners)
   var tries = List<Spot>()
   for at in 0..sides.size by sides.size / 40 + 1 {

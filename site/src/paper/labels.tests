@@ -11,10 +11,24 @@ test "the numbers of close bands stay on their own lines, and clear of each othe
   expect a.distance(b) >= 8.0 and a.distance(c) >= 8.0 and b.distance(c) >= 8.0
 }
 
-test "a thin band's number is on the band" {
-  for piece in lay_out(sheet_with(thin_bands)) {
-    expect surrounds(sides_of(piece.corners), inside(piece.corners))
+test "each of a nest of bands has its number on it, clear of the other numbers" {
+  (count, width, is_pointed) = (each(2..=8), each(1..=5), each(false, true))
+  bands = List.filled_by(count, band => {
+    (left, right, depth) = (10 + band * width, 140 - band * width, 70 - band * width)
+    if is_pointed { path([(left, 0), (75, depth), (right, 0)]) } else { notch(left, right, depth) }
+  })
+
+  pieces = lay_out(sheet_with(each(bands, bands.reversed())))[1..]
+  numbers = on_pieces(pieces)
+  for at, piece in pieces {
+    expect surrounds(sides_of(piece.corners), numbers[at])
+    expect numbers[..at].all(other => other.distance(numbers[at]) >= 10.0)
   }
+}
+
+test "a piece's number is on that piece, whatever its shape" (style: Style, seed: u32) {
+  pieces = lay_out(random_sheet(style, seed))
+  for at, spot in on_pieces(pieces) { expect surrounds(sides_of(pieces[at].corners), spot) }
 }
 
 test "a number doesn't hide the tip of a point" {
