@@ -50,6 +50,15 @@ test "a half-made line can lose a pin, be dropped, or be left for the freehand t
   expect tab.count(css(".draft")) == 0 and piece_count(tab) == 1
 }
 
+test "Redo with nothing to redo leaves a half-made line alone" {
+  tab = blank_sheet()
+  tab.click("Straight")
+  click_at(tab, [(30, 0), (30, 40), (60, 50)])
+  tab.press("ctrl+z")
+  tab.press("ctrl+shift+z")
+  expect tab.count(css(".pin")) == 2
+}
+
 test "a cut can be made with the keyboard alone" {
   tab = blank_sheet()
   tab.focus(css("#stage"))
