@@ -1,4 +1,4 @@
-import test_tabs { css, wait }
+import test_tabs { css, open_tab, wait }
 
 import ./gestures {
   blank_sheet, click_at, corners_of, drag, headline, piece_bounds, piece_corners, piece_count,
@@ -57,6 +57,34 @@ test "Redo with nothing to redo leaves a half-made line alone" {
   tab.press("ctrl+z")
   tab.press("ctrl+shift+z")
   expect tab.count(css(".pin")) == 2
+}
+
+test "a half-made line lasts until the sheet changes" {
+  tab = open_tab("/")
+  tab.focus(css("#stage"))
+  for key in "down enter down down right enter".words() { tab.press(key) }
+  was = tab.texts(css(".offcuts small"))
+  step = each(
+    "ctrl+shift+z",
+    "s",
+    "c",
+    "Design",
+    "Curve",
+    "Snap to a grid",
+    "Four sides",
+    "Indigo",
+    "Replay",
+    "Save design",
+    "Save guide",
+    "How it works",
+    "Garden",
+    "Lotus",
+    "Remove cut 3",
+    "New sheet",
+  )
+  if step == step.lower_ascii() { tab.press(step) } else { tab.click(step) }
+  is_same_sheet = tab.texts(css(".offcuts small")) == was
+  expect tab.count(css(".pin")) == (if is_same_sheet { 2 } else { 0 })
 }
 
 test "a cut can be made with the keyboard alone" {
