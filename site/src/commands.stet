@@ -33,9 +33,7 @@ pub fn hear(event: KeyEvent) {
 }
 
 pub fn run(action: Action) {
-  // A half-made line would make no sense on a sheet that has changed under it.
-  if action is :redo | :new_sheet | :remove(_) | :replay | :show(_) { hand.drop() }
-
+  was = copy studio.sheet
   match action {
     :choose(tool) => hand.choose(tool)
     :unpin => hand.unpin()
@@ -47,4 +45,7 @@ pub fn run(action: Action) {
     :replay => studio.replay()
     :show(example) => studio.open(example.name, example.pattern.cut_out())
   }
+
+  // A half-made line would make no sense on a sheet that has changed under it.
+  if studio.sheet != was { hand.drop() }
 }
