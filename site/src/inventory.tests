@@ -69,6 +69,16 @@ test "starting a line ends a replay, so the line is drawn on the real sheet" {
   expect piece_count(tab) == 4 and tab.count(css(".door")) == 0
 }
 
+test "a pin from the keyboard ends a replay" {
+  tab = tab_with([notch(30, 120, 60), notch(45, 105, 30), on_edge])
+  tab.click("Replay")
+  wait(100ms)
+  tab.focus(css("#stage"))
+  tab.press("down")
+  tab.press("enter")
+  expect piece_count(tab) == 4
+}
+
 test "where two flaps collide, one is striped where it lies on the other" {
   from_left = path([(60, 10), (40, 30), (60, 50)])
   from_right = path([(90, 10), (110, 30), (90, 50)])
