@@ -1,4 +1,4 @@
-import test_tabs { css, wait }
+import test_tabs { BrowserTab, css, wait }
 
 import ./gestures {
   begin_drag, blank_sheet, bounds_of, headline, piece_bounds, piece_count, tab_with,
@@ -61,22 +61,29 @@ test "a replay makes the cuts again one at a time" {
   expect piece_count(tab) == 4 and tab.count(css(".door")) == 0
 }
 
-test "starting a line ends a replay, so the line is drawn on the real sheet" {
+type Start = mouse | finger | enter | space
+
+test "starting a line in any way ends a replay, so the line is drawn on the real sheet" {
   tab = tab_with([notch(30, 120, 60), notch(45, 105, 30), on_edge])
+  tab.click(each("Freehand", "Curve"))
   tab.click("Replay")
   wait(100ms)
-  begin_drag(tab, [(-9, 100)])
+  expect piece_count(tab) == 2
+  match each(Start.mouse, Start.finger, Start.enter, Start.space) {
+    :mouse => begin_drag(tab, [(-9, 100)])
+    :finger => tab.finger_down(css("#stage"), -9.0, 100.0)
+    :enter => pin_with(tab, "enter")
+    :space => pin_with(tab, "space")
+  }
+
+  expect tab.count(css(".draft")) == 1
   expect piece_count(tab) == 4 and tab.count(css(".door")) == 0
 }
 
-test "a pin from the keyboard ends a replay" {
-  tab = tab_with([notch(30, 120, 60), notch(45, 105, 30), on_edge])
-  tab.click("Replay")
-  wait(100ms)
+fn pin_with(tab: BrowserTab, key: Str) {
   tab.focus(css("#stage"))
   tab.press("down")
-  tab.press("enter")
-  expect piece_count(tab) == 4
+  tab.press(key)
 }
 
 test "where two flaps collide, one is striped where it lies on the other" {
