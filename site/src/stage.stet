@@ -32,6 +32,11 @@ fn press(event: PointerEvent) {
   hand.press(event.id, spot_at(event))
 }
 
+fn pin() {
+  motion.settle()
+  hand.pin()
+}
+
 fn steer(event: KeyEvent) {
   if event.alt or event.ctrl or event.meta { return }
   match event.key {
@@ -39,7 +44,7 @@ fn steer(event: KeyEvent) {
     "ArrowRight" => hand.nudge(Spot(1.0, 0.0), @extent)
     "ArrowUp" => hand.nudge(Spot(0.0, -1.0), @extent)
     "ArrowDown" => hand.nudge(Spot(0.0, 1.0), @extent)
-    "Enter" | " " => if not event.repeat { hand.pin() }
+    "Enter" | " " => if not event.repeat { pin() }
     else => return
   }
 
