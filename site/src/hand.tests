@@ -1,8 +1,11 @@
-import test_tabs { css, open_tab, wait }
+import test_tabs { BrowserTab, css, open_tab, wait }
 
 import ./gestures {
   blank_sheet, click_at, corners_of, drag, headline, piece_bounds, piece_corners, piece_count,
+  tab_with,
 }
+import ./paper/plane { Spot }
+import ./paper/samples { notch }
 
 with test_tabs
 
@@ -93,6 +96,23 @@ test "a cut can be made with the keyboard alone" {
   for key in "down enter down down right space up up right right enter".words() { tab.press(key) }
   wait(1s)
   expect piece_corners(tab, 1) == [(75, 0), (80, -10), (90, 0)]
+}
+
+fn cursor(tab: BrowserTab) -> Spot {
+  [x, y] = ["cx", "cy"].filter_map(name => tab.attribute(css(".cursor"), name)?.to_float())
+    else panic("there's no cursor")
+  Spot(x, y)
+}
+
+test "the keyboard's cursor comes back when the view has closed in past it" {
+  tab = tab_with([notch(30, 60, 130)])
+  tab.focus(css("#stage"))
+  for _ in 0..25 { tab.press("up") }
+  expect cursor(tab) == Spot(75.0, -120.0)
+  tab.click("New sheet")
+  tab.focus(css("#stage"))
+  for _ in 0..25 { tab.press("down") }
+  expect cursor(tab).y >= 0.0
 }
 
 test "a repeated cut turns round the sheet, and is undone in one step" {
