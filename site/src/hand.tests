@@ -115,6 +115,40 @@ test "the keyboard's cursor comes back when the view has closed in past it" {
   expect cursor(tab).y >= 0.0
 }
 
+test "wherever the cursor was left, an arrow key brings it into view, and the next one moves it" {
+  (x, y) = each((75, -130), (280, 75), (75, 280), (-130, 75), (-130, 280))
+  (key, step) = each(
+    ("up", Spot(0.0, -5.0)),
+    ("down", Spot(0.0, 5.0)),
+    ("left", Spot(-5.0, 0.0)),
+    ("right", Spot(5.0, 0.0)),
+  )
+  tab = tab_with([notch(30, 60, 130)])
+  tab.focus(css("#stage"))
+  tab.press("down")
+  press_toward(tab, (x - 75) / 5, y / 5)
+  tab.click("New sheet")
+  tab.focus(css("#stage"))
+  tab.press(key)
+  first = cursor(tab)
+  expect is_in_view(first)
+  tab.press(key)
+  expect cursor(tab) == (if is_in_view(first + step) { first + step } else { first })
+}
+
+// A whole sheet's view reaches 60 mm past each side.
+fn is_in_view(spot: Spot) -> Bool { -60.0 < spot.x < 210.0 and -60.0 < spot.y < 210.0 }
+
+fn press_toward(tab: BrowserTab, across: Int, down: Int) {
+  for _ in 0..across.abs() {
+    tab.press(if across < 0 { "left" } else { "right" })
+  }
+
+  for _ in 0..down.abs() {
+    tab.press(if down < 0 { "up" } else { "down" })
+  }
+}
+
 test "a repeated cut turns round the sheet, and is undone in one step" {
   tab = blank_sheet()
   tab.click("Straight")
