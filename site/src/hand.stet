@@ -105,12 +105,14 @@ pub fn interrupt(pointer: Int) {
 
 pub fn leave() { @tip = none }
 
-// Moves the keyboard's cursor by one square of the grid, and keeps it within `extent` of the
+// Moves the keyboard's cursor by one square of the grid, and brings it within `extent` of the
 // middle.
 pub fn nudge(direction: Spot, extent: F64) {
   if @tool == :freehand { choose(:straight) }
   next = if @tip is some(spot) { spot + direction * grid_mm } else { Spot(center.x, 0.0) }
-  if max((next.x - center.x).abs(), (next.y - center.y).abs()) < extent { @tip = aimed(next) }
+  limit = ((extent / grid_mm).ceil() - 1.0) * grid_mm
+  offset = next - center
+  @tip = aimed(center + Spot(offset.x.clamp(-limit, limit), offset.y.clamp(-limit, limit)))
 }
 
 // The line is cut once it comes back out of the paper, or if it's pinned twice in one place.
