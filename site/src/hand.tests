@@ -136,6 +136,16 @@ test "wherever the cursor was left, an arrow key brings it into view, and the ne
   expect cursor(tab) == (if is_in_view(first + step) { first + step } else { first })
 }
 
+test "with the grid off, the keyboard can pin between its dots" {
+  tab = blank_sheet()
+  tab.click("Straight")
+  tab.click("Snap to a grid")
+  tab.focus(css("#stage"))
+  tab.press("down")
+  tab.press("right")
+  expect cursor(tab) == Spot(76.0, 0.0)
+}
+
 // A whole sheet's view reaches 60 mm past each side.
 fn is_in_view(spot: Spot) -> Bool { -60.0 < spot.x < 210.0 and -60.0 < spot.y < 210.0 }
 
