@@ -146,6 +146,22 @@ test "with the grid off, the keyboard can pin between its dots" {
   expect cursor(tab) == Spot(76.0, 0.0)
 }
 
+test "with the grid off, the keyboard cuts a door between any whole millimeters" {
+  (start, peak, depth, end) = (each(-3, 1), each(-7, 2), each(3, 8), each(4, 6))
+  tab = blank_sheet()
+  tab.click("Straight")
+  tab.click("Snap to a grid")
+  tab.focus(css("#stage"))
+  tab.press("down")
+  for (across, down) in [(start, 0), (peak - start, depth), (end - peak, -depth)] {
+    press_toward(tab, across, down)
+    tab.press("enter")
+  }
+
+  wait(1s)
+  expect piece_corners(tab, 1) == [(75 + start, 0), (75 + peak, -depth), (75 + end, 0)].sorted()
+}
+
 // A whole sheet's view reaches 60 mm past each side.
 fn is_in_view(spot: Spot) -> Bool { -60.0 < spot.x < 210.0 and -60.0 < spot.y < 210.0 }
 
