@@ -11,7 +11,7 @@ It's written in Stet, whose pages are experimental. This one has been tried only
 
 ## Using it
 
-- **Draw a line that starts and ends on the same edge.** Drag it freehand, or click out straight lines or a curve. The arrow keys and Enter do that too. Repeat makes the cut on two or four sides.
+- **Draw a line that starts and ends on the same edge.** Drag it freehand, or click out straight lines or a curve. The arrow keys and Enter do that too, in steps of 5 mm, or of 1 mm with the grid off. Repeat makes the cut on two or four sides.
 - **Cut a flap again** from its hinge, and its middle flips back.
 - **Any straight edge can be a hinge,** even one that you cut. Such flaps can collide, and the overlap is striped and listed.
 - **Save design** gives an SVG picture, which Open reads back. **Save guide** gives a page to print, with the numbered cuts at true size on a 15 cm square.

@@ -16,6 +16,9 @@ pub table Tool | label: Str | how: Str {
 // Two spots that are fewer millimeters apart than this count as the same one.
 const tap_distance = 2.0
 
+// How far an arrow key goes when the grid is off.
+const fine_step = 1.0
+
 pub var tool = Tool.freehand
 pub var uses_grid = true
 pub var repeat = Repeat.once
@@ -24,7 +27,10 @@ pub var repeat = Repeat.once
 pub var marks = List<Spot>()
 
 // Where the pointer or the keyboard's cursor is, whether or not it's held down.
-pub var tip: Spot? = none
+var cursor: Spot? = none
+
+// Where a pin would go. The cursor itself isn't snapped, or a small step could never leave an edge.
+pub live tip = @cursor.map(spot => aimed(spot))
 
 // The pointer that's held down. Others are ignored until it's lifted.
 var holder: Int? = none
@@ -77,14 +83,14 @@ pub fn set_repeat(chosen: Repeat) { @repeat = chosen }
 pub fn press(pointer: Int, spot: Spot) {
   if @holder is some(other) and other != pointer { return }
   @holder = pointer
-  @tip = aimed(spot)
+  @cursor = spot
   if @tool != :freehand { return pin() }
   studio.clear_notice()
   @marks = [spot]
 }
 
 pub fn move(pointer: Int, spot: Spot) {
-  if @holder is none or @holder == pointer { @tip = aimed(spot) }
+  if @holder is none or @holder == pointer { @cursor = spot }
   if @holder != pointer or @tool != :freehand { return }
   if @marks.last() is some(last) and last.distance(spot) >= 1.0 { @marks.push(spot) }
 }
@@ -103,16 +109,21 @@ pub fn interrupt(pointer: Int) {
   if @holder == pointer { drop() }
 }
 
-pub fn leave() { @tip = none }
+pub fn leave() { @cursor = none }
 
-// Moves the keyboard's cursor by one square of the grid, and brings it within `extent` of the
-// middle.
+// Moves the keyboard's cursor by one step, and brings it within `extent` of the middle.
 pub fn nudge(direction: Spot, extent: F64) {
   if @tool == :freehand { choose(:straight) }
-  next = if @tip is some(spot) { spot + direction * grid_mm } else { Spot(center.x, 0.0) }
-  limit = ((extent / grid_mm).ceil() - 1.0) * grid_mm
+  step = if @uses_grid { grid_mm } else { fine_step }
+  next = if @cursor is some(spot) {
+    spot.rounded(step) + direction * step
+  } else {
+    Spot(center.x, 0.0)
+  }
+
+  limit = ((extent / step).ceil() - 1.0) * step
   offset = next - center
-  @tip = aimed(center + Spot(offset.x.clamp(-limit, limit), offset.y.clamp(-limit, limit)))
+  @cursor = center + Spot(offset.x.clamp(-limit, limit), offset.y.clamp(-limit, limit))
 }
 
 // The line is cut once it comes back out of the paper, or if it's pinned twice in one place.

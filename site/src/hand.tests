@@ -98,7 +98,7 @@ test "a cut can be made with the keyboard alone" {
   expect piece_corners(tab, 1) == [(75, 0), (80, -10), (90, 0)]
 }
 
-fn cursor(tab: BrowserTab) -> Spot {
+fn tip_of(tab: BrowserTab) -> Spot {
   [x, y] = ["cx", "cy"].filter_map(name => tab.attribute(css(".cursor"), name)?.to_float())
     else panic("there's no cursor")
   Spot(x, y)
@@ -108,11 +108,11 @@ test "the keyboard's cursor comes back when the view has closed in past it" {
   tab = tab_with([notch(30, 60, 130)])
   tab.focus(css("#stage"))
   for _ in 0..25 { tab.press("up") }
-  expect cursor(tab) == Spot(75.0, -120.0)
+  expect tip_of(tab) == Spot(75.0, -120.0)
   tab.click("New sheet")
   tab.focus(css("#stage"))
   for _ in 0..25 { tab.press("down") }
-  expect cursor(tab).y >= 0.0
+  expect tip_of(tab).y >= 0.0
 }
 
 test "wherever the cursor was left, an arrow key brings it into view, and the next one moves it" {
@@ -130,10 +130,10 @@ test "wherever the cursor was left, an arrow key brings it into view, and the ne
   tab.click("New sheet")
   tab.focus(css("#stage"))
   tab.press(key)
-  first = cursor(tab)
+  first = tip_of(tab)
   expect is_in_view(first)
   tab.press(key)
-  expect cursor(tab) == (if is_in_view(first + step) { first + step } else { first })
+  expect tip_of(tab) == (if is_in_view(first + step) { first + step } else { first })
 }
 
 test "with the grid off, the keyboard can pin between its dots" {
@@ -143,7 +143,7 @@ test "with the grid off, the keyboard can pin between its dots" {
   tab.focus(css("#stage"))
   tab.press("down")
   tab.press("right")
-  expect cursor(tab) == Spot(76.0, 0.0)
+  expect tip_of(tab) == Spot(76.0, 0.0)
 }
 
 test "with the grid off, the keyboard cuts a door between any whole millimeters" {

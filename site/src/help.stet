@@ -35,7 +35,10 @@ pub view Help() {
           "collide, and yellow stripes show where."
         </li>
       </ol>
-      <p>"With the table in focus, the arrow keys move the scissors and Enter pins the line."</p>
+      <p>
+        "With the table in focus, the arrow keys move the scissors and Enter pins the line. For "
+        "finer steps, turn off the grid."
+      </p>
       <shortcuts.Sheet commands={commands.all}/>
       <footer><button class="primary" on.click={@is_open = false}>"Close"</button></footer>
     </Dialog>
