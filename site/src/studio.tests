@@ -1,9 +1,11 @@
+import json
 import test_tabs { css, open_tab, wait }
 
 import ./gestures {
   begin_drag, blank_sheet, click_at, drag, headline, piece_bounds, piece_count, tab_with,
 }
-import ./paper/samples { wobbly_band }
+import ./paper/pattern { Pattern }
+import ./paper/samples { jagged_tooth, wobbly_band }
 
 with test_tabs
 
@@ -80,5 +82,13 @@ test "the page takes a 99th cut, and explains why it won't take another" {
   drag(tab, [(70, 159), (80, 130), (90, 159)])
   expect headline(tab) == "This sheet has all the cuts it can hold."
   tab.reload()
+  expect piece_count(tab) == 100
+}
+
+test "a sheet with all the points that it can hold loads without a long freeze" {
+  set_time_limit(120s)
+  cuts = List.filled_by(99, number => jagged_tooth(number).map(point => (point.x, point.y)))
+  tab = open_tab("/")
+  tab.store(:local, "pattern", json.encode(Pattern { cuts }))
   expect piece_count(tab) == 100
 }

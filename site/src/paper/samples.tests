@@ -20,6 +20,14 @@ pub fn wobbly_band(number: Int) -> List<Point> {
   [Point { x: left, y: 0 }] + bottom + [Point { x: side - left, y: 0 }]
 }
 
+// One of 100 narrow teeth along the top and bottom, with all the points that a cut can have.
+pub fn jagged_tooth(number: Int) -> List<Point> {
+  wall = List.filled_by(750, i => Point { x: 60_000 * (number % 50) + i % 2 * 5000, y: 1800 * i })
+  tooth = wall.map(point => Point { ..point, x: point.x + 2000 })
+    + wall.reversed().map(point => Point { ..point, x: point.x + 47_000 })
+  if number < 50 { tooth } else { tooth.map(point => Point { ..point, y: side - point.y }) }
+}
+
 pub fn sheet_with(paths: [List<Point>]) -> Sheet {
   var made = Sheet()
   for each_path in paths {
