@@ -4,6 +4,7 @@ import test_tabs { css, open_tab, wait }
 import ./gestures {
   begin_drag, blank_sheet, click_at, drag, headline, piece_bounds, piece_count, tab_with,
 }
+import ./paper/grid { Point }
 import ./paper/pattern { Pattern }
 import ./paper/samples { jagged_tooth, wobbly_band }
 
@@ -85,10 +86,29 @@ test "the page takes a 99th cut, and explains why it won't take another" {
   expect piece_count(tab) == 100
 }
 
-test "a sheet with all the points that it can hold loads without a long freeze" {
+// These take a few seconds for each step. The time limit is what finds a step that takes minutes.
+test "the fullest sheet of cuts side by side can be loaded, changed, saved and printed" {
   set_time_limit(120s)
-  cuts = List.filled_by(99, number => jagged_tooth(number).map(point => (point.x, point.y)))
+  work_on(List.filled_by(99, number => jagged_tooth(number)))
+}
+
+test "so can the fullest sheet of nested cuts" {
+  set_time_limit(120s)
+  work_on(List.filled_by(99, number => wobbly_band(number, steps: 1497)))
+}
+
+fn work_on(paths: [List<Point>]) {
+  expect paths.all(path => path.size == 1500)
   tab = open_tab("/")
+  tab.set_reduced_motion(true)
+  cuts = paths.map(path => path.map(point => (point.x, point.y)))
   tab.store(:local, "pattern", json.encode(Pattern { cuts }))
-  expect piece_count(tab) == 100
+  tab.click("Save design")
+  tab.click("Remove cut 5")
+  expect piece_count(tab) == 99
+  tab.add_file("full.svg", "image/svg+xml", tab.downloads()[0].body)
+  tab.type(css("input[type=file]"), "full.svg")
+  wait(1s)
+  tab.click("Cutting guide")
+  expect tab.count(css(".guide li")) == 99
 }

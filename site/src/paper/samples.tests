@@ -13,10 +13,10 @@ pub fn notch(left: Int, right: Int, depth: Int) -> List<Point> {
 }
 
 // Nested bands with wobbly bottoms, which have as many points as long freehand cuts.
-pub fn wobbly_band(number: Int) -> List<Point> {
+pub fn wobbly_band(number: Int, steps: Int = 100) -> List<Point> {
   (left, depth) = (10_000 * (number + 1), 2_000_000 - 15_000 * number)
-  step = (side - 2 * left) / 100
-  bottom = List.filled_by(101, i => Point { x: left + i * step, y: depth + i % 2 * 5000 })
+  step = (side - 2 * left) / steps
+  bottom = List.filled_by(steps + 1, i => Point { x: left + i * step, y: depth + i % 2 * 5000 })
   [Point { x: left, y: 0 }] + bottom + [Point { x: side - left, y: 0 }]
 }
 
