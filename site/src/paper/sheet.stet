@@ -1,5 +1,6 @@
 // The sheet, and the pieces that it has been cut into. A piece keeps the coordinates that it had
 // in the uncut sheet, however often it's flipped. layout.stet works out where it lies now.
+import ./crossings { crosses_itself, touch }
 import ./grid { Edge, Point, edges_along, side, units_per_mm }
 import ./outline {
   arcs, backward, double_area, is_clockwise, is_closed, is_untangled, leads, square, swept, winding,
@@ -11,7 +12,7 @@ part proofs/holders
 // A cut's number has to fit in its badge on the guide.
 pub const max_cuts = 99
 
-// Checking a cut takes a time that grows with the square of its points.
+// At worst, checking a cut takes a time that grows with the square of its points.
 pub const max_points = 1500
 
 const shortest_hinge = 2 * units_per_mm
@@ -207,23 +208,6 @@ fn divide(piece: [Edge], cut: Cut) -> (List<Edge>, List<Edge>) fails Refusal {
   spec on_paper = if winding(piece, cut.path[1]) > 0 { 1 } else { cut.path.size - 2 }
   proof outline.both_go_clockwise(kept, freed, on_paper)
   (kept, freed)
-}
-
-fn touch(seam: [Edge], arc: [Edge], allowed: [Point]) -> Bool {
-  seam.any(step => arc.any(edge => step.meets(edge, allowed: allowed)))
-}
-
-fn crosses_itself(seam: [Edge]) -> Bool {
-  claim result or outline.keeps_clear(seam, seam.size)
-
-  for at, step in seam {
-    if step.from == step.to { return true }
-    if at == 0 { continue }
-    if step.meets(seam[at - 1], allowed: [step.from]) { return true }
-    if seam[..at - 1].any(earlier => step.meets(earlier)) { return true }
-  }
-
-  false
 }
 
 // Whether an end of an earlier hinge goes with the door that this cut frees. An end is on neither
