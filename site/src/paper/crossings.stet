@@ -19,7 +19,7 @@ pub fn touch(seam: [Edge], arc: [Edge], allowed: [Point]) -> Bool {
 }
 
 pub fn crosses_itself(seam: [Edge]) -> Bool {
-  claim result == not keeps_clear(seam, seam.size)
+  claim result == not keeps_clear(seam)
 
   if seam.size <= 2 {
     return seam.any(step => step.from == step.to)

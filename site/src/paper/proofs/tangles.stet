@@ -88,14 +88,12 @@ proof fn halving_keeps_untangled(outline: [Edge], at: Int, corner: Point) {
   }
 }
 
-// What a cut's own check has found of its first `count` steps.
-pub spec fn keeps_clear(seam: [Edge], count: Int) -> Bool {
+// No step of the cut meets another, except where it's joined to the next.
+pub spec fn keeps_clear(seam: [Edge]) -> Bool {
   every at, step in seam {
-    if at < count {
-      step.from != step.to
-        and (at == 0 or not step.meets(seam[at - 1], allowed: [step.from]))
-        and every earlier in 0..at - 1 { not step.meets(seam[earlier]) }
-    }
+    step.from != step.to
+      and (at == 0 or not step.meets(seam[at - 1], allowed: [step.from]))
+      and every earlier in 0..at - 1 { not step.meets(seam[earlier]) }
   }
 }
 
@@ -136,9 +134,7 @@ spec fn is_other_side(back: [Edge], seam: [Edge]) -> Bool {
 }
 
 proof fn seam_is_untangled(seam: [Edge], back: [Edge], hinge: Edge) {
-  require keeps_clear(seam, seam.size)
-    and leads(seam, hinge.from, hinge.to)
-    and is_other_side(back, seam)
+  require keeps_clear(seam) and leads(seam, hinge.from, hinge.to) and is_other_side(back, seam)
   claim is_untangled(seam) and is_untangled(back)
 
   prove every i, a in seam {
@@ -152,9 +148,7 @@ proof fn seam_is_untangled(seam: [Edge], back: [Edge], hinge: Edge) {
 
 // A seam that keeps clear of itself and of both arcs makes an untangled outline with each.
 pub proof fn seam_closes_both(seam: [Edge], back: [Edge], near: [Edge], far: [Edge], hinge: Edge) {
-  require keeps_clear(seam, seam.size)
-    and leads(seam, hinge.from, hinge.to)
-    and is_other_side(back, seam)
+  require keeps_clear(seam) and leads(seam, hinge.from, hinge.to) and is_other_side(back, seam)
   require seam.size >= 2 and hinge.from != hinge.to
   require is_untangled(near) and leads(near, hinge.from, hinge.to)
   require is_untangled(far) and leads(far, hinge.to, hinge.from)
