@@ -32,19 +32,22 @@ It's proved that a new piece takes over just those of its holder's flaps that ha
 **A cut with no single straight hinge is explained and left uncut.**
 It's proved that no cut is made without such a hinge, and that a refused line leaves the sheet as it was. It's also proved that no sheet has more than 99 cuts, a cut of over 1,500 points, a hinge under 2 mm or a piece under 4 mm². That good cuts are accepted, and that each refusal gives the right reason, are only tested.
 
-The proofs rest on the checks that refuse a bad cut, such as one that crosses itself. Nothing checks the pieces afterward. The claims and the code share the formulas for a single edge in grid.stet, such as whether a point is on it, and those are only tested.
+The proofs rest on the checks that refuse a bad cut, such as one that crosses itself. Their quick search for crossings is proved to agree with trying every pair of edges. Nothing checks the pieces afterward. The claims and the code share the formulas in grid.stet, such as whether a point is on an edge, and the count of how often an outline goes round a point. Those are only tested.
 
 These are only tested too:
 
-- **On sheets that are cut at random:** where the pieces land, the collisions, which are compared with exact overlaps, removing a cut, replaying, and saving and opening a design.
-- **On examples:** the balance, the guide, the stripes, undo, the browser's copy of the design, and the controls. The 15 cm square is measured in Chromium, both on the page and in the saved guide, but not on a printer.
+- **On sheets that are cut at random:** where the pieces land, the collisions, which are compared with exact overlaps, removing a cut, replaying, saving and opening a design, and the guide's hinges and where it numbers the pieces.
+- **On examples:** the balance, the rest of the guide, Repeat, the stripes, undo, the browser's copy of the design, and the controls. The 15 cm square is measured in Chromium, both on the page and in the saved guide, but not on a printer.
 
 ## Where the brief was silent
 
-Two questions are open:
+These questions are open:
 
-- **Should a door be refused if it has just one end of an earlier hinge, or has its holder's own hinge?** Today it's cut, and the earlier piece stays where it is, even if that leaves its hinge without paper. Refusing it would stop some saved designs from opening.
-- **Should an edge that's been used up still be a hinge?** Today it isn't. So of two bands that both run from corner to corner, the outer has to be cut first, and a band can't go between two that share its ends.
+- **Should a door be refused if it has just one end of an earlier hinge, or has its holder's own hinge?** Today it's cut, and the earlier piece stays where it is, even if that leaves its hinge without paper. Two such doors can leave a flap with neither end attached. Refusing them would stop some saved designs from opening.
+- **Should an edge that's been used up still be a hinge?** Today it isn't. So of two bands that both run from corner to corner, the outer has to be cut first, and a band can't go between two that share an end with it, as in a fan of petals. The student is told that the cut starts on one edge and ends on another.
+- **Should Repeat skip a side where the cut would come out differently?** Today it repeats the line, and each copy cuts whatever it crosses. So a cut on a flap can nick a side that has no flap, where the line overshot.
+- **Should the browser keep more than the current design?** Today New sheet, Open or an example replaces it, and a reload then loses it unless it was saved as a file. A browser that crashes can lose the last minute's cuts.
+- **Should a refused line be kept for mending?** Today it's shown, but has to be drawn again. A half-made line also goes when the guide is opened.
 
 These are decided:
 
@@ -53,7 +56,8 @@ These are decided:
 - An edge counts as straight from 8 mm, or if it's in line with an earlier hinge.
 - A collision is shown and not refused. Overlaps are measured in rows of 1/8 mm, so a thinner one may be missed, and one under 1/4 mm² is ignored.
 - Removing a cut also removes the cuts that hinged on its edges.
-- A hinge needs 2 mm, and a piece needs 4 mm². A sheet takes 99 cuts, each of up to 1,500 points and 5 m.
+- Undo leaves the paper's color alone, even if Open changed it.
+- A hinge needs 2 mm, and a piece needs 4 mm². A sheet takes 99 cuts, each of up to 1,500 points and 5 m. With that many points, a load or a change takes a few seconds.
 
 ## The code
 

@@ -49,6 +49,15 @@ test "an overlap counts from a quarter of a square millimeter" {
   expect collisions_among(lay_out(sheet)).size == count
 }
 
+test "a level overlap that's thinner than a row can be missed, however long it is" {
+  // The flap is 100 mm long, and overshoots the gap by 0.05 mm.
+  gap = path([(0, 60), (120, 60), (120, 70), (0, 70)])
+  tip = path([(10, 80), (110, 80)]).map(point => Point { ..point, y: point.y + 1000 })
+  pieces = lay_out(sheet_with([gap, path([(10, 70)]) + tip + path([(110, 70)])]))
+  expect exact_overlap(pieces[0].corners, pieces[2].corners).is_near(5.0, 1e-6)
+  expect collisions_among(pieces).is_empty()
+}
+
 // A model with no rows. An outline is the sum of the strips between its sides and the level y = 0,
 // each counted by the way that its side runs. So two outlines share what their strips share.
 fn exact_overlap(a: [Spot], b: [Spot]) -> F64 {

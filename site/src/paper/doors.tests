@@ -104,6 +104,15 @@ test "a door round a flap takes it along, even if an earlier door has carried of
   expect whole_corners(pieces[2].corners) == [(35, -20), (40, -10), (40, 10), (70, -20)]
 }
 
+test "a flap that has lost both ends of its hinge stays where it is, until a door goes round it" {
+  gap = path([(40, 0), (40, 10), (30, 10), (30, 20), (90, 20), (90, 10), (80, 10), (80, 0)])
+  flap = path([(35, 20), (40, 30), (40, 50), (80, 50), (80, 30), (85, 20)])
+  doors = [(40, 10), (80, 110)].map(((on, off)) => path([(on, 5), (off, 5), (off, 45), (on, 45)]))
+  (cuts, outer) = ([gap, flap] + doors, notch(5, 145, 100))
+  expect lay_out(sheet_with(cuts))[2] == lay_out(sheet_with([gap, flap]))[2]
+  expect look_alike(sheet_with(cuts + [outer]), sheet_with([outer] + cuts))
+}
+
 test "a flap stays where it is if a door that's cut from it has an end of its own hinge" {
   gap = path([(0, 50), (20, 50), (40, 30), (0, 30)])
   flap = path([(0, 50), (30, 90), (40, 50), (20, 50)])
@@ -116,6 +125,11 @@ test "a flap stays where it is if a door that's cut from it has an end of its ow
 test "two bands that share their ends leave no hinge for one between them" {
   var sheet = sheet_with([20, 60].map(depth => path([(40, 0), (75, depth), (110, 0)])))
   expect sheet.cut(path([(40, 0), (75, 40), (110, 0)])) fails :two_edges
+}
+
+test "nor do two bands that share just one end" {
+  var sheet = sheet_with([path([(40, 0), (75, 60), (110, 0)]), path([(40, 0), (60, 15), (80, 0)])])
+  expect sheet.cut(path([(40, 0), (72, 40), (100, 0)])) fails :two_edges
 }
 
 test "a band that uses up its edge leaves no hinge for a wider one" {
