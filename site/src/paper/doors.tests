@@ -156,7 +156,8 @@ test "cuts that don't touch can change places" (style: Style, seed: u32) {
 }
 
 test "a door that's cut round a whole design mirrors every piece of it" (seed: u32) {
-  design = random_sheet(:stepped, seed, cuts: 30)
+  // So many cuts nearly fill the grid, and the last ones can be slow to find a place.
+  design = random_sheet(:stepped, seed, cuts: 30, tries: 1_000_000)
   pieces = lay_out(sheet_with(design.cuts.map(cut => cut.path) + [notch(5, 145, 145)]))
   for piece in lay_out(design)[1..] {
     mirrored = piece.corners.map(corner => Spot(corner.x, -corner.y))

@@ -16,9 +16,9 @@ pub type Style = ruled | drawn | stepped
 
 const dot_spacing = 10 * units_per_mm
 
-pub fn random_sheet(style: Style, seed: u32, cuts: Int = 14) -> Sheet {
+pub fn random_sheet(style: Style, seed: u32, cuts: Int = 14, tries: Int = 20_000) -> Sheet {
   var rng = random.new(seed), sheet = Sheet()
-  for _ in 0..20_000 {
+  for _ in 0..tries {
     if sheet.cuts.size == cuts { return sheet }
     match style {
       :ruled => sheet.cut(ruled_path(sheet, edit rng)) catch _ {}
