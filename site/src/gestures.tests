@@ -4,7 +4,7 @@ import test_tabs { BrowserTab, css, open_tab, wait }
 
 import ./paper/grid { Point }
 import ./paper/pattern { pattern_of }
-import ./paper/plane { Spot }
+import ./paper/plane { Spot, sides_of }
 import ./paper/samples { sheet_with, whole_corners }
 
 pub fn tab_with(paths: [List<Point>]) -> BrowserTab {
@@ -66,4 +66,24 @@ pub fn click_at(tab: BrowserTab, corners: [(Int, Int)]) {
 
 pub fn piece_corners(tab: BrowserTab, number: Int) -> List<(Int, Int)> {
   whole_corners(corners_of(tab, "#stage [data-piece='{number}']"))
+}
+
+// The area of the square as it's drawn, and then of each piece, to the nearest square millimeter.
+pub fn areas(tab: BrowserTab) -> List<Int> {
+  List.filled_by(piece_count(tab), number => {
+    var doubled = 0.0
+    for line in sides_of(corners_of(tab, "#stage [data-piece='{number}']")) {
+      doubled += line.from.x * line.to.y - line.to.x * line.from.y
+    }
+
+    (doubled.abs() / 2.0).round().to_int_clamped()
+  })
+}
+
+pub fn journeys(tab: BrowserTab) -> List<Text> { tab.texts(css(".offcuts small")) }
+
+// Cuts each line with the Straight tool.
+pub fn rule(tab: BrowserTab, lines: [List<(Int, Int)>]) {
+  tab.click("Straight")
+  for line in lines { click_at(tab, line) }
 }

@@ -1,0 +1,110 @@
+// Bands that share their ends, as a student cuts them on the page.
+import test_tabs { css, wait }
+
+import ./gestures { areas, blank_sheet, drag, headline, journeys, piece_corners, piece_count, rule }
+
+with test_tabs
+
+const flipped_out = "flipped over the top edge"
+const back_in_place = "flipped back into place"
+
+const large_petal: List<(Int, Int)> = [(40, 0), (75, 60), (110, 0)]
+const small_petal: List<(Int, Int)> = [(40, 0), (60, -15), (80, 0)]
+const middle_petal: List<(Int, Int)> = [(40, 0), (70, -40), (100, 0)]
+const shallow_band: List<(Int, Int)> = [(0, 0), (75, 20), (150, 0)]
+
+test "a petal goes between two that share an end with it" {
+  tab = blank_sheet()
+  rule(tab, [large_petal, small_petal, middle_petal])
+  expect headline(tab) == "Piece 3 flipped back into place."
+  expect areas(tab) == [20_400, 900, 300, 900]
+  expect journeys(tab) == [flipped_out, flipped_out, back_in_place]
+  tab.click("Cutting guide")
+  expect tab.texts(css(".guide li")) == [
+    "Cut from the top edge. Flip it over the top edge.",
+    "Cut from the top edge. Flip it over the top edge.",
+    "Cut from the top edge. Leave it in place.",
+  ]
+  expect tab.count(css(".fold")) == 1
+}
+
+test "a fan's picture is the same in all six orders" {
+  set_time_limit(120s)
+  order = each([0, 1, 2], [0, 2, 1], [1, 0, 2], [1, 2, 0], [2, 0, 1], [2, 1, 0])
+  petals = [large_petal, middle_petal, small_petal]
+  outlines: List<List<(Int, Int)>> = [
+    [(40, 0), (70, -40), (75, -60), (100, 0), (110, 0)],
+    [(40, 0), (60, 15), (70, 40), (80, 0), (100, 0)],
+    [(40, 0), (60, -15), (80, 0)],
+  ]
+  tab = blank_sheet()
+  for at, petal in order {
+    // Each larger petal that's already cut has flipped this one's paper once.
+    way = if order[..at].count(other => other < petal) % 2 == 0 { 1 } else { -1 }
+    rule(tab, [petals[petal].map(((x, y)) => (x, y.abs() * way))])
+  }
+
+  expect piece_count(tab) == 4
+  for at, petal in order { expect piece_corners(tab, at + 1) == outlines[petal] }
+}
+
+test "a freehand petal is joined to the fan's point" {
+  tab = blank_sheet()
+  rule(tab, [large_petal, small_petal])
+  tab.click("Freehand")
+  tab.point_at(css("#stage"), 41.5, -2.0)
+  tab.pointer_down()
+  for (x, y) in [(70.0, -40.0), (100.0, 0.0), (101.5, 2.0)] { tab.point_at(css("#stage"), x, y) }
+  tab.pointer_up()
+  wait(2s)
+  expect journeys(tab) == [flipped_out, flipped_out, back_in_place]
+  expect piece_corners(tab, 3).has((40, 0))
+}
+
+test "a band goes round one that has used up the edge, and is saved, opened and kept" {
+  tab = blank_sheet()
+  rule(tab, [shallow_band, [(0, 0), (75, 50), (150, 0)]])
+  expect areas(tab) == [18_750, 1500, 2250] and journeys(tab) == [back_in_place, flipped_out]
+  tab.click("Save design")
+  tab.click("New sheet")
+  tab.add_file("bands.svg", "image/svg+xml", tab.downloads()[0].body)
+  tab.type(css("input[type=file]"), "bands.svg")
+  wait(2s)
+  tab.reload()
+  tab.click("Replay")
+  wait(2s)
+  expect areas(tab) == [18_750, 1500, 2250] and journeys(tab) == [back_in_place, flipped_out]
+  tab.click("Remove cut 1")
+  expect areas(tab) == [18_750, 3750]
+}
+
+test "a band goes between two that share both of its ends" {
+  tab = blank_sheet()
+  rule(tab, [large_petal, [(40, 0), (75, -20), (110, 0)], [(40, 0), (75, -40), (110, 0)]])
+  expect areas(tab) == [20_400, 700, 700, 700]
+  expect journeys(tab) == [flipped_out, flipped_out, back_in_place]
+}
+
+test "two corners that never had a straight edge between them are no hinge" {
+  lines: List<List<(Int, Int)>> =
+    each([shallow_band, [(0, 0), (60, 80), (150, 80)]], [large_petal, [(0, 0), (20, 70), (75, 60)]])
+  tab = blank_sheet()
+  rule(tab, lines)
+  expect headline(tab) == "That cut starts on one edge and ends on another."
+  expect piece_count(tab) == 2 and tab.count(css(".blamed")) == 2
+}
+
+test "a fan is repeated on four sides" {
+  tab = blank_sheet()
+  tab.click("Four sides")
+  for line in [
+    [(40, 0), (75, 50), (110, 0)],
+    [(40, 0), (60, -15), (80, 0)],
+    [(40, 0), (70, -30), (100, 0)],
+  ] {
+    rule(tab, [line])
+    expect not tab.has_text(css(".coach"), "left uncut")
+  }
+
+  expect areas(tab) == [15_500] + List.filled(4, 850) + List.filled(4, 300) + List.filled(4, 600)
+}
