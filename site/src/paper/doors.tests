@@ -1,11 +1,12 @@
 // A door takes along what hangs from it, so the order of the cuts doesn't change the design.
 import random
 
-import ./grid { Point, edges_along, side }
+import ./grid { Edge, Point, edges_along, side }
 import ./layout { lay_out }
-import ./outline { winding }
+import ./outline { square, winding }
 import ./plane { Spot, spot_of }
 import ./samples { notch, path, sheet_with, whole_corners }
+import ./scissors { cut_along }
 import ./sessions { Style, random_sheet }
 import ./sheet { Sheet }
 
@@ -67,6 +68,59 @@ test "four nested bands come out the same in all 24 orders, on any edge" {
   expect look_alike(sheet_with(first + in_order(bands, each(0..24))), inward)
 }
 
+// Pointed bands from the outside in. Each end is as likely to be shared with the last band as not.
+// `edge` is 60 dots long, and its paper is on the right.
+fn random_fan(edge: Edge, edit rng: random.Rng) -> List<List<Point>> {
+  (across, down) = ((edge.to.x - edge.from.x) / 60, (edge.to.y - edge.from.y) / 60)
+  var fan = List<List<Point>>(), left = 0, right = 60
+  for depth in [24, 18, 12, 6] {
+    left += rng.below(2) * (1 + rng.below(3))
+    right -= rng.below(2) * (1 + rng.below(3))
+    fan.push([(left, 0), (30, depth), (right, 0)].map(((on, off)) => Point {
+      x: edge.from.x + on * across - off * down,
+      y: edge.from.y + on * down + off * across,
+    }))
+  }
+
+  fan
+}
+
+// The cuts that make an edge, and a fan on each side of that edge that has paper.
+fn random_fans(edit rng: random.Rng) -> (List<List<Point>>, List<List<Point>>) {
+  if rng.below(2) == 0 { return ([], random_fan(square()[rng.below(4)], edit rng)) }
+  gap = [path([(10, 0), (70, 60), (150, 0)]), notch(45, 105, 50)][rng.below(2)]
+  edge = edges_along(gap)[gap.size - 3]
+  ([gap], random_fan(edge, edit rng) + random_fan(edge.reversed(), edit rng))
+}
+
+test "nested bands come out the same in any order, whichever ends they share" (seed: u32) {
+  var rng = random.new(seed)
+  (first, inward) = random_fans(edit rng)
+  var shuffled = inward.map(band => if rng.below(2) == 0 { band } else { band.reversed() })
+  rng.shuffle(edit shuffled)
+  expect look_alike(sheet_with(first + shuffled), sheet_with(first + inward))
+}
+
+test "so do they when each is drawn where its paper then lies" (seed: u32) {
+  var rng = random.new(seed)
+  (first, inward) = random_fans(edit rng)
+  var shuffled = copy inward, sheet = sheet_with(first)
+  rng.shuffle(edit shuffled)
+  for band in shuffled {
+    holder = sheet.pieces.find_where(piece => winding(piece, band[1]) == 1) else panic("it's lost")
+    cut_along(edit sheet, band.map(point => lay_out(sheet)[holder].to_table(spot_of(point))))
+  }
+
+  expect look_alike(sheet, sheet_with(first + inward))
+}
+
+test "a band goes round petals that have used up the edge between them, in any order" {
+  bands = [(0, 75, 60, 150), (60, 100, 20, 150), (0, 40, 10, 60), (60, 100, 10, 150)].map(
+    ((left, peak, depth, right)) => path([(left, 0), (peak, depth), (right, 0)])
+  )
+  expect look_alike(sheet_with(in_order(bands, each(0..24))), sheet_with(bands))
+}
+
 test "a door takes along a flap that hinges on a cut edge" {
   (gap, door) = (notch(60, 100, 50), notch(20, 120, 70))
   flap = path([(60, 10), (40, 20), (60, 40)])
@@ -120,23 +174,6 @@ test "a flap stays where it is if a door that's cut from it has an end of its ow
   pieces = lay_out(sheet_with([gap, flap, door]))
   expect pieces[2].flips == lay_out(sheet_with([gap, flap]))[2].flips
   expect pieces[3].is_in_place()
-}
-
-test "two bands that share their ends leave no hinge for one between them" {
-  var sheet = sheet_with([20, 60].map(depth => path([(40, 0), (75, depth), (110, 0)])))
-  expect sheet.cut(path([(40, 0), (75, 40), (110, 0)])) fails :two_edges
-}
-
-test "nor do two bands that share just one end" {
-  var sheet = sheet_with([path([(40, 0), (75, 60), (110, 0)]), path([(40, 0), (60, 15), (80, 0)])])
-  expect sheet.cut(path([(40, 0), (72, 40), (100, 0)])) fails :two_edges
-}
-
-test "a band that uses up its edge leaves no hinge for a wider one" {
-  (inner, outer) = (path([(0, 0), (75, 20), (150, 0)]), path([(0, 0), (75, 40), (150, 0)]))
-  expect sheet_with([outer, inner]).cuts.size == 2
-  var sheet = sheet_with([inner])
-  expect sheet.cut(outer) fails :two_edges
 }
 
 fn touch(a: [Point], b: [Point]) -> Bool {

@@ -11,8 +11,8 @@ import ./strokes { curve_through, steadied }
 // Ruled cuts join the dots of a coarse grid, so they often share their ends or fall in line. Drawn
 // ones go through the scissors, and have curves and awkward slopes. Stepped ones turn only at right
 // angles, so a door often has part of another's hinge, and they keep clear of all sides but the
-// top.
-pub type Style = ruled | drawn | stepped
+// top. Fanned ones mostly start at an end of an earlier hinge, so they use up their edges.
+pub type Style = ruled | drawn | stepped | fanned
 
 const dot_spacing = 10 * units_per_mm
 
@@ -24,6 +24,7 @@ pub fn random_sheet(style: Style, seed: u32, cuts: Int = 14, tries: Int = 20_000
       :ruled => sheet.cut(ruled_path(sheet, edit rng)) catch _ {}
       :drawn => cut_along(edit sheet, random_stroke(sheet, edit rng)) catch _ {}
       :stepped => sheet.cut(stepped_path(sheet, edit rng)) catch _ {}
+      :fanned => sheet.cut(fanned_path(sheet, edit rng)) catch _ {}
     }
   }
 
@@ -64,6 +65,18 @@ fn ruled_path(sheet: Sheet, edit rng: random.Rng) -> List<Point> {
   }
 
   path + [end]
+}
+
+pub fn fanned_path(sheet: Sheet, edit rng: random.Rng) -> List<Point> {
+  if sheet.cuts.is_empty() or rng.below(30) == 0 { return ruled_path(sheet, edit rng) }
+  hinges = sheet.cuts.map(cut => cut.hinge)
+  first = hinges[rng.below(hinges.size)]
+  in_line = (hinges + sheet.pieces.flat_map(piece => piece)).filter(it => it.is_in_line_with(first))
+  last = in_line[rng.below(in_line.size)]
+  start = [first.from, first.to][rng.below(2)]
+  end = [last.from, last.to, dot_on(last, edit rng)][rng.below(3)]
+  inward = line_of(first).inward() * F64(1 + rng.below(7))
+  [start, dot_near(dot_on(first, edit rng), inward, edit rng), end]
 }
 
 fn dot_on(edge: Edge, edit rng: random.Rng) -> Point {
