@@ -24,6 +24,11 @@ pub fn Edge.turn(self, point: Point) -> Int {
   (@to.x - @from.x) * (point.y - @from.y) - (@to.y - @from.y) * (point.x - @from.x)
 }
 
+// This is zero at the edge's start, and grows as the point goes the way that the edge does.
+pub fn Edge.progress(self, point: Point) -> Int {
+  (@to.x - @from.x) * (point.x - @from.x) + (@to.y - @from.y) * (point.y - @from.y)
+}
+
 pub fn Edge.has(self, point: Point) -> Bool {
   min(@from.x, @to.x) <= point.x <= max(@from.x, @to.x)
     and min(@from.y, @to.y) <= point.y <= max(@from.y, @to.y)

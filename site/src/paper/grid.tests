@@ -60,3 +60,11 @@ test "small edges are in line just if a walk along one can go on along the other
     }
   }
 }
+
+test "progress starts at zero, and grows with each point of a walk along an edge" {
+  for line in small_edges.filter(line => line.from != line.to) {
+    walk = points_on(line).map(point => line.progress(point))
+    expect walk[0] == 0
+    for at in 1..walk.size { expect walk[at] > walk[at - 1] }
+  }
+}

@@ -71,8 +71,11 @@ pub fn Sheet.new() -> Sheet { Sheet { pieces: [square()], cuts: [] } }
 pub fn Sheet.cut(edit self, path: [Point]) fails Refusal {
   claim if fails { identical(self, old self) } else { @cuts.size == old @cuts.size + 1 }
 
-  // The new piece hinges between the two ends of its cut, on one straight edge of its holder.
-  claim if succeeds { is_hinged(@cuts[@cuts.size - 1], path, old @pieces) }
+  // The new piece hinges between the two ends of its cut, on one straight edge that its holder has
+  // or that earlier cuts have used up.
+  claim if succeeds {
+    is_hinged(@cuts[@cuts.size - 1], path, old @pieces, old @cuts)
+  }
 
   // The cut is the path that was given, and it frees what lies between that path and the hinge.
   claim if succeeds { follows(@cuts[@cuts.size - 1], path) }
@@ -95,7 +98,7 @@ pub fn Sheet.cut(edit self, path: [Point]) fails Refusal {
   if path.size > max_points { fail Refusal.too_long }
   if path.size < 3 { fail Refusal.misses_paper }
   holder = @pieces.find_where(piece => winding(piece, path[1]) != 0) else fail Refusal.misses_paper
-  cut = hinged_cut(@pieces[holder], holder, path) else fail Refusal.two_edges
+  cut = @hinged_cut(holder, path) else fail Refusal.two_edges
   (kept, freed) = divide(@pieces[holder], cut)
 
   // A door takes along whatever hangs from it, so cutting round a gap flips that gap's flap back.
@@ -155,28 +158,134 @@ spec fn is_carried(point: Point, cut: Cut, kept: [Edge], freed: [Edge]) -> Bool 
     or (turns != 0 and every edge in kept { edge.from != point })
 }
 
-spec fn is_hinged(cut: Cut, path: [Point], pieces: [List<Edge>]) -> Bool {
+spec fn is_hinged(cut: Cut, path: [Point], pieces: [List<Edge>], earlier: [Cut]) -> Bool {
   from = path.first() else return false
   to = path.last() else return false
   between = Edge { from, to }
   piece = pieces.get(cut.holder) else return false
   (cut.hinge == between or cut.hinge == between.reversed())
-    and (any edge in piece { edge.has(between.from) and cut.hinge.is_in_line_with(edge) })
-    and (any edge in piece { edge.has(between.to) and cut.hinge.is_in_line_with(edge) })
+    and is_hinge(cut.hinge, piece, pieces, earlier)
+}
+
+// Both ends are on the piece's paper along the hinge. Or else an end may be at a tip, but then the
+// edge has to have been there all the way from one end to the other.
+spec fn is_hinge(hinge: Edge, piece: [Edge], pieces: [List<Edge>], earlier: [Cut]) -> Bool {
+  opaque
+
+  (is_on_paper(hinge.from, hinge, piece) and is_on_paper(hinge.to, hinge, piece))
+    or ((is_on_paper(hinge.from, hinge, piece) or is_at_tip(hinge.from, hinge, piece, earlier))
+      and (is_on_paper(hinge.to, hinge, piece) or is_at_tip(hinge.to, hinge, piece, earlier))
+      and is_unbroken(hinge, pieces, earlier))
+}
+
+spec fn is_on_paper(end: Point, hinge: Edge, piece: [Edge]) -> Bool {
+  any edge in piece { edge.has(end) and hinge.is_in_line_with(edge) }
+}
+
+// A tip is a corner of the piece where an earlier hinge ends. It may be all that's left of an edge.
+spec fn is_at_tip(end: Point, hinge: Edge, piece: [Edge], earlier: [Cut]) -> Bool {
+  (any edge in piece { edge.from == end }) and any cut in earlier {
+    hinge.is_in_line_with(cut.hinge) and (cut.hinge.from == end or cut.hinge.to == end)
+  }
+}
+
+// Each step of the hinge is along an edge of some piece, or along an earlier hinge.
+spec fn is_unbroken(hinge: Edge, pieces: [List<Edge>], earlier: [Cut]) -> Bool {
+  every step in 0..hinge.progress(hinge.to) {
+    (any piece in pieces {
+      any edge in piece { hinge.is_in_line_with(edge) and runs_past(edge, step, hinge) }
+    })
+      or any cut in earlier {
+        hinge.is_in_line_with(cut.hinge) and runs_past(cut.hinge, step, hinge)
+      }
+  }
+}
+
+spec fn runs_past(edge: Edge, step: Int, hinge: Edge) -> Bool {
+  hinge.progress(edge.from) <= step < hinge.progress(edge.to)
 }
 
 // A path may be drawn in either direction. The cut runs the same way as the edge that it hinges on.
-fn hinged_cut(piece: [Edge], holder: Size, path: [Point]) -> Cut? {
+fn Sheet.hinged_cut(self, holder: Size, path: [Point]) -> Cut? {
   hinge = Edge { from: try path.first(), to: try path.last() }
-  if offers(piece, hinge) { return Cut { path, hinge, holder } }
-  if not offers(piece, hinge.reversed()) { return none }
-  Cut { path: path.reversed(), hinge: hinge.reversed(), holder }
+  forward = Cut { path, hinge, holder }
+  back = Cut { path: path.reversed(), hinge: hinge.reversed(), holder }
+
+  // Where both sides of a cut are used up, either way is offered. The path is on the paper's side.
+  is_on_right = double_area(edges_along(path)) < hinge.sweep()
+  (likely, other) = if is_on_right { (forward, back) } else { (back, forward) }
+  if @offers(holder, likely.hinge) { return likely }
+  if @offers(holder, other.hinge) { return other }
+  none
 }
 
 // The two ends may be on separate stretches of one straight edge, with earlier gaps between them.
-fn offers(piece: [Edge], hinge: Edge) -> Bool {
-  piece.any(edge => edge.has(hinge.from) and hinge.is_in_line_with(edge))
-    and piece.any(edge => edge.has(hinge.to) and hinge.is_in_line_with(edge))
+// Where those gaps have used the edge up, the tips that they've left will do.
+fn Sheet.offers(self, holder: Size, hinge: Edge) -> Bool {
+  claim result == is_hinge(hinge, @pieces[holder], @pieces, @cuts)
+
+  piece = @pieces[holder]
+  off_paper = [hinge.from, hinge.to].filter(end => not has_paper_at(piece, end, hinge))
+  off_paper.is_empty()
+    or (off_paper.all(end => @has_tip_at(holder, end, hinge)) and @had_edge(hinge))
+}
+
+fn has_paper_at(piece: [Edge], end: Point, hinge: Edge) -> Bool {
+  piece.any(edge => edge.has(end) and hinge.is_in_line_with(edge))
+}
+
+fn Sheet.has_tip_at(self, holder: Size, end: Point, hinge: Edge) -> Bool {
+  @cuts.any(
+    cut => (cut.hinge.from == end or cut.hinge.to == end) and hinge.is_in_line_with(cut.hinge)
+  ) and @pieces[holder].any(edge => edge.from == end)
+}
+
+// A stretch of an edge that's been cut away is still an edge of the piece that took it.
+fn Sheet.had_edge(self, hinge: Edge) -> Bool {
+  claim result == is_unbroken(hinge, @pieces, @cuts)
+
+  stretches = @pieces.flat_map(piece => piece.filter(edge => hinge.is_in_line_with(edge)))
+    + @cuts.map(cut => cut.hinge).filter(edge => hinge.is_in_line_with(edge))
+  prove every stretch in stretches {
+    hinge.is_in_line_with(stretch)
+      and ((any piece in @pieces {
+        any edge in piece { edge == stretch }
+      }) or any cut in @cuts { cut.hinge == stretch })
+  }
+
+  prove every piece in @pieces {
+    every edge in piece {
+      if hinge.is_in_line_with(edge) { stretches.has(edge) }
+    }
+  }
+
+  prove every cut in @cuts {
+    if hinge.is_in_line_with(cut.hinge) { stretches.has(cut.hinge) }
+  }
+
+  leave_no_gap(stretches, hinge)
+}
+
+fn leave_no_gap(stretches: [Edge], hinge: Edge) -> Bool {
+  claim result == (every step in 0..hinge.progress(hinge.to) {
+    any edge in stretches { runs_past(edge, step, hinge) }
+  })
+
+  in_order = stretches.sorted_by(edge => hinge.progress(edge.from))
+  var reached = 0
+  for at, stretch in in_order {
+    invariant reached >= 0
+    invariant every step in 0..reached {
+      any edge in stretches { runs_past(edge, step, hinge) }
+    }
+
+    invariant every edge in in_order[..at] { hinge.progress(edge.to) <= reached }
+
+    if hinge.progress(stretch.from) > reached { break }
+    reached = max(reached, hinge.progress(stretch.to))
+  }
+
+  reached >= hinge.progress(hinge.to)
 }
 
 // Returns the outline that stays, and then the one that's freed.

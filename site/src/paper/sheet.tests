@@ -43,6 +43,39 @@ test "a cut with no single straight hinge is refused" {
   expect refusal_of(Sheet(), [(30, 0), (60, 0)]) == :misses_paper
 }
 
+test "a cut may end at a point that's left of its edge, but only if its other end is on that edge" {
+  sheet = sheet_with([path([(0, 0), (40, 20), (100, 0)])])
+  expect refusal_of(sheet, [(0, 0), (40, 50), (120, 0)]) is none
+  expect refusal_of(sheet, [(0, 0), (40, 50), (150, 50)]) == :two_edges
+  expect refusal_of(sheet, [(0, 0), (30, 50), (40, 20)]) is none
+  expect refusal_of(sheet, [(0, 0), (40, 50), (70, 10)]) == :two_edges
+  expect refusal_of(sheet, [(0, 0), (120, 60), (20, 60), (120, 0)]) == :crosses_itself
+}
+
+test "two used-up edges that are in line are no hinge, if there was never an edge between them" {
+  step = path([(20, 0), (20, 30), (50, 30), (50, 40), (80, 40), (80, 30), (110, 30), (110, 0)])
+  (left, right) = (path([(20, 30), (35, 35), (50, 30)]), path([(80, 30), (95, 35), (110, 30)]))
+  across = [(20, 30), (65, 90), (110, 30)]
+  expect refusal_of(sheet_with([step]), across) is none
+  expect refusal_of(sheet_with([step, left]), across) == :two_edges
+  expect refusal_of(sheet_with([step, left, right]), across) == :two_edges
+
+  // A hinge that was made while they had paper has joined them into one.
+  expect refusal_of(sheet_with([step, path([(20, 30), (65, 70), (110, 30)])]), across) is none
+}
+
+test "two cuts that run on in line leave one edge, which stays a hinge when it's used up" {
+  next_door = path([(100, 30), (130, 30), (100, 10)])
+  sheet = sheet_with([notch(40, 100, 30), next_door, path([(40, 30), (60, 40), (80, 30)])])
+  expect refusal_of(sheet, [(40, 30), (60, 70), (120, 30)]) is none
+}
+
+test "a cut from a used-up edge keeps the same limits" {
+  var sheet = sheet_with([path([(0, 0), (10, 5), (150, 0)])])
+  thin = [Point { x: 0, y: 0 }, Point { x: 200_000, y: 101_000 }, Point { x: side, y: 0 }]
+  expect sheet.cut(thin) fails :too_small
+}
+
 test "a cut can't pass through a gap" {
   sheet = sheet_with([notch(50, 90, 40)])
   expect refusal_of(sheet, [(40, 0), (40, 30), (100, 30), (100, 0)]) == :leaves_paper
