@@ -38,6 +38,7 @@ test "a fan's picture is the same in all six orders" {
     [(40, 0), (60, -15), (80, 0)],
   ]
   tab = blank_sheet()
+  tab.set_reduced_motion(true)
   for at, petal in order {
     // Each larger petal that's already cut has flipped this one's paper once.
     way = if order[..at].count(other => other < petal) % 2 == 0 { 1 } else { -1 }

@@ -7,6 +7,7 @@ import ./plane { Line, Spot, bounds_of, depth_in, line_of, sides_of, spot_of, su
 import ./refusal { Refusal }
 import ./sheet { Sheet }
 import ./strokes { sampled, simplified }
+import ./wedge { way_in }
 
 // An end that's within this many millimeters of an edge is joined to it.
 pub const reach = 4.0
@@ -26,16 +27,23 @@ pub data Miss { reason: Refusal, edges: List<Line> = [] }
 // `depth` is how far the spot is inside the piece, and is negative outside it.
 data Sample { home: Spot, depth: F64 }
 
-// One end of the stretch that's cut. `crossed` is none if the line stops on the paper.
-data Shore { spot: Spot, crossed: Edge? }
+// One end of the stretch that's cut. `crossed` is none if the line stops on the paper. `tail` is
+// the rest of the line, from there to its very end.
+data Shore { spot: Spot, crossed: Edge?, tail: List<Sample> }
+
+// The stretch of a line that's on its piece, where that piece was in the uncut sheet.
+data Course { piece: Piece, start: Shore, middle: List<Spot>, end: Shore }
 
 data Landing { edge: Edge, point: Point, gap: F64 }
 
+// A line is joined to a tip only if it can't be cut from the paper along an edge.
 pub fn cut_along(edit sheet: Sheet, stroke: [Spot]) fails Miss {
   claim if fails { identical(sheet, old sheet) } else { sheet.cuts.size == old sheet.cuts.size + 1 }
 
-  path = propose(sheet, stroke)
-  sheet.cut(path) catch reason { fail Miss { reason } }
+  course = course_of(sheet, stroke)
+  cut_from_edges(edit sheet, course) catch miss {
+    cut_from_tips(edit sheet, course, hinge_at_tips(sheet, course) else fail miss)
+  }
 }
 
 // Whether the line has been on the paper, and has now reached an edge or gone past one.
@@ -44,17 +52,46 @@ pub fn has_come_out(pieces: [Piece], stroke: [Spot]) -> Bool {
   samples.any(it => it.is_on_paper()) and not samples[samples.size - 1].is_on_paper()
 }
 
-fn propose(sheet: Sheet, stroke: [Spot]) -> List<Point> fails Miss {
+fn course_of(sheet: Sheet, stroke: [Spot]) -> Course fails Miss {
   if strokes.length(stroke) > longest_stroke { fail Miss { reason: :too_long } }
   (piece, samples) = follow(lay_out(sheet), stroke)
   (first, last) = passage(samples)
   outline = sheet.pieces[piece.number]
-  start = shore(outline, samples, first, first - 1)
-  end = shore(outline, samples, last, last + 1)
-  (from, to) = hinge_between(straight_edges(sheet, piece.number), start, end)
+  Course {
+    piece,
+    start: shore(outline, samples[first], samples[..first].reversed()),
+    middle: samples[first..last + 1].map(sample => sample.home),
+    end: shore(outline, samples[last], samples[last + 1..]),
+  }
+}
+
+fn cut_from_edges(edit sheet: Sheet, course: Course) fails Miss {
+  Course { piece, start, middle, end } = course
+  edges = straight_edges(sheet, piece.number)
+  hinge = hinges_between(start.landings(edges), end.landings(edges)).first()
     else fail why_no_hinge(sheet, piece, start.spot, end.spot)
-  if from == to { fail Miss { reason: :too_small } }
-  exact_path(from, samples[first..last + 1].map(sample => sample.home), to)
+  if hinge.from == hinge.to { fail Miss { reason: :too_small } }
+  sheet.cut(exact_path(hinge.from, middle, hinge.to)) catch reason { fail Miss { reason } }
+}
+
+// The line is cut as it was drawn if it can be, and is otherwise steered in at its ends.
+fn cut_from_tips(edit sheet: Sheet, course: Course, hinge: Edge) fails Miss {
+  sheet.cut(exact_path(hinge.from, course.middle, hinge.to)) catch _ {
+    path = steered_path(sheet.pieces[course.piece.number], hinge.from, course.middle, hinge.to)
+    sheet.cut(path) catch reason { fail Miss { reason } }
+  }
+}
+
+// One end is at a tip, and the other is on the same edge, either on paper or at another tip.
+fn hinge_at_tips(sheet: Sheet, course: Course) -> Edge? {
+  (piece, start, end) = (course.piece.number, course.start, course.end)
+  (first, last) = (start.tips(sheet, piece), end.tips(sheet, piece))
+  edges = straight_edges(sheet, piece)
+  tips = (first + last).map(landing => landing.point)
+  hinges_between(first + start.landings(edges), last + end.landings(edges)).first_where(hinge => {
+    (tips.has(hinge.from) or tips.has(hinge.to))
+      and (sheet.offers(piece, hinge) or sheet.offers(piece, hinge.reversed()))
+  })
 }
 
 // Scissors cut one piece at a time: the one that has most of the line, or the top one in a tie.
@@ -96,12 +133,11 @@ fn passage(samples: [Sample]) -> (Int, Int) fails Miss {
 }
 
 // Where the line meets the edge between two samples, or where it stops if it never gets there.
-fn shore(outline: [Edge], samples: [Sample], inside: Int, outside: Int) -> Shore {
-  on_paper = samples[inside]
-  off_paper = samples.get(outside) else return Shore { spot: on_paper.home, crossed: none }
+fn shore(outline: [Edge], on_paper: Sample, tail: [Sample]) -> Shore {
+  off_paper = tail.first() else return Shore { spot: on_paper.home, crossed: none, tail }
   share = min(1.0, on_paper.depth / (on_paper.depth - off_paper.depth))
   spot = on_paper.home.toward(off_paper.home, share)
-  Shore { spot, crossed: edge_in_reach(outline, spot) }
+  Shore { spot, crossed: edge_in_reach(outline, spot), tail }
 }
 
 // A line that crosses one edge is joined to another only if it has just missed that one's corner.
@@ -119,17 +155,46 @@ pub fn straight_edges(sheet: Sheet, piece: Int) -> List<Edge> {
   })
 }
 
-// Near a corner an end is within reach of two edges, so this looks for one that suits both ends.
-fn hinge_between(edges: [Edge], start: Shore, end: Shore) -> (Point, Point)? {
-  var pairs = List<(Landing, Landing)>()
-  for from in landings(edges.filter(edge => start.may_join(edge)), start.spot) {
-    for to in landings(edges.filter(edge => end.may_join(edge)), end.spot) {
+fn Shore.landings(self, edges: [Edge]) -> List<Landing> {
+  landings(edges.filter(edge => @may_join(edge)), @spot)
+}
+
+// The tips that this end may be joined to. The paper narrows toward a tip, so a line that ends
+// within reach of one may only meet the paper further on.
+fn Shore.tips(self, sheet: Sheet, piece: Int) -> List<Landing> {
+  is_by_paper = @tail.all(sample => sample.depth >= -reach)
+  end = if is_by_paper { @tail.last()?.home else @spot } else { @spot }
+  sheet.cuts.flat_map(cut => [cut.hinge.from, cut.hinge.to].filter_map(point => {
+    gap = min(@spot.distance(spot_of(point)), end.distance(spot_of(point)))
+    is_joined = gap <= reach
+      and (sheet.has_only_a_tip(piece, point, cut.hinge) or @keeps_to_paper_until(point))
+    if is_joined { some(Landing { edge: cut.hinge, point, gap }) } else { none }
+  }))
+}
+
+// A band of a tight fan runs so close beside its neighbor that it seems to have crossed that edge.
+fn Shore.keeps_to_paper_until(self, point: Point) -> Bool {
+  end = @tail.last() else return false
+  end.home.distance(spot_of(point)) < grain_mm
+    and @tail[..@tail.size - 1].all(sample => sample.depth > 1e-6)
+}
+
+// Near a corner an end is within reach of two edges, so this looks for those that suit both ends.
+// Each hinge comes once, and the closest is first.
+fn hinges_between(starts: [Landing], ends: [Landing]) -> List<Edge> {
+  var pairs = List<(Landing, Landing)>(), hinges = List<Edge>()
+  for from in starts {
+    for to in ends {
       if from.edge.is_in_line_with(to.edge) { pairs.push((from, to)) }
     }
   }
 
-  closest = try pairs.min_by(((from, to)) => from.gap + to.gap)
-  (closest.0.point, closest.1.point)
+  for (from, to) in pairs.sorted_by(((from, to)) => from.gap + to.gap) {
+    hinge = Edge { from: from.point, to: to.point }
+    if not hinges.has(hinge) { hinges.push(hinge) }
+  }
+
+  hinges
 }
 
 fn landings(edges: [Edge], spot: Spot) -> List<Landing> {
@@ -185,6 +250,18 @@ fn exact_path(from: Point, middle: [Spot], to: Point) -> List<Point> {
   }
 
   path
+}
+
+// The same, but within reach of each end it's steered between the edges that meet there.
+fn steered_path(outline: [Edge], from: Point, middle: [Spot], to: Point) -> List<Point> {
+  first = middle.find_where(spot => spot.distance(spot_of(from)) > reach) else 0
+  last = middle.find_last_where(spot => spot.distance(spot_of(to)) > reach) else 0
+  if first >= last { return exact_path(from, middle, to) }
+  (head, tail) =
+    (way_in(outline, from, middle[first]), way_in(outline, to, middle[last]).reversed())
+  head[..head.size - 1]
+    + exact_path(head[head.size - 1], middle[first..last + 1], tail[0])
+    + tail[1..]
 }
 
 fn is_on_grain(point: Point) -> Bool { point.x % grain == 0 and point.y % grain == 0 }

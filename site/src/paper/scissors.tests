@@ -129,6 +129,79 @@ test "a shaky hand can still cut nested bands" {
   expect lay_out(sheet).map(piece => piece.is_in_place()) == [true, false, true, false, true]
 }
 
+const fan = [path([(40, 0), (75, 60), (110, 0)]), path([(40, 0), (60, 15), (80, 0)])]
+
+test "an end within 4 mm of a tip is joined to it, on the paper or off it" {
+  angle = F64(each(0..24)) * 15.0.to_radians()
+  start = Spot(40.0, 0.0) + Spot(angle.cos(), angle.sin()) * each(0.5, 2.0, 3.99)
+  line = [start] + spots([(70, -40), (100, 0)])
+  hinge = after(sheet_with(fan), each(line, line.reversed())).cuts[2].hinge
+  expect [hinge.from, hinge.to] == path([(40, 0), (100, 0)])
+}
+
+test "a line that comes through a tip is joined to it, however far it overshoots" {
+  sheet = after(sheet_with(fan), spots([(25, 20), (70, -40), (115, 20)]))
+  expect sheet == sheet_with(fan + [path([(40, 0), (70, 40), (100, 0)])])
+}
+
+test "an end isn't joined to a tip from further off, or by way of a gap" {
+  starts = [Spot(42.5, -3.25), Spot(44.1, 0.0), Spot(35.9, 0.0)]
+  for start in starts {
+    expect after(sheet_with(fan), [start] + spots([(70, -40), (100, 0)])) fails Miss {
+      reason: :two_edges,
+      ..,
+    }
+  }
+
+  expect reason_for(sheet_with(fan), [(40, 0), (65, -2), (75, -30), (100, 0)]) == :two_edges
+}
+
+test "a line from a tip is refused for the same reasons as any other" {
+  expect reason_for(sheet_with(fan), [(40, 0), (70, -40), (85, -20)]) == :ends_inside
+  expect reason_for(sheet_with(fan), [(40, 0), (70, -40), (110, -40)]) == :two_edges
+  expect reason_for(sheet_with(fan), [(40, 0), (85, -35), (70, -45), (100, 0)]) == :crosses_itself
+}
+
+test "a door on the edge beside a tip still hinges on that edge" {
+  door = spots([(42, -3), (60, -25), (54, -24)])
+  expect after(sheet_with(fan), door).cuts[2].hinge
+    .is_in_line_with(Edge { from: fan[0][1], to: fan[0][0] })
+}
+
+test "bands that part at less than a degree are cut in either order" {
+  (outer, inner) = ([(0, 0), (80, 70), (150, 0)], [(0, 0), (75, 65), (140, 0)])
+  on_flap = spots(inner.map(((x, y)) => (x, -y)))
+  expect after(sheet_with([path(outer)]), on_flap) == sheet_with([path(outer), path(inner)])
+  expect after(sheet_with([path(inner)]), spots(outer)) == sheet_with([path(inner), path(outer)])
+}
+
+test "a curve between two others is joined to their tips, from anywhere within 4 mm" (seed: u32) {
+  var rng = random.new(seed), sheet = Sheet()
+  depth = 25.0 + 35.0 * rng.float()
+  for (peak, slip) in [(depth, 0.0), (-depth / 3.0, 0.0), (-depth * 2.0 / 3.0, 3.99)] {
+    [start, end] = [40.0, 110.0].map(x => {
+      angle = (360.0 * rng.float()).to_radians()
+      Spot(x, 0.0) + Spot(angle.cos(), angle.sin()) * (slip * rng.float())
+    }) else panic("there are two")
+
+    cut_along(edit sheet, curve_through([start, Spot(75.0, peak), end]))
+  }
+
+  expect sheet.cuts.map(cut => cut.hinge) == List.filled(3, sheet.cuts[0].hinge)
+}
+
+test "a line finds its way to a tip past the kink that a shaky hand has left there" {
+  // The kink is the first corner of the earlier cut, in twentieths of a millimeter.
+  (x, y) = each((1, 14), (3, 12), (6, 40), (20, 2))
+  kinked = path([(0, 0)]) + [Point { x: x * grain, y: y * grain }] + path([(75, 20), (150, 0)])
+  sheet = after(
+    sheet_with([kinked]),
+    [each(Spot(2.0, -1.0), Spot(-2.0, 1.0), Spot(1.0, 2.0))] + spots([(75, 50), (150, 0)]),
+  )
+  expect sheet.cuts[1].hinge == sheet.cuts[0].hinge
+  expect lay_out(sheet)[2].area.is_near(2250.0, 150.0)
+}
+
 test "an end that stops just over 4 mm short isn't joined" {
   stroke = spots([(40, 0), (70, 40)]) + [Spot(100.0, 4.1)]
   expect after(Sheet(), stroke) fails Miss { reason: :ends_inside, .. }
@@ -168,11 +241,17 @@ test "a cut is made where its line was drawn, on any piece" (style: Style, seed:
     cuts += 1
     cut = next.cuts[sheet.cuts.size]
     (holder, drawn) = (lay_out(sheet)[cut.holder], sides_of(stroke))
+    is_from_tip = [cut.hinge.from, cut.hinge.to].any(end => {
+      sheet.cuts.any(earlier => earlier.hinge.from == end or earlier.hinge.to == end)
+    })
+
     for at, point in cut.path {
       spot = holder.to_table(spot_of(point))
 
-      // An end may go 4 mm to its edge, and 1 mm on to a corner. The rest are only rounded.
-      slack = if at == 0 or at == cut.path.size - 1 { 5.0 } else { 0.05 }
+      // An end may go 4 mm to its edge, and 1 mm on to a corner. So may the way in to a tip, whose
+      // points are off the grain. The rest are only rounded.
+      is_joined = at == 0 or at == cut.path.size - 1 or (is_from_tip and not is_on_grain(point))
+      slack = if is_joined { 5.0 } else { 0.05 }
       expect drawn[..drawn.size - 1].any(line => line.distance(spot) <= slack)
     }
   }

@@ -67,8 +67,8 @@ fn ruled_path(sheet: Sheet, edit rng: random.Rng) -> List<Point> {
   path + [end]
 }
 
-pub fn fanned_path(sheet: Sheet, edit rng: random.Rng) -> List<Point> {
-  if sheet.cuts.is_empty() or rng.below(30) == 0 { return ruled_path(sheet, edit rng) }
+fn fanned_path(sheet: Sheet, edit rng: random.Rng) -> List<Point> {
+  if sheet.cuts.is_empty() or rng.below(8) == 0 { return ruled_path(sheet, edit rng) }
   hinges = sheet.cuts.map(cut => cut.hinge)
   first = hinges[rng.below(hinges.size)]
   in_line = (hinges + sheet.pieces.flat_map(piece => piece)).filter(it => it.is_in_line_with(first))

@@ -221,13 +221,17 @@ fn Sheet.hinged_cut(self, holder: Size, path: [Point]) -> Cut? {
 
 // The two ends may be on separate stretches of one straight edge, with earlier gaps between them.
 // Where those gaps have used the edge up, the tips that they've left will do.
-fn Sheet.offers(self, holder: Size, hinge: Edge) -> Bool {
+pub fn Sheet.offers(self, holder: Size, hinge: Edge) -> Bool {
   claim result == is_hinge(hinge, @pieces[holder], @pieces, @cuts)
 
   piece = @pieces[holder]
   off_paper = [hinge.from, hinge.to].filter(end => not has_paper_at(piece, end, hinge))
   off_paper.is_empty()
     or (off_paper.all(end => @has_tip_at(holder, end, hinge)) and @had_edge(hinge))
+}
+
+pub fn Sheet.has_only_a_tip(self, holder: Size, end: Point, hinge: Edge) -> Bool {
+  @has_tip_at(holder, end, hinge) and not has_paper_at(@pieces[holder], end, hinge)
 }
 
 fn has_paper_at(piece: [Edge], end: Point, hinge: Edge) -> Bool {
