@@ -1,7 +1,10 @@
 // Bands that share their ends, as a student cuts them on the page.
 import test_tabs { css, wait }
 
-import ./gestures { areas, blank_sheet, drag, headline, journeys, piece_corners, piece_count, rule }
+import ./gestures {
+  areas, blank_sheet, click_at, headline, journeys, piece_corners, piece_count, rule, tab_with,
+}
+import ./paper/samples { notch, path }
 
 with test_tabs
 
@@ -60,6 +63,40 @@ test "a freehand petal is joined to the fan's point" {
   wait(2s)
   expect journeys(tab) == [flipped_out, flipped_out, back_in_place]
   expect piece_corners(tab, 3).has((40, 0))
+}
+
+test "a click within 4 mm of the fan's point is joined to it, wherever the pin snaps" {
+  set_time_limit(120s)
+  (tool, uses_grid, start) = each(
+    ("Straight", true, (37, 0)),
+    ("Straight", true, (42, -3)),
+    ("Straight", false, (43, 2)),
+    ("Curve", true, (40, 3)),
+    ("Curve", false, (42, -2)),
+  )
+  tab = tab_with([notch(40, 110, 70), path([(40, 0), (60, 15), (80, 0)])])
+  tab.click(tool)
+  if not uses_grid { tab.click("Snap to a grid") }
+  click_at(tab, [start, (70, -30), (100, 0)])
+  expect journeys(tab) == [flipped_out, flipped_out, back_in_place]
+  expect piece_corners(tab, 3).has((40, 0))
+  if tool == "Straight" { expect areas(tab)[3] == 600 }
+}
+
+test "a click on the paper by the other point ends the line" {
+  tab = blank_sheet()
+  tab.click("Curve")
+  click_at(tab, [(0, 0), (75, 20), (150, 0)])
+  tab.click("Snap to a grid")
+  click_at(tab, [(3, 2), (75, 50), (147, 2)])
+  expect journeys(tab) == [back_in_place, flipped_out] and tab.count(css(".pin")) == 0
+  expect [(0, 0), (150, 0)].all(end => piece_corners(tab, 2).has(end))
+}
+
+test "a pin by the fan's point stays where it is for a cut on the paper beside it" {
+  tab = blank_sheet()
+  rule(tab, [large_petal, small_petal, [(37, 0), (20, 20), (10, 0)]])
+  expect piece_corners(tab, 3) == [(10, 0), (20, -20), (35, 0)]
 }
 
 test "a band goes round one that has used up the edge, and is saved, opened and kept" {

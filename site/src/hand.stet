@@ -1,5 +1,5 @@
 // The line that's being drawn, from the first press until it's cut or dropped.
-import ./paper/aim { entry_hinge, grid_mm, hinge_near, snapped }
+import ./paper/aim { entry_hinge, grid_mm, hinge_near, pinned_to_tips, snapped }
 import ./paper/layout { center }
 import ./paper/plane { Spot }
 import ./paper/scissors { has_come_out }
@@ -31,6 +31,9 @@ var cursor: Spot? = none
 
 // Where a pin would go. The cursor itself isn't snapped, or a small step could never leave an edge.
 pub live tip = @cursor.map(spot => aimed(spot))
+
+// Where the cursor was for the line's first pin, before that snapped.
+var first_aim = center
 
 // The pointer that's held down. Others are ignored until it's lifted.
 var holder: Int? = none
@@ -126,15 +129,22 @@ pub fn nudge(direction: Spot, extent: F64) {
   @cursor = center + Spot(offset.x.clamp(-limit, limit), offset.y.clamp(-limit, limit))
 }
 
-// The line is cut once it comes back out of the paper, or if it's pinned twice in one place.
+// The line is cut once it comes back out of the paper, or is pinned twice in one place, or by
+// what's left of the edge that it started on.
 pub fn pin() {
-  spot = @tip else return
+  aim = @cursor else return
+  spot = aimed(aim)
   if @tool == :freehand { return }
   if @fresh_end is some(end) and end.distance(spot) < tap_distance { return }
   studio.clear_notice()
   is_repeat = is_last_mark(spot)
+  if @marks.is_empty() { @first_aim = aim }
   if not is_repeat { @marks.push(spot) }
-  if is_repeat or has_come_out(studio.pieces, shaped(@marks)) {
+  is_over = is_repeat or has_come_out(studio.pieces, shaped(@marks))
+  joined = pinned_to_tips(studio.sheet, studio.pieces, @marks, [@first_aim, aim], it => shaped(it))
+    else @marks
+  if is_over or joined.last() != spot {
+    @marks = joined
     finish()
     remember_end(spot)
   }

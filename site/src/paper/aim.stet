@@ -1,7 +1,7 @@
 // Guesses at the hinge of a line that isn't finished yet, to help whoever is drawing it.
 import ./layout { Piece }
-import ./plane { Line, Spot, line_of, sides_of, surrounds }
-import ./scissors { reach, straight_edges }
+import ./plane { Line, Spot, line_of, sides_of, spot_of, surrounds }
+import ./scissors { cut_along, piece_under, reach, straight_edges }
 import ./sheet { Sheet }
 import ./strokes { sampled }
 
@@ -32,4 +32,38 @@ pub fn snapped(hinges: [Line], spot: Spot, uses_grid: Bool) -> Spot {
   on_grid = if uses_grid { spot.rounded(grid_mm) } else { spot }
   edge = hinge_near(hinges, spot) else return on_grid
   if edge.distance(spot) <= grid_mm / 2.0 { edge.nearest(on_grid) } else { on_grid }
+}
+
+// The pins with each end moved onto the tip that it was aimed at, if that's what makes them a cut.
+// A pin can't snap to a tip as it's placed, since it may be meant for the paper beside that tip.
+pub fn pinned_to_tips(
+  sheet: Sheet,
+  pieces: [Piece],
+  pins: [Spot],
+  aims: [Spot; 2],
+  shaped: fn([Spot]) -> List<Spot>,
+) -> List<Spot>? {
+  // Following the line can be slow, and most lines are near no tip.
+  if not pieces.any(piece => aims.any(aim => tip_near(sheet, piece, aim) is not none)) { return none }
+  piece = piece_under(pieces, shaped(pins))
+  var moved: List<Spot> = pins
+  if tip_near(sheet, piece, aims[0]) is some(tip) { moved[0] = tip }
+  if tip_near(sheet, piece, aims[1]) is some(tip) { moved[pins.size - 1] = tip }
+  if moved == pins or is_cut(sheet, shaped(pins), uses_tips: false) { return none }
+  if is_cut(sheet, shaped(moved)) { moved } else { none }
+}
+
+// The closest spot within reach that's all that the piece has left there of a used-up edge.
+fn tip_near(sheet: Sheet, piece: Piece, spot: Spot) -> Spot? {
+  home = piece.to_home(spot)
+  tips = sheet.cuts.flat_map(cut => [cut.hinge.from, cut.hinge.to].filter(end => {
+    spot_of(end).distance(home) <= reach and sheet.has_only_a_tip(piece.number, end, cut.hinge)
+  }))
+
+  piece.to_table(try tips.map(spot_of).min_by(tip => tip.distance(home)))
+}
+
+fn is_cut(take sheet: Sheet, stroke: [Spot], uses_tips: Bool = true) -> Bool {
+  cut_along(edit sheet, stroke, uses_tips: uses_tips) catch _ { return false }
+  true
 }

@@ -37,11 +37,12 @@ data Course { piece: Piece, start: Shore, middle: List<Spot>, end: Shore }
 data Landing { edge: Edge, point: Point, gap: F64 }
 
 // A line is joined to a tip only if it can't be cut from the paper along an edge.
-pub fn cut_along(edit sheet: Sheet, stroke: [Spot]) fails Miss {
+pub fn cut_along(edit sheet: Sheet, stroke: [Spot], uses_tips: Bool = true) fails Miss {
   claim if fails { identical(sheet, old sheet) } else { sheet.cuts.size == old sheet.cuts.size + 1 }
 
   course = course_of(sheet, stroke)
   cut_from_edges(edit sheet, course) catch miss {
+    if not uses_tips { fail miss }
     cut_from_tips(edit sheet, course, hinge_at_tips(sheet, course) else fail miss)
   }
 }
@@ -51,6 +52,8 @@ pub fn has_come_out(pieces: [Piece], stroke: [Spot]) -> Bool {
   (_, samples) = follow(pieces, stroke)
   samples.any(it => it.is_on_paper()) and not samples[samples.size - 1].is_on_paper()
 }
+
+pub fn piece_under(pieces: [Piece], stroke: [Spot]) -> Piece { follow(pieces, stroke).0 }
 
 fn course_of(sheet: Sheet, stroke: [Spot]) -> Course fails Miss {
   if strokes.length(stroke) > longest_stroke { fail Miss { reason: :too_long } }
