@@ -2,7 +2,8 @@
 import test_tabs { css, wait }
 
 import ./gestures {
-  areas, blank_sheet, click_at, headline, journeys, piece_corners, piece_count, rule, tab_with,
+  areas, blank_sheet, bounds_of, click_at, point, headline, journeys, piece_corners, piece_count,
+  rule, tab_with,
 }
 import ./paper/samples { notch, path }
 
@@ -97,6 +98,14 @@ test "a pin by the fan's point stays where it is for a cut on the paper beside i
   tab = blank_sheet()
   rule(tab, [large_petal, small_petal, [(37, 0), (20, 20), (10, 0)]])
   expect piece_corners(tab, 3) == [(10, 0), (20, -20), (35, 0)]
+}
+
+test "a ghost shows where a band from a used-up edge would land" {
+  tab = blank_sheet()
+  rule(tab, [shallow_band, [(0, 0), (75, 50)]])
+  point(tab, 140, 10)
+  expect bounds_of(tab, ".hinge") == [0, 0, 150, 0]
+  expect bounds_of(tab, ".reflection") == [0, -50, 140, 0]
 }
 
 test "a band goes round one that has used up the edge, and is saved, opened and kept" {

@@ -24,7 +24,11 @@ pub fn entry_hinge(pieces: [Piece], hinges: [Line], stroke: [Spot]) -> Line? {
   outlines = pieces.map(piece => sides_of(piece.corners))
   entry = try sampled(stroke).first_where(spot => outlines.any(sides => surrounds(sides, spot)))
   close = hinges.filter(line => line.distance(entry) <= reach)
-  close.min_by(line => line.distance(entry) + line.distance(tip) / 20.0)
+  hinge = try close.min_by(line => line.distance(entry) + line.distance(tip) / 20.0)
+
+  // A used-up edge is now the edge of a flap, whose paper may be on the other side from the line.
+  is_behind = stroke.all(spot => (spot - hinge.from).dot(hinge.inward()) < 0.01)
+  if is_behind { Line { from: hinge.to, to: hinge.from } } else { hinge }
 }
 
 // Where a pin goes. A straight edge draws it more strongly than the grid does.
@@ -44,7 +48,10 @@ pub fn pinned_to_tips(
   shaped: fn([Spot]) -> List<Spot>,
 ) -> List<Spot>? {
   // Following the line can be slow, and most lines are near no tip.
-  if not pieces.any(piece => aims.any(aim => tip_near(sheet, piece, aim) is not none)) { return none }
+  if not pieces.any(piece => aims.any(aim => tip_near(sheet, piece, aim) is not none)) {
+    return none
+  }
+
   piece = piece_under(pieces, shaped(pins))
   var moved: List<Spot> = pins
   if tip_near(sheet, piece, aims[0]) is some(tip) { moved[0] = tip }
