@@ -1,11 +1,11 @@
 import test_tabs { BrowserTab, css, open_tab, wait }
 
 import ./gestures {
-  blank_sheet, click_at, corners_of, drag, headline, piece_bounds, piece_corners, piece_count,
-  tab_with,
+  areas, blank_sheet, click_at, corners_of, drag, headline, journeys, rule, piece_bounds,
+  piece_corners, piece_count, tab_with,
 }
 import ./paper/plane { Spot }
-import ./paper/samples { notch }
+import ./paper/samples { notch, path }
 
 with test_tabs
 
@@ -199,6 +199,40 @@ test "a copy that doesn't fit is explained, and the rest are cut" {
   click_at(tab, [(30, 0), (50, 20), (80, 0)])
   expect piece_count(tab) == 5
   expect tab.has_text(css(".coach"), "It was left uncut on 1 side. That cut leaves the paper")
+}
+
+test "a line's overshoot doesn't nick a side that has no flap" {
+  tab = tab_with([notch(30, 120, 60)])
+  tab.click("Two sides")
+  drag(tab, [(42, 3), (50, 0), (50, -20), (80, -20), (80, 0)])
+  expect piece_count(tab) == 3
+  [square, flap, middle] = areas(tab) else panic("there are three")
+  expect square == 17_100 and flap + middle == 5400 and (middle - 600).abs() <= 10
+  expect tab.has_text(
+    css(".coach"),
+    "It was left uncut on 1 side. That line doesn't cut into the paper.",
+  )
+}
+
+test "a copy that would come out shorter, on another hinge, is skipped" {
+  tab = tab_with([path([(30, 150), (30, 140), (120, 140), (120, 150)])])
+  tab.click("Two sides")
+  rule(tab, [[(50, 0), (50, 30), (80, 30), (80, 0)]])
+  expect areas(tab) == [20_700, 900, 900] and tab.count(css(".overlap")) == 0
+  expect tab.has_text(
+    css(".coach"),
+    "It was left uncut on 1 side. It would have been a different cut there.",
+  )
+  tab.click("Undo")
+  expect areas(tab) == [21_600, 900]
+}
+
+test "a copy that goes round an earlier gap is the same cut, and takes that flap along" {
+  tab = tab_with([path([(80, 150), (80, 140), (90, 140), (90, 150)])])
+  tab.click("Two sides")
+  rule(tab, [[(50, 0), (50, 30), (80, 30), (80, 0)]])
+  expect areas(tab) == [20_700, 100, 900, 800] and journeys(tab)[0] == "flipped back into place"
+  expect not tab.has_text(css(".coach"), "left uncut")
 }
 
 test "the right mouse button neither starts a line nor ends one" {
