@@ -81,6 +81,13 @@ fn flipped(home: Spot, flips: [Flip]) -> Spot {
   spot
 }
 
+// Where the newest cut runs on the table, along the piece that it was cut from.
+pub fn last_cut(sheet: Sheet) -> List<Spot> {
+  cut = sheet.cuts.last() else panic("the sheet is whole")
+  flips = flips_of(sheet, cut.holder)
+  cut.path.map(point => flipped(spot_of(point), flips))
+}
+
 pub fn Piece.to_table(self, home: Spot) -> Spot { flipped(home, @flips) }
 
 // A mirrored edge is turned round, so that it still has its paper on the right.

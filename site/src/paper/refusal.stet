@@ -11,5 +11,6 @@ pub table Refusal | title: Str                                         | advice:
   leaves_paper    | "That cut leaves the paper and comes back."        | "It would free more than one piece. Cut one at a time, and steer round the gaps."
   too_small       | "That piece or its hinge is too small to flip."    | "Leave more room between the two ends, and cut further in."
   too_long        | "That cut has too many twists to keep."            | "Try making it as a few shorter cuts."
+  different_cut   | "It would have been a different cut there."        | "Repeat makes only the same cut, so draw that side by itself."
   sheet_full      | "This sheet has all the cuts it can hold."         | "Remove one, or start a new sheet."
 }
