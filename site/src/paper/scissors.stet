@@ -43,7 +43,11 @@ pub fn cut_along(edit sheet: Sheet, stroke: [Spot], uses_tips: Bool = true) fail
   course = course_of(sheet, stroke)
   cut_from_edges(edit sheet, course) catch miss {
     if not uses_tips { fail miss }
-    cut_from_tips(edit sheet, course, hinge_at_tips(sheet, course) else fail miss)
+    hinge = hinge_at_tips(sheet, course) else fail miss
+    cut_from_tips(edit sheet, course, hinge) catch reason {
+      // The first reason stands, unless it was that the line had no hinge.
+      fail if miss.reason is :two_edges | :curved_edge { Miss { reason } } else { miss }
+    }
   }
 }
 
@@ -71,29 +75,28 @@ fn course_of(sheet: Sheet, stroke: [Spot]) -> Course fails Miss {
 fn cut_from_edges(edit sheet: Sheet, course: Course) fails Miss {
   Course { piece, start, middle, end } = course
   edges = straight_edges(sheet, piece.number)
-  hinge = hinges_between(start.landings(edges), end.landings(edges)).first()
+  hinge = hinges_of(pairs_in_line(start.landings(edges), end.landings(edges))).first()
     else fail why_no_hinge(sheet, piece, start.spot, end.spot)
   if hinge.from == hinge.to { fail Miss { reason: :too_small } }
   sheet.cut(exact_path(hinge.from, middle, hinge.to)) catch reason { fail Miss { reason } }
 }
 
 // The line is cut as it was drawn if it can be, and is otherwise steered in at its ends.
-fn cut_from_tips(edit sheet: Sheet, course: Course, hinge: Edge) fails Miss {
+fn cut_from_tips(edit sheet: Sheet, course: Course, hinge: Edge) fails Refusal {
   sheet.cut(exact_path(hinge.from, course.middle, hinge.to)) catch _ {
-    path = steered_path(sheet.pieces[course.piece.number], hinge.from, course.middle, hinge.to)
-    sheet.cut(path) catch reason { fail Miss { reason } }
+    sheet.cut(steered_path(sheet.pieces[course.piece.number], hinge.from, course.middle, hinge.to))
   }
 }
 
 // One end is at a tip, and the other is on the same edge, either on paper or at another tip.
 fn hinge_at_tips(sheet: Sheet, course: Course) -> Edge? {
-  (piece, start, end) = (course.piece.number, course.start, course.end)
-  (first, last) = (start.tips(sheet, piece), end.tips(sheet, piece))
-  edges = straight_edges(sheet, piece)
-  tips = (first + last).map(landing => landing.point)
-  hinges_between(first + start.landings(edges), last + end.landings(edges)).first_where(hinge => {
-    (tips.has(hinge.from) or tips.has(hinge.to))
-      and (sheet.offers(piece, hinge) or sheet.offers(piece, hinge.reversed()))
+  Course { piece, start, end, .. } = course
+  (first, last) = (course.tips(sheet, start), course.tips(sheet, end))
+  edges = straight_edges(sheet, piece.number)
+  pairs =
+    pairs_in_line(first, last + end.landings(edges)) + pairs_in_line(start.landings(edges), last)
+  hinges_of(pairs).first_where(hinge => {
+    sheet.offers(piece.number, hinge) or sheet.offers(piece.number, hinge.reversed())
   })
 }
 
@@ -162,15 +165,17 @@ fn Shore.landings(self, edges: [Edge]) -> List<Landing> {
   landings(edges.filter(edge => @may_join(edge)), @spot)
 }
 
-// The tips that this end may be joined to. The paper narrows toward a tip, so a line that ends
-// within reach of one may only meet the paper further on.
-fn Shore.tips(self, sheet: Sheet, piece: Int) -> List<Landing> {
-  is_by_paper = @tail.all(sample => sample.depth >= -reach)
-  end = if is_by_paper { @tail.last()?.home else @spot } else { @spot }
+// The tips that one end may be joined to. The paper narrows toward a tip, so a line that ends
+// within reach of one may only meet the paper further on. But it can't stray, or be mostly off the
+// paper.
+fn Course.tips(self, sheet: Sheet, shore: Shore) -> List<Landing> {
+  is_by_paper = shore.tail.size <= @middle.size / 2 and shore.tail.all(it => it.depth >= -reach)
+  end = if is_by_paper and shore.tail.last() is some(last) { last.home } else { shore.spot }
   sheet.cuts.flat_map(cut => [cut.hinge.from, cut.hinge.to].filter_map(point => {
-    gap = min(@spot.distance(spot_of(point)), end.distance(spot_of(point)))
+    gap = min(shore.spot.distance(spot_of(point)), end.distance(spot_of(point)))
     is_joined = gap <= reach
-      and (sheet.has_only_a_tip(piece, point, cut.hinge) or @keeps_to_paper_until(point))
+      and (sheet.has_only_a_tip(@piece.number, point, cut.hinge)
+        or shore.keeps_to_paper_until(point))
     if is_joined { some(Landing { edge: cut.hinge, point, gap }) } else { none }
   }))
 }
@@ -183,15 +188,15 @@ fn Shore.keeps_to_paper_until(self, point: Point) -> Bool {
 }
 
 // Near a corner an end is within reach of two edges, so this looks for those that suit both ends.
-// Each hinge comes once, and the closest is first.
-fn hinges_between(starts: [Landing], ends: [Landing]) -> List<Edge> {
-  var pairs = List<(Landing, Landing)>(), hinges = List<Edge>()
-  for from in starts {
-    for to in ends {
-      if from.edge.is_in_line_with(to.edge) { pairs.push((from, to)) }
-    }
-  }
+fn pairs_in_line(starts: [Landing], ends: [Landing]) -> List<(Landing, Landing)> {
+  starts.flat_map(
+    from => ends.filter(to => from.edge.is_in_line_with(to.edge)).map(to => (from, to))
+  )
+}
 
+// Each hinge comes once, and the closest is first.
+fn hinges_of(pairs: [(Landing, Landing)]) -> List<Edge> {
+  var hinges = List<Edge>()
   for (from, to) in pairs.sorted_by(((from, to)) => from.gap + to.gap) {
     hinge = Edge { from: from.point, to: to.point }
     if not hinges.has(hinge) { hinges.push(hinge) }

@@ -156,6 +156,16 @@ test "an end isn't joined to a tip from further off, or by way of a gap" {
   expect reason_for(sheet_with(fan), [(40, 0), (65, -2), (75, -30), (100, 0)]) == :two_edges
 }
 
+test "a line that joins two tips but only grazes the paper isn't cut as a hair" {
+  sheet = sheet_with([path([(0, 0), (75, 3), (150, 0)])])
+  expect reason_for(sheet, [(0, 0), (60, 1), (75, 5), (90, 1), (150, 0)]) == :two_edges
+}
+
+test "an end is joined from beyond a corner only if that's all that's left of its edge" {
+  sheet = sheet_with([notch(40, 100, 30), path([(40, 30), (70, 50), (100, 30)])])
+  expect reason_for(sheet, [(37, -30), (44, -10), (96, -10), (103, -30)]) == :two_edges
+}
+
 test "a line from a tip is refused for the same reasons as any other" {
   expect reason_for(sheet_with(fan), [(40, 0), (70, -40), (85, -20)]) == :ends_inside
   expect reason_for(sheet_with(fan), [(40, 0), (70, -40), (110, -40)]) == :two_edges

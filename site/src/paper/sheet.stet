@@ -231,7 +231,8 @@ pub fn Sheet.offers(self, holder: Size, hinge: Edge) -> Bool {
 }
 
 pub fn Sheet.has_only_a_tip(self, holder: Size, end: Point, hinge: Edge) -> Bool {
-  @has_tip_at(holder, end, hinge) and not has_paper_at(@pieces[holder], end, hinge)
+  @has_tip_at(holder, end, hinge)
+    and not [hinge, hinge.reversed()].any(way => has_paper_at(@pieces[holder], end, way))
 }
 
 fn has_paper_at(piece: [Edge], end: Point, hinge: Edge) -> Bool {
