@@ -6,7 +6,7 @@ import ./gestures {
 }
 import ./paper/grid { Point }
 import ./paper/pattern { Pattern }
-import ./paper/samples { jagged_tooth, wobbly_band }
+import ./paper/samples { corner_band, jagged_tooth, wobbly_band }
 
 with test_tabs
 
@@ -95,6 +95,11 @@ test "the fullest sheet of cuts side by side can be loaded, changed, saved and p
 test "so can the fullest sheet of nested cuts" {
   set_time_limit(120s)
   work_on(List.filled_by(99, number => wobbly_band(number, steps: 1497)))
+}
+
+test "so can the fullest sheet of bands on an edge that the first has used up" {
+  set_time_limit(120s)
+  work_on(List.filled_by(99, number => corner_band(number)))
 }
 
 fn work_on(paths: [List<Point>]) {

@@ -20,6 +20,12 @@ pub fn wobbly_band(number: Int, steps: Int = 100) -> List<Point> {
   [Point { x: left, y: 0 }] + bottom + [Point { x: side - left, y: 0 }]
 }
 
+// Such bands from the inside out, which all run from one top corner to the other.
+pub fn corner_band(number: Int) -> List<Point> {
+  band = wobbly_band(98 - number, steps: 1497)
+  [Point { x: 0, y: 0 }] + band[1..band.size - 1] + [Point { x: side, y: 0 }]
+}
+
 // One of 100 narrow teeth along the top and bottom, with all the points that a cut can have.
 pub fn jagged_tooth(number: Int) -> List<Point> {
   wall = List.filled_by(750, i => Point { x: 60_000 * (number % 50) + i % 2 * 5000, y: 1800 * i })
