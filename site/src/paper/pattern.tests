@@ -21,6 +21,13 @@ test "removing a cut keeps the bands inside it, but not the flaps on its edge" {
   expect without_cut(sheet, 2) == sheet_with([notch(30, 120, 60), on_edge])
 }
 
+test "removing a band keeps the others that share its ends" {
+  bands = [20, 60, 40].map(depth => path([(0, 0), (75, depth), (150, 0)]))
+  removed = each(0..3)
+  expect without_cut(sheet_with(bands), removed + 1)
+    == sheet_with(bands[..removed] + bands[removed + 1..])
+}
+
 // The cuts that still have an edge under each end of their hinge, once one cut has gone.
 fn survivors(sheet: Sheet, removed: Int) -> List<List<Point>> {
   var edges = square(), paths = List<List<Point>>()
