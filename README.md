@@ -11,8 +11,8 @@ It's written in Stet, whose pages are experimental. This one has been tried only
 
 ## Using it
 
-- **Draw a line that starts and ends on the same edge.** Drag it freehand, or click out straight lines or a curve. The arrow keys and Enter do that too, in steps of 5 mm, or of 1 mm with the grid off. Repeat makes the cut on two or four sides.
-- **Cut a flap again** from its hinge, and its middle flips back.
+- **Draw a line that starts and ends on the same edge.** Drag it freehand, or click out straight lines or a curve. The arrow keys and Enter do that too, in steps of 5 mm, or of 1 mm with the grid off. Repeat makes the same cut on two or four sides.
+- **Cut a flap again** from its hinge, and its middle flips back. Bands may share one end or both, as in a fan of petals, and can be cut in any order.
 - **Any straight edge can be a hinge,** even one that you cut. Such flaps can collide, and the overlap is striped and listed.
 - **Save design** gives an SVG picture, which Open reads back. **Save guide** gives a page to print, with the numbered cuts at true size on a 15 cm square.
 
@@ -24,36 +24,38 @@ The browser keeps the current design. Undo lasts until a reload, or until anothe
 It's proved that, after any cuts, each scrap is in exactly one piece, where a scrap is a point on a grid of 1/20,000 mm. Each piece has a closed outline that never crosses or touches itself, and their areas add up to exactly the sheet's. It's also proved that the layout has each piece once, with all of its corners. Drawing the pieces is only tested.
 
 **A piece hinges on the edge where its cut began and ended.**
-It's proved that a new piece's hinge joins the two ends of its cut, and that each end is on an edge of the cut piece that lies along that hinge. The new piece's outline follows the cut, and gets from one end to the other without going behind the hinge. It hangs from the piece that it was cut from. No other piece's outline changes, and every earlier cut keeps its path and its hinge. Turning a drawn line into that cut is only tested.
+It's proved that a new piece's hinge joins the two ends of its cut, and that each end is either on an edge of the cut piece that lies along that hinge, or at a tip. A tip is a corner of the piece where an earlier hinge on that line ends, which may be all that the piece has left of an edge. A hinge that needs a tip lies along edges of the paper or earlier hinges all the way, so two corners that never had a straight edge between them are no hinge. The new piece's outline follows the cut, and gets from one end to the other without going behind the hinge. It hangs from the piece that it was cut from. No other piece's outline changes, and every earlier cut keeps its path and its hinge. Turning a drawn line into that cut is only tested.
 
 **A door takes along whatever hangs from it.**
-It's proved that a new piece takes over just those of its holder's flaps that have both ends of their hinge on it, counting an end that has lost its paper if the cut goes round it, and that following the holders always ends at the square. It's also proved that a piece's flips are over its own hinge and then each of its holders', in order. The mirroring itself is only tested. So is the result that nested bands, and any other cuts that don't touch, come out the same in any order.
+It's proved that a new piece takes over just those of its holder's flaps that have both ends of their hinge on it, counting an end that has lost its paper if the cut goes round it, and that following the holders always ends at the square. It's also proved that a piece's flips are over its own hinge and then each of its holders', in order. The mirroring itself is only tested. So is the result that nested bands, whichever ends they share, and any other cuts that don't touch, come out the same in any order.
 
 **A cut with no single straight hinge is explained and left uncut.**
 It's proved that no cut is made without such a hinge, and that a refused line leaves the sheet as it was. It's also proved that no sheet has more than 99 cuts, a cut of over 1,500 points, a hinge under 2 mm or a piece under 4 mm². That good cuts are accepted, and that each refusal gives the right reason, are only tested.
+
+**Repeat never makes a cut of a different shape from the one that was drawn.**
+Each copy is checked as it's made: it has to be the drawn cut, turned, along the same line and between the same ends to within 1 mm. It's proved that a copy that fails leaves the sheet as it was, and that each side is either cut or counted as skipped. The turning and the comparison are only tested, as is that a copy that fits is made.
 
 The proofs rest on the checks that refuse a bad cut, such as one that crosses itself. Their quick search for crossings is proved to agree with trying every pair of edges. Nothing checks the pieces afterward. The claims and the code share the formulas in grid.stet, such as whether a point is on an edge, and the count of how often an outline goes round a point. Those are only tested.
 
 These are only tested too:
 
-- **On sheets that are cut at random:** where the pieces land, the collisions, which are compared with exact overlaps, removing a cut, replaying, saving and opening a design, and the guide's hinges and where it numbers the pieces.
-- **On examples:** the balance, the rest of the guide, Repeat, the stripes, undo, the browser's copy of the design, and the controls. The 15 cm square is measured in Chromium, both on the page and in the saved guide, but not on a printer.
+- **On sheets that are cut at random:** where the pieces land, the collisions, which are compared with exact overlaps, removing a cut, replaying, saving and opening a design, Repeat, and the guide's hinges and where it numbers the pieces.
+- **On examples:** the balance, the rest of the guide, the stripes, undo, the browser's copy of the design, and the controls. The 15 cm square is measured in Chromium, both on the page and in the saved guide, but not on a printer.
 
 ## Where the brief was silent
-
-These questions are open:
-
-- **Should a door be refused if it has just one end of an earlier hinge, or has its holder's own hinge?** Today it's cut, and the earlier piece stays where it is, even if that leaves its hinge without paper. Two such doors can leave a flap with neither end attached. Refusing them would stop some saved designs from opening.
-- **Should an edge that's been used up still be a hinge?** Today it isn't. So of two bands that both run from corner to corner, the outer has to be cut first, and a band can't go between two that share an end with it, as in a fan of petals. The student is told that the cut starts on one edge and ends on another.
-- **Should Repeat skip a side where the cut would come out differently?** Today it repeats the line, and each copy cuts whatever it crosses. So a cut on a flap can nick a side that has no flap, where the line overshot.
-- **Should the browser keep more than the current design?** Today New sheet, Open or an example replaces it, and a reload then loses it unless it was saved as a file. A browser that crashes can lose the last minute's cuts.
-- **Should a refused line be kept for mending?** Today it's shown, but has to be drawn again. A half-made line also goes when the guide is opened.
 
 These are decided:
 
 - A door takes along whatever hangs from it. So cutting round a gap flips that gap's flap back, and nested bands come out the same in any order.
+- A door that has just one end of an earlier hinge, or its holder's own hinge, is cut, and the earlier piece stays where it is. The pieces get glued down, so a hinge needs no paper.
 - An end may overshoot its edge, or stop up to 4 mm short of it. It may cross another edge instead only within 4 mm of its own edge's corner. A line cuts only the piece that it lies on most.
+- A straight edge stays a hinge after cuts have used it up, and an end or a click within 4 mm of a tip is joined to it. A click by the far tip ends the line. If the line would clip the edges that meet at the tip, it's steered in between them, but it has to stay within 4 mm of the paper, and be mostly on it.
+- A line that can be cut from the paper along an edge is cut there, and isn't joined to a tip. So a band that parts from its neighbor at about 2° or less can start a few millimeters from their shared end, and one beside a very shallow band can hinge on that band's edge.
+- Two separate edges that are in line make one hinge while both have paper at its ends. After that, they do only if an earlier hinge has joined them.
 - An edge counts as straight from 8 mm, or if it's in line with an earlier hinge.
+- Repeat skips a side where the cut would come out differently, and says how many it skipped, with the first one's reason. The overshoot is no part of the cut. A copy that goes round an earlier gap is still the same cut.
+- A refused line is shown, and has to be drawn again. A half-made line goes when the guide is opened.
+- The browser keeps only the current design, and Save design is the way to keep more. New sheet, Open or an example replaces it, and a browser that crashes can lose the last minute's cuts.
 - A collision is shown and not refused. Overlaps are measured in rows of 1/8 mm, so a thinner one may be missed, and one under 1/4 mm² is ignored.
 - Removing a cut also removes the cuts that hinged on its edges.
 - Undo leaves the paper's color alone, even if Open changed it.
@@ -61,6 +63,6 @@ These are decided:
 
 ## The code
 
-site/src/paper has the rules, with no vars or views. Begin at sheet.stet, which works in whole numbers on the uncut square. scissors.stet proposes a cut for a drawn line, and layout.stet says where the pieces land. The lemmas are in its folder proofs, and sessions.tests cuts the random sheets. In site/src, studio.stet holds the design, hand.stet holds the line that's being drawn, and app.stet puts the views together.
+site/src/paper has the rules, with no vars or views. Begin at sheet.stet, which works in whole numbers on the uncut square. scissors.stet proposes a cut for a drawn line, wedge.stet steers it in to a tip, and layout.stet says where the pieces land. The lemmas are in its folder proofs, and sessions.tests cuts the random sheets. In site/src, studio.stet holds the design, hand.stet holds the line that's being drawn, and app.stet puts the views together.
 
 The page uses Stet's look, icons, tabs, dialog, toasts, tooltips, shortcuts, file button and undo. It leaves out extra/zoomable, because that pans on a drag, and here a drag cuts. The view draws back by itself to fit the design.
