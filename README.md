@@ -24,7 +24,7 @@ The browser keeps the current design. Undo lasts until a reload, or until anothe
 It's proved that, after any cuts, each scrap is in exactly one piece, where a scrap is a point on a grid of 1/20,000 mm. Each piece has a closed outline that never crosses or touches itself, and their areas add up to exactly the sheet's. It's also proved that the layout has each piece once, with all of its corners. Drawing the pieces is only tested.
 
 **A piece hinges on the edge where its cut began and ended.**
-It's proved that a new piece's hinge joins the two ends of its cut, and that each end is either on an edge of the cut piece that lies along that hinge, or at a tip. A tip is a corner of the piece where an earlier hinge on that line ends, which may be all that the piece has left of an edge. A hinge that needs a tip lies along edges of the paper or earlier hinges all the way, so two corners that never had a straight edge between them are no hinge. The new piece's outline follows the cut, and gets from one end to the other without going behind the hinge. It hangs from the piece that it was cut from. No other piece's outline changes, and every earlier cut keeps its path and its hinge. Turning a drawn line into that cut is only tested.
+It's proved that a new piece's hinge joins the two ends of its cut, and that each end is either on an edge of the cut piece that lies along that hinge, or at a tip. A tip is a corner of the piece where an earlier hinge on that line ends, which may be all that the piece has left of an edge. A hinge that needs a tip lies along edges of the paper or earlier hinges all the way, so a tip makes no hinge with a point that never shared a straight edge with it. The new piece's outline follows the cut, and gets from one end to the other without going behind the hinge. It hangs from the piece that it was cut from. No other piece's outline changes, and every earlier cut keeps its path and its hinge. Turning a drawn line into that cut is only tested.
 
 **A door takes along whatever hangs from it.**
 It's proved that a new piece takes over just those of its holder's flaps that have both ends of their hinge on it, counting an end that has lost its paper if the cut goes round it, and that following the holders always ends at the square. It's also proved that a piece's flips are over its own hinge and then each of its holders', in order. The mirroring itself is only tested. So is the result that nested bands, whichever ends they share, and any other cuts that don't touch, come out the same in any order.
@@ -33,7 +33,7 @@ It's proved that a new piece takes over just those of its holder's flaps that ha
 It's proved that no cut is made without such a hinge, and that a refused line leaves the sheet as it was. It's also proved that no sheet has more than 99 cuts, a cut of over 1,500 points, a hinge under 2 mm or a piece under 4 mm². That good cuts are accepted, and that each refusal gives the right reason, are only tested.
 
 **Repeat never makes a cut of a different shape from the one that was drawn.**
-Each copy is checked as it's made: it has to be the drawn cut, turned, along the same line and between the same ends to within 1 mm. It's proved that a copy that fails leaves the sheet as it was, and that each side is either cut or counted as skipped. The turning and the comparison are only tested, as is that a copy that fits is made.
+Each copy is checked as it's made: it has to be the drawn cut, turned, along the same line and between the same ends to within 1 mm. It's proved that a copy that fails leaves the sheet as it was, and that each side is either cut or counted as skipped. Finding where a cut lies on the table, turning it and comparing it are only tested, as is that a copy that fits is made.
 
 The proofs rest on the checks that refuse a bad cut, such as one that crosses itself. Their quick search for crossings is proved to agree with trying every pair of edges. Nothing checks the pieces afterward. The claims and the code share the formulas in grid.stet, such as whether a point is on an edge, and the count of how often an outline goes round a point. Those are only tested.
 
