@@ -14,6 +14,7 @@ It's written in Stet, whose pages are experimental. This one has been tried only
 - **Draw a line that starts and ends on the same edge.** Drag it freehand, or click out straight lines or a curve. The arrow keys and Enter do that too, in steps of 5 mm, or of 1 mm with the grid off. Repeat makes the same cut on two or four sides.
 - **Cut a flap again** from its hinge, and its middle flips back. Bands may share one end or both, as in a fan of petals, and can be cut in any order.
 - **Any straight edge can be a hinge,** even one that you cut. Such flaps can collide, and the overlap is striped and listed.
+- **Adjust** changes a cut that's been made. Pick its piece on the table or in the list. Then drag it along its hinge, drag a handle, type its Width or Depth, or mirror it. The arrow keys slide it too. Repeat makes the same change to its twins.
 - **Save design** gives an SVG picture, which Open reads back. **Save guide** gives a page to print, with the numbered cuts at true size on a 15 cm square.
 
 The browser keeps the current design. Undo lasts until a reload, or until another tab changes the sheet.
@@ -34,6 +35,12 @@ It's proved that no cut is made without such a hinge, and that a refused line le
 
 **Repeat never makes a cut of a different shape from the one that was drawn.**
 Each copy is checked as it's made: it has to be the drawn cut, turned, along the same line and between the same ends to within 1 mm. It's proved that a copy that fails leaves the sheet as it was, and that each side is either cut or counted as skipped. Finding where a cut lies on the table, turning it and comparing it are only tested, as is that a copy that fits is made.
+
+**Adjusting never adds, loses or renumbers a cut, or changes the line of one that doesn't go along. A refused change changes nothing.**
+The cuts inside the picked one go along, and so do those that hinge on its edges, and so on for each of those. A change is refused if a cut would cross another, leave the paper, lose its straight hinge or break a limit.
+
+**An adjusted design is one that could have been cut.**
+It's what the changed lines give when they're cut from a whole sheet, in the same order.
 
 The proofs rest on the checks that refuse a bad cut, such as one that crosses itself. Their quick search for crossings is proved to agree with trying every pair of edges. Nothing checks the pieces afterward. The claims and the code share the formulas in grid.stet, such as whether a point is on an edge, and the count of how often an outline goes round a point. Those are only tested.
 
