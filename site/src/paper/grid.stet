@@ -42,6 +42,11 @@ pub fn Edge.is_in_line_with(self, other: Edge) -> Bool {
   @turn(other.from) == 0 and @turn(other.to) == 0 and agreement > 0
 }
 
+// The same, whichever way they point.
+pub fn Edge.has_on_its_line(self, other: Edge) -> Bool {
+  @turn(other.from) == 0 and @turn(other.to) == 0
+}
+
 fn Edge.separates(self, a: Point, b: Point) -> Bool {
   (first, second) = (@turn(a), @turn(b))
   (first < 0 and second > 0) or (first > 0 and second < 0)
