@@ -19,6 +19,9 @@ pub fn Edge.is_shorter_than(self, length: Coordinate) -> Bool {
   (@to.x - @from.x).pow(2) + (@to.y - @from.y).pow(2) < length.pow(2)
 }
 
+// How many steps it takes from one whole point of the edge to the next, to get along all of it.
+pub fn Edge.steps(self) -> Int { (@to.x - @from.x).gcd(@to.y - @from.y) }
+
 // This is positive if the point is to the right of the edge's line, and zero if it's on that line.
 pub fn Edge.turn(self, point: Point) -> Int {
   (@to.x - @from.x) * (point.y - @from.y) - (@to.y - @from.y) * (point.x - @from.x)

@@ -26,6 +26,9 @@ pub fn Line.length(self) -> F64 { @from.distance(@to) }
 
 pub fn Line.middle(self) -> Spot { @from.toward(@to, 0.5) }
 
+// The spot that's this many millimeters along the line.
+pub fn Line.at(self, distance: F64) -> Spot { @from.toward(@to, distance / @length()) }
+
 // One millimeter square to the line, toward the side that an edge has its paper on.
 pub fn Line.inward(self) -> Spot { Spot(@from.y - @to.y, @to.x - @from.x) / @length() }
 

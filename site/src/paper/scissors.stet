@@ -19,7 +19,7 @@ const longest_stroke = 5000.0
 // Corners are rounded to a grain of 1,000 units. An edge between two such corners passes through
 // at least 1,000 whole points, whatever its slope, so a later cut can end exactly on it.
 const grain = 1000
-const grain_mm = F64(grain) / F64(units_per_mm)
+pub const grain_mm = F64(grain) / F64(units_per_mm)
 
 // `edges` are the ones to point at, on the table, while the reason is explained.
 pub data Miss { reason: Refusal, edges: List<Line> = [] }
