@@ -1,5 +1,5 @@
 // Geometry on the table, in millimeters. The sheet lies with its top left corner at (0, 0).
-import ./grid { Edge, Point, units_per_mm }
+import ./grid { Edge, Point, side, units_per_mm }
 
 pub data Spot { x: F64, y: F64 }
 pub Spot is vector
@@ -7,6 +7,11 @@ pub Spot is vector
 pub fn Spot.new(x: F64, y: F64) -> Spot { Spot { x, y } }
 
 pub fn spot_of(point: Point) -> Spot { Spot(F64(point.x), F64(point.y)) / F64(units_per_mm) }
+
+pub fn nearest_point(spot: Spot) -> Point {
+  scaled = (spot * F64(units_per_mm)).rounded(1.0)
+  Point { x: scaled.x.to_int_clamped(0, side), y: scaled.y.to_int_clamped(0, side) }
+}
 
 pub fn Spot.dot(self, other: Spot) -> F64 { @x * other.x + @y * other.y }
 

@@ -13,12 +13,12 @@ import ./wedge { way_in }
 pub const reach = 4.0
 
 // Curves are made of edges that are shorter than this.
-const shortest_straight = 8 * units_per_mm
-const longest_stroke = 5000.0
+pub const shortest_straight = 8 * units_per_mm
+pub const longest_stroke = 5000.0
 
 // Corners are rounded to a grain of 1,000 units. An edge between two such corners passes through
 // at least 1,000 whole points, whatever its slope, so a later cut can end exactly on it.
-const grain = 1000
+pub const grain = 1000
 pub const grain_mm = F64(grain) / F64(units_per_mm)
 
 // `edges` are the ones to point at, on the table, while the reason is explained.
@@ -274,7 +274,7 @@ fn steered_path(outline: [Edge], from: Point, middle: [Spot], to: Point) -> List
 
 fn is_on_grain(point: Point) -> Bool { point.x % grain == 0 and point.y % grain == 0 }
 
-fn on_grain(spot: Spot) -> Point {
+pub fn on_grain(spot: Spot) -> Point {
   x = (spot.x / grain_mm).round().to_int_clamped(0, side / grain)
   y = (spot.y / grain_mm).round().to_int_clamped(0, side / grain)
   Point { x: x * grain, y: y * grain }

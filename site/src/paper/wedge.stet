@@ -2,8 +2,8 @@
 // a drawn line often clip one of its two walls, so this finds a way in that keeps between them.
 import math { pi }
 
-import ./grid { Edge, Point, side, units_per_mm }
-import ./plane { Line, Spot, spot_of }
+import ./grid { Edge, Point }
+import ./plane { Line, Spot, nearest_point, spot_of }
 import ./strokes { sampled }
 
 // The way keeps this many millimeters from each wall, where there's room.
@@ -25,7 +25,9 @@ pub fn way_in(outline: [Edge], start: Point, goal: Spot) -> List<Point> {
     half = (turn(first + pi, bearing(tip, crossing(back, radius))) + pi) / 2.0
     room = max(0.0, half - clearance / radius)
     angle = first + half + turn(first + half, bearing(tip, goal)).clamp(-room, room)
-    way.push(point_at(tip + Spot(angle.cos(), angle.sin()) * radius))
+
+    // A wedge can be narrower than the scissors' grain.
+    way.push(nearest_point(tip + Spot(angle.cos(), angle.sin()) * radius))
     reached = radius
   }
 
@@ -54,9 +56,3 @@ fn bearing(from: Spot, to: Spot) -> F64 { (to.y - from.y).atan2(to.x - from.x) }
 
 // The angle from one bearing to another, the short way round.
 fn turn(from: F64, to: F64) -> F64 { (to - from).sin().atan2((to - from).cos()) }
-
-// A wedge can be narrower than the scissors' grain, so this is the nearest whole point.
-fn point_at(spot: Spot) -> Point {
-  scaled = (spot * F64(units_per_mm)).rounded(1.0)
-  Point { x: scaled.x.to_int_clamped(0, side), y: scaled.y.to_int_clamped(0, side) }
-}
