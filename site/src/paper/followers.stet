@@ -4,8 +4,9 @@ import ./grid { Edge, Point, edges_along }
 import ./outline { square, winding }
 import ./sheet { Cut }
 
-// An edge that a hinge lies on. It belongs to cut `number`, or to the square if that's 0.
-pub data Support { number: Int, edge: Edge }
+// An edge that a hinge lies on. It belongs to cut `number`, or to the square if that's 0, and
+// is the one at index `at` there.
+pub data Support { number: Int, at: Int, edge: Edge }
 
 // The edge under one end of a cut's hinge. Where two edges in line meet at that end, it's the one
 // that the hinge runs along.
@@ -13,9 +14,9 @@ pub fn support_of(cuts: [Cut], number: Int, end: Point) -> Support {
   hinge = cuts[number - 1].hinge
   var found = List<Support>()
   for earlier in 0..number {
-    for edge in if earlier == 0 { square() } else { edges_along(cuts[earlier - 1].path) } {
+    for at, edge in if earlier == 0 { square() } else { edges_along(cuts[earlier - 1].path) } {
       if edge.has(end) and hinge.has_on_its_line(edge) {
-        found.push(Support { number: earlier, edge })
+        found.push(Support { number: earlier, at, edge })
       }
     }
   }

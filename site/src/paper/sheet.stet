@@ -15,8 +15,8 @@ pub const max_cuts = 99
 // At worst, checking a cut takes a time that grows with the square of its points.
 pub const max_points = 1500
 
-const shortest_hinge = 2 * units_per_mm
-const smallest_area = 4 * units_per_mm * units_per_mm
+pub const shortest_hinge = 2 * units_per_mm
+pub const smallest_area = 4 * units_per_mm * units_per_mm
 
 // `holder` is the piece that the freed one hangs from.
 pub data Cut { path: List<Point>, hinge: Edge, holder: Size }

@@ -47,6 +47,10 @@ pub fn stretch_for(cut: Cut, change: Change) -> Stretch? {
 
 fn in_steps(distance: F64, step: F64) -> F64 { (distance / step).round() * step }
 
+pub fn Stretch.keeps_size(self) -> Bool {
+  @now.length().is_near(@was.length(), 1e-9) and @scale.is_near(1.0, 1e-9)
+}
+
 pub fn Stretch.moved(self, spot: Spot) -> Spot {
   @now.from.toward(@now.to, @was.share(spot)) + (spot - @was.foot(spot)) * @scale
 }

@@ -1,0 +1,68 @@
+// Changes a cut that has been made, by cutting every line again from a whole sheet.
+import ./fault { Fault }
+import ./followers { going_along, support_of }
+import ./crossings { crosses_itself, touch }
+import ./grid { Edge, Point, edges_along }
+import ./outline { double_area, square }
+import ./plane { spot_of }
+import ./redraw { redrawn }
+import ./refusal { Refusal }
+import ./scissors { longest_stroke, shortest_straight }
+import ./sheet { Cut, Sheet, shortest_hinge, smallest_area }
+import ./stretch { Change, stretch_for }
+import ./strokes
+
+pub fn adjust(edit sheet: Sheet, picked: Int, change: Change) fails Fault {
+  stretch = stretch_for(sheet.cuts[picked - 1], change) else fail Fault.inside_out(picked)
+  moved = redrawn(sheet.cuts, going_along(sheet.cuts, picked), stretch)
+  next = cut_again(sheet.cuts, moved)
+  check_scissors(sheet.cuts, next.cuts)
+  sheet = next
+}
+
+fn cut_again(cuts: [Cut], moved: Map<Int, List<Point>>) -> Sheet fails Fault {
+  var sheet = Sheet()
+  for at, cut in cuts {
+    line = moved.get(at + 1) else cut.path
+    sheet.cut(line) catch reason { fail fault_of(line, reason, sheet.cuts, moved) }
+  }
+
+  sheet
+}
+
+// Why a line was refused after the `earlier` cuts. Of two that cross, one that moved is at fault.
+fn fault_of(line: [Point], reason: Refusal, earlier: [Cut], moved: Map<Int, List<Point>>) -> Fault {
+  (number, seam) = (earlier.size + 1, edges_along(line))
+  back = Edge { from: line[line.size - 1], to: line[0] }
+  is_tiny = back.is_shorter_than(shortest_hinge)
+    or (double_area(seam) + back.sweep()).abs() < 2 * smallest_area
+  if is_tiny or reason == :too_small { return :too_small(number) }
+  if crosses_itself(seam) { return :crosses(number, number) }
+  ends = [back.from, back.to]
+  if earlier.find_where(cut => touch(seam, edges_along(cut.path), ends)) is some(at) {
+    return if moved.has(number) { :crosses(number, at + 1) } else { :crosses(at + 1, number) }
+  }
+
+  if touch(seam, square(), ends) { :leaves_paper(number) } else { :loses_hinge(number) }
+}
+
+// The scissors have two rules that the sheet doesn't. A cut from a file may break them already.
+fn check_scissors(was: [Cut], now: [Cut]) fails Fault {
+  for at, cut in now {
+    number = at + 1
+    if is_too_long(cut) and not is_too_long(was[at]) { fail Fault.too_long(number) }
+    if not has_straight_edge(now, number) and has_straight_edge(was, number) {
+      fail Fault.loses_hinge(number)
+    }
+  }
+}
+
+fn is_too_long(cut: Cut) -> Bool { strokes.length(cut.path.map(spot_of)) > longest_stroke }
+
+fn has_straight_edge(cuts: [Cut], number: Int) -> Bool {
+  hinge = cuts[number - 1].hinge
+  cuts[..number - 1].any(earlier => earlier.hinge.is_in_line_with(hinge))
+    or [hinge.from, hinge.to].all(end => {
+      not support_of(cuts, number, end).edge.is_shorter_than(shortest_straight)
+    })
+}
