@@ -5,15 +5,15 @@ import ./crossings { crosses_itself, touch }
 import ./grid { Edge, Point, edges_along }
 import ./outline { double_area, square }
 import ./plane { spot_of }
-import ./redraw { redrawn }
+import ./redraw { attainable, redrawn }
 import ./refusal { Refusal }
 import ./scissors { longest_stroke, shortest_straight }
 import ./sheet { Cut, Sheet, shortest_hinge, smallest_area }
-import ./stretch { Change, stretch_for }
+import ./stretch { Change }
 import ./strokes
 
 pub fn adjust(edit sheet: Sheet, picked: Int, change: Change) fails Fault {
-  stretch = stretch_for(sheet.cuts[picked - 1], change) else fail Fault.inside_out(picked)
+  stretch = attainable(sheet.cuts, picked, change)
   moved = redrawn(sheet.cuts, going_along(sheet.cuts, picked), stretch)
   next = cut_again(sheet.cuts, moved)
   check_scissors(sheet.cuts, next.cuts)

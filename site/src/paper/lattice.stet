@@ -9,9 +9,9 @@ const spacing = 0.1
 
 pub fn is_whole(spot: Spot) -> Bool { spot_of(nearest_point(spot)).distance(spot) < 1e-9 }
 
-// The whole point of the edge's line that's closest to this share of the way along the edge. If the
-// grain has a point on the line there, it's that one. It's none if it would be off the sheet.
-pub fn point_along(edge: Edge, share: F64) -> Point? {
+// The whole point of the edge's line that's closest to this share of the way along the edge, or a
+// point of the grain that's on the line within `slack` millimeters. It's none off the sheet.
+pub fn point_along(edge: Edge, share: F64, slack: F64 = 0.0) -> Point? {
   steps = edge.steps()
   step = (share * F64(steps)).round().to_int_clamped()
   point = Point {
@@ -20,52 +20,61 @@ pub fn point_along(edge: Edge, share: F64) -> Point? {
   }
 
   tidy = on_grain(spot_of(point))
-  is_corner = step == 0 or step == steps
-  if not is_corner and edge.turn(tidy) == 0 and edge.has(tidy) == edge.has(point) {
+  is_in_reach = spot_of(tidy).distance(spot_of(point)) <= slack and step != 0 and step != steps
+  if is_in_reach and edge.turn(tidy) == 0 and edge.has(tidy) == edge.has(point) {
     tidy
   } else {
     point
   }
 }
 
-// A corner by the spot whose edge to each anchor can take a hinge. The grain keeps level edges
-// level, so it's preferred if it's within `slack` millimeters.
+// A corner by the spot whose edge to each anchor can take a hinge. Corners on the grain give the
+// same answer each time, so that's preferred if it's within `slack` millimeters.
 pub fn corner_near(spot: Spot, anchors: [Point], slack: F64) -> Point {
   (nearest, tidy) = (nearest_point(spot), on_grain(spot))
-  if is_whole(spot) and suits(nearest, anchors) { return nearest }
-  if spot_of(tidy).distance(spot) <= slack and suits(tidy, anchors) { return tidy }
-  if suits(nearest, anchors) { return nearest }
-  for reach in 0..3 {
-    found = corners_round(nearest, anchors, reach).min_by(it => spot_of(it).distance(spot))
-    if found is some(corner) { return corner }
-  }
-
-  nearest
+  needs = anchors.map(from => Need { from, steps: steps_needed(from, nearest) })
+  if is_whole(spot) and suits(nearest, needs) { return nearest }
+  if spot_of(tidy).distance(spot) <= slack and suits(tidy, needs) { return tidy }
+  closest_that_suits(spot, needs)
 }
 
-fn suits(corner: Point, anchors: [Point]) -> Bool {
-  anchors.all(from => Edge { from, to: corner }.steps() >= steps_needed(from, corner))
-}
+// The edge to this anchor has to have at least so many steps.
+data Need { from: Point, steps: Int }
 
-// The scissors give any edge as many steps as there are units in their grain.
+// No edge needs more steps than the scissors would be sure to give it.
 fn steps_needed(from: Point, to: Point) -> Int {
   (line_of(Edge { from, to }).length() / spacing).ceil().to_int_clamped(1, grain)
 }
 
+fn suits(corner: Point, needs: [Need]) -> Bool {
+  needs.all(need => Edge { from: need.from, to: corner }.steps() >= need.steps)
+}
+
+// Two anchors can't always both be suited, and then they get the best that can be had.
+fn closest_that_suits(spot: Spot, needs: [Need]) -> Point {
+  nearest = nearest_point(spot)
+  if suits(nearest, needs) or needs.all(need => need.steps == 1) { return nearest }
+  for reach in 0..3 {
+    found = corners_round(nearest, needs, reach).min_by(it => spot_of(it).distance(spot))
+    if found is some(corner) { return corner }
+  }
+
+  closest_that_suits(spot, needs.map(need => Need { ..need, steps: need.steps.ceil_div(2) }))
+}
+
 // Every point of a grid that starts at an anchor suits that anchor, if the grid is coarse enough.
 // So this tries many such grids, each at `reach` of its squares round the point.
-fn corners_round(point: Point, anchors: [Point], reach: Int) -> List<Point> {
-  anchor = anchors.max_by(it => steps_needed(it, point)) else panic("any point suits no anchors")
-  least = steps_needed(anchor, point)
+fn corners_round(point: Point, needs: [Need], reach: Int) -> List<Point> {
+  Need { from, steps } = needs.max_by(need => need.steps) else panic("there's an anchor to suit")
   var found = List<Point>()
-  for pitch in least..=2 * least {
-    across = (point.x - anchor.x + pitch / 2).floor_div(pitch)
-    down = (point.y - anchor.y + pitch / 2).floor_div(pitch)
+  for pitch in steps..=2 * steps {
+    across = (point.x - from.x + pitch / 2).floor_div(pitch)
+    down = (point.y - from.y + pitch / 2).floor_div(pitch)
     for column in across - reach..=across + reach {
       for row in down - reach..=down + reach {
-        x = Coordinate.of(anchor.x + column * pitch) else continue
-        y = Coordinate.of(anchor.y + row * pitch) else continue
-        if suits(Point { x, y }, anchors) { found.push(Point { x, y }) }
+        x = Coordinate.of(from.x + column * pitch) else continue
+        y = Coordinate.of(from.y + row * pitch) else continue
+        if suits(Point { x, y }, needs) { found.push(Point { x, y }) }
       }
     }
   }

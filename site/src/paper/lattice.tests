@@ -35,7 +35,7 @@ test "a point along an edge is exactly on it, and its ends stay its ends" (seed:
   from = nearest_point(random_spot(edit rng))
   edge = Edge { from, to: corner_near(random_spot(edit rng), [from], 0.0) }
   share = rng.float()
-  point = point_along(edge, share) else panic("it's on the sheet")
+  point = point_along(edge, share, slack: 0.04) else panic("it's on the sheet")
   line = line_of(edge)
   expect edge.has(point) and spot_of(point).distance(line.from.toward(line.to, share)) < 0.11
   expect point_along(edge, 0.0) == edge.from and point_along(edge, 1.0) == edge.to

@@ -5,20 +5,42 @@ import ./followers { support_of }
 import ./grid { Edge, Point, edges_along, side_mm, units_per_mm }
 import ./lattice { corner_near, is_whole, point_along }
 import ./plane { Bounds, Spot, line_of, nearest_point, spot_of }
-import ./scissors { shortest_straight }
+import ./scissors { on_grain, shortest_straight }
 import ./sheet { Cut }
-import ./stretch { Stretch }
+import ./stretch { Change, Stretch, depth_of, stretch_for, width_of }
 
 const paper = Bounds { low: Spot(-1e-9, -1e-9), high: Spot(1.0, 1.0) * (F64(side_mm) + 1e-9) }
-
-const straight_mm = F64(shortest_straight) / F64(units_per_mm)
 
 // Rounding moves a point by a few hundredths of a millimeter. It would take more than this only on
 // an edge with hardly any whole points, such as a file could have.
 const farthest_rounding = 0.5
 
+// An edge this long could count as straight once it's rounded.
+const straight_mm = F64(shortest_straight) / F64(units_per_mm) - farthest_rounding
+
 // Bands in a tight fan would cross if rounding swung their edges by more than this, in radians.
 const widest_swing = 0.0025
+
+// Rounding changes a cut's depth a little. If the cuts that go along were scaled by the depth that
+// was asked for, they would creep away from it with each change.
+pub fn attainable(cuts: [Cut], picked: Int, change: Change) -> Stretch fails Fault {
+  cut = cuts[picked - 1]
+  is_stuck = width_of(cut) / F64(cut.hinge.steps()) > farthest_rounding
+  if is_stuck and change is not :depth(_) | :mirror { fail Fault.loses_hinge(picked) }
+  var stretch = stretch_for(cut, change) else fail Fault.inside_out(picked)
+  if change is not :depth(_) { return stretch }
+
+  // The new scale can round another way, but it soon settles.
+  for _ in 0..3 {
+    path = redrawn(cuts, [picked], stretch)[picked]
+    stretch.scale = depth_of(Cut { ..cut, path }) / depth_of(cut)
+  }
+
+  stretch
+}
+
+// `lines` has the cuts that are in place so far, by their numbers.
+type Drawing { cuts: [Cut], group: [Int], stretch: Stretch, lines: Map<Int, List<Point>> = Map() }
 
 // The new line of each cut in the group, by its number.
 pub fn redrawn(cuts: [Cut], group: [Int], stretch: Stretch) -> Map<Int, List<Point>> fails Fault {
@@ -27,77 +49,113 @@ pub fn redrawn(cuts: [Cut], group: [Int], stretch: Stretch) -> Map<Int, List<Poi
     if not sketch.all(spot => paper.has(spot)) { fail Fault.leaves_paper(number) }
   }
 
-  var lines = Map<Int, List<Point>>()
   if stretch.keeps_size() and sketches.all((_, sketch) => sketch.all(is_whole)) {
-    for number, sketch in sketches { lines[number] = sketch.map(nearest_point) }
-    return lines
+    return Map.of(group, number => (number, sketches[number].map(nearest_point)))
   }
 
   // A cut comes after those that it hinges on, so its edge is already in place.
-  hinges = group.map(number => cuts[number - 1].hinge)
-  for number in group.sorted() {
-    cut = cuts[number - 1]
-    from = new_end(cuts, number, cut.hinge.from, stretch, lines)
-    to = new_end(cuts, number, cut.hinge.to, stretch, lines)
-    line = line_between(from, to, cut, sketches[number], hinges)
-    for at, spot in sketches[number] {
-      if spot_of(line[at]).distance(spot) > farthest_rounding { fail Fault.loses_hinge(number) }
-    }
-
-    lines[number] = line
-  }
-
-  lines
+  var drawing = Drawing { cuts, group, stretch }
+  for number in group.sorted() { drawing.add(number, sketches[number]) }
+  drawing.lines
 }
 
-fn new_end(
-  cuts: [Cut],
-  number: Int,
-  end: Point,
-  stretch: Stretch,
-  lines: Map<Int, List<Point>>,
-) -> Point fails Fault {
-  support = support_of(cuts, number, end)
-  (was, spot) = (line_of(support.edge), stretch.moved(spot_of(end)))
-  if lines.get(support.number) is some(line) {
+fn Drawing.add(edit self, number: Int, sketch: [Spot]) fails Fault {
+  Cut { path, hinge, .. } = @cuts[number - 1]
+  (from, to) = (@new_end(number, hinge.from), @new_end(number, hinge.to))
+  var draft = Draft {
+    sketch,
+    spots: pulled_to(from, to, sketch),
+    may_hinge: edges_along(path).map(edge => {
+      @group.any(other => @cuts[other - 1].hinge.has_on_its_line(edge))
+    }),
+    points: List.filled(path.size, none),
+  }
+
+  (draft.points[0], draft.points[path.size - 1]) = (from, to)
+  line = List.filled_by(path.size, at => draft.place(at))
+  for at, spot in sketch {
+    if spot_of(line[at]).distance(spot) > farthest_rounding { fail Fault.loses_hinge(number) }
+  }
+
+  @lines[number] = line
+}
+
+fn Drawing.new_end(self, number: Int, end: Point) -> Point fails Fault {
+  support = support_of(@cuts, number, end)
+  (was, spot, slack) = (line_of(support.edge), @stretch.moved(spot_of(end)), @slack_at(end))
+  if @lines.get(support.number) is some(line) {
     edge = Edge { from: line[support.at], to: line[support.at + 1] }
     if edge.from == edge.to { fail Fault.too_small(number) }
-    return point_along(edge, was.share(spot_of(end))) else panic("it's between the edge's ends")
+    return point_along(edge, was.share(spot_of(end)), slack: slack) else panic("it's on the edge")
   }
 
   // The edge stays where it is. An end that leaves its line can only hope to land on another.
-  if spot.distance(spot_of(end)) < 1e-9 { return end }
-  if was.foot(spot).distance(spot) > 1e-9 { return nearest_point(spot) }
-  point_along(support.edge, was.share(spot)) else fail Fault.leaves_paper(number)
+  is_exact = [spot_of(end), @stretch.now.from, @stretch.now.to].any(it => it.distance(spot) < 1e-9)
+  if is_exact or was.foot(spot).distance(spot) > 1e-9 { return nearest_point(spot) }
+  point_along(support.edge, was.share(spot), slack: slack) else fail Fault.leaves_paper(number)
 }
 
-fn line_between(from: Point, to: Point, cut: Cut, sketch: [Spot], hinges: [Edge]) -> List<Point> {
-  spots = pulled_to(from, to, cut, sketch)
-  last = spots.size - 1
-  may_hinge = edges_along(cut.path).map(edge => hinges.any(hinge => hinge.has_on_its_line(edge)))
-  var line: List<Point?> = List.filled(spots.size, none)
-  (line[0], line[last]) = (from, to)
-  for at in 1..last {
-    var anchors = List<Point>(), slack = F64.infinity()
-    for other in [at - 1, at + 1] {
-      length = spots[at].distance(spots[other])
-      slack = min(slack, length * widest_swing)
-      is_straight = length >= straight_mm or may_hinge[min(at, other)]
-      if is_straight and line[other] is some(anchor) { anchors.push(anchor) }
+// Bands can share an end, so the shortest edge that any of them has there counts for all.
+fn Drawing.slack_at(self, end: Point) -> F64 {
+  var shortest = F64.infinity()
+  for number in @group {
+    path = @cuts[number - 1].path
+    for (own, next) in [(path[0], path[1]), (path[path.size - 1], path[path.size - 2])] {
+      if own == end {
+        shortest = min(shortest, spot_of(own).distance(spot_of(next)))
+      }
     }
-
-    line[at] = corner_near(spots[at], anchors, slack)
   }
 
-  line.filter_map(point => point)
+  shortest * widest_swing
+}
+
+// One cut, while its points are rounded. `spots` is where they're wanted, and `may_hinge` says of
+// each edge whether a hinge is on its line.
+data Draft { sketch: List<Spot>, spots: List<Spot>, may_hinge: List<Bool>, points: List<Point?> }
+
+// Rounds a corner to suit those of its neighbors that are in place.
+fn Draft.place(edit self, at: Int) -> Point {
+  if @points[at] is some(point) { return point }
+  var spot = copy @spots[at], anchors = List<Point>(), slack = F64.infinity()
+  if [at - 1, at + 1].any(other => @is_straight(at, other) and @is_square(at, other)) {
+    spot = spot_of(on_grain(spot))
+  }
+
+  for other in [at - 1, at + 1] {
+    slack = min(slack, @spots[at].distance(@spots[other]) * widest_swing)
+    neighbor = @points[other] else continue
+    if @is_straight(at, other) { anchors.push(neighbor) }
+    if @is_square(at, other) {
+      run = @sketch[at] - @sketch[other]
+      slack = 0.0
+      if run.x.abs() < run.y.abs() {
+        spot.x = spot_of(neighbor).x
+      } else {
+        spot.y = spot_of(neighbor).y
+      }
+    }
+  }
+
+  corner = corner_near(spot, anchors, slack)
+  @points[at] = corner
+  corner
+}
+
+fn Draft.is_straight(self, at: Int, other: Int) -> Bool {
+  @may_hinge[min(at, other)] or @sketch[at].distance(@sketch[other]) >= straight_mm
+}
+
+// Whether the edge is level or upright. Those are kept so, and on the grain to stay in line.
+fn Draft.is_square(self, at: Int, other: Int) -> Bool {
+  run = @sketch[at] - @sketch[other]
+  min(run.x.abs(), run.y.abs()) < 1e-9
 }
 
 // Rounding has moved the ends a little. The rest goes with them, to keep clear of the edge and of
-// any band that shares an end.
-fn pulled_to(from: Point, to: Point, cut: Cut, sketch: [Spot]) -> List<Spot> {
-  (first, last) = (spot_of(from) - sketch[0], spot_of(to) - sketch[sketch.size - 1])
-  hinge = line_of(cut.hinge)
-  List.filled_by(sketch.size, at => {
-    sketch[at] + first.toward(last, hinge.share(spot_of(cut.path[at])).clamp(0.0, 1.0))
-  })
+// any band that shares an end. A point's share is by its index, so the opposite change undoes this.
+fn pulled_to(from: Point, to: Point, sketch: [Spot]) -> List<Spot> {
+  last = sketch.size - 1
+  (start, end) = (spot_of(from) - sketch[0], spot_of(to) - sketch[last])
+  List.filled_by(sketch.size, at => sketch[at] + start.toward(end, F64(at) / F64(last)))
 }

@@ -30,11 +30,8 @@ pub fn stretch_for(cut: Cut, change: Change) -> Stretch? {
     :move_start(by) => (in_steps(by, step), -in_steps(by, step), 1.0)
     :move_end(by) => (0.0, in_steps(by, step), 1.0)
     :width(wanted) => {
-      (
-        in_steps(in_steps((width - wanted) / 2.0, grain_mm), step),
-        in_steps(wanted - width, step),
-        1.0,
-      )
+      more = in_steps(in_steps(wanted - width, grain_mm), step)
+      (in_steps(in_steps(-more / 2.0, grain_mm), step), more, 1.0)
     }
     :depth(wanted) => (0.0, 0.0, wanted / depth_of(cut))
     :mirror => return Stretch { was: hinge, now: line_of(cut.hinge.reversed()), scale: 1.0 }

@@ -1,0 +1,148 @@
+import random
+
+import ./adjust { adjust }
+import ./examples
+import ./followers { going_along }
+import ./samples { path, sheet_with }
+import ./scissors { Miss, cut_along }
+import ./sessions { Style, random_sheet }
+import ./sheet { Sheet }
+import ./strokes { curve_through, steadied }
+
+fn farthest_apart(a: Sheet, b: Sheet) -> F64 {
+  var gap = 0.0
+  for number, cut in a.cuts {
+    for at, point in cut.path {
+      gap = max(gap, spot_of(point).distance(spot_of(b.cuts[number].path[at])))
+    }
+  }
+
+  gap
+}
+
+// A slightly smaller size, which is hardly ever a round number.
+fn shrinking(cut: Cut, edit rng: random.Rng) -> Change {
+  share = 0.85 + 0.1 * rng.float()
+  if rng.below(2) == 0 { :width(width_of(cut) * share) } else { :depth(depth_of(cut) * share) }
+}
+
+// Doors on slanted edges, each of which hinges on the one before.
+fn chain_of_doors(edit rng: random.Rng) -> Sheet {
+  var sheet = Sheet()
+  cut_along(edit sheet, [Spot(50.0, 0.0), Spot(70.0 + rng.float() * 9.0, 110.0), Spot(100.0, 0.0)])
+  for at in 0..3 {
+    sides = edges_along(sheet.cuts[at].path).map(line_of)
+    edge = sides.max_by(it => it.length()) else panic("a cut has edges")
+    pins = [(0.1, 0.0), (0.4 + rng.float() / 5.0, 0.2), (0.9, 0.0)].map(((on, off)) => {
+      edge.from.toward(edge.to, on) + edge.inward() * (off * edge.length())
+    })
+
+    cut_along(edit sheet, pins)
+  }
+
+  sheet
+}
+
+test "doors on slanted edges are never refused for a rounding, and don't creep" (seed: u32) {
+  expect creep_of_doors(seed) < 0.25
+}
+
+test "nor do they if the depth rounds another way once it's been rounded" {
+  expect creep_of_doors(4115) < 0.25
+}
+
+// How far the doors end up from where they were drawn, after a change is made and reversed 20
+// times.
+fn creep_of_doors(seed: u32) -> F64 fails Fault | Miss {
+  var rng = random.new(seed)
+  drawn = chain_of_doors(edit rng)
+  picked = 1 + rng.below(3)
+  cut = drawn.cuts[picked - 1]
+  there = shrinking(cut, edit rng)
+  back: Change = if there is :width(_) { :width(width_of(cut)) } else { :depth(depth_of(cut)) }
+  var sheet = copy drawn
+  for _ in 0..20 {
+    adjust(edit sheet, picked, there)
+    adjust(edit sheet, picked, back)
+  }
+
+  farthest_apart(drawn, sheet)
+}
+
+test "every straight edge can still take a hinge after a change" (style: Style, seed: u32) {
+  expect edges_take_hinges(style, seed)
+}
+
+test "so can one that only reaches 8 mm by rounding" {
+  expect edges_take_hinges(:drawn, 2_605_922_295)
+}
+
+fn edges_take_hinges(style: Style, seed: u32) -> Bool {
+  var rng = random.new(seed), sheet = random_sheet(style, seed, cuts: 6)
+  for picked in 1..=6 {
+    adjust(edit sheet, picked, shrinking(sheet.cuts[picked - 1], edit rng)) catch _ {}
+  }
+
+  sheet.cuts.flat_map(cut => edges_along(cut.path)).all(edge => {
+    length = line_of(edge).length()
+    length < 8.0 or length / F64(edge.steps()) < 0.25
+  })
+}
+
+test "level and upright edges stay that way" (seed: u32) {
+  var rng = random.new(seed), sheet = random_sheet(:stepped, seed, cuts: 6)
+  for picked in 1..=6 {
+    adjust(edit sheet, picked, shrinking(sheet.cuts[picked - 1], edit rng)) catch _ {}
+  }
+
+  edges = sheet.cuts.flat_map(cut => edges_along(cut.path))
+  expect edges.all(edge => edge.from.x == edge.to.x or edge.from.y == edge.to.y)
+}
+
+test "the bands of a tight fan keep clear of each other" (seed: u32) {
+  var rng = random.new(seed), sheet = Sheet()
+  for (depth, end) in [(60.0, 120.0), (-57.0, 115.0), (54.0, 110.0), (-51.0, 105.0)] {
+    pins = [Spot(30.0, 0.0), Spot(70.0 + rng.float(), depth), Spot(end, 0.0)]
+    line = if seed % 2 == 0 { steadied(pins) } else { curve_through(pins) }
+    cut_along(edit sheet, line) catch _ {}
+  }
+
+  for _ in 0..8 {
+    expect adjust(edit sheet, 1, shrinking(sheet.cuts[0], edit rng)) succeeds
+  }
+}
+
+test "a curve that's made very shallow keeps its shape for when it's made deep again" {
+  lotus = examples.all[1].pattern.cut_out()
+  var sheet = copy lotus
+  for depth in [10.0, 65.0] { adjust(edit sheet, 1, :depth(depth)) }
+  expect farthest_apart(lotus, sheet) < 0.2
+}
+
+test "every cut of every example can be made smaller, or slid, with no fault from rounding" {
+  sheet = examples.all[each(0..4)].pattern.cut_out()
+  for picked in 1..=sheet.cuts.size {
+    var alone = Sheet()
+    group = going_along(sheet.cuts, picked).sorted()
+    for number in group {
+      alone.cut(sheet.cuts[number - 1].path) catch _ {}
+    }
+
+    if alone.cuts.size < group.size { continue }
+    first = alone.cuts[0]
+    for change in [
+      Change.depth(depth_of(first) * 0.713),
+      :width(width_of(first) * 0.871),
+      :slide(1.0),
+    ] {
+      expect adjust(edit alone, 1, change) succeeds
+    }
+  }
+}
+
+test "a door on an edge with no whole points but its ends is refused, and isn't bent to fit" {
+  peak = Point { x: 1_000_003, y: 1_500_007 }
+  door = [Point { x: 600_000, y: 0 }] + path([(20, 50)]) + [peak]
+  var sheet = sheet_with([[door[0], peak] + path([(100, 0)]), door])
+  expect adjust(edit sheet, 2, :width(40.0)) fails Fault.loses_hinge(2)
+}
