@@ -46,6 +46,8 @@ pub fn Line.share(self, spot: Spot) -> F64 {
 // The closest spot on the line, as if that went on past its ends.
 pub fn Line.foot(self, spot: Spot) -> Spot { @from.toward(@to, @share(spot)) }
 
+pub fn Line.passes(self, spot: Spot) -> Bool { @foot(spot).distance(spot) < 1e-9 }
+
 pub fn Line.nearest(self, spot: Spot) -> Spot { @from.toward(@to, @share(spot).clamp(0.0, 1.0)) }
 
 pub fn Line.distance(self, spot: Spot) -> F64 { @nearest(spot).distance(spot) }

@@ -5,7 +5,7 @@ import ./followers { support_of }
 import ./grid { Edge, Point, edges_along, side_mm, units_per_mm }
 import ./lattice { corner_near, is_whole, point_along }
 import ./plane { Bounds, Spot, line_of, nearest_point, spot_of }
-import ./scissors { on_grain, shortest_straight }
+import ./scissors { grain_mm, on_grain, shortest_straight }
 import ./sheet { Cut }
 import ./stretch { Change, Stretch, depth_of, stretch_for, width_of }
 
@@ -19,7 +19,7 @@ const farthest_rounding = 0.5
 const straight_mm = F64(shortest_straight) / F64(units_per_mm) - farthest_rounding
 
 // Bands in a tight fan would cross if rounding swung their edges by more than this, in radians.
-const widest_swing = 0.0025
+const widest_swing = 0.004
 
 // Rounding changes a cut's depth a little. If the cuts that go along were scaled by the depth that
 // was asked for, they would creep away from it with each change.
@@ -40,7 +40,16 @@ pub fn attainable(cuts: [Cut], picked: Int, change: Change) -> Stretch fails Fau
 }
 
 // `lines` has the cuts that are in place so far, by their numbers.
-type Drawing { cuts: [Cut], group: [Int], stretch: Stretch, lines: Map<Int, List<Point>> = Map() }
+type Drawing {
+  cuts: [Cut],
+  group: [Int],
+  stretch: Stretch,
+  rails: List<Rail>,
+  lines: Map<Int, List<Point>> = Map(),
+}
+
+// The line of a hinge that reaches from one edge to another. Those have to stay exactly in line.
+data Rail { was: Edge, now: Edge? }
 
 // The new line of each cut in the group, by its number.
 pub fn redrawn(cuts: [Cut], group: [Int], stretch: Stretch) -> Map<Int, List<Point>> fails Fault {
@@ -54,9 +63,23 @@ pub fn redrawn(cuts: [Cut], group: [Int], stretch: Stretch) -> Map<Int, List<Poi
   }
 
   // A cut comes after those that it hinges on, so its edge is already in place.
-  var drawing = Drawing { cuts, group, stretch }
+  var drawing = Drawing { cuts, group, stretch, rails: rails_of(cuts, group, stretch) }
   for number in group.sorted() { drawing.add(number, sketches[number]) }
   drawing.lines
+}
+
+// A rail that the stretch leaves where it was may have edges on it that don't go along.
+fn rails_of(cuts: [Cut], group: [Int], stretch: Stretch) -> List<Rail> {
+  var rails = List<Rail>()
+  for number in group {
+    was = cuts[number - 1].hinge
+    if rails.any(rail => rail.was.has_on_its_line(was)) { continue }
+    if support_of(cuts, number, was.from).edge.has(was.to) { continue }
+    stays = [was.from, was.to].all(end => line_of(was).passes(stretch.moved(spot_of(end))))
+    rails.push(Rail { was, now: if stays { was } else { none } })
+  }
+
+  rails
 }
 
 fn Drawing.add(edit self, number: Int, sketch: [Spot]) fails Fault {
@@ -72,6 +95,7 @@ fn Drawing.add(edit self, number: Int, sketch: [Spot]) fails Fault {
   }
 
   (draft.points[0], draft.points[path.size - 1]) = (from, to)
+  for edit rail in @rails { draft.follow(edit rail, path) }
   line = List.filled_by(path.size, at => draft.place(at))
   for at, spot in sketch {
     if spot_of(line[at]).distance(spot) > farthest_rounding { fail Fault.loses_hinge(number) }
@@ -86,12 +110,23 @@ fn Drawing.new_end(self, number: Int, end: Point) -> Point fails Fault {
   if @lines.get(support.number) is some(line) {
     edge = Edge { from: line[support.at], to: line[support.at + 1] }
     if edge.from == edge.to { fail Fault.too_small(number) }
-    return point_along(edge, was.share(spot_of(end)), slack: slack) else panic("it's on the edge")
+
+    // Keeping its share of the edge stops an end from creeping. But on a level or upright edge it's
+    // rounded as a corner is, to stay in line with those.
+    is_square = edge.from.x == edge.to.x or edge.from.y == edge.to.y
+    is_corner = end == support.edge.from or end == support.edge.to
+    share = if is_square and not is_corner {
+      line_of(edge).share(spot)
+    } else {
+      was.share(spot_of(end))
+    }
+
+    return point_along(edge, share.clamp(0.0, 1.0), slack: slack) else panic("it's on the edge")
   }
 
   // The edge stays where it is. An end that leaves its line can only hope to land on another.
   is_exact = [spot_of(end), @stretch.now.from, @stretch.now.to].any(it => it.distance(spot) < 1e-9)
-  if is_exact or was.foot(spot).distance(spot) > 1e-9 { return nearest_point(spot) }
+  if is_exact or not was.passes(spot) { return nearest_point(spot) }
   point_along(support.edge, was.share(spot), slack: slack) else fail Fault.leaves_paper(number)
 }
 
@@ -114,12 +149,36 @@ fn Drawing.slack_at(self, end: Point) -> F64 {
 // each edge whether a hinge is on its line.
 data Draft { sketch: List<Spot>, spots: List<Spot>, may_hinge: List<Bool>, points: List<Point?> }
 
-// Rounds a corner to suit those of its neighbors that are in place.
-fn Draft.place(edit self, at: Int) -> Point {
+// Puts the edges that were on the rail back on it. The first cut that has any says where it runs.
+fn Draft.follow(edit self, edit rail: Rail, path: [Point]) {
+  var corners = List<Int>()
+  for at, edge in edges_along(path) {
+    if rail.was.has_on_its_line(edge) { corners += [at, at + 1] }
+  }
+
+  if corners.is_empty() { return }
+  if rail.now is none {
+    corners.sort_by(at => rail.was.progress(path[at]))
+    (first, last) = (corners[0], corners[corners.size - 1])
+    from = @place(first, across: @points[last])
+    rail.now = Edge { from, to: @place(last, across: from) }
+  }
+
+  now = rail.now else panic("it's just been placed")
+  if now.from == now.to { return }
+  for at in corners {
+    if @points[at] is none {
+      @points[at] = point_along(now, line_of(now).share(@spots[at]), slack: grain_mm)
+    }
+  }
+}
+
+// Rounds a corner to suit those of its neighbors that are in place, and the point `across` a rail.
+fn Draft.place(edit self, at: Int, across: Point? = none) -> Point {
   if @points[at] is some(point) { return point }
-  var spot = copy @spots[at], anchors = List<Point>(), slack = F64.infinity()
+  var spot = copy @spots[at], anchors = [across].filter_map(it => it), slack = F64.infinity()
   if [at - 1, at + 1].any(other => @is_straight(at, other) and @is_square(at, other)) {
-    spot = spot_of(on_grain(spot))
+    spot = spot_of(on_grain(spot_of(nearest_point(@sketch[at]))))
   }
 
   for other in [at - 1, at + 1] {

@@ -146,3 +146,23 @@ test "a door on an edge with no whole points but its ends is refused, and isn't 
   var sheet = sheet_with([[door[0], peak] + path([(100, 0)]), door])
   expect adjust(edit sheet, 2, :width(40.0)) fails Fault.loses_hinge(2)
 }
+
+test "two slanted edges that share a hinge stay in line" (seed: u32) {
+  dented = path([(20, 0), (40, 30), (55, 30), (60, 60), (80, 90), (110, 0)])
+  door = path([(30, 15), (60, 10), (80, 40), (70, 75)])
+  var rng = random.new(seed), sheet = sheet_with([dented, door])
+  for _ in 0..6 {
+    expect adjust(edit sheet, 1, shrinking(sheet.cuts[0], edit rng)) succeeds
+  }
+}
+
+test "so do the edges of two cuts, whichever of them is changed" (seed: u32) {
+  gap = path([(40, 0), (80, 30), (50, 70), (10, 40), (20, 0)])
+  beside = path([(74, 38), (114, 68), (90, 100), (50, 70)])
+  door = path([(30, 55), (35, 90), (70, 85)])
+  var rng = random.new(seed), sheet = sheet_with([gap, beside, door])
+  expect adjust(edit sheet, 2, :depth(40.0 + rng.float() * 9.0)) succeeds
+  for _ in 0..4 {
+    expect adjust(edit sheet, 1, shrinking(sheet.cuts[0], edit rng)) succeeds
+  }
+}
