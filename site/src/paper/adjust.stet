@@ -11,13 +11,42 @@ import ./scissors { longest_stroke, shortest_straight }
 import ./sheet { Cut, Sheet, shortest_hinge, smallest_area }
 import ./stretch { Change }
 import ./strokes
+import ./symmetry { Repeat }
+import ./twins { Twin, twins_by_side }
 
-pub fn adjust(edit sheet: Sheet, picked: Int, change: Change) fails Fault {
-  stretch = attainable(sheet.cuts, picked, change)
-  moved = redrawn(sheet.cuts, going_along(sheet.cuts, picked), stretch)
+// `moved` has the numbers of the cuts that went along, with the picked one and its twins.
+pub data Report { moved: List<Int>, sides_without_twin: Int }
+
+pub fn adjust(
+  edit sheet: Sheet,
+  picked: Int,
+  change: Change,
+  repeat: Repeat = :once,
+) -> ignorable Report fails Fault {
+  sides = twins_by_side(sheet.cuts, picked, repeat)
+  moved = new_lines(sheet.cuts, [Twin { number: picked }] + sides.flat_map(twins => twins), change)
   next = cut_again(sheet.cuts, moved)
   check_scissors(sheet.cuts, next.cuts)
   sheet = next
+  Report { moved: moved.keys(), sides_without_twin: sides.count(twins => twins.is_empty()) }
+}
+
+// The new line of each cut that goes along with one of the leaders, by its number.
+fn new_lines(cuts: [Cut], leaders: [Twin], change: Change) -> Map<Int, List<Point>> fails Fault {
+  var moved = Map<Int, List<Point>>()
+
+  // Of two twins that are nested, the outer one goes first and takes the other along.
+  groups = leaders.map(leader => (leader, going_along(cuts, leader.number)))
+  for (leader, group) in groups.sorted_by(((_, group)) => -group.size) {
+    if moved.has(leader.number) { continue }
+    stretch = attainable(cuts, leader.number, leader.version_of(change))
+    for number, line in redrawn(cuts, group, stretch) {
+      if moved.get(number) is some(other) and other != line { fail Fault.pulled_two_ways(number) }
+      moved[number] = line
+    }
+  }
+
+  moved
 }
 
 fn cut_again(cuts: [Cut], moved: Map<Int, List<Point>>) -> Sheet fails Fault {

@@ -61,7 +61,7 @@ fn cut_copy(edit sheet: Sheet, line: [Spot], wanted: [Spot]) fails Miss {
 }
 
 // A cut runs the way that its edge does, so on a flipped piece it's the other way round.
-fn are_same_cut(a: [Spot], b: [Spot]) -> Bool {
+pub fn are_same_cut(a: [Spot], b: [Spot]) -> Bool {
   (share_ends(a, b) or share_ends(a, b.reversed())) and keeps_by(a, b) and keeps_by(b, a)
 }
 
