@@ -43,6 +43,8 @@
   user-select: none;
   outline: none;
 }
+#stage.adjusting { cursor: default }
+#stage.adjusting .piece:not([data-piece="0"]) { cursor: pointer }
 #stage:focus-visible { outline: 2px solid var(--blade); outline-offset: -2px }
 
 .corner { position: absolute; top: 0.75rem; display: flex; gap: 0.4rem; background: none }
@@ -70,6 +72,8 @@
 .chosen { stroke: var(--blade) }
 .gap { stroke: var(--blade); stroke-width: 2px; stroke-dasharray: 1 5 }
 .refused { stroke: var(--refused); stroke-dasharray: 7 7 }
+.picked { fill: var(--blade); fill-opacity: 0.35; stroke: var(--blade); cursor: move }
+.at-fault { stroke: var(--refused); stroke-width: 4px }
 .blamed { stroke: var(--hinge); stroke-width: 5px }
 
 /* Its height is fixed, so that a longer message never moves the sheet under the pointer. */
@@ -104,6 +108,8 @@
 .toolbox { width: 16.5rem; border-right: 1px solid var(--border) }
 
 .choices { display: grid; grid-template-columns: repeat(3, minmax(0, 1fr)); gap: 0.4rem }
+.choices.tools { grid-template-columns: repeat(4, minmax(0, 1fr)); gap: 0.25rem }
+.choices.tools button { font-size: 0.72rem }
 .choices button {
   flex-direction: column;
   gap: 0.3rem;
@@ -113,6 +119,9 @@
 }
 .choices svg { width: 1.4rem; height: 1.4rem }
 .choices [aria-pressed="true"] { background: var(--foreground); color: var(--background) }
+
+.sizes { display: grid; grid-template-columns: repeat(2, minmax(0, 1fr)); gap: 0.6rem }
+.sizes input { min-width: 0 }
 
 .swatches { display: flex; gap: 0.6rem }
 .swatches button { width: 2.3rem; height: 2.3rem; padding: 0; border-radius: 50% }
@@ -138,8 +147,10 @@
   padding: 0.3rem 0.4rem;
   border-radius: var(--radius);
 }
+.offcuts .pick { display: flex; flex: 1; align-items: center; gap: 0.7rem; text-align: start }
+.offcuts li:has([aria-pressed="true"]) { box-shadow: inset 0 0 0 2px var(--blade) }
 .offcuts li:hover { background: var(--muted) }
-.offcuts li > svg { flex: none; width: 2.6rem; height: 2.6rem; padding: 0.3rem; border-radius: 4px }
+.offcuts li > svg, .offcuts .pick > svg { flex: none; width: 2.6rem; height: 2.6rem; padding: 0.3rem; border-radius: 4px }
 .offcuts p { flex: 1 }
 
 .gallery { display: grid; grid-template-columns: 1fr 1fr; gap: 0.6rem }

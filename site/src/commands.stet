@@ -3,6 +3,7 @@ import widgets/shortcuts { Command }
 
 import ./hand { Tool }
 import ./paper/examples { Example }
+import ./paper/stretch { Measure }
 import ./studio
 
 pub type Action =
@@ -13,6 +14,8 @@ pub type Action =
   | redo
   | new_sheet
   | remove(Int)
+  | mirror
+  | resize(Measure, Text)
   | replay
   | show(Example)
 
@@ -20,6 +23,7 @@ pub const all: List<Command<Action>> = [
   Command { id: Action.choose(:freehand), label: "Cut freehand", keys: "f" },
   Command { id: Action.choose(:straight), label: "Cut straight lines", keys: "s" },
   Command { id: Action.choose(:curve), label: "Cut a curve", keys: "c" },
+  Command { id: Action.choose(:adjust), label: "Adjust a cut", keys: "a" },
   Command { id: Action.unpin, label: "Take back the last pin", keys: "backspace" },
   Command { id: Action.drop, label: "Drop the line", keys: "escape" },
   Command { id: Action.undo, label: "Undo", keys: "mod+z" },
@@ -42,6 +46,8 @@ pub fn run(action: Action) {
     :redo => studio.step_forward()
     :new_sheet => studio.start_over()
     :remove(number) => studio.remove(number)
+    :mirror => studio.change_picked(:mirror, hand.repeat)
+    :resize(measure, typed) => studio.resize(measure, typed, hand.repeat)
     :replay => studio.replay()
     :show(example) => studio.open(example.name, example.pattern.cut_out())
   }

@@ -87,3 +87,33 @@ pub fn rule(tab: BrowserTab, lines: [List<(Int, Int)>]) {
   tab.click("Straight")
   for line in lines { click_at(tab, line) }
 }
+
+// Cuts the lines, and then picks a piece by a click with the Adjust tool.
+pub fn tab_adjusting(lines: [List<(Int, Int)>], click: (Int, Int)) -> BrowserTab {
+  tab = blank_sheet()
+  tab.set_reduced_motion(true)
+  rule(tab, lines)
+  tab.click("Adjust")
+  click_at(tab, [click])
+  tab
+}
+
+pub fn enter(tab: BrowserTab, field: Str, text: Str) {
+  tab.type(field, text)
+  tab.press("enter")
+}
+
+pub fn sizes(tab: BrowserTab) -> Text { "{tab.value("Width")} by {tab.value("Depth")}" }
+
+// How each cut runs on the guide, from its upper or left end.
+pub fn guide_lines(tab: BrowserTab) -> List<Text> {
+  tab.click("Cutting guide")
+  lines = List.filled_by(tab.count(css(".cut")), at => {
+    line = corners_of(tab, ".cut:nth-child({at + 1})").map(spot => (spot.x, spot.y))
+    forward = if line[0] < line[line.size - 1] { line } else { line.reversed() }
+    forward.map(((x, y)) => "{x},{y}").join(" ")
+  })
+
+  tab.click("Design")
+  lines
+}

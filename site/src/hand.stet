@@ -11,6 +11,7 @@ pub table Tool | label: Str | how: Str {
   freehand     | "Freehand" | "Drag in from an edge, wander over the dark paper, and come back out."
   straight     | "Straight" | "Click on an edge, then at each corner, and last on the same edge again."
   curve        | "Curve"    | "Click on an edge, then at each bend, and last on the same edge again."
+  adjust       | "Adjust"   | "Click a piece, or choose it in the list."
 }
 
 // Two spots that are fewer millimeters apart than this count as the same one.
@@ -62,6 +63,7 @@ fn shaped(spots: [Spot]) -> List<Spot> {
     :freehand => steadied(spots)
     :straight => strokes.sampled(spots)
     :curve => curve_through(spots)
+    :adjust => []
   }
 }
 
@@ -74,7 +76,8 @@ fn aimed(spot: Spot) -> Spot {
 }
 
 pub fn choose(chosen: Tool) {
-  if @tool == :freehand or chosen == :freehand { drop() }
+  if @tool == :freehand or chosen is :freehand | :adjust { drop() }
+  if chosen == :adjust { leave() } else { studio.pick(none) }
   @tool = chosen
   studio.clear_notice()
 }

@@ -2,6 +2,8 @@
 import icons { Icon }
 
 import ./commands
+import ./hand
+import ./motion
 import ./paper/layout { Piece, percent_flipped }
 import ./paper/wording { journey }
 import ./studio
@@ -67,20 +69,31 @@ view Offcut(piece: Piece) {
     commands.run(:remove(piece.number))
   }
 
+  // The focus goes to the table, which brings it into view and is close to the fields.
+  fn pick() {
+    motion.settle()
+    studio.pick(piece.number)
+    Window.focus("stage")
+  }
+
   <li
     on.pointerenter={@pointed_at = piece.number}
     on.pointerleave={@pointed_at = none}
     on.focusin={@pointed_at = piece.number}
     on.focusout={@pointed_at = none}
   >
-    <svg
-      viewBox={view_box_round(piece.corners)}
-      aria-hidden="true"
-      style.background-color={studio.stock.light}
-    >
-      <path d={closed_path(piece.corners)} fill={studio.stock.dark}/>
-    </svg>
-    <p><strong>"Piece {piece.number}"</strong><small>{journey(studio.sheet, piece)}</small></p>
+    if hand.tool == :adjust {
+      <button
+        class="plain pick"
+        aria-label="Piece {piece.number}"
+        aria-pressed={studio.picked == piece.number}
+        on.click={pick()}
+      >
+        <Summary piece={piece}/>
+      </button>
+    } else {
+      <Summary piece={piece}/>
+    }
     <button
       class="ghost icon small"
       aria-label="Remove cut {piece.number}"
@@ -90,4 +103,15 @@ view Offcut(piece: Piece) {
       <Icon name={icons.x}/>
     </button>
   </li>
+}
+
+view Summary(piece: Piece) {
+  <svg
+    viewBox={view_box_round(piece.corners)}
+    aria-hidden="true"
+    style.background-color={studio.stock.light}
+  >
+    <path d={closed_path(piece.corners)} fill={studio.stock.dark}/>
+  </svg>
+  <p><strong>"Piece {piece.number}"</strong><small>{journey(studio.sheet, piece)}</small></p>
 }

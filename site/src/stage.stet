@@ -1,10 +1,12 @@
 // The table that the sheet lies on, where cuts are drawn.
+import ./adjuster { Blamed, PickMarks }
 import ./drawings { Overlaps, Pieces }
 import ./hand
 import ./inventory
 import ./motion
 import ./paper/aim { grid_mm }
 import ./paper/examples
+import ./paper/handles { offcut_at }
 import ./paper/layout { Piece, center }
 import ./paper/pattern { pattern_of }
 import ./paper/plane { Line, Spot }
@@ -29,7 +31,12 @@ fn spot_at(event: PointerEvent) -> Spot {
 fn press(event: PointerEvent) {
   if event.button != 0 { return }
   motion.settle()
+  if hand.tool == :adjust { return studio.pick(offcut_at(studio.pieces, spot_at(event))) }
   hand.press(event.id, spot_at(event))
+}
+
+fn move(event: PointerEvent) {
+  if hand.tool != :adjust { hand.move(event.id, spot_at(event)) }
 }
 
 fn pin() {
@@ -38,7 +45,7 @@ fn pin() {
 }
 
 fn steer(event: KeyEvent) {
-  if event.alt or event.ctrl or event.meta { return }
+  if event.alt or event.ctrl or event.meta or hand.tool == :adjust { return }
   match event.key {
     "ArrowLeft" => hand.nudge(Spot(-1.0, 0.0), @extent)
     "ArrowRight" => hand.nudge(Spot(1.0, 0.0), @extent)
@@ -54,6 +61,7 @@ fn steer(event: KeyEvent) {
 pub view Stage() {
   <svg
     id="stage"
+    class.adjusting={hand.tool == :adjust}
     viewBox={view_box(@extent)}
     style.background-color={studio.stock.light}
     style.color={studio.stock.dark}
@@ -62,7 +70,7 @@ pub view Stage() {
     tabindex="0"
     on.keydown={steer(event)}
     on.pointerdown={press(event)}
-    on.pointermove={hand.move(event.id, spot_at(event))}
+    on.pointermove={move(event)}
     on.pointerup={hand.release(event.id, spot_at(event))}
     on.pointercancel={hand.interrupt(event.id)}
     on.pointerleave={hand.leave()}
@@ -83,6 +91,10 @@ pub view Stage() {
       <Preview hinge={hinge} stroke={hand.stroke}/>
     }
     if studio.notice is :refused(miss, stroke) { <RefusedLine miss={miss} stroke={stroke}/> }
+    if motion.swing is none and studio.picked is some(number) {
+      <PickMarks cut={studio.sheet.cuts[number - 1]} piece={studio.pieces[number]}/>
+    }
+    if studio.notice is :unchanged(fault) { <Blamed fault={fault}/> }
     if not hand.marks.is_empty() { <Draft/> }
     if hand.tool != :freehand { <Pins/> }
   </svg>

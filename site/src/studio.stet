@@ -3,20 +3,23 @@ import storage
 import extra/undo { History }
 
 import ./motion
+import ./paper/adjust { Report }
 import ./paper/aim { possible_hinges }
 import ./paper/collisions { collisions_among }
 import ./paper/examples
+import ./paper/fault { Fault }
 import ./paper/layout { lay_out }
 import ./paper/pattern { pattern_of, without_cut }
 import ./paper/plane { Spot }
 import ./paper/refusal { Refusal }
 import ./paper/scissors { Miss }
 import ./paper/sheet { Sheet }
+import ./paper/stretch { Change, Measure }
 import ./paper/symmetry { Repeat, cut_repeated }
 import ./paper/wording { journey }
 import ./stock { Stock }
 
-pub type Notice = quiet | done(title: Text, detail: Text) | refused(miss: Miss, stroke: List<Spot>)
+pub type Notice = quiet | done(title: Text, detail: Text) | refused(miss: Miss, stroke: List<Spot>) | unchanged(Fault)
 
 live saved_pattern =
   storage.slot("pattern", examples.starter, on.outside_change: follow_other_tab())
@@ -26,6 +29,9 @@ live saved_stock = storage.slot("stock", Stock.ink)
 pub var sheet = @saved_pattern.value.cut_out()
 pub var notice = Notice.quiet
 pub var history = History<Sheet>.new(max_steps: 200)
+
+// The number of the cut that Adjust works on.
+pub var picked: Int? = none
 
 pub live stock = @saved_stock.value
 pub live pieces = lay_out(@sheet)
@@ -68,6 +74,44 @@ fn detail_for(first: Int, skipped: [Refusal]) -> Text {
   "Cut a piece again from the same edge, and its middle flips the other way."
 }
 
+pub fn pick(number: Int?) {
+  if number != @picked { clear_notice() }
+  @picked = number
+}
+
+pub fn resize(measure: Measure, typed: Str, repeat: Repeat) {
+  number = @picked else return
+  match measure.change_to(typed) {
+    some(change) => change_picked(change, repeat)
+    none => @notice = :unchanged(:not_a_size(number, measure))
+  }
+}
+
+pub fn change_picked(change: Change, repeat: Repeat) {
+  number = @picked else return
+  var next = copy @sheet
+  report = adjust.adjust(edit next, number, change, repeat: repeat) catch fault {
+    @notice = :unchanged(fault)
+    return
+  }
+
+  change_to(next)
+  others = report.moved.size - 1
+  also: Text = if others == 0 { "" } else { ", with {others.with_noun("other cut", "other cuts")}" }
+  done = if change == :mirror { "mirrored" } else { "adjusted" }
+  @notice = :done("Cut {number} is {done}{also}.", detail_of_change(report))
+}
+
+fn detail_of_change(report: Report) -> Text {
+  if report.sides_without_twin > 0 {
+    return "{report.sides_without_twin.with_noun("side", "sides")} had no twin to change."
+  }
+
+  collision = @collisions.first_where(it => report.moved.has(it.over) or report.moved.has(it.under))
+    else return "Undo will take it back."
+  "{collision.sentence()} The stripes show where the paper lies double."
+}
+
 pub fn clear_notice() { @notice = :quiet }
 
 pub fn choose_stock(chosen: Stock) { @saved_stock.set(chosen) }
@@ -75,6 +119,7 @@ pub fn choose_stock(chosen: Stock) { @saved_stock.set(chosen) }
 pub fn start_over() { change_to(Sheet()) }
 
 pub fn open(name: Str, opened: Sheet) {
+  @picked = none
   change_to(opened)
   motion.play(@sheet, 1)
   @notice =
@@ -100,19 +145,27 @@ pub fn replay() {
 }
 
 pub fn step_back() {
-  if @history.undo(edit @sheet) { save() }
+  was = copy @sheet
+  if @history.undo(edit @sheet) { save(was) }
 }
 
 pub fn step_forward() {
-  if @history.redo(edit @sheet) { save() }
+  was = copy @sheet
+  if @history.redo(edit @sheet) { save(was) }
 }
 
 fn change_to(next: Sheet) {
+  was = copy @sheet
   @history.change(edit @sheet, it => it = next)
-  save()
+  save(was)
 }
 
-fn save() {
+// If cuts have come or gone, the pick follows its line to whichever number that has now.
+fn save(was: Sheet) {
+  if @picked is some(number) and @sheet.cuts.size != was.cuts.size {
+    @picked = @sheet.cuts.find_where(cut => cut.path == was.cuts[number - 1].path).map(at => at + 1)
+  }
+
   @saved_pattern.set(pattern_of(@sheet))
   forget_last_sheet()
 }
@@ -120,6 +173,7 @@ fn save() {
 // Undo would erase the other tab's work, so the history goes.
 fn follow_other_tab() {
   @sheet = @saved_pattern.value.cut_out()
+  @picked = none
   @history.clear()
   forget_last_sheet()
 }

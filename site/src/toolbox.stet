@@ -1,6 +1,7 @@
 // The choices that shape the next cut.
 import icons { Icon }
 
+import ./adjuster { Adjuster }
 import ./commands
 import ./gallery { Gallery }
 import ./hand { Tool }
@@ -11,6 +12,7 @@ import ./studio
 pub view Toolbox() {
   <aside class="panel toolbox" aria-label="Tools">
     <Tools/>
+    if hand.tool == :adjust { <Adjuster/> }
     <Repeats/>
     <Papers/>
     <Gallery/>
@@ -20,13 +22,14 @@ pub view Toolbox() {
 view Tools() {
   <section>
     <h2>"Cut"</h2>
-    <div class="choices" role="group" aria-label="Kind of line">
+    <div class="choices tools" role="group" aria-label="Tool">
       for tool in Tool.all {
         <button aria-pressed={hand.tool == tool} on.click={hand.choose(tool)}>
           match tool {
             :freehand => <Icon name={icons.line_squiggle}/>
             :straight => <Icon name={icons.activity}/>
             :curve => <Icon name={icons.spline}/>
+            :adjust => <Icon name={icons.move}/>
           }
           {tool.label}
         </button>

@@ -19,6 +19,23 @@ pub fn depth_of(cut: Cut) -> F64 {
   F64(farthest) / width_of(cut) / F64(units_per_mm * units_per_mm)
 }
 
+pub table Measure | label: Str {
+  width | "Width"
+  depth | "Depth"
+}
+
+// In millimeters, to the nearest tenth.
+pub fn Measure.shown(self, cut: Cut) -> Text {
+  "{(if self == :width { width_of(cut) } else { depth_of(cut) }).round_to(1)}"
+}
+
+// This is none unless what was typed is a positive number. Some keypads have a comma for the point.
+pub fn Measure.change_to(self, typed: Str) -> Change? {
+  size = try typed.trim().replace(",", ".").to_float()
+  if size <= 0.0 { return none }
+  if self == :width { :width(size) } else { :depth(size) }
+}
+
 // This is none if the change would flatten the cut or turn it inside out.
 pub fn stretch_for(cut: Cut, change: Change) -> Stretch? {
   (hinge, width) = (line_of(cut.hinge), width_of(cut))

@@ -34,3 +34,9 @@ test "depth counts on both sides of the hinge's line" {
   hook = path([(60, 10), (50, 10), (50, 60), (120, 60), (120, 50), (55, 50), (60, 30)])
   expect depth_of(sheet_with([gap, hook]).cuts[1]) == 60.0
 }
+
+test "a size has to be a positive number" {
+  expect Measure.width.change_to(each(" 12.5 ", "12,5")) == Change.width(12.5)
+  expect Measure.depth.change_to("40") == Change.depth(40.0)
+  expect ["", "0", "-10", "wide", "inf", "nan", "1e999"].all(it => Measure.depth.change_to(it) is none)
+}
