@@ -73,6 +73,20 @@
 .gap { stroke: var(--blade); stroke-width: 2px; stroke-dasharray: 1 5 }
 .refused { stroke: var(--refused); stroke-dasharray: 7 7 }
 .picked { fill: var(--blade); fill-opacity: 0.35; stroke: var(--blade); cursor: move }
+.handle { fill: white; stroke: var(--blade); cursor: grab; transform-box: fill-box; transform-origin: center }
+.size {
+  fill: #1c1a1f;
+  stroke: white;
+  stroke-width: 0.3em;
+  stroke-linejoin: round;
+  paint-order: stroke;
+  font-weight: 600;
+  text-anchor: middle;
+  dominant-baseline: central;
+  pointer-events: none;
+  transform-box: fill-box;
+  transform-origin: center;
+}
 .at-fault { stroke: var(--refused); stroke-width: 4px }
 .blamed { stroke: var(--hinge); stroke-width: 5px }
 
@@ -205,11 +219,13 @@
   .masthead > .row { --gap: 0.25rem; flex: 1 1 100%; justify-content: space-between }
   .masthead > .row > button { padding-inline: 0.5rem; font-size: 0.85rem }
   .hint { font-size: 10px }
+  .handle { scale: 1.7 }
+  .size { scale: 1.3 }
   .coach { height: 6.5rem; padding: 0 0.8rem; font-size: 0.9rem }
 }
 
 @media print {
-  .masthead, .lectern > button, .panel, .corner, .coach, .hint { display: none }
+  .masthead, .lectern > button, .panel, .corner, .coach, .hint, .picked, .handle, .size { display: none }
   .app:has(.guide), .screen:has(.guide) { display: block; height: auto }
   .lectern, .guide { padding: 0; overflow: visible; background: none; box-shadow: none }
 }

@@ -3,9 +3,11 @@ import icons { Icon }
 import widgets/shortcuts
 
 import ./commands
+import ./drag
 import ./paper/fault { Fault }
-import ./paper/layout { Piece }
-import ./paper/plane { line_of, spot_of }
+import ./paper/handles { Grip, Pick, handles }
+import ./paper/layout { center }
+import ./paper/plane { Spot, spot_of }
 import ./paper/sheet { Cut }
 import ./paper/stretch { Measure }
 import ./studio
@@ -13,11 +15,11 @@ import ./svg { closed_path, line_path, open_path }
 
 pub view Adjuster() {
   <section class="adjuster">
-    if studio.picked is some(number) {
-      <h2>"Piece {number}"</h2>
+    if drag.shown_pick is some(pick) {
+      <h2>"Piece {pick.piece.number}"</h2>
       <div class="sizes">
         for measure in Measure.all {
-          <SizeField key={number} measure={measure} cut={studio.sheet.cuts[number - 1]}/>
+          <SizeField key={pick.piece.number} measure={measure} cut={pick.cut}/>
         }
       </div>
       <button on.click={commands.run(:mirror)}>
@@ -54,9 +56,32 @@ view SizeField(measure: Measure, cut: Cut) {
   </label>
 }
 
-pub view PickMarks(cut: Cut, piece: Piece) {
-  <path class="line picked" d={closed_path(piece.corners)}/>
-  <path class="line hinge" d={line_path(piece.line_to_table(line_of(cut.hinge)))}/>
+// `extent` is how far the view reaches, which the marks grow with so as to look the same size.
+pub view PickMarks(pick: Pick, extent: F64) {
+  <path class="line picked" d={closed_path(pick.piece.corners)}/>
+  <path class="line hinge" d={line_path(pick.hinge())}/>
+  <Size pick={pick} measure={:width} extent={extent}/>
+  <Size pick={pick} measure={:depth} extent={extent}/>
+  for grip in handles {
+    spot = pick.spot_of(grip)
+    <circle class="line handle" data-grip={grip.name} cx={spot.x} cy={spot.y} r={extent / 50.0}/>
+  }
+}
+
+// Width goes behind the hinge, and Depth beyond its handle. Both are kept in view.
+view Size(pick: Pick, measure: Measure, extent: F64) {
+  (grip, way) = if measure == :width { (Grip.body, -1.0) } else { (Grip.depth, 1.0) }
+  (away, room) = (pick.axis(:depth) * way, Spot(0.19, 0.06) * extent)
+  offset = pick.spot_of(grip) + Spot(away.x * room.x, away.y * room.y) - center
+
+  <text
+    class="size"
+    x={center.x + offset.x.clamp(room.x - extent, extent - room.x)}
+    y={center.y + offset.y.clamp(room.y / 2.0 - extent, extent - room.y / 2.0)}
+    font-size={extent / 24.0}
+  >
+    "{measure.label} {measure.shown(pick.cut)} mm"
+  </text>
 }
 
 // The cuts that a refusal names, along the pieces that they freed.

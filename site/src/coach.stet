@@ -1,19 +1,28 @@
 // The two lines under the table, which say what just happened or what to do next.
 import icons { Icon }
 
+import ./drag
 import ./hand
-import ./studio
+import ./studio { Notice }
+
+// A drag is spoken of in place of whatever happened before it.
+live notice: Notice = match drag.trial {
+  some(:refused(fault, _)) => :unchanged(fault)
+  some(:fits(_)) => :quiet
+  none => studio.notice
+}
 
 pub view Coach() {
-  <div class="coach" class.refusing={studio.notice is :refused(_, _) | :unchanged(_)} role="status">
-    match studio.notice {
+  <div class="coach" class.refusing={@notice is :refused(_, _) | :unchanged(_)} role="status">
+    match @notice {
       :refused(miss, _) => {
         <Icon name={icons.circle_slash}/>
         <Words title={miss.reason.title} detail="{miss.reason.advice} Nothing was cut."/>
       }
       :unchanged(fault) => {
         <Icon name={icons.circle_slash}/>
-        <Words title={fault.title()} detail="{fault.advice()} Nothing was changed."/>
+        outcome = if drag.trial is none { "Nothing was changed." } else { "It would be refused here." }
+        <Words title={fault.title()} detail="{fault.advice()} {outcome}"/>
       }
       :done(title, detail) => {
         <Icon name={icons.check}/>
@@ -21,8 +30,10 @@ pub view Coach() {
       }
       :quiet if hand.tool == :adjust => {
         <Icon name={icons.move}/>
-        if studio.picked is some(number) {
-          <Words title="Piece {number} is picked." detail="Type its Width or Depth, or mirror it."/>
+        if drag.trial is not none {
+          <Words title="Let go to keep this." detail="Escape puts it back."/>
+        } else if studio.picked is some(number) {
+          <Words title="Piece {number} is picked." detail="Drag it along its hinge, drag a handle, or type a size."/>
         } else {
           <Words title="Pick a piece to adjust its cut." detail={hand.tool.how}/>
         }

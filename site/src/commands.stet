@@ -1,6 +1,7 @@
 // The keyboard's shortcuts.
 import widgets/shortcuts { Command }
 
+import ./drag
 import ./hand { Tool }
 import ./paper/examples { Example }
 import ./paper/stretch { Measure }
@@ -25,7 +26,7 @@ pub const all: List<Command<Action>> = [
   Command { id: Action.choose(:curve), label: "Cut a curve", keys: "c" },
   Command { id: Action.choose(:adjust), label: "Adjust a cut", keys: "a" },
   Command { id: Action.unpin, label: "Take back the last pin", keys: "backspace" },
-  Command { id: Action.drop, label: "Drop the line", keys: "escape" },
+  Command { id: Action.drop, label: "Drop the line, or cancel a drag", keys: "escape" },
   Command { id: Action.undo, label: "Undo", keys: "mod+z" },
   Command { id: Action.redo, label: "Redo", keys: "mod+shift+z" },
 ]
@@ -41,7 +42,8 @@ pub fn run(action: Action) {
   match action {
     :choose(tool) => hand.choose(tool)
     :unpin => hand.unpin()
-    :drop => hand.drop()
+    :drop => drop()
+    :undo if drag.trial is not none => drag.drop()
     :undo => if hand.marks.is_empty() { studio.step_back() } else { hand.unpin() }
     :redo => studio.step_forward()
     :new_sheet => studio.start_over()
@@ -52,6 +54,11 @@ pub fn run(action: Action) {
     :show(example) => studio.open(example.name, example.pattern.cut_out())
   }
 
-  // A half-made line would make no sense on a sheet that has changed under it.
-  if studio.sheet != was { hand.drop() }
+  // A half-made line or drag would make no sense on a sheet that has changed under it.
+  if studio.sheet != was { drop() }
+}
+
+fn drop() {
+  hand.drop()
+  drag.drop()
 }

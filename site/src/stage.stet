@@ -1,12 +1,12 @@
 // The table that the sheet lies on, where cuts are drawn.
 import ./adjuster { Blamed, PickMarks }
+import ./drag { Touch }
 import ./drawings { Overlaps, Pieces }
 import ./hand
 import ./inventory
 import ./motion
 import ./paper/aim { grid_mm }
 import ./paper/examples
-import ./paper/handles { offcut_at }
 import ./paper/layout { Piece, center }
 import ./paper/pattern { pattern_of }
 import ./paper/plane { Line, Spot }
@@ -14,29 +14,46 @@ import ./paper/scissors { Miss }
 import ./studio
 import ./svg { closed_path, line_path, open_path, view_box }
 
-live shown = if motion.swing is some(swing) { swing.shown() } else { studio.pieces }
+live shown = if motion.swing is some(swing) { swing.shown() } else { drag.pieces }
 
-// The view leaves room for most flaps, and draws back for one that reaches further.
-live extent = max(135.0, layout.extent(@shown) + 10.0)
+// The view leaves room for most flaps, and draws back for one that reaches further. It holds still
+// for a drag, or the piece would slip from under the pointer.
+live extent = max(135.0, layout.extent(if motion.swing is none { studio.pieces } else { @shown }) + 10.0)
 
 live is_untouched = studio.sheet.cuts.is_empty() or pattern_of(studio.sheet) == examples.starter
 
 // The square view is centered in the element, and fills its shorter side.
 fn spot_at(event: PointerEvent) -> Spot {
   offset = Spot(event.x - event.width / 2.0, event.y - event.height / 2.0)
-  center + offset * (2.0 * @extent / max(1.0, min(event.width, event.height)))
+  center + offset * pixel_of(event)
+}
+
+fn pixel_of(event: PointerEvent) -> F64 { 2.0 * @extent / max(1.0, min(event.width, event.height)) }
+
+fn touch_of(event: PointerEvent) -> Touch {
+  Touch { pointer: event.id, spot: spot_at(event), pixel: pixel_of(event), is_finger: event.touch }
 }
 
 // Any swing ends first, so that the line is drawn on the sheet that it will cut.
 fn press(event: PointerEvent) {
   if event.button != 0 { return }
   motion.settle()
-  if hand.tool == :adjust { return studio.pick(offcut_at(studio.pieces, spot_at(event))) }
-  hand.press(event.id, spot_at(event))
+  if hand.tool == :adjust { drag.press(touch_of(event)) } else { hand.press(event.id, spot_at(event)) }
 }
 
 fn move(event: PointerEvent) {
-  if hand.tool != :adjust { hand.move(event.id, spot_at(event)) }
+  if hand.tool == :adjust { drag.move(touch_of(event)) } else { hand.move(event.id, spot_at(event)) }
+}
+
+// The tool may have changed since the press, so both are told when it ends.
+fn release(event: PointerEvent) {
+  hand.release(event.id, spot_at(event))
+  drag.release(touch_of(event))
+}
+
+fn interrupt(event: PointerEvent) {
+  hand.interrupt(event.id)
+  drag.interrupt(event.id)
 }
 
 fn pin() {
@@ -71,15 +88,15 @@ pub view Stage() {
     on.keydown={steer(event)}
     on.pointerdown={press(event)}
     on.pointermove={move(event)}
-    on.pointerup={hand.release(event.id, spot_at(event))}
-    on.pointercancel={hand.interrupt(event.id)}
+    on.pointerup={release(event)}
+    on.pointercancel={interrupt(event)}
     on.pointerleave={hand.leave()}
   >
     <Pieces pieces={@shown} color={studio.stock.dark}/>
     if motion.swing is some(swing) {
       <Door pieces={@shown.filter(piece => piece.swings_since(swing.first))} lift={swing.lift()}/>
     } else {
-      <Overlaps pieces={studio.pieces} collisions={studio.collisions}/>
+      <Overlaps pieces={drag.pieces} collisions={drag.collisions}/>
     }
     if hand.tool != :freehand and hand.uses_grid { <Grid/> }
     if @is_untouched and hand.tool == :freehand { <Hint/> }
@@ -91,10 +108,15 @@ pub view Stage() {
       <Preview hinge={hinge} stroke={hand.stroke}/>
     }
     if studio.notice is :refused(miss, stroke) { <RefusedLine miss={miss} stroke={stroke}/> }
-    if motion.swing is none and studio.picked is some(number) {
-      <PickMarks cut={studio.sheet.cuts[number - 1]} piece={studio.pieces[number]}/>
+    if drag.trial is some(:refused(fault, line)) {
+      <Blamed fault={fault}/>
+      <path class="line refused" d={open_path(line)}/>
+    } else if drag.trial is none and studio.notice is :unchanged(fault) {
+      <Blamed fault={fault}/>
     }
-    if studio.notice is :unchanged(fault) { <Blamed fault={fault}/> }
+    if motion.swing is none and drag.shown_pick is some(pick) {
+      <PickMarks pick={pick} extent={@extent}/>
+    }
     if not hand.marks.is_empty() { <Draft/> }
     if hand.tool != :freehand { <Pins/> }
   </svg>

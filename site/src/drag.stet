@@ -1,0 +1,121 @@
+// A drag of the picked piece or one of its handles. Nothing changes until it's let go.
+import ./hand
+import ./paper/adjust { adjust }
+import ./paper/aim { grid_mm }
+import ./paper/collisions { collisions_among }
+import ./paper/fault { Fault }
+import ./paper/handles { Grip, Pick, offcut_at }
+import ./paper/layout { Piece, lay_out }
+import ./paper/plane { Spot }
+import ./paper/sheet { Sheet }
+import ./paper/stretch { stretch_for }
+import ./studio
+
+// With the grid off, a drag goes in tenths of a millimeter, as the sizes are shown.
+const fine_step = 0.1
+
+// These are in pixels. A press is a click until it has moved by `slip`.
+const slip = 2.0
+const handle_radius = 8.0
+const mouse_reach = 12.0
+const finger_reach = 24.0
+
+// Where a pointer is on the table, and how many millimeters a pixel is there.
+pub data Touch { pointer: Int, spot: Spot, pixel: F64, is_finger: Bool }
+
+data Hold { number: Int, grip: Grip, start: Touch }
+
+// `line` is where a refused cut would have gone on the table.
+pub type Trial = fits(Sheet) | refused(fault: Fault, line: List<Spot>)
+
+var hold: Hold? = none
+
+// How far the grip has been moved. It's none while the press may still be a click.
+var distance: F64? = none
+
+live picked = pick_in(studio.sheet, studio.pieces)
+
+// What letting go would do.
+pub live trial = try_out()
+
+// The design on the table, which is the trial's if that fits.
+pub live pieces = if @trial is some(:fits(sheet)) { lay_out(sheet) } else { studio.pieces }
+
+pub live collisions = if @trial is some(:fits(_)) {
+  collisions_among(@pieces)
+} else {
+  studio.collisions
+}
+
+pub live shown_pick = if @trial is some(:fits(sheet)) { pick_in(sheet, @pieces) } else { @picked }
+
+fn pick_in(sheet: Sheet, laid: [Piece]) -> Pick? {
+  number = try studio.picked
+  Pick { cut: sheet.cuts[number - 1], piece: laid[number] }
+}
+
+fn try_out() -> Trial? {
+  (Hold { number, grip, .. }, Pick { cut, piece }) = (try @hold, try @picked)
+  if number != piece.number { return none }
+  change = Pick { cut, piece }.change_by(grip, try @distance)
+  var next = copy studio.sheet
+  adjust(edit next, number, change, repeat: hand.repeat) catch fault {
+    line = stretch_for(cut, change).map(stretch => stretch.sketch(cut)) else []
+    return :refused(fault, line.map(spot => piece.to_table(spot)))
+  }
+
+  :fits(next)
+}
+
+pub fn press(touch: Touch) {
+  if @hold is some(held) and held.start.pointer != touch.pointer { return }
+  drop()
+  reach = touch.pixel * (if touch.is_finger { finger_reach } else { mouse_reach })
+  grip = @picked?.grip_at(touch.spot, reach)
+  if grip is none { studio.pick(offcut_at(studio.pieces, touch.spot)) }
+  number = studio.picked else return
+  @hold = Hold { number, grip: grip else :body, start: touch }
+}
+
+pub fn move(touch: Touch) {
+  Hold { grip, start, .. } = @hold else return
+  pick = @picked else return
+  if start.pointer != touch.pointer { return }
+  if @distance is none and start.spot.distance(touch.spot) < slip * touch.pixel { return }
+  step = if hand.uses_grid { grid_mm } else { fine_step }
+  next = ((touch.spot - start.spot).dot(pick.axis(grip)) / step).round() * step
+
+  // Each new distance has the whole sheet cut again.
+  if @distance != next { @distance = next }
+}
+
+pub fn release(touch: Touch) {
+  if @hold?.start.pointer != touch.pointer { return }
+  move(touch)
+  if @distance is none { click(touch) }
+  finish()
+}
+
+// A press by a handle, or on the picked piece where it's under another, may have been meant to
+// pick.
+fn click(touch: Touch) {
+  grip = @picked?.grip_at(touch.spot, handle_radius * touch.pixel)
+  if grip is none or grip == :body { studio.pick(offcut_at(studio.pieces, touch.spot)) }
+}
+
+fn finish() {
+  (held, moved) = (@hold.take(), @distance.take())
+  (some(Hold { number, grip, .. }), some(by), some(pick)) = (held, moved, @picked) else return
+  if number == pick.piece.number and by != 0.0 {
+    studio.change_picked(pick.change_by(grip, by), hand.repeat)
+  }
+}
+
+pub fn interrupt(pointer: Int) {
+  if @hold?.start.pointer == pointer { drop() }
+}
+
+pub fn drop() {
+  @hold = none
+  @distance = none
+}
