@@ -74,6 +74,8 @@
 .refused { stroke: var(--refused); stroke-dasharray: 7 7 }
 .picked { fill: var(--blade); fill-opacity: 0.35; stroke: var(--blade); cursor: move }
 .handle { fill: white; stroke: var(--blade); cursor: grab; transform-box: fill-box; transform-origin: center }
+.handle:focus { outline: none }
+.handle:focus-visible { fill: var(--hinge); stroke-width: 5px }
 .size {
   fill: #1c1a1f;
   stroke: white;

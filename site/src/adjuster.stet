@@ -5,11 +5,12 @@ import widgets/shortcuts
 import ./commands
 import ./drag
 import ./paper/fault { Fault }
+import ./paper/grid { side_mm }
 import ./paper/handles { Grip, Pick, handles }
 import ./paper/layout { center }
 import ./paper/plane { Spot, spot_of }
 import ./paper/sheet { Cut }
-import ./paper/stretch { Measure }
+import ./paper/stretch { Measure, depth_of, width_of }
 import ./studio
 import ./svg { closed_path, line_path, open_path }
 
@@ -23,7 +24,7 @@ pub view Adjuster() {
         }
       </div>
       <button on.click={commands.run(:mirror)}>
-        <Icon name={icons.flip_horizontal_2}/>"Mirror"
+        <Icon name={icons.flip_vertical_2}/>"Mirror"
       </button>
     } else {
       <p class="muted">"No piece is picked. Click one, or choose it in the list."</p>
@@ -51,7 +52,7 @@ view SizeField(measure: Measure, cut: Cut) {
         on.change={commands.run(:resize(measure, value))}
         on.keydown={if value == measure.shown(cut) { hear(event) }}
       />
-      "mm"
+      <span>"mm"</span>
     </span>
   </label>
 }
@@ -64,15 +65,30 @@ pub view PickMarks(pick: Pick, extent: F64) {
   <Size pick={pick} measure={:depth} extent={extent}/>
   for grip in handles {
     spot = pick.spot_of(grip)
-    <circle class="line handle" data-grip={grip.name} cx={spot.x} cy={spot.y} r={extent / 50.0}/>
+    <circle
+      class="line handle"
+      cx={spot.x}
+      cy={spot.y}
+      r={extent / 50.0}
+      tabindex="0"
+      role="slider"
+      aria-label="{pick.name_of(grip)} handle"
+      aria-valuenow={(if grip == :depth { depth_of(pick.cut) } else { width_of(pick.cut) }).round_to(1)}
+      aria-valuemax={2 * side_mm}
+      on.keydown={commands.steer(grip, event)}
+    />
   }
 }
 
-// Width goes behind the hinge, and Depth beyond its handle. Both are kept in view.
+// Width goes behind the hinge, and Depth above or below its handle. Both are kept in view.
 view Size(pick: Pick, measure: Measure, extent: F64) {
-  (grip, way) = if measure == :width { (Grip.body, -1.0) } else { (Grip.depth, 1.0) }
-  (away, room) = (pick.axis(:depth) * way, Spot(0.19, 0.06) * extent)
-  offset = pick.spot_of(grip) + Spot(away.x * room.x, away.y * room.y) - center
+  (outward, room) = (pick.axis(:depth), Spot(0.2, 0.07) * extent)
+  spot = match measure {
+    :width => pick.spot_of(:body) - Spot(outward.x * room.x, outward.y * room.y)
+    :depth => pick.spot_of(:depth) + Spot(0.0, if outward.y > 0.01 { room.y } else { -room.y })
+  }
+
+  offset = spot - center
 
   <text
     class="size"

@@ -5,6 +5,7 @@ import widgets/tooltips { Tooltips }
 
 import ./coach { Coach }
 import ./commands
+import ./drag
 import ./filing { FileButtons }
 import ./guide { Guide }
 import ./help { Help }
@@ -26,7 +27,7 @@ fn show(chosen: Screen) {
 }
 
 view Page() {
-  <div class="app" on.keydown={commands.hear(event)}>
+  <div class="app" on.keydown={commands.hear(event)} on.keyup={if event.key == "Shift" { drag.set_down() }}>
     <header class="masthead">
       <h1><img src="/icon.svg" alt=""/>"Offcuts " <em>"Flipped Outward"</em></h1>
       <tabs.Tabs
@@ -52,7 +53,7 @@ view Page() {
 }
 
 view Workshop() {
-  <main class="workshop">
+  <main class="workshop" on.keydown={commands.steer(:body, event)}>
     <Toolbox/>
     <div class="bench">
       <Stage/>

@@ -3,7 +3,10 @@ import widgets/shortcuts { Command }
 
 import ./drag
 import ./hand { Tool }
+import ./motion
 import ./paper/examples { Example }
+import ./paper/handles { Grip }
+import ./paper/plane { Spot }
 import ./paper/stretch { Measure }
 import ./studio
 
@@ -35,6 +38,27 @@ var listener = shortcuts.Listener()
 
 pub fn hear(event: KeyEvent) {
   if @listener.press(event, all) is some(action) { run(action) }
+}
+
+// The way that an arrow key points on the table.
+pub fn arrow_of(event: KeyEvent) -> Spot? {
+  if event.alt or event.ctrl or event.meta { return none }
+  match event.key {
+    "ArrowLeft" => Spot(-1.0, 0.0)
+    "ArrowRight" => Spot(1.0, 0.0)
+    "ArrowUp" => Spot(0.0, -1.0)
+    "ArrowDown" => Spot(0.0, 1.0)
+    else => none
+  }
+}
+
+pub fn steer(grip: Grip, event: KeyEvent) {
+  if studio.picked is none or event.in_text_field { return }
+  direction = arrow_of(event) else return
+  event.prevent_default()
+  event.stop_propagation()
+  motion.settle()
+  drag.nudge(grip, direction, event.shift)
 }
 
 pub fn run(action: Action) {

@@ -1,4 +1,5 @@
-// A drag of the picked piece or one of its handles. Nothing changes until it's let go.
+// A drag of the picked piece or one of its handles, by a pointer or the arrow keys. Nothing changes
+// until it's let go.
 import ./hand
 import ./paper/adjust { adjust }
 import ./paper/aim { grid_mm }
@@ -12,7 +13,7 @@ import ./paper/stretch { stretch_for }
 import ./studio
 
 // With the grid off, a drag goes in tenths of a millimeter, as the sizes are shown.
-const fine_step = 0.1
+const free_step = 0.1
 
 // These are in pixels. A press is a click until it has moved by `slip`.
 const slip = 2.0
@@ -23,12 +24,15 @@ const finger_reach = 24.0
 // Where a pointer is on the table, and how many millimeters a pixel is there.
 pub data Touch { pointer: Int, spot: Spot, pixel: F64, is_finger: Bool }
 
-data Hold { number: Int, grip: Grip, start: Touch }
+// `start` is none if it's held by the keyboard.
+data Hold { number: Int, grip: Grip, start: Touch? }
 
 // `line` is where a refused cut would have gone on the table.
 pub type Trial = fits(Sheet) | refused(fault: Fault, line: List<Spot>)
 
 var hold: Hold? = none
+
+live holder = @hold?.start?.pointer
 
 // How far the grip has been moved. It's none while the press may still be a click.
 var distance: F64? = none
@@ -68,7 +72,7 @@ fn try_out() -> Trial? {
 }
 
 pub fn press(touch: Touch) {
-  if @hold is some(held) and held.start.pointer != touch.pointer { return }
+  if @holder is some(other) and other != touch.pointer { return }
   drop()
   reach = touch.pixel * (if touch.is_finger { finger_reach } else { mouse_reach })
   grip = @picked?.grip_at(touch.spot, reach)
@@ -78,11 +82,11 @@ pub fn press(touch: Touch) {
 }
 
 pub fn move(touch: Touch) {
-  Hold { grip, start, .. } = @hold else return
+  some(Hold { grip, start: some(start), .. }) = @hold else return
   pick = @picked else return
   if start.pointer != touch.pointer { return }
   if @distance is none and start.spot.distance(touch.spot) < slip * touch.pixel { return }
-  step = if hand.uses_grid { grid_mm } else { fine_step }
+  step = if hand.uses_grid { grid_mm } else { free_step }
   next = ((touch.spot - start.spot).dot(pick.axis(grip)) / step).round() * step
 
   // Each new distance has the whole sheet cut again.
@@ -90,7 +94,7 @@ pub fn move(touch: Touch) {
 }
 
 pub fn release(touch: Touch) {
-  if @hold?.start.pointer != touch.pointer { return }
+  if @holder != touch.pointer { return }
   move(touch)
   if @distance is none { click(touch) }
   finish()
@@ -103,6 +107,23 @@ fn click(touch: Touch) {
   if grip is none or grip == :body { studio.pick(offcut_at(studio.pieces, touch.spot)) }
 }
 
+// An arrow key moves the grip by one step. With Shift, the steps add up until that's let go, so
+// they can pass over other cuts.
+pub fn nudge(grip: Grip, direction: Spot, is_carried: Bool) {
+  pick = @picked else return
+  along = direction.dot(pick.axis(grip))
+  if @holder is not none or along.abs() < 0.01 { return }
+  held = Hold { number: pick.piece.number, grip, start: none }
+  so_far = if @hold == held { @distance else 0.0 } else { 0.0 }
+  @hold = held
+  @distance = so_far + along.sign() * hand.key_step
+  if not is_carried { finish() }
+}
+
+pub fn set_down() {
+  if @holder is none { finish() }
+}
+
 fn finish() {
   (held, moved) = (@hold.take(), @distance.take())
   (some(Hold { number, grip, .. }), some(by), some(pick)) = (held, moved, @picked) else return
@@ -112,7 +133,7 @@ fn finish() {
 }
 
 pub fn interrupt(pointer: Int) {
-  if @hold?.start.pointer == pointer { drop() }
+  if @holder == pointer { drop() }
 }
 
 pub fn drop() {

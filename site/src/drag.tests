@@ -1,4 +1,4 @@
-import test_tabs { css, open_tab }
+import test_tabs { BrowserTab, css, open_tab }
 
 import ./gestures {
   areas, begin_drag, bounds_of, click_at, drag, enter, guide_lines, headline, journeys,
@@ -135,4 +135,69 @@ test "a drag does nothing if the tool or the sheet has changed under it" {
   if each(true, false) { tab.press("s") } else { open_tab("/").click("Remove cut 2") }
   tab.pointer_up()
   expect piece_bounds(tab, 1) == [30, -40, 70, 0] and tab.count(css(".pin")) == 0
+}
+
+// Presses Tab, or Shift and Tab, until the control has the focus.
+fn tab_to(tab: BrowserTab, control: Str, keys: Str = "tab") {
+  for _ in 0..60 {
+    if tab.is_focused(control) { return }
+    tab.press(keys)
+  }
+
+  panic("the keyboard can't reach it")
+}
+
+test "a piece is picked, slid, sized, stretched and mirrored with the keyboard alone" {
+  tab = tab_with([path(peak)])
+  tab.press("a")
+  tab_to(tab, "Piece 1")
+  tab.press("enter")
+  for key in List.filled(6, "right") + ["left", "up", "down"] { tab.press(key) }
+  expect piece_bounds(tab, 1) == [55, -40, 95, 0]
+  for (field, size) in [("Depth", "20"), ("Width", "60")] {
+    tab_to(tab, field, keys: "shift+tab")
+    enter(tab, field, size)
+    tab.press("left")
+  }
+
+  expect piece_bounds(tab, 1) == [45, -20, 105, 0]
+  tab_to(tab, "Right end handle")
+  for _ in 0..4 { tab.press("right") }
+  expect piece_corners(tab, 1) == [(45, 0), (85, -20), (125, 0)] and areas(tab) == [21_700, 800]
+  tab_to(tab, "Depth handle")
+  tab.press("up")
+  tab_to(tab, "Snap to a grid", keys: "shift+tab")
+  tab.press("space")
+  tab.press("left")
+  expect piece_bounds(tab, 1) == [44, -25, 124, 0]
+  tab_to(tab, "Mirror")
+  tab.press("enter")
+  expect headline(tab) == "Cut 1 is mirrored."
+}
+
+test "the arrow keys slide along a slanted hinge, the way that they point on the table" {
+  tab = tab_with([path([(30, 0), (90, 80), (90, 0)]), path([(45, 20), (40, 55), (75, 60)])])
+  for control in ["Adjust", "Piece 2"] { tab.click(control) }
+  tab.press(each("right", "down"))
+  expect guide_lines(tab)[1] == "48,24 43,59 78,64"
+}
+
+test "an arrow key stops at another cut, and with Shift it passes over in one step of Undo" {
+  tab = tab_with([path([(50, 0), (55, 20), (60, 0)]), path([(60, 0), (65, 20), (70, 0)])])
+  for control in ["Adjust", "Piece 1"] { tab.click(control) }
+  tab.press("right")
+  expect headline(tab) == "Cut 1 would cross cut 2."
+  tab.key_down("shift")
+  for _ in 0..4 { tab.press("right") }
+  tab.key_up("shift")
+  expect headline(tab) == "Cut 1 is adjusted." and piece_bounds(tab, 1) == [70, -20, 80, 0]
+  tab.click("Undo")
+  expect piece_bounds(tab, 1) == [50, -20, 60, 0] and tab.is_disabled("Undo")
+}
+
+test "the arrow keys slide the piece after a handle has been dragged" {
+  tab = tab_adjusting([peak], (50, -20))
+  drag(tab, [(70, 0), (80, 0)])
+  tab.press("right")
+  expect piece_bounds(tab, 1) == [35, -40, 85, 0]
 }

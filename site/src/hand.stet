@@ -24,6 +24,8 @@ pub var tool = Tool.freehand
 pub var uses_grid = true
 pub var repeat = Repeat.once
 
+pub live key_step = if @uses_grid { grid_mm } else { fine_step }
+
 // The trail of a freehand line, or the pins of any other.
 pub var marks = List<Spot>()
 
@@ -120,7 +122,7 @@ pub fn leave() { @cursor = none }
 // Moves the keyboard's cursor by one step, and brings it within `extent` of the middle.
 pub fn nudge(direction: Spot, extent: F64) {
   if @tool == :freehand { choose(:straight) }
-  step = if @uses_grid { grid_mm } else { fine_step }
+  step = @key_step
   next = if @cursor is some(spot) {
     spot.rounded(step) + direction * step
   } else {

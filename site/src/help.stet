@@ -34,10 +34,18 @@ pub view Help() {
           " Any straight edge of 8 mm or more can hold a door, even one that you cut. Such doors may "
           "collide, and yellow stripes show where."
         </li>
+        <li>
+          <strong>"Find the balance."</strong>
+          " Adjust slides, stretches or mirrors a cut, with the cuts that are inside it or hinge on it."
+        </li>
       </ol>
       <p>
         "With the table in focus, the arrow keys move the scissors and Enter pins the line. For "
         "finer steps, turn off the grid."
+      </p>
+      <p>
+        "With Adjust, the arrow keys slide the picked piece, or move the handle that has the focus. "
+        "Hold Shift to carry it past other cuts."
       </p>
       <shortcuts.Sheet commands={commands.all}/>
       <footer><button class="primary" on.click={@is_open = false}>"Close"</button></footer>

@@ -1,5 +1,6 @@
 // The table that the sheet lies on, where cuts are drawn.
 import ./adjuster { Blamed, PickMarks }
+import ./commands
 import ./drag { Touch }
 import ./drawings { Overlaps, Pieces }
 import ./hand
@@ -21,6 +22,12 @@ live shown = if motion.swing is some(swing) { swing.shown() } else { drag.pieces
 live extent = max(135.0, layout.extent(if motion.swing is none { studio.pieces } else { @shown }) + 10.0)
 
 live is_untouched = studio.sheet.cuts.is_empty() or pattern_of(studio.sheet) == examples.starter
+
+live what_keys_do = if hand.tool == :adjust {
+  "slide the picked piece"
+} else {
+  "move the scissors, and Enter pins the line"
+}
 
 // The square view is centered in the element, and fills its shorter side.
 fn spot_at(event: PointerEvent) -> Spot {
@@ -49,6 +56,9 @@ fn move(event: PointerEvent) {
 fn release(event: PointerEvent) {
   hand.release(event.id, spot_at(event))
   drag.release(touch_of(event))
+
+  // A handle that kept the focus would take the arrow keys.
+  if hand.tool == :adjust { Window.focus("stage") }
 }
 
 fn interrupt(event: PointerEvent) {
@@ -63,13 +73,12 @@ fn pin() {
 
 fn steer(event: KeyEvent) {
   if event.alt or event.ctrl or event.meta or hand.tool == :adjust { return }
-  match event.key {
-    "ArrowLeft" => hand.nudge(Spot(-1.0, 0.0), @extent)
-    "ArrowRight" => hand.nudge(Spot(1.0, 0.0), @extent)
-    "ArrowUp" => hand.nudge(Spot(0.0, -1.0), @extent)
-    "ArrowDown" => hand.nudge(Spot(0.0, 1.0), @extent)
-    "Enter" | " " => if not event.repeat { pin() }
-    else => return
+  if commands.arrow_of(event) is some(direction) {
+    hand.nudge(direction, @extent)
+  } else if event.key is not "Enter" | " " {
+    return
+  } else if not event.repeat {
+    pin()
   }
 
   event.prevent_default()
@@ -83,7 +92,7 @@ pub view Stage() {
     style.background-color={studio.stock.light}
     style.color={studio.stock.dark}
     role="application"
-    aria-label="Cutting table. The arrow keys move the scissors, and Enter pins the line."
+    aria-label="Cutting table. The arrow keys {@what_keys_do}."
     tabindex="0"
     on.keydown={steer(event)}
     on.pointerdown={press(event)}

@@ -27,6 +27,14 @@ pub fn Pick.spot_of(self, grip: Grip) -> Spot {
   })
 }
 
+// An end is named for where it is on the table.
+pub fn Pick.name_of(self, grip: Grip) -> Str {
+  if grip == :depth { return "Depth" }
+  out = @spot_of(grip) - @spot_of(:body)
+  if out.x.abs() >= out.y.abs() { return if out.x < 0.0 { "Left end" } else { "Right end" } }
+  if out.y < 0.0 { "Upper end" } else { "Lower end" }
+}
+
 // The point that's farthest from the hinge's line, or the middle of a flat stretch there.
 fn deepest(cut: Cut) -> Spot {
   reaches = cut.path.map(point => cut.hinge.turn(point).abs())
