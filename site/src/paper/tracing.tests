@@ -1,0 +1,145 @@
+// Compares adjusting with a slow model, which traces the moved lines and cuts them from a new
+// sheet.
+import random
+
+import ./adjust { adjust }
+import ./grid { Point, edges_along }
+import ./outline { square }
+import ./plane { Line, Spot, depth_in, line_of, nearest_point, sides_of, spot_of }
+import ./sessions { Style, random_sheet }
+import ./sheet { Cut, Sheet }
+import ./stretch { Change }
+
+fn is_inside(cut: Cut, outer: Cut) -> Bool {
+  sides = sides_of(outer.path.map(spot_of))
+  cut.path.all(point => depth_in(sides, spot_of(point)) > -1e-9)
+}
+
+// A hinge is on the edge that's under it just inside an end. If there's none, it's over a gap, and
+// is on the edge that's just outside.
+fn hinges_on(cuts: [Cut], at: Int, leader: Int) -> Bool {
+  hinge = line_of(cuts[at].hinge)
+  earlier = square() + cuts[..at].flat_map(cut => edges_along(cut.path))
+  leader < at and [hinge, Line { from: hinge.to, to: hinge.from }].any(way => {
+    is_on_edge = earlier.any(edge => runs_along(line_of(edge), way, 1e-4))
+    edges_along(cuts[leader].path).any(edge => {
+      runs_along(line_of(edge), way, if is_on_edge { 1e-4 } else { -1e-4 })
+    })
+  })
+}
+
+fn runs_along(edge: Line, hinge: Line, distance: F64) -> Bool {
+  edge.distance(hinge.from) < 1e-10 and edge.distance(hinge.at(distance)) < 1e-10
+}
+
+fn goes_along(cuts: [Cut], picked: Int) -> List<Bool> {
+  var goes = List.filled_by(cuts.size, at => at == picked)
+  for _ in cuts {
+    for leader, outer in cuts {
+      for at, cut in cuts {
+        if goes[leader] and not goes[at] {
+          goes[at] = is_inside(cut, outer) or hinges_on(cuts, at, leader)
+        }
+      }
+    }
+  }
+
+  goes
+}
+
+fn traced(cuts: [Cut], picked: Int, change: Change) -> List<List<Spot>> {
+  hinge = line_of(cuts[picked].hinge)
+  (width, along, across) = (hinge.length(), hinge.at(1.0) - hinge.from, hinge.inward())
+  var depth = 0.0
+  for point in cuts[picked].path {
+    depth = max(depth, (spot_of(point) - hinge.from).dot(across).abs())
+  }
+
+  goes = goes_along(cuts, picked)
+  List.filled_by(cuts.size, at => cuts[at].path.map(spot_of).map(spot => {
+    if not goes[at] { return spot }
+    (x, y) = ((spot - hinge.from).dot(along), (spot - hinge.from).dot(across))
+    (new_x, new_y) = match change {
+      :slide(by) => (x + by, y)
+      :move_start(by) => (width - (width - x) * (width - by) / width, y)
+      :move_end(by) => (x * (width + by) / width, y)
+      :width(size) => (width / 2.0 + (x - width / 2.0) * size / width, y)
+      :depth(size) => (x, y * size / depth)
+      :mirror => (width - x, y)
+    }
+
+    hinge.from + along * new_x + across * new_y
+  }))
+}
+
+fn cut_out(lines: [List<Spot>]) -> Sheet? {
+  var sheet = Sheet()
+  for line in lines {
+    if line.any(spot => spot_of(nearest_point(spot)).distance(spot) > 1e-6) { return none }
+    sheet.cut(line.map(nearest_point)) catch _ { return none }
+  }
+
+  sheet
+}
+
+fn random_change(cut: Cut, edit rng: random.Rng) -> Change {
+  (by, share) = (rng.float() * 20.0 - 10.0, 0.7 + 0.6 * rng.float())
+  [
+    Change.slide(by),
+    :move_start(by),
+    :move_end(by),
+    :width((stretch.width_of(cut) * share).ceil()),
+    :depth((stretch.depth_of(cut) * share).ceil()),
+    :mirror,
+  ][rng.below(6)]
+}
+
+test "the cuts that go along end up where the model says, and no other moves at all" (
+  style: Style,
+  seed: u32,
+) {
+  var rng = random.new(seed), sheet = random_sheet(style, seed, cuts: 8)
+  for _ in 0..12 {
+    (was, picked) = (copy sheet, rng.below(8))
+    change = random_change(was.cuts[picked], edit rng)
+    adjust(edit sheet, picked + 1, change) catch _ {
+      expect sheet == was
+      continue
+    }
+
+    goes = goes_along(was.cuts, picked)
+    for at, line in traced(was.cuts, picked, change) {
+      path = sheet.cuts[at].path
+      if not goes[at] { expect path == was.cuts[at].path }
+      expect [path, path.reversed()].any(way => way.size == line.size and is_close(way, line))
+    }
+
+    expect cut_out(sheet.cuts.map(cut => cut.path.map(spot_of))) == sheet
+  }
+}
+
+fn is_close(path: [Point], line: [Spot]) -> Bool {
+  for at, point in path {
+    if spot_of(point).distance(line[at]) > 0.5 { return false }
+  }
+
+  true
+}
+
+fn adjusted(take sheet: Sheet, picked: Int, change: Change) -> Sheet? {
+  adjust(edit sheet, picked + 1, change) catch _ { return none }
+  sheet
+}
+
+test "a change that needs no rounding is made just when its lines could be cut" (seed: u32) {
+  var rng = random.new(seed)
+  sheet = random_sheet([Style.ruled, :stepped, :fanned][rng.below(3)], seed, cuts: 8)
+  for picked, cut in sheet.cuts {
+    if cut.hinge.from.x != cut.hinge.to.x and cut.hinge.from.y != cut.hinge.to.y { continue }
+    (width, depth) = (stretch.width_of(cut), stretch.depth_of(cut))
+    slide = Change.slide(F64(5 * rng.below(13) - 30))
+    for change in [slide, :mirror, :move_end(width), :width(2.0 * width), :depth(2.0 * depth)] {
+      expect adjusted(sheet, picked, change) == cut_out(traced(sheet.cuts, picked, change))
+    }
+  }
+}
