@@ -5,7 +5,7 @@ import ./crossings { crosses_itself, touch }
 import ./grid { Edge, Point, edges_along }
 import ./outline { double_area, square }
 import ./plane { spot_of }
-import ./redraw { attainable, redrawn }
+import ./redraw { Rounding, attainable, redrawn }
 import ./refusal { Refusal }
 import ./scissors { longest_stroke, shortest_straight }
 import ./sheet { Cut, Sheet, shortest_hinge, smallest_area }
@@ -24,23 +24,29 @@ pub fn adjust(
   repeat: Repeat = :once,
 ) -> ignorable Report fails Fault {
   sides = twins_by_side(sheet.cuts, picked, repeat)
-  moved = new_lines(sheet.cuts, [Twin { number: picked }] + sides.flat_map(twins => twins), change)
-  next = cut_again(sheet.cuts, moved)
+  leaders = [Twin { number: picked }] + sides.flat_map(twins => twins)
+  moved = new_lines(sheet.cuts, leaders, change, :tidy)
+  next = cut_again(sheet.cuts, moved) catch fault {
+    // A stretch can't make its own cuts cross, but rounding can if they're a hair apart.
+    if fault is not :crosses(_, _) or not fault.cuts().all(number => moved.has(number)) { fail fault }
+    cut_again(sheet.cuts, new_lines(sheet.cuts, leaders, change, :close))
+  }
+
   check_scissors(sheet.cuts, next.cuts)
   sheet = next
   Report { moved: moved.keys(), sides_without_twin: sides.count(twins => twins.is_empty()) }
 }
 
 // The new line of each cut that goes along with one of the leaders, by its number.
-fn new_lines(cuts: [Cut], leaders: [Twin], change: Change) -> Map<Int, List<Point>> fails Fault {
+fn new_lines(cuts: [Cut], leaders: [Twin], change: Change, rounding: Rounding) -> Map<Int, List<Point>> fails Fault {
   var moved = Map<Int, List<Point>>()
 
   // Of two twins that are nested, the outer one goes first and takes the other along.
   groups = leaders.map(leader => (leader, going_along(cuts, leader.number)))
   for (leader, group) in groups.sorted_by(((_, group)) => -group.size) {
     if moved.has(leader.number) { continue }
-    stretch = attainable(cuts, leader.number, leader.version_of(change))
-    for number, line in redrawn(cuts, group, stretch) {
+    stretch = attainable(cuts, leader.number, leader.version_of(change), rounding)
+    for number, line in redrawn(cuts, group, stretch, rounding) {
       if moved.get(number) is some(other) and other != line { fail Fault.pulled_two_ways(number) }
       moved[number] = line
     }

@@ -18,12 +18,16 @@ const farthest_rounding = 0.5
 // An edge this long could count as straight once it's rounded.
 const straight_mm = F64(shortest_straight) / F64(units_per_mm) - farthest_rounding
 
-// Bands in a tight fan would cross if rounding swung their edges by more than this, in radians.
-const widest_swing = 0.004
+// `swing` is how far an edge may be turned to put its end on the grain, in radians.
+pub table Rounding | swing: F64 {
+  tidy             | 0.004
+  close            | 0.0
+}
 
 // Rounding changes a cut's depth a little. If the cuts that go along were scaled by the depth that
 // was asked for, they would creep away from it with each change.
-pub fn attainable(cuts: [Cut], picked: Int, change: Change) -> Stretch fails Fault {
+pub fn attainable(cuts: [Cut], picked: Int, change: Change, rounding: Rounding) -> Stretch
+    fails Fault {
   cut = cuts[picked - 1]
   is_stuck = width_of(cut) / F64(cut.hinge.steps()) > farthest_rounding
   if is_stuck and change is not :depth(_) | :mirror { fail Fault.loses_hinge(picked) }
@@ -32,7 +36,7 @@ pub fn attainable(cuts: [Cut], picked: Int, change: Change) -> Stretch fails Fau
 
   // The new scale can round another way, but it soon settles.
   for _ in 0..3 {
-    path = redrawn(cuts, [picked], stretch)[picked]
+    path = redrawn(cuts, [picked], stretch, rounding)[picked]
     stretch.scale = depth_of(Cut { ..cut, path }) / depth_of(cut)
   }
 
@@ -44,6 +48,7 @@ type Drawing {
   cuts: [Cut],
   group: [Int],
   stretch: Stretch,
+  rounding: Rounding,
   rails: List<Rail>,
   lines: Map<Int, List<Point>> = Map(),
 }
@@ -52,7 +57,12 @@ type Drawing {
 data Rail { was: Edge, now: Edge? }
 
 // The new line of each cut in the group, by its number.
-pub fn redrawn(cuts: [Cut], group: [Int], stretch: Stretch) -> Map<Int, List<Point>> fails Fault {
+pub fn redrawn(
+  cuts: [Cut],
+  group: [Int],
+  stretch: Stretch,
+  rounding: Rounding,
+) -> Map<Int, List<Point>> fails Fault {
   sketches = Map.of(group, number => (number, stretch.sketch(cuts[number - 1])))
   for number, sketch in sketches {
     if not sketch.all(spot => paper.has(spot)) { fail Fault.leaves_paper(number) }
@@ -63,7 +73,7 @@ pub fn redrawn(cuts: [Cut], group: [Int], stretch: Stretch) -> Map<Int, List<Poi
   }
 
   // A cut comes after those that it hinges on, so its edge is already in place.
-  var drawing = Drawing { cuts, group, stretch, rails: rails_of(cuts, group, stretch) }
+  var drawing = Drawing { cuts, group, stretch, rounding, rails: rails_of(cuts, group, stretch) }
   for number in group.sorted() { drawing.add(number, sketches[number]) }
   drawing.lines
 }
@@ -87,6 +97,7 @@ fn Drawing.add(edit self, number: Int, sketch: [Spot]) fails Fault {
   (from, to) = (@new_end(number, hinge.from), @new_end(number, hinge.to))
   var draft = Draft {
     sketch,
+    rounding: @rounding,
     spots: pulled_to(from, to, sketch),
     may_hinge: edges_along(path).map(edge => {
       @group.any(other => @cuts[other - 1].hinge.has_on_its_line(edge))
@@ -142,12 +153,18 @@ fn Drawing.slack_at(self, end: Point) -> F64 {
     }
   }
 
-  shortest * widest_swing
+  shortest * @rounding.swing
 }
 
 // One cut, while its points are rounded. `spots` is where they're wanted, and `may_hinge` says of
 // each edge whether a hinge is on its line.
-data Draft { sketch: List<Spot>, spots: List<Spot>, may_hinge: List<Bool>, points: List<Point?> }
+data Draft {
+  sketch: List<Spot>,
+  rounding: Rounding,
+  spots: List<Spot>,
+  may_hinge: List<Bool>,
+  points: List<Point?>,
+}
 
 // Puts the edges that were on the rail back on it. The first cut that has any says where it runs.
 fn Draft.follow(edit self, edit rail: Rail, path: [Point]) {
@@ -182,7 +199,7 @@ fn Draft.place(edit self, at: Int, across: Point? = none) -> Point {
   }
 
   for other in [at - 1, at + 1] {
-    slack = min(slack, @spots[at].distance(@spots[other]) * widest_swing)
+    slack = min(slack, @spots[at].distance(@spots[other]) * @rounding.swing)
     neighbor = @points[other] else continue
     if @is_straight(at, other) { anchors.push(neighbor) }
     if @is_square(at, other) {

@@ -100,6 +100,14 @@ test "level and upright edges stay that way" (seed: u32) {
 }
 
 test "the bands of a tight fan keep clear of each other" (seed: u32) {
+  expect shrink_tight_fan(seed) succeeds
+}
+
+test "so do two that the grain would push together" {
+  expect shrink_tight_fan(1_235_096_993) succeeds
+}
+
+fn shrink_tight_fan(seed: u32) fails Fault {
   var rng = random.new(seed), sheet = Sheet()
   for (depth, end) in [(60.0, 120.0), (-57.0, 115.0), (54.0, 110.0), (-51.0, 105.0)] {
     pins = [Spot(30.0, 0.0), Spot(70.0 + rng.float(), depth), Spot(end, 0.0)]
@@ -107,9 +115,7 @@ test "the bands of a tight fan keep clear of each other" (seed: u32) {
     cut_along(edit sheet, line) catch _ {}
   }
 
-  for _ in 0..8 {
-    expect adjust(edit sheet, 1, shrinking(sheet.cuts[0], edit rng)) succeeds
-  }
+  for _ in 0..8 { adjust(edit sheet, 1, shrinking(sheet.cuts[0], edit rng)) }
 }
 
 test "a curve that's made very shallow keeps its shape for when it's made deep again" {
