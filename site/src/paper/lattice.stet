@@ -9,6 +9,9 @@ const spacing = 0.1
 
 pub fn is_whole(spot: Spot) -> Bool { spot_of(nearest_point(spot)).distance(spot) < 1e-9 }
 
+// Whether its whole points are further apart than they ever are on a long edge from the scissors.
+pub fn is_coarse(edge: Edge) -> Bool { line_of(edge).length() / F64(edge.steps()) >= 0.25 }
+
 // The whole point of the edge's line that's closest to this share of the way along the edge, or a
 // point of the grain that's on the line within `slack` millimeters. It's none off the sheet.
 pub fn point_along(edge: Edge, share: F64, slack: F64 = 0.0) -> Point? {

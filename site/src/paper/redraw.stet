@@ -3,11 +3,11 @@
 import ./fault { Fault }
 import ./followers { support_of }
 import ./grid { Edge, Point, edges_along, side_mm, units_per_mm }
-import ./lattice { corner_near, is_whole, point_along }
+import ./lattice { corner_near, is_coarse, is_whole, point_along }
 import ./plane { Bounds, Spot, line_of, nearest_point, spot_of }
 import ./scissors { grain_mm, on_grain, shortest_straight }
 import ./sheet { Cut }
-import ./stretch { Change, Stretch, depth_of, stretch_for, width_of }
+import ./stretch { Change, Stretch, depth_of, stretch_for }
 
 const paper = Bounds { low: Spot(-1e-9, -1e-9), high: Spot(1.0, 1.0) * (F64(side_mm) + 1e-9) }
 
@@ -29,8 +29,7 @@ pub table Rounding | swing: F64 {
 pub fn attainable(cuts: [Cut], picked: Int, change: Change, rounding: Rounding) -> Stretch
     fails Fault {
   cut = cuts[picked - 1]
-  is_stuck = width_of(cut) / F64(cut.hinge.steps()) > farthest_rounding
-  if is_stuck and change is not :depth(_) | :mirror { fail Fault.loses_hinge(picked) }
+  if is_coarse(cut.hinge) and change is not :depth(_) | :mirror { fail Fault.loses_hinge(picked) }
   var stretch = stretch_for(cut, change) else fail Fault.inside_out(picked)
   if change is not :depth(_) { return stretch }
 
@@ -75,7 +74,7 @@ pub fn redrawn(
   // A cut comes after those that it hinges on, so its edge is already in place.
   var drawing = Drawing { cuts, group, stretch, rounding, rails: rails_of(cuts, group, stretch) }
   for number in group.sorted() { drawing.add(number, sketches[number]) }
-  drawing.lines
+  Map.of(group, number => (number, drawing.finished(number)))
 }
 
 // A rail that the stretch leaves where it was may have edges on it that don't go along.
@@ -98,10 +97,8 @@ fn Drawing.add(edit self, number: Int, sketch: [Spot]) fails Fault {
   var draft = Draft {
     sketch,
     rounding: @rounding,
-    spots: pulled_to(from, to, sketch),
-    may_hinge: edges_along(path).map(edge => {
-      @group.any(other => @cuts[other - 1].hinge.has_on_its_line(edge))
-    }),
+    spots: pulled_to(from, to, sketch, @rounding),
+    may_hinge: @may_hinge(number),
     points: List.filled(path.size, none),
   }
 
@@ -113,6 +110,29 @@ fn Drawing.add(edit self, number: Int, sketch: [Spot]) fails Fault {
   }
 
   @lines[number] = line
+}
+
+// Says of each of the cut's edges whether a hinge is on its line.
+fn Drawing.may_hinge(self, number: Int) -> List<Bool> {
+  edges_along(@cuts[number - 1].path).map(edge => {
+    @group.any(other => @cuts[other - 1].hinge.has_on_its_line(edge))
+  })
+}
+
+// Now and then a long edge can't be suited at both ends. As the scissors do, it then gets a short
+// edge at one of them, so that it can take a hinge later.
+fn Drawing.finished(self, number: Int) -> List<Point> {
+  var line: List<Point> = [@lines[number][0]]
+  for at, edge in edges_along(@lines[number]) {
+    length = line_of(edge).length()
+    if length >= straight_mm and is_coarse(edge) and not @may_hinge(number)[at] {
+      line.push(corner_near(line_of(edge).at(length - 0.5), [edge.from], 0.0))
+    }
+
+    line.push(edge.to)
+  }
+
+  line
 }
 
 fn Drawing.new_end(self, number: Int, end: Point) -> Point fails Fault {
@@ -156,8 +176,7 @@ fn Drawing.slack_at(self, end: Point) -> F64 {
   shortest * @rounding.swing
 }
 
-// One cut, while its points are rounded. `spots` is where they're wanted, and `may_hinge` says of
-// each edge whether a hinge is on its line.
+// One cut, while its points are rounded. `spots` is where they're wanted.
 data Draft {
   sketch: List<Spot>,
   rounding: Rounding,
@@ -230,8 +249,16 @@ fn Draft.is_square(self, at: Int, other: Int) -> Bool {
 
 // Rounding has moved the ends a little. The rest goes with them, to keep clear of the edge and of
 // any band that shares an end. A point's share is by its index, so the opposite change undoes this.
-fn pulled_to(from: Point, to: Point, sketch: [Spot]) -> List<Spot> {
+fn pulled_to(from: Point, to: Point, sketch: [Spot], rounding: Rounding) -> List<Spot> {
   last = sketch.size - 1
-  (start, end) = (spot_of(from) - sketch[0], spot_of(to) - sketch[last])
+
+  // Close rounding only follows the edge, since its neighbors' ends have moved along it otherwise.
+  hinge = line_of(Edge { from, to })
+  (first, second) = match rounding {
+    :tidy => (hinge.from, hinge.to)
+    :close => (hinge.foot(sketch[0]), hinge.foot(sketch[last]))
+  }
+
+  (start, end) = (first - sketch[0], second - sketch[last])
   List.filled_by(sketch.size, at => sketch[at] + start.toward(end, F64(at) / F64(last)))
 }

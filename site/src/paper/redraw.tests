@@ -7,6 +7,7 @@ import ./samples { path, sheet_with }
 import ./scissors { Miss, cut_along }
 import ./sessions { Style, random_sheet }
 import ./sheet { Sheet }
+import ./stretch { width_of }
 import ./strokes { curve_through, steadied }
 
 fn farthest_apart(a: Sheet, b: Sheet) -> F64 {
@@ -75,6 +76,10 @@ test "every straight edge can still take a hinge after a change" (style: Style, 
 
 test "so can one that only reaches 8 mm by rounding" {
   expect edges_take_hinges(:drawn, 2_605_922_295)
+}
+
+test "so can one that ends at a corner which has to stay in line with another cut" {
+  expect edges_take_hinges(:ruled, 1_591_763_334)
 }
 
 fn edges_take_hinges(style: Style, seed: u32) -> Bool {

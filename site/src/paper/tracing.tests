@@ -111,19 +111,30 @@ test "the cuts that go along end up where the model says, and no other moves at 
     for at, line in traced(was.cuts, picked, change) {
       path = sheet.cuts[at].path
       if not goes[at] { expect path == was.cuts[at].path }
-      expect [path, path.reversed()].any(way => way.size == line.size and is_close(way, line))
+      expect [path, path.reversed()].any(way => is_close(way, line))
     }
 
     expect cut_out(sheet.cuts.map(cut => cut.path.map(spot_of))) == sheet
   }
 }
 
+// The path has a point by each spot, in order. It may have another that's just short of one.
 fn is_close(path: [Point], line: [Spot]) -> Bool {
-  for at, point in path {
-    if spot_of(point).distance(line[at]) > 0.5 { return false }
+  var at = 0
+  for spot in line {
+    if at < path.size and line.size < path.size and is_spare(path, at) { at += 1 }
+    if at == path.size or spot_of(path[at]).distance(spot) > 0.5 { return false }
+    at += 1
   }
 
-  true
+  at == path.size
+}
+
+fn is_spare(path: [Point], at: Int) -> Bool {
+  0 < at < path.size - 1
+    and Line { from: spot_of(path[at - 1]), to: spot_of(path[at + 1]) }.distance(spot_of(path[at]))
+      < 0.1
+    and spot_of(path[at]).distance(spot_of(path[at + 1])).is_near(0.5, 0.1)
 }
 
 fn adjusted(take sheet: Sheet, picked: Int, change: Change) -> Sheet? {
