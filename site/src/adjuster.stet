@@ -73,7 +73,9 @@ pub view PickMarks(pick: Pick, extent: F64) {
       tabindex="0"
       role="slider"
       aria-label="{pick.name_of(grip)} handle"
-      aria-valuenow={(if grip == :depth { depth_of(pick.cut) } else { width_of(pick.cut) }).round_to(1)}
+      aria-valuenow={
+        (if grip == :depth { depth_of(pick.cut) } else { width_of(pick.cut) }).round_to(1)
+      }
       aria-valuemax={2 * side_mm}
       on.keydown={commands.steer(grip, event)}
     />

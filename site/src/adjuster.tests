@@ -1,10 +1,13 @@
-import test_tabs { css, open_tab, wait }
+import json
+import test_tabs { BrowserTab, css, open_tab, wait }
 
 import ./gestures {
   areas, bounds_of, click_at, enter, guide_lines, headline, piece_count, rule, sizes, tab_adjusting,
   tab_with,
 }
-import ./paper/samples { notch }
+import ./paper/grid { Point }
+import ./paper/pattern { Pattern }
+import ./paper/samples { corner_band, jagged_tooth, notch, wobbly_band }
 
 with test_tabs
 
@@ -158,4 +161,37 @@ test "Undo's keys work in a field once its size is entered" {
   expect sizes(tab) == "20 by 20"
   tab.press("ctrl+shift+z")
   expect sizes(tab) == "20 by 35"
+}
+
+// Each change takes a few seconds. The time limit is what finds one that takes minutes.
+test "the fullest sheet of nested cuts can be adjusted as one drawing" {
+  set_time_limit(120s)
+  tab = tab_storing(List.filled_by(99, number => wobbly_band(number, steps: 1497)))
+  for control in ["Adjust", "Four sides", "Piece 1"] { tab.click(control) }
+  enter(tab, "Depth", "93")
+  expect headline(tab) == "Cut 1 is adjusted, with 98 other cuts." and sizes(tab) == "149 by 93"
+}
+
+test "so can the fullest sheet of bands that share both ends" {
+  set_time_limit(120s)
+  tab = tab_storing(List.filled_by(99, number => corner_band(number)))
+  for control in ["Adjust", "Piece 99"] { tab.click(control) }
+  enter(tab, "Width", "131")
+  expect headline(tab) == "Cut 99 is adjusted, with 98 other cuts."
+}
+
+test "so can one of the fullest sheet of cuts side by side, with its twin" {
+  set_time_limit(120s)
+  tab = tab_storing(List.filled_by(99, number => jagged_tooth(number)))
+  for control in ["Adjust", "Two sides", "Piece 9"] { tab.click(control) }
+  enter(tab, "Depth", "50")
+  expect headline(tab) == "Cut 9 is adjusted, with 1 other cut."
+}
+
+// The page does the cutting, which is too slow to do in the test as well.
+fn tab_storing(paths: [List<Point>]) -> BrowserTab {
+  tab = open_tab("/")
+  cuts = paths.map(path => path.map(point => (point.x, point.y)))
+  tab.store(:local, "pattern", json.encode(Pattern { cuts }))
+  tab
 }
