@@ -27,7 +27,11 @@ fn show(chosen: Screen) {
 }
 
 view Page() {
-  <div class="app" on.keydown={commands.hear(event)} on.keyup={if event.key == "Shift" { drag.set_down() }}>
+  <div
+    class="app"
+    on.keydown={commands.hear(event)}
+    on.keyup={if event.key == "Shift" { drag.set_down() }}
+  >
     <header class="masthead">
       <h1><img src="/icon.svg" alt=""/>"Offcuts " <em>"Flipped Outward"</em></h1>
       <tabs.Tabs

@@ -21,7 +21,11 @@ pub view Coach() {
       }
       :unchanged(fault) => {
         <Icon name={icons.circle_slash}/>
-        outcome = if drag.trial is none { "Nothing was changed." } else { "It would be refused here." }
+        outcome = if drag.trial is none {
+          "Nothing was changed."
+        } else {
+          "It would be refused here."
+        }
         <Words title={fault.title()} detail="{fault.advice()} {outcome}"/>
       }
       :done(title, detail) => {
@@ -33,7 +37,10 @@ pub view Coach() {
         if drag.trial is not none {
           <Words title="Let go to keep this." detail="Escape puts it back."/>
         } else if studio.picked is some(number) {
-          <Words title="Piece {number} is picked." detail="Drag it along its hinge, drag a handle, or type a size."/>
+          <Words
+            title="Piece {number} is picked."
+            detail="Drag it along its hinge, drag a handle, or type a size."
+          />
         } else {
           <Words title="Pick a piece to adjust its cut." detail={hand.tool.how}/>
         }

@@ -19,7 +19,8 @@ live shown = if motion.swing is some(swing) { swing.shown() } else { drag.pieces
 
 // The view leaves room for most flaps, and draws back for one that reaches further. It holds still
 // for a drag, or the piece would slip from under the pointer.
-live extent = max(135.0, layout.extent(if motion.swing is none { studio.pieces } else { @shown }) + 10.0)
+live extent =
+  max(135.0, layout.extent(if motion.swing is none { studio.pieces } else { @shown }) + 10.0)
 
 live is_untouched = studio.sheet.cuts.is_empty() or pattern_of(studio.sheet) == examples.starter
 
@@ -45,11 +46,19 @@ fn touch_of(event: PointerEvent) -> Touch {
 fn press(event: PointerEvent) {
   if event.button != 0 { return }
   motion.settle()
-  if hand.tool == :adjust { drag.press(touch_of(event)) } else { hand.press(event.id, spot_at(event)) }
+  if hand.tool == :adjust {
+    drag.press(touch_of(event))
+  } else {
+    hand.press(event.id, spot_at(event))
+  }
 }
 
 fn move(event: PointerEvent) {
-  if hand.tool == :adjust { drag.move(touch_of(event)) } else { hand.move(event.id, spot_at(event)) }
+  if hand.tool == :adjust {
+    drag.move(touch_of(event))
+  } else {
+    hand.move(event.id, spot_at(event))
+  }
 }
 
 // The tool may have changed since the press, so both are told when it ends.

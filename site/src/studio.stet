@@ -19,7 +19,11 @@ import ./paper/symmetry { Repeat, cut_repeated }
 import ./paper/wording { journey }
 import ./stock { Stock }
 
-pub type Notice = quiet | done(title: Text, detail: Text) | refused(miss: Miss, stroke: List<Spot>) | unchanged(Fault)
+pub type Notice =
+  | quiet
+  | done(title: Text, detail: Text)
+  | refused(miss: Miss, stroke: List<Spot>)
+  | unchanged(Fault)
 
 live saved_pattern =
   storage.slot("pattern", examples.starter, on.outside_change: follow_other_tab())

@@ -23,12 +23,29 @@ pub fn adjust(
   change: Change,
   repeat: Repeat = :once,
 ) -> ignorable Report fails Fault {
+  claim if fails { identical(sheet, old sheet) } else { sheet.cuts.size == old sheet.cuts.size }
+
+  // A cut that doesn't go along keeps its number and its line.
+  claim if succeeds {
+    every at, cut in old sheet.cuts {
+      goes_along(old sheet.cuts, at + 1, picked, repeat) or runs_along(sheet.cuts[at], cut.path)
+    }
+  }
+
+  // Every piece hinges between its cut's ends.
+  claim if succeeds {
+    every cut in sheet.cuts { runs_along(cut, cut.path) }
+  }
+
   sides = twins_by_side(sheet.cuts, picked, repeat)
   leaders = [Twin { number: picked }] + sides.flat_map(twins => twins)
   moved = new_lines(sheet.cuts, leaders, change, :tidy)
   next = cut_again(sheet.cuts, moved) catch fault {
     // A stretch can't make its own cuts cross, but rounding can if they're a hair apart.
-    if fault is not :crosses(_, _) or not fault.cuts().all(number => moved.has(number)) { fail fault }
+    if fault is not :crosses(_, _) or not fault.cuts().all(number => moved.has(number)) {
+      fail fault
+    }
+
     cut_again(sheet.cuts, new_lines(sheet.cuts, leaders, change, :close))
   }
 
@@ -37,8 +54,32 @@ pub fn adjust(
   Report { moved: moved.keys(), sides_without_twin: sides.count(twins => twins.is_empty()) }
 }
 
+spec fn goes_along(cuts: [Cut], number: Int, picked: Int, repeat: Repeat) -> Bool {
+  going_along(cuts, picked).has(number) or any side in twins_by_side(cuts, picked, repeat) {
+    any twin in side { going_along(cuts, twin.number).has(number) }
+  }
+}
+
+// The cut is that line, from either end, and its hinge joins those ends.
+spec fn runs_along(cut: Cut, line: [Point]) -> Bool {
+  (cut.path == line or cut.path == line.reversed())
+    and cut.path.first() == cut.hinge.from
+    and cut.path.last() == cut.hinge.to
+}
+
 // The new line of each cut that goes along with one of the leaders, by its number.
-fn new_lines(cuts: [Cut], leaders: [Twin], change: Change, rounding: Rounding) -> Map<Int, List<Point>> fails Fault {
+fn new_lines(
+  cuts: [Cut],
+  leaders: [Twin],
+  change: Change,
+  rounding: Rounding,
+) -> Map<Int, List<Point>> fails Fault {
+  claim if succeeds {
+    every number, _ in result {
+      any leader in leaders { going_along(cuts, leader.number).has(number) }
+    }
+  }
+
   var moved = Map<Int, List<Point>>()
 
   // Of two twins that are nested, the outer one goes first and takes the other along.
@@ -56,6 +97,11 @@ fn new_lines(cuts: [Cut], leaders: [Twin], change: Change, rounding: Rounding) -
 }
 
 fn cut_again(cuts: [Cut], moved: Map<Int, List<Point>>) -> Sheet fails Fault {
+  claim if succeeds { result.cuts.size == cuts.size }
+  claim if succeeds {
+    every at, cut in cuts { runs_along(result.cuts[at], moved.get(at + 1) else cut.path) }
+  }
+
   var sheet = Sheet()
   for at, cut in cuts {
     line = moved.get(at + 1) else cut.path

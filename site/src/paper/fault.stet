@@ -24,7 +24,8 @@ pub fn Fault.cuts(self) -> List<Int> {
 
 pub fn Fault.title(self) -> Text {
   match self {
-    :crosses(cut, other) => "Cut {cut} would cross {if other == cut { "itself" } else { "cut {other}" }}."
+    :crosses(cut, other) =>
+      "Cut {cut} would cross {if other == cut { "itself" } else { "cut {other}" }}."
     :leaves_paper(cut) => "Cut {cut} would leave the paper."
     :loses_hinge(cut) => "Cut {cut} would lose its straight hinge."
     :pulled_two_ways(cut) => "Cut {cut} would have to go two ways at once."

@@ -31,6 +31,17 @@ fn overlap(hinge: Edge, edge: Edge) -> Int {
 
 // The numbers of the picked cut, of those that it takes along, and so on for each of those.
 pub fn going_along(cuts: [Cut], picked: Int) -> List<Int> {
+  claim result.first() == picked
+
+  // None is left behind, and none comes unless one that's already going takes it.
+  claim every leader in result {
+    every number in 1..=cuts.size { result.has(number) or not takes_along(cuts, leader, number) }
+  }
+
+  claim every at in 1..result.size {
+    any leader in result[..at] { takes_along(cuts, leader, result[at]) }
+  }
+
   var group: List<Int> = [picked], done = 0
   while done < group.size {
     leader = group[done]

@@ -31,7 +31,10 @@ pub fn Pick.spot_of(self, grip: Grip) -> Spot {
 pub fn Pick.name_of(self, grip: Grip) -> Str {
   if grip == :depth { return "Depth" }
   out = @spot_of(grip) - @spot_of(:body)
-  if out.x.abs() >= out.y.abs() { return if out.x < 0.0 { "Left end" } else { "Right end" } }
+  if out.x.abs() >= out.y.abs() {
+    return if out.x < 0.0 { "Left end" } else { "Right end" }
+  }
+
   if out.y < 0.0 { "Upper end" } else { "Lower end" }
 }
 

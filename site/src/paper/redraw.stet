@@ -62,6 +62,10 @@ pub fn redrawn(
   stretch: Stretch,
   rounding: Rounding,
 ) -> Map<Int, List<Point>> fails Fault {
+  claim if succeeds {
+    every number, _ in result { group.has(number) }
+  }
+
   sketches = Map.of(group, number => (number, stretch.sketch(cuts[number - 1])))
   for number, sketch in sketches {
     if not sketch.all(spot => paper.has(spot)) { fail Fault.leaves_paper(number) }

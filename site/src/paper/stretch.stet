@@ -20,8 +20,8 @@ pub fn depth_of(cut: Cut) -> F64 {
 }
 
 pub table Measure | label: Str {
-  width | "Width"
-  depth | "Depth"
+  width           | "Width"
+  depth           | "Depth"
 }
 
 // In millimeters, to the nearest tenth.

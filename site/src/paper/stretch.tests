@@ -38,5 +38,7 @@ test "depth counts on both sides of the hinge's line" {
 test "a size has to be a positive number" {
   expect Measure.width.change_to(each(" 12.5 ", "12,5")) == Change.width(12.5)
   expect Measure.depth.change_to("40") == Change.depth(40.0)
-  expect ["", "0", "-10", "wide", "inf", "nan", "1e999"].all(it => Measure.depth.change_to(it) is none)
+  expect ["", "0", "-10", "wide", "inf", "nan", "1e999"].all(
+    it => Measure.depth.change_to(it) is none
+  )
 }
