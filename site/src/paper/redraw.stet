@@ -128,9 +128,9 @@ fn Drawing.may_hinge(self, number: Int) -> List<Bool> {
 fn Drawing.finished(self, number: Int) -> List<Point> {
   var line: List<Point> = [@lines[number][0]]
   for at, edge in edges_along(@lines[number]) {
-    length = line_of(edge).length()
-    if length >= straight_mm and is_coarse(edge) and not @may_hinge(number)[at] {
-      line.push(corner_near(line_of(edge).at(length - 0.5), [edge.from], 0.0))
+    is_long = not edge.is_shorter_than(shortest_straight)
+    if is_long and is_coarse(edge) and not @may_hinge(number)[at] {
+      line.push(corner_near(line_of(edge.reversed()).at(0.5), [edge.from], 0.0))
     }
 
     line.push(edge.to)

@@ -52,6 +52,10 @@ test "nor do they if the depth rounds another way once it's been rounded" {
   expect creep_of_doors(4115) < 0.25
 }
 
+test "nor does an edge of under 8 mm gain a corner" {
+  expect creep_of_doors(262_164) < 0.25
+}
+
 // How far the doors end up from where they were drawn, after a change is made and reversed 20
 // times.
 fn creep_of_doors(seed: u32) -> F64 fails Fault | Miss {
