@@ -14,7 +14,7 @@ It's written in Stet, whose pages are experimental. This one has been tried only
 - **Draw a line that starts and ends on the same edge.** Drag it freehand, or click out straight lines or a curve. The arrow keys and Enter do that too, in steps of 5 mm, or of 1 mm with the grid off. Repeat makes the same cut on two or four sides.
 - **Cut a flap again** from its hinge, and its middle flips back. Bands may share one end or both, as in a fan of petals, and can be cut in any order.
 - **Any straight edge can be a hinge,** even one that you cut. Such flaps can collide, and the overlap is striped and listed.
-- **Adjust** changes a cut that's been made. Pick its piece on the table or in the list. Then drag it along its hinge, drag a handle, type its Width or Depth, or mirror it. The arrow keys slide it too. Repeat makes the same change to its twins.
+- **Adjust** changes a cut that's been made. Pick its piece on the table or in the list. Then drag it along its hinge, drag a handle, type its Width or Depth, or mirror it. The cuts that are inside it or hinge on its edges go along, and Repeat makes the same change to its twins. The arrow keys slide it, or move the handle that has the focus, and with Shift held they carry it past other cuts.
 - **Save design** gives an SVG picture, which Open reads back. **Save guide** gives a page to print, with the numbered cuts at true size on a 15 cm square.
 
 The browser keeps the current design. Undo lasts until a reload, or until another tab changes the sheet.
@@ -37,16 +37,16 @@ It's proved that no cut is made without such a hinge, and that a refused line le
 Each copy is checked as it's made: it has to be the drawn cut, turned, along the same line and between the same ends to within 1 mm. It's proved that a copy that fails leaves the sheet as it was, and that each side is either cut or counted as skipped. Finding where a cut lies on the table, turning it and comparing it are only tested, as is that a copy that fits is made.
 
 **Adjusting never adds, loses or renumbers a cut, or changes the line of one that doesn't go along. A refused change changes nothing.**
-The cuts inside the picked one go along, and so do those that hinge on its edges, and so on for each of those. A change is refused if a cut would cross another, leave the paper, lose its straight hinge or break a limit.
+It's proved that a refused change leaves the sheet as it was, that any other leaves as many cuts, and that a cut keeps its number and its exact line unless it goes along with the picked one or a twin. It's also proved that the search for those leaves none behind, and brings none that isn't taken along by another. Telling whether one cut is inside another, hinges on its edge or is its twin is only tested. So is that the cuts which go along keep their numbers and get the right change, that a good change is accepted, and that a refusal names the right cuts and leaves Undo alone.
 
 **An adjusted design is one that could have been cut.**
-It's what the changed lines give when they're cut from a whole sheet, in the same order.
+The changed lines are cut again from a whole sheet, in the same order, so all that's proved above of scraps, hinges and limits holds for it too. It's proved that each piece then hinges between its cut's ends. The scissors' own two rules, that a cut has up to 5 m and hinges on an edge of 8 mm, are checked on every change, and that check is only tested.
 
 The proofs rest on the checks that refuse a bad cut, such as one that crosses itself. Their quick search for crossings is proved to agree with trying every pair of edges. Nothing checks the pieces afterward. The claims and the code share the formulas in grid.stet, such as whether a point is on an edge, and the count of how often an outline goes round a point. Those are only tested.
 
 These are only tested too:
 
-- **On sheets that are cut at random:** where the pieces land, the collisions, which are compared with exact overlaps, removing a cut, replaying, saving and opening a design, Repeat, and the guide's hinges and where it numbers the pieces.
+- **On sheets that are cut at random:** where the pieces land, the collisions, which are compared with exact overlaps, removing a cut, replaying, saving and opening a design, Repeat, adjusting, which is compared with a slow model, and the guide's hinges and where it numbers the pieces.
 - **On examples:** the balance, the rest of the guide, the stripes, undo, the browser's copy of the design, and the controls. The 15 cm square is measured in Chromium, both on the page and in the saved guide, but not on a printer.
 
 ## Where the brief was silent
@@ -65,11 +65,16 @@ These are decided:
 - The browser keeps only the current design, and Save design is the way to keep more. New sheet, Open or an example replaces it, and a browser that crashes can lose the last minute's cuts.
 - A collision is shown and not refused. Overlaps are measured in rows of 1/8 mm, so a thinner one may be missed, and one under 1/4 mm² is ignored.
 - Removing a cut also removes the cuts that hinged on its edges.
+- A drag moves by steps of 5 mm from where it began, or of 0.1 mm with the grid off. One that takes a handle to the other end or the hinge's line, or past it, is refused. An arrow key that's square to the hinge does nothing.
+- The pick stays with its cut through Undo and the removal of others. It goes with another tool, another design or a change from another tab. The list picks only while Adjust is on.
+- A change is refused if it leaves a hinge on an edge that no longer counts as straight. A cut from a file that's already on such an edge, or over 5 m long, can still be changed.
+- A twin gets the same Width or Depth as was typed, and the same distance as was dragged or, from the depth handle, the same Depth. If a side has two twins, both are changed. A change is refused if one cut would have to follow two twins to different places.
+- Adjusting rounds each point, mostly by under 0.05 mm, so that hinges stay exactly on their edges. On a slanted hinge, a size can come out a tenth of a millimeter from the one that was typed. Bands that run within about 0.1 mm of each other there are now and then refused as crossing, and a slightly different size may do.
 - Undo leaves the paper's color alone, even if Open changed it.
 - A hinge needs 2 mm, and a piece needs 4 mm². A sheet takes 99 cuts, each of up to 1,500 points and 5 m. With that many points, a load or a change takes a few seconds.
 
 ## The code
 
-site/src/paper has the rules, with no vars or views. Begin at sheet.stet, which works in whole numbers on the uncut square. scissors.stet proposes a cut for a drawn line, wedge.stet steers it in to a tip, and layout.stet says where the pieces land. The lemmas are in its folder proofs, and sessions.tests cuts the random sheets. In site/src, studio.stet holds the design, hand.stet holds the line that's being drawn, and app.stet puts the views together.
+site/src/paper has the rules, with no vars or views. Begin at sheet.stet, which works in whole numbers on the uncut square. scissors.stet proposes a cut for a drawn line, wedge.stet steers it in to a tip, and layout.stet says where the pieces land. adjust.stet changes a cut: followers.stet and twins.stet find what goes along, stretch.stet moves it, and redraw.stet and lattice.stet round it. Its slow model is tracing.tests. The lemmas are in its folder proofs, and sessions.tests cuts the random sheets. In site/src, studio.stet holds the design, hand.stet holds the line that's being drawn, drag.stet holds a piece that's being moved, and app.stet puts the views together.
 
-The page uses Stet's look, icons, tabs, dialog, toasts, tooltips, shortcuts, file button and undo. It leaves out extra/zoomable, because that pans on a drag, and here a drag cuts. The view draws back by itself to fit the design.
+The page uses Stet's look, icons, tabs, dialog, toasts, tooltips, shortcuts, file button and undo. It leaves out extra/zoomable, because that pans on a drag, and here a drag cuts. The view draws back by itself to fit the design. Adjust leaves out extra/gestures, which makes a pinch of a second finger that's ignored here, and widgets/range_slider, whose thumbs can't lie along a slanted hinge.
