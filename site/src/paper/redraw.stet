@@ -5,7 +5,7 @@ import ./followers { support_of }
 import ./grid { Edge, Point, edges_along, side_mm, units_per_mm }
 import ./lattice { corner_near, is_coarse, is_whole, point_along }
 import ./plane { Bounds, Spot, line_of, nearest_point, spot_of }
-import ./scissors { grain_mm, on_grain, shortest_straight }
+import ./scissors { on_grain, shortest_straight }
 import ./sheet { Cut }
 import ./stretch { Change, Stretch, depth_of, stretch_for }
 
@@ -208,7 +208,7 @@ fn Draft.follow(edit self, edit rail: Rail, path: [Point]) {
   if now.from == now.to { return }
   for at in corners {
     if @points[at] is none {
-      @points[at] = point_along(now, line_of(now).share(@spots[at]), slack: grain_mm)
+      @points[at] = point_along(now, line_of(now).share(@squared(at)))
     }
   }
 }
@@ -216,36 +216,38 @@ fn Draft.follow(edit self, edit rail: Rail, path: [Point]) {
 // Rounds a corner to suit those of its neighbors that are in place, and the point `across` a rail.
 fn Draft.place(edit self, at: Int, across: Point? = none) -> Point {
   if @points[at] is some(point) { return point }
-  var spot = copy @spots[at], anchors = [across].filter_map(it => it), slack = F64.infinity()
-  if [at - 1, at + 1].any(other => @is_straight(at, other) and @is_square(at, other)) {
-    spot = spot_of(on_grain(spot_of(nearest_point(@sketch[at]))))
-  }
-
+  var anchors = [across].filter_map(it => it), slack = F64.infinity()
   for other in [at - 1, at + 1] {
     slack = min(slack, @spots[at].distance(@spots[other]) * @rounding.swing)
     neighbor = @points[other] else continue
     if @is_straight(at, other) { anchors.push(neighbor) }
-    if @is_square(at, other) {
-      run = @sketch[at] - @sketch[other]
-      slack = 0.0
-      if run.x.abs() < run.y.abs() {
-        spot.x = spot_of(neighbor).x
-      } else {
-        spot.y = spot_of(neighbor).y
-      }
-    }
+    if @is_square(at, other) { slack = 0.0 }
   }
 
-  corner = corner_near(spot, anchors, slack)
+  corner = corner_near(@squared(at), anchors, slack)
   @points[at] = corner
   corner
+}
+
+// Where a corner is wanted, once its level and upright edges are kept so. Long ones go on the
+// grain, which keeps them in line with each other.
+fn Draft.squared(self, at: Int) -> Spot {
+  others = [at - 1, at + 1].filter(other => @is_square(at, other))
+  is_long = others.any(other => @is_straight(at, other))
+  var spot = if is_long { spot_of(on_grain(spot_of(nearest_point(@sketch[at])))) } else { @spots[at] }
+  for other in others {
+    (neighbor, run) = (spot_of(@points[other] else continue), @sketch[at] - @sketch[other])
+    spot = if run.x.abs() < run.y.abs() { Spot(neighbor.x, spot.y) } else { Spot(spot.x, neighbor.y) }
+  }
+
+  spot
 }
 
 fn Draft.is_straight(self, at: Int, other: Int) -> Bool {
   @may_hinge[min(at, other)] or @sketch[at].distance(@sketch[other]) >= straight_mm
 }
 
-// Whether the edge is level or upright. Those are kept so, and on the grain to stay in line.
+// Whether the edge is level or upright.
 fn Draft.is_square(self, at: Int, other: Int) -> Bool {
   run = @sketch[at] - @sketch[other]
   min(run.x.abs(), run.y.abs()) < 1e-9

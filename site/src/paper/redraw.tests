@@ -99,13 +99,21 @@ fn edges_take_hinges(style: Style, seed: u32) -> Bool {
 }
 
 test "level and upright edges stay that way" (seed: u32) {
+  expect stays_square(seed)
+}
+
+test "so do those that end on a hinge which is shared by two edges" {
+  expect stays_square(2_575_913_037)
+}
+
+fn stays_square(seed: u32) -> Bool {
   var rng = random.new(seed), sheet = random_sheet(:stepped, seed, cuts: 6)
   for picked in 1..=6 {
     adjust(edit sheet, picked, shrinking(sheet.cuts[picked - 1], edit rng)) catch _ {}
   }
 
   edges = sheet.cuts.flat_map(cut => edges_along(cut.path))
-  expect edges.all(edge => edge.from.x == edge.to.x or edge.from.y == edge.to.y)
+  edges.all(edge => edge.from.x == edge.to.x or edge.from.y == edge.to.y)
 }
 
 test "the bands of a tight fan keep clear of each other" (seed: u32) {
