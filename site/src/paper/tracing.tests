@@ -47,28 +47,37 @@ fn goes_along(cuts: [Cut], picked: Int) -> List<Bool> {
   goes
 }
 
-fn traced(cuts: [Cut], picked: Int, change: Change) -> List<List<Spot>> {
-  hinge = line_of(cuts[picked].hinge)
-  (width, along, across) = (hinge.length(), hinge.at(1.0) - hinge.from, hinge.inward())
-  var depth = 0.0
-  for point in cuts[picked].path {
-    depth = max(depth, (spot_of(point) - hinge.from).dot(across).abs())
-  }
+// How far a cut's two ends are along a hinge, and how far it reaches from that hinge's line.
+data Place { start: F64, end: F64, depth: F64 }
 
-  goes = goes_along(cuts, picked)
+fn place_of(cut: Cut, hinge: Line) -> Place {
+  var depth = 0.0
+  for spot in cut.path.map(spot_of) { depth = max(depth, hinge.foot(spot).distance(spot)) }
+  along = hinge.at(1.0) - hinge.from
+  (start, end) = (spot_of(cut.hinge.from) - hinge.from, spot_of(cut.hinge.to) - hinge.from)
+  Place { start: start.dot(along), end: end.dot(along), depth }
+}
+
+fn asked_for(cut: Cut, change: Change) -> Place {
+  was = place_of(cut, line_of(cut.hinge))
+  match change {
+    :slide(by) => Place { ..was, start: by, end: was.end + by }
+    :move_start(by) => Place { ..was, start: by }
+    :move_end(by) => Place { ..was, end: was.end + by }
+    :width(size) => Place { ..was, start: (was.end - size) / 2.0, end: (was.end + size) / 2.0 }
+    :depth(depth) => Place { ..was, depth }
+    :mirror => Place { ..was, start: was.end, end: 0.0 }
+  }
+}
+
+fn traced(cuts: [Cut], picked: Int, now: Place) -> List<List<Spot>> {
+  hinge = line_of(cuts[picked].hinge)
+  (was, goes) = (place_of(cuts[picked], hinge), goes_along(cuts, picked))
   List.filled_by(cuts.size, at => cuts[at].path.map(spot_of).map(spot => {
     if not goes[at] { return spot }
-    (x, y) = ((spot - hinge.from).dot(along), (spot - hinge.from).dot(across))
-    (new_x, new_y) = match change {
-      :slide(by) => (x + by, y)
-      :move_start(by) => (width - (width - x) * (width - by) / width, y)
-      :move_end(by) => (x * (width + by) / width, y)
-      :width(size) => (width / 2.0 + (x - width / 2.0) * size / width, y)
-      :depth(size) => (x, y * size / depth)
-      :mirror => (width - x, y)
-    }
-
-    hinge.from + along * new_x + across * new_y
+    along = now.start + (now.end - now.start) * hinge.share(spot)
+    across = (spot - hinge.from).dot(hinge.inward()) * now.depth / was.depth
+    hinge.at(along) + hinge.inward() * across
   }))
 }
 
@@ -98,6 +107,12 @@ test "the cuts that go along end up where the model says, and no other moves at 
   style: Style,
   seed: u32,
 ) {
+  compare_with_model(style, seed)
+}
+
+test "so does a long cut on a hinge of 4 mm" { compare_with_model(:drawn, 2_184_851_594) }
+
+fn compare_with_model(style: Style, seed: u32) {
   var rng = random.new(seed), sheet = random_sheet(style, seed, cuts: 8)
   for _ in 0..12 {
     (was, picked) = (copy sheet, rng.below(8))
@@ -107,8 +122,16 @@ test "the cuts that go along end up where the model says, and no other moves at 
       continue
     }
 
+    // The size that's asked for is rounded, and the drawing is stretched to the rounded size.
+    asked = asked_for(was.cuts[picked], change)
+    var got = place_of(sheet.cuts[picked], line_of(was.cuts[picked].hinge))
+    if change == :mirror { got = Place { ..got, start: got.end, end: got.start } }
+    expect got.start.is_near(asked.start, 0.25) and got.end.is_near(asked.end, 0.25)
+    expect got.depth.is_near(asked.depth, 0.25)
+    if change is not :depth(_) { got.depth = asked.depth }
+
     goes = goes_along(was.cuts, picked)
-    for at, line in traced(was.cuts, picked, change) {
+    for at, line in traced(was.cuts, picked, got) {
       path = sheet.cuts[at].path
       if not goes[at] { expect path == was.cuts[at].path }
       expect [path, path.reversed()].any(way => is_close(way, line))
@@ -123,7 +146,7 @@ fn is_close(path: [Point], line: [Spot]) -> Bool {
   var at = 0
   for spot in line {
     if at < path.size and line.size < path.size and is_spare(path, at) { at += 1 }
-    if at == path.size or spot_of(path[at]).distance(spot) > 0.5 { return false }
+    if at == path.size or spot_of(path[at]).distance(spot) > 0.3 { return false }
     at += 1
   }
 
@@ -150,7 +173,8 @@ test "a change that needs no rounding is made just when its lines could be cut" 
     (width, depth) = (stretch.width_of(cut), stretch.depth_of(cut))
     slide = Change.slide(F64(5 * rng.below(13) - 30))
     for change in [slide, :mirror, :move_end(width), :width(2.0 * width), :depth(2.0 * depth)] {
-      expect adjusted(sheet, picked, change) == cut_out(traced(sheet.cuts, picked, change))
+      expect adjusted(sheet, picked, change)
+        == cut_out(traced(sheet.cuts, picked, asked_for(cut, change)))
     }
   }
 }
