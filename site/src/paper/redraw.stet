@@ -99,6 +99,7 @@ fn Drawing.add(edit self, number: Int, sketch: [Spot]) fails Fault {
   Cut { path, hinge, .. } = @cuts[number - 1]
   (from, to) = (@new_end(number, hinge.from), @new_end(number, hinge.to))
   var draft = Draft {
+    was: path,
     sketch,
     rounding: @rounding,
     spots: pulled_to(from, to, sketch, @rounding),
@@ -107,7 +108,7 @@ fn Drawing.add(edit self, number: Int, sketch: [Spot]) fails Fault {
   }
 
   (draft.points[0], draft.points[path.size - 1]) = (from, to)
-  for edit rail in @rails { draft.follow(edit rail, path) }
+  for edit rail in @rails { draft.follow(edit rail) }
   line = List.filled_by(path.size, at => draft.place(at))
   for at, spot in sketch {
     if spot_of(line[at]).distance(spot) > farthest_rounding { fail Fault.loses_hinge(number) }
@@ -141,7 +142,8 @@ fn Drawing.finished(self, number: Int) -> List<Point> {
 
 fn Drawing.new_end(self, number: Int, end: Point) -> Point fails Fault {
   support = support_of(@cuts, number, end)
-  (was, spot, slack) = (line_of(support.edge), @stretch.moved(spot_of(end)), @slack_at(end))
+  (was, spot) = (line_of(support.edge), @stretch.moved(spot_of(end)))
+  slack = if was.foot(spot).distance(spot_of(end)) < 1e-9 { 0.0 } else { @slack_at(end) }
   if @lines.get(support.number) is some(line) {
     edge = Edge { from: line[support.at], to: line[support.at + 1] }
     if edge.from == edge.to { fail Fault.too_small(number) }
@@ -182,6 +184,7 @@ fn Drawing.slack_at(self, end: Point) -> F64 {
 
 // One cut, while its points are rounded. `spots` is where they're wanted.
 data Draft {
+  was: List<Point>,
   sketch: List<Spot>,
   rounding: Rounding,
   spots: List<Spot>,
@@ -190,15 +193,15 @@ data Draft {
 }
 
 // Puts the edges that were on the rail back on it. The first cut that has any says where it runs.
-fn Draft.follow(edit self, edit rail: Rail, path: [Point]) {
+fn Draft.follow(edit self, edit rail: Rail) {
   var corners = List<Int>()
-  for at, edge in edges_along(path) {
+  for at, edge in edges_along(@was) {
     if rail.was.has_on_its_line(edge) { corners += [at, at + 1] }
   }
 
   if corners.is_empty() { return }
   if rail.now is none {
-    corners.sort_by(at => rail.was.progress(path[at]))
+    corners.sort_by(at => rail.was.progress(@was[at]))
     (first, last) = (corners[0], corners[corners.size - 1])
     from = @place(first, across: @points[last])
     rail.now = Edge { from, to: @place(last, across: from) }
@@ -234,13 +237,22 @@ fn Draft.place(edit self, at: Int, across: Point? = none) -> Point {
 fn Draft.squared(self, at: Int) -> Spot {
   others = [at - 1, at + 1].filter(other => @is_square(at, other))
   is_long = others.any(other => @is_straight(at, other))
-  var spot = if is_long { spot_of(on_grain(spot_of(nearest_point(@sketch[at])))) } else { @spots[at] }
+  var spot = if is_long { grained(@sketch[at], spot_of(@was[at])) } else { @spots[at] }
   for other in others {
     (neighbor, run) = (spot_of(@points[other] else continue), @sketch[at] - @sketch[other])
     spot = if run.x.abs() < run.y.abs() { Spot(neighbor.x, spot.y) } else { Spot(spot.x, neighbor.y) }
   }
 
   spot
+}
+
+// A coordinate that the stretch hasn't changed is left alone, since it may be in line with others.
+fn grained(spot: Spot, was: Spot) -> Spot {
+  tidy = spot_of(on_grain(spot_of(nearest_point(spot))))
+  Spot(
+    if spot.x.is_near(was.x, 1e-9) { was.x } else { tidy.x },
+    if spot.y.is_near(was.y, 1e-9) { was.y } else { tidy.y },
+  )
 }
 
 fn Draft.is_straight(self, at: Int, other: Int) -> Bool {

@@ -112,6 +112,10 @@ test "the cuts that go along end up where the model says, and no other moves at 
 
 test "so does a long cut on a hinge of 4 mm" { compare_with_model(:drawn, 2_184_851_594) }
 
+test "so do upright edges that are in line but off the grain" {
+  compare_with_model(:stepped, 65_537)
+}
+
 fn compare_with_model(style: Style, seed: u32) {
   var rng = random.new(seed), sheet = random_sheet(style, seed, cuts: 8)
   for _ in 0..12 {
