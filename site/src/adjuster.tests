@@ -195,3 +195,10 @@ fn tab_storing(paths: [List<Point>]) -> BrowserTab {
   tab.store(:local, "pattern", json.encode(Pattern { cuts }))
   tab
 }
+
+test "pressing things at random with a piece picked breaks nothing" {
+  set_time_limit(120s)
+  tab = open_tab("/")
+  for control in ["Shutters", "Adjust", "Piece 3"] { tab.click(control) }
+  tab.run_random_steps(60)
+}

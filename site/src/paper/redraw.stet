@@ -99,7 +99,7 @@ fn Drawing.add(edit self, number: Int, sketch: [Spot]) fails Fault {
   Cut { path, hinge, .. } = @cuts[number - 1]
   (from, to) = (@new_end(number, hinge.from), @new_end(number, hinge.to))
   var draft = Draft {
-    was: path,
+    was: copy path,
     sketch,
     rounding: @rounding,
     spots: pulled_to(from, to, sketch, @rounding),
@@ -240,7 +240,11 @@ fn Draft.squared(self, at: Int) -> Spot {
   var spot = if is_long { grained(@sketch[at], spot_of(@was[at])) } else { @spots[at] }
   for other in others {
     (neighbor, run) = (spot_of(@points[other] else continue), @sketch[at] - @sketch[other])
-    spot = if run.x.abs() < run.y.abs() { Spot(neighbor.x, spot.y) } else { Spot(spot.x, neighbor.y) }
+    spot = if run.x.abs() < run.y.abs() {
+      Spot(neighbor.x, spot.y)
+    } else {
+      Spot(spot.x, neighbor.y)
+    }
   }
 
   spot
@@ -270,7 +274,8 @@ fn Draft.is_square(self, at: Int, other: Int) -> Bool {
 fn pulled_to(from: Point, to: Point, sketch: [Spot], rounding: Rounding) -> List<Spot> {
   last = sketch.size - 1
 
-  // Close rounding only follows the edge, since its neighbors' ends have moved along it otherwise.
+  // A band beside this one may have had its end moved the other way along the edge. So close
+  // rounding only follows the edge itself.
   hinge = line_of(Edge { from, to })
   (first, second) = match rounding {
     :tidy => (hinge.from, hinge.to)

@@ -52,9 +52,7 @@ test "nor do they if the depth rounds another way once it's been rounded" {
   expect creep_of_doors(4115) < 0.25
 }
 
-test "nor does an edge of under 8 mm gain a corner" {
-  expect creep_of_doors(262_164) < 0.25
-}
+test "nor does an edge of under 8 mm gain a corner" { expect creep_of_doors(262_164) < 0.25 }
 
 // How far the doors end up from where they were drawn, after a change is made and reversed 20
 // times.
@@ -98,9 +96,7 @@ fn edges_take_hinges(style: Style, seed: u32) -> Bool {
   })
 }
 
-test "level and upright edges stay that way" (seed: u32) {
-  expect stays_square(seed)
-}
+test "level and upright edges stay that way" (seed: u32) { expect stays_square(seed) }
 
 test "so do those that end on a hinge which is shared by two edges" {
   expect stays_square(2_575_913_037)
