@@ -148,8 +148,12 @@ flags.push(`--user-data-dir=${folder}/profile`);
 
 // Chromium has no sandbox for root. It opens nothing here but this project's own files.
 if (process.getuid?.() === 0) flags.push("--no-sandbox");
-const stdio = ["ignore", "ignore", "inherit", "pipe", "pipe"];
+
+// Chromium's helpers outlive it for a moment, and write to its profile. They share its stderr, so
+// with that as a pipe, "close" waits for them too.
+const stdio = ["ignore", "ignore", "pipe", "pipe", "pipe"];
 const browser = spawn(chromium, flags, { stdio, timeout: 120_000 });
+browser.stderr.pipe(process.stderr);
 const closed = once(browser, "close");
 try {
   const stopped = closed.then(() => assert.fail("Chromium stopped early"));
