@@ -66,7 +66,7 @@ These are decided:
 - A collision is shown and not refused. Overlaps are measured in rows of 1/8 mm, so a thinner one may be missed, and one under 1/4 mm² is ignored.
 - Removing a cut also removes the cuts that hinged on its edges.
 - A drag moves by steps of 5 mm from where it began, or of 0.1 mm with the grid off. One that takes a handle to the other end or the hinge's line, or past it, is refused. An arrow key that's square to the hinge does nothing.
-- The pick stays with its cut through Undo and the removal of others. It goes with another tool, another design or a change from another tab. The list picks only while Adjust is on.
+- The pick stays with its cut through Undo and the removal of others. It's dropped for another tool, another design or a change from another tab. The list picks only while Adjust is on.
 - A change is refused if it leaves a hinge on an edge that no longer counts as straight. A cut from a file that's already on such an edge, or over 5 m long, can still be changed.
 - A twin gets the same Width or Depth as was typed, and the same distance as was dragged or, from the depth handle, the same Depth. If a side has two twins, both are changed. A change is refused if one cut would have to follow two twins to different places.
 - Adjusting rounds each point, mostly by under 0.05 mm, so that hinges stay exactly on their edges, and now and then adds a corner that can't be seen. On a slanted hinge, a size can come out a tenth of a millimeter from the one that was typed. Bands that run within about 0.1 mm of each other there are now and then refused as crossing, and a slightly different size may do.
@@ -75,6 +75,6 @@ These are decided:
 
 ## The code
 
-site/src/paper has the rules, with no vars or views. Begin at sheet.stet, which works in whole numbers on the uncut square. scissors.stet proposes a cut for a drawn line, wedge.stet steers it in to a tip, and layout.stet says where the pieces land. adjust.stet changes a cut: followers.stet and twins.stet find what goes along, stretch.stet moves it, and redraw.stet and lattice.stet round it. Its slow model is tracing.tests. The lemmas are in its folder proofs, and sessions.tests cuts the random sheets. In site/src, studio.stet holds the design, hand.stet holds the line that's being drawn, drag.stet holds a piece that's being moved, and app.stet puts the views together.
+site/src/paper has the rules, with no vars or views. Begin at sheet.stet, which works in whole numbers on the uncut square. scissors.stet proposes a cut for a drawn line, wedge.stet steers it in to a tip, and layout.stet says where the pieces land. adjust.stet changes a cut: followers.stet and twins.stet find what goes along, stretch.stet moves it, and redraw.stet and lattice.stet round it. The lemmas are in the folder proofs, sessions.tests cuts the random sheets, and tracing.tests is the slow model of adjusting. In site/src, studio.stet holds the design, hand.stet holds the line that's being drawn, drag.stet holds a piece that's being moved, and app.stet puts the views together.
 
 The page uses Stet's look, icons, tabs, dialog, toasts, tooltips, shortcuts, file button and undo. It leaves out extra/zoomable, because that pans on a drag, and here a drag cuts. The view draws back by itself to fit the design. Adjust leaves out extra/gestures, which makes a pinch of a second finger that's ignored here, and widgets/range_slider, whose thumbs can't lie along a slanted hinge.
