@@ -15,6 +15,7 @@ It's written in Stet, whose pages are experimental. This one has been tried only
 - **Cut a flap again** from its hinge, and its middle flips back. Bands may share one end or both, as in a fan of petals, and can be cut in any order.
 - **Any straight edge can be a hinge,** even one that you cut. Such flaps can collide, and the overlap is striped and listed.
 - **Adjust** changes a cut that's been made. Pick its piece on the table or in the list. Then drag it along its hinge, drag a handle, type its Width or Depth, or mirror it. The cuts that are inside it or hinge on its edges go along, and Repeat makes the same change to its twins. The arrow keys slide it, or move the handle that has the focus, and with Shift held they carry it past other cuts.
+- **Renumber** numbers the cuts clockwise round the square from the top, so that the guide finishes one side before the next. A cut belongs to the side that's nearest to the middle of its hinge, and is placed by whichever of its ends is met first. Ties go to the greater Width, the greater Depth and then the lower number. A new cut still takes the next number.
 - **Save design** gives an SVG picture, which Open reads back. **Save guide** gives a page to print, with the numbered cuts at true size on a 15 cm square.
 
 The browser keeps the current design. Undo lasts until a reload, or until another tab changes the sheet.
@@ -42,6 +43,8 @@ It's proved that a refused change leaves the sheet as it was, that any other lea
 **An adjusted design is one that could have been cut.**
 The changed lines are cut again from a whole sheet, in the same order, so all that's proved above of scraps, hinges and limits holds for it too. It's proved that each piece then hinges between its cut's ends. The scissors' own two rules, that a cut has up to 5 m and hinges on an edge of 8 mm, are checked on every change, and that check is only tested.
 
+**Renumber changes nothing but the numbers. Pressing it a second time changes nothing, and one Undo gives every cut its old number back.**
+
 The proofs rest on the checks that refuse a bad cut, such as one that crosses itself. Their quick search for crossings is proved to agree with trying every pair of edges. Nothing checks the pieces afterward. The claims and the code share the formulas in grid.stet, such as whether a point is on an edge, and the count of how often an outline goes round a point. Those are only tested.
 
 These are only tested too:
@@ -66,10 +69,13 @@ These are decided:
 - A collision is shown and not refused. Overlaps are measured in rows of 1/8 mm, so a thinner one may be missed, and one under 1/4 mm² is ignored.
 - Removing a cut also removes the cuts that hinged on its edges.
 - A drag moves by steps of 5 mm from where it began, or of 0.1 mm with the grid off. One that takes a handle to the other end or the hinge's line, or past it, is refused. An arrow key that's square to the hinge does nothing.
-- The pick stays with its cut through Undo and the removal of others. It's dropped for another tool, another design or a change from another tab. The list picks only while Adjust is on.
+- The pick stays with its cut through Undo, Renumber and the removal of others. It's dropped for another tool, another design or a change from another tab. The list picks only while Adjust is on.
 - A change is refused if it leaves a hinge on an edge that no longer counts as straight. A cut from a file that's already on such an edge, or over 5 m long, can still be changed.
 - A twin gets the same Width or Depth as was typed, and the same distance as was dragged or, from the depth handle, the same Depth. If a side has two twins, both are changed. A change is refused if one cut would have to follow two twins to different places.
-- Adjusting rounds each point, mostly by under 0.05 mm, so that hinges stay exactly on their edges, and now and then adds a corner that can't be seen. On a slanted hinge, a size can come out a tenth of a millimeter from the one that was typed. Bands that run within about 0.1 mm of each other there are now and then refused as crossing, and a slightly different size may do.
+- Adjusting rounds each point, mostly by under 0.05 mm, so that hinges stay exactly on their edges, and now and then adds a corner that can't be seen. On a slanted hinge, a size can come out a tenth of a millimeter from the one that was typed. Bands that run within about 0.1 mm of each other there are now and then refused as crossing, and a slightly different size may do. Many changes in a row can let a line creep.
+- The numbers are the order of cutting, so Renumber leaves the order round the square where that couldn't be cut. A cut that hinges on another's edge waits for it, even on another side, and then takes the first number that it can. The page says so.
+- Rarely, a band would use up an edge that another cut needs. The later cuts that share an end with that one then wait for it. If a new order would still lose a cut or move a piece, that cut and those that end on its line keep their order among themselves, and if that's not enough, all the cuts do.
+- Renumber compares places and sizes exactly, and not to the tenth of a millimeter that's shown. It doesn't ask again whether an edge counts as straight.
 - Undo leaves the paper's color alone, even if Open changed it.
 - A hinge needs 2 mm, and a piece needs 4 mm². A sheet takes 99 cuts, each of up to 1,500 points and 5 m. With that many points, a load or a change takes a few seconds.
 
