@@ -1,6 +1,6 @@
 // Gives the cuts new numbers, by cutting every line again from a whole sheet. The numbers are the
 // order of cutting, so they go round the square only as far as that gives the same design.
-import ./grid { Edge }
+import ./grid { Edge, edges_along }
 import ./order { round_the_square }
 import ./sheet { Cut, Sheet }
 
@@ -12,33 +12,85 @@ pub fn Renumbered.changed(self) -> Int {
   List.filled_by(@old_numbers.size, number => number).count(it => @old_numbers[it] != it)
 }
 
+// Which cuts are held back can depend on their numbers. So this goes on until there's nothing left
+// for a second press to do. Each round lowers the first place that it changes, so the rounds end.
 pub fn renumbered(sheet: Sheet) -> Renumbered {
-  improved(sheet)
-    else Renumbered { sheet, old_numbers: List.filled_by(sheet.pieces.size, number => number) }
+  var best = Renumbered { sheet, old_numbers: List.filled_by(sheet.pieces.size, number => number) }
+  loop {
+    next = improved(best.sheet) else return best
+    old_numbers = next.old_numbers.map(number => best.old_numbers[number])
+    best = Renumbered { sheet: next.sheet, old_numbers }
+  }
 }
 
 // The same design in an order that's nearer to the aim, if one is found.
 fn improved(sheet: Sheet) -> Renumbered? {
   aim = round_the_square(sheet.cuts)
   if aim == aim.sorted() { return none }
-  next = cut_in_turn(sheet.cuts, aim)
-  if is_same_design(sheet, next) and next.changed() > 0 { next } else { none }
+
+  // The cuts of each queue keep their order. There are none until a cut has come out wrong.
+  var queues = List<List<Int>>(), spoiled = List<Int>()
+  loop {
+    next = cut_in_turn(sheet.cuts, aim, queues)
+    if is_same_design(sheet, next) {
+      return if next.changed() > 0 { next } else { none }
+    }
+
+    number = try first_spoiled(sheet.cuts, next)
+    neighbors = ending_on(sheet.cuts, number)
+    match spoiled.count(it => it == number) {
+      // Nearly always, a band that shares an end with it has used up its edge.
+      0 => queues += neighbors.filter(it => it > number).map(later => [number, later])
+      1 => queues.push(neighbors)
+      else => return none
+    }
+
+    spoiled.push(number)
+  }
 }
 
 // Always makes the first of the waiting cuts that can be made, and stops when none can.
-fn cut_in_turn(cuts: [Cut], take waiting: List<Int>) -> Renumbered {
-  var next = Renumbered { sheet: Sheet(), old_numbers: [0] }, at = 0
-  while at < waiting.size {
-    next.sheet.cut(cuts[waiting[at] - 1].path) catch _ {
-      at += 1
-      continue
-    }
+fn cut_in_turn(cuts: [Cut], take waiting: List<Int>, queues: [List<Int>]) -> Renumbered {
+  var next = Renumbered { sheet: Sheet(), old_numbers: [0] }
+  loop {
+    at = waiting.find_where(number => {
+      not is_held_back(number, waiting, queues) and makes(edit next.sheet, cuts[number - 1])
+    }) else return next
 
     next.old_numbers.push(waiting.remove(at))
-    at = 0
+  }
+}
+
+fn is_held_back(number: Int, waiting: [Int], queues: [List<Int>]) -> Bool {
+  queues.any(queue => queue.has(number) and queue.any(it => it < number and waiting.has(it)))
+}
+
+fn makes(edit sheet: Sheet, cut: Cut) -> Bool {
+  sheet.cut(cut.path) catch _ { return false }
+  true
+}
+
+// The old number of the first cut that couldn't be made, or else of one that hangs differently.
+fn first_spoiled(cuts: [Cut], next: Renumbered) -> Int? {
+  for number in 1..=cuts.size {
+    if not next.old_numbers.has(number) { return number }
   }
 
-  next
+  for at, cut in next.sheet.cuts {
+    number = next.old_numbers[at + 1]
+    if next.as_it_was(cut) != cuts[number - 1] { return number }
+  }
+
+  none
+}
+
+// The cuts that have an end on this one's line, itself among them.
+fn ending_on(cuts: [Cut], number: Int) -> List<Int> {
+  line = edges_along(cuts[number - 1].path)
+  List.filled_by(cuts.size, at => at + 1).filter(other => {
+    hinge = cuts[other - 1].hinge
+    line.any(edge => edge.has(hinge.from) or edge.has(hinge.to))
+  })
 }
 
 fn is_same_design(was: Sheet, now: Renumbered) -> Bool {

@@ -55,6 +55,32 @@ test "so does a door that's nearest to another side, and one that hinges on that
   expect new_order(sheet) == [5, 2, 3, 4, 1]
 }
 
+test "a band waits for a cut across two edges, if it would use up that cut's end" {
+  gap = path([(20, 0), (20, 80), (50, 80), (50, 90), (100, 90), (100, 80), (130, 80), (130, 0)])
+  across = path([(20, 80), (75, 140), (130, 80)])
+  band = path([(110, 80), (115, 85), (130, 80)])
+  expect not can_cut([gap, band, across])
+  sheet = sheet_with([gap, across, band, notch(135, 145, 5), notch(5, 15, 5)])
+  expect round_the_square(sheet.cuts) == [5, 1, 4, 3, 2]
+  expect new_order(sheet) == [5, 1, 4, 2, 3]
+
+  // A band that leaves some of the edge there needn't wait.
+  expect new_order(sheet_with([gap, across, path([(110, 80), (115, 85), (125, 80)])])) == [1, 3, 2]
+}
+
+test "two doors keep their order, if the other one would move a flap" {
+  gap = path([(10, 0), (10, 50), (25, 50), (25, 80), (40, 80), (40, 60), (30, 60), (30, 0)])
+  flap = path([(40, 60), (50, 60), (50, 40), (90, 40), (90, 50), (70, 50), (70, 70), (40, 70)])
+  large = path([(15, 50), (15, 100), (80, 100), (80, 50)])
+  small = path([(35, 60), (40, 55), (45, 60)])
+
+  // Once the small door has carried off an end of the flap's hinge, the large one takes the flap.
+  expect sheet_with([gap, flap, small, large]).cuts[1].holder == 4
+  sheet = sheet_with([gap, flap, large, small, notch(120, 130, 5)])
+  expect sheet.cuts[1].holder == 0 and round_the_square(sheet.cuts) == [1, 5, 2, 4, 3]
+  expect new_order(sheet) == [1, 5, 2, 3, 4]
+}
+
 test "each example keeps its design" {
   for example in examples.all { _ = new_order(example.pattern.cut_out()) }
 }
