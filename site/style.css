@@ -147,6 +147,9 @@
 }
 
 .inventory { width: 18.75rem; border-left: 1px solid var(--border) }
+/* Both buttons have to fit beside the heading, even with a scroll bar. */
+.inventory header { --gap: 0.1rem }
+.inventory header button { padding-inline: 0.4rem }
 .inventory small { display: block; color: var(--muted-foreground) }
 
 .bar { height: 1.1rem; overflow: hidden; border: 1px solid var(--muted-foreground); border-radius: 3px }

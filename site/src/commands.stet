@@ -20,6 +20,7 @@ pub type Action =
   | remove(Int)
   | mirror
   | resize(Measure, Text)
+  | renumber
   | replay
   | show(Example)
 
@@ -74,6 +75,7 @@ pub fn run(action: Action) {
     :remove(number) => studio.remove(number)
     :mirror => studio.change_picked(:mirror, hand.repeat)
     :resize(measure, typed) => studio.resize(measure, typed, hand.repeat)
+    :renumber => studio.renumber()
     :replay => studio.replay()
     :show(example) => studio.open(example.name, example.pattern.cut_out())
   }

@@ -38,6 +38,10 @@ pub view Help() {
           <strong>"Find the balance."</strong>
           " Adjust slides, stretches or mirrors a cut, with the cuts that are inside it or hinge on it."
         </li>
+        <li>
+          <strong>"Cut it from paper."</strong>
+          " Renumber puts the cuts in order round the square, so the guide takes one side at a time."
+        </li>
       </ol>
       <p>
         "With the table in focus, the arrow keys move the scissors and Enter pins the line. For "

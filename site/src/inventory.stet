@@ -21,6 +21,14 @@ pub view Inventory() {
         <h2>"Offcuts"</h2>
         <button
           class="ghost small end"
+          data-tip="Number the cuts round the square"
+          disabled={studio.sheet.cuts.is_empty()}
+          on.click={commands.run(:renumber)}
+        >
+          <Icon name={icons.rotate_cw}/>"Renumber"
+        </button>
+        <button
+          class="ghost small"
           disabled={studio.sheet.cuts.is_empty()}
           on.click={commands.run(:replay)}
         >

@@ -9,9 +9,11 @@ import ./paper/collisions { collisions_among }
 import ./paper/examples
 import ./paper/fault { Fault }
 import ./paper/layout { lay_out }
+import ./paper/order { is_in_order }
 import ./paper/pattern { pattern_of, without_cut }
 import ./paper/plane { Spot }
 import ./paper/refusal { Refusal }
+import ./paper/renumber { renumbered }
 import ./paper/scissors { Miss }
 import ./paper/sheet { Sheet }
 import ./paper/stretch { Change, Measure }
@@ -25,18 +27,23 @@ pub type Notice =
   | refused(miss: Miss, stroke: List<Spot>)
   | unchanged(Fault)
 
+// What Undo steps through. Two sheets alone can't show that Renumber came between them, since
+// Mirror can swap two cuts' lines too.
+pub data Version { sheet: Sheet, renumberings: Int = 0 }
+
 live saved_pattern =
   storage.slot("pattern", examples.starter, on.outside_change: follow_other_tab())
 
 live saved_stock = storage.slot("stock", Stock.ink)
 
-pub var sheet = @saved_pattern.value.cut_out()
+var version = Version { sheet: @saved_pattern.value.cut_out() }
 pub var notice = Notice.quiet
-pub var history = History<Sheet>.new(max_steps: 200)
+pub var history = History<Version>.new(max_steps: 200)
 
 // The number of the cut that Adjust works on.
 pub var picked: Int? = none
 
+pub live sheet = @version.sheet
 pub live stock = @saved_stock.value
 pub live pieces = lay_out(@sheet)
 pub live collisions = collisions_among(@pieces)
@@ -143,31 +150,52 @@ pub fn remove(number: Int) {
   @notice = :done("Cut {number} is removed{also}.", "Undo will bring it back.")
 }
 
+pub fn renumber() {
+  next = renumbered(@sheet)
+  changed = next.changed()
+  if changed > 0 { change_to(next.sheet, is_renumbered: true) }
+  title: Text = if changed == 0 { "No number changes." } else { "{changed} cuts got a new number." }
+  detail = if is_in_order(@sheet.cuts) {
+    "The cuts go clockwise round the square, from the top."
+  } else {
+    "The cuts go clockwise, except where one has to wait for another to be cut."
+  }
+
+  @notice = :done(title, detail)
+}
+
 pub fn replay() {
   clear_notice()
   motion.replay(@sheet)
 }
 
 pub fn step_back() {
-  was = copy @sheet
-  if @history.undo(edit @sheet) { save(was) }
+  was = copy @version
+  if @history.undo(edit @version) { save(was) }
 }
 
 pub fn step_forward() {
-  was = copy @sheet
-  if @history.redo(edit @sheet) { save(was) }
+  was = copy @version
+  if @history.redo(edit @version) { save(was) }
 }
 
-fn change_to(next: Sheet) {
-  was = copy @sheet
-  @history.change(edit @sheet, it => it = next)
+fn change_to(next: Sheet, is_renumbered: Bool = false) {
+  was = copy @version
+  @history.change(edit @version, it => {
+    it.sheet = next
+    if is_renumbered { it.renumberings += 1 }
+  })
+
   save(was)
 }
 
-// If cuts have come or gone, the pick follows its line to whichever number that has now.
-fn save(was: Sheet) {
-  if @picked is some(number) and @sheet.cuts.size != was.cuts.size {
-    @picked = @sheet.cuts.find_where(cut => cut.path == was.cuts[number - 1].path).map(at => at + 1)
+// If cuts have come, gone or been renumbered, the pick follows its line to whichever number that
+// has now.
+fn save(was: Version) {
+  if @picked is some(number)
+      and (@sheet.cuts.size != was.sheet.cuts.size or @version.renumberings != was.renumberings) {
+    line = was.sheet.cuts[number - 1].path
+    @picked = @sheet.cuts.find_where(cut => cut.path == line).map(at => at + 1)
   }
 
   @saved_pattern.set(pattern_of(@sheet))
@@ -176,7 +204,7 @@ fn save(was: Sheet) {
 
 // Undo would erase the other tab's work, so the history goes.
 fn follow_other_tab() {
-  @sheet = @saved_pattern.value.cut_out()
+  @version = Version { sheet: @saved_pattern.value.cut_out() }
   @picked = none
   @history.clear()
   forget_last_sheet()

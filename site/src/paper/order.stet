@@ -11,6 +11,11 @@ pub fn round_the_square(cuts: [Cut]) -> List<Int> {
   List.filled_by(cuts.size, at => at + 1).sorted_by(number => (places[number - 1], number))
 }
 
+pub fn is_in_order(cuts: [Cut]) -> Bool {
+  numbers = round_the_square(cuts)
+  numbers == numbers.sorted()
+}
+
 // The side, how far along it the first end is, and then the Width and Depth, greatest first.
 fn place_of(cut: Cut) -> (Int, Int, Int, Int) {
   Cut { path, hinge, .. } = cut

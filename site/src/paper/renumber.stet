@@ -1,7 +1,7 @@
 // Gives the cuts new numbers, by cutting every line again from a whole sheet. The numbers are the
 // order of cutting, so they go round the square only as far as that gives the same design.
 import ./grid { Edge, edges_along }
-import ./order { round_the_square }
+import ./order { is_in_order, round_the_square }
 import ./sheet { Cut, Sheet }
 
 // `old_numbers` has the number that each piece had before, and begins with the square's 0.
@@ -25,8 +25,8 @@ pub fn renumbered(sheet: Sheet) -> Renumbered {
 
 // The same design in an order that's nearer to the aim, if one is found.
 fn improved(sheet: Sheet) -> Renumbered? {
+  if is_in_order(sheet.cuts) { return none }
   aim = round_the_square(sheet.cuts)
-  if aim == aim.sorted() { return none }
 
   // The cuts of each queue keep their order. There are none until a cut has come out wrong.
   var queues = List<List<Int>>(), spoiled = List<Int>()
