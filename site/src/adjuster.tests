@@ -1,12 +1,9 @@
-import json
-import test_tabs { BrowserTab, css, open_tab, wait }
+import test_tabs { css, open_tab, wait }
 
 import ./gestures {
   areas, bounds_of, click_at, enter, guide_lines, headline, piece_count, rule, sizes, tab_adjusting,
-  tab_with,
+  tab_storing, tab_with,
 }
-import ./paper/grid { Point }
-import ./paper/pattern { Pattern }
 import ./paper/samples { corner_band, jagged_tooth, notch, wobbly_band }
 
 with test_tabs
@@ -186,14 +183,6 @@ test "so can one of the fullest sheet of cuts side by side, with its twin" {
   for control in ["Adjust", "Two sides", "Piece 9"] { tab.click(control) }
   enter(tab, "Depth", "50")
   expect headline(tab) == "Cut 9 is adjusted, with 1 other cut."
-}
-
-// The page does the cutting, which is too slow to do in the test as well.
-fn tab_storing(paths: [List<Point>]) -> BrowserTab {
-  tab = open_tab("/")
-  cuts = paths.map(path => path.map(point => (point.x, point.y)))
-  tab.store(:local, "pattern", json.encode(Pattern { cuts }))
-  tab
 }
 
 test "pressing things at random with a piece picked breaks nothing" {

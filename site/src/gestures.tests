@@ -3,13 +3,21 @@ import json
 import test_tabs { BrowserTab, css, open_tab, wait }
 
 import ./paper/grid { Point }
-import ./paper/pattern { pattern_of }
+import ./paper/pattern { Pattern, pattern_of }
 import ./paper/plane { Spot, sides_of }
 import ./paper/samples { sheet_with, whole_corners }
 
 pub fn tab_with(paths: [List<Point>]) -> BrowserTab {
   tab = open_tab("/")
   tab.store(:local, "pattern", json.encode(pattern_of(sheet_with(paths))))
+  tab
+}
+
+// The page does the cutting, which is too slow to do in the test as well.
+pub fn tab_storing(paths: [List<Point>]) -> BrowserTab {
+  tab = open_tab("/")
+  cuts = paths.map(path => path.map(point => (point.x, point.y)))
+  tab.store(:local, "pattern", json.encode(Pattern { cuts }))
   tab
 }
 

@@ -3,9 +3,10 @@ import test_tabs { BrowserTab, css, open_tab, wait }
 
 import ./gestures {
   areas, blank_sheet, bounds_of, click_at, guide_lines, headline, journeys, piece_bounds,
-  piece_count, rule, sizes, tab_adjusting, tab_with,
+  piece_count, rule, sizes, tab_adjusting, tab_storing, tab_with,
 }
-import ./paper/samples { notch, path }
+import ./paper/grid { Point, side, units_per_mm }
+import ./paper/samples { corner_band, jagged_tooth, notch, path }
 
 with test_tabs
 
@@ -148,7 +149,7 @@ test "Lotus's new numbers outlast saving and opening, and a reload" {
   tab.set_reduced_motion(true)
   tab.click("Lotus")
   before = guide_lines(tab)
-  expected = [0, 6, 12, 18].flat_map(side => [4, 0, 1, 2, 3, 5].map(at => before[side + at]))
+  expected = [0, 6, 12, 18].flat_map(first => [4, 0, 1, 2, 3, 5].map(at => before[first + at]))
   tab.click("Renumber")
   expect headline(tab) == "20 cuts got a new number." and guide_lines(tab) == expected
   tab.reload()
@@ -160,4 +161,36 @@ test "Lotus's new numbers outlast saving and opening, and a reload" {
   tab.type(css("input[type=file]"), "lotus.svg")
   wait(1s)
   expect guide_lines(tab) == expected
+}
+
+// Each press takes a few seconds. The time limit is what finds one that takes minutes.
+test "the fullest sheet of bands that share both ends can be numbered from the outside in" {
+  set_time_limit(120s)
+  tab = tab_storing(List.filled_by(99, number => corner_band(number)))
+  tab.click("Renumber")
+  expect headline(tab) == "98 cuts got a new number." and piece_count(tab) == 100
+}
+
+test "so can the fullest sheet of cuts side by side" {
+  set_time_limit(120s)
+  tab = tab_storing(List.filled_by(99, number => jagged_tooth(98 - number)))
+  tab.click("Renumber")
+  expect headline(tab) == "98 cuts got a new number." and piece_count(tab) == 100
+}
+
+test "so can a full sheet where half of the cuts wait for the other half" {
+  set_time_limit(120s)
+  gap = path([(14, 150), (1, 100), (1, 2), (149, 2), (149, 10), (130, 15), (130, 150)])
+  doors = List.filled_by(48, at => {
+    jagged_tooth(at + 1).map(it => Point { ..it, y: 2 * units_per_mm + it.y / 12 })
+  })
+
+  on_right = List.filled_by(50, at => {
+    jagged_tooth(at).map(it => Point { x: side - it.y / 12, y: 12 * units_per_mm + it.x * 9 / 10 })
+  })
+
+  tab = tab_storing([gap] + doors + on_right)
+  expect piece_count(tab) == 100
+  tab.click("Renumber")
+  expect headline(tab) == "99 cuts got a new number." and piece_count(tab) == 100
 }

@@ -1,7 +1,8 @@
 // Gives the cuts new numbers, by cutting every line again from a whole sheet. The numbers are the
 // order of cutting, so they go round the square only as far as that gives the same design.
-import ./grid { Edge, edges_along }
+import ./grid { Edge, Point, edges_along }
 import ./order { is_in_order, round_the_square }
+import ./outline { square }
 import ./sheet { Cut, Sheet }
 
 // `old_numbers` has the number that each piece had before, and begins with the square's 0.
@@ -52,14 +53,25 @@ fn improved(sheet: Sheet) -> Renumbered? {
 // Always makes the first of the waiting cuts that can be made, and stops when none can.
 fn cut_in_turn(cuts: [Cut], take waiting: List<Int>, queues: [List<Int>]) -> Renumbered {
   var next = Renumbered { sheet: Sheet(), old_numbers: [0] }
+
+  // Trying a cut is slow, so none is tried while it has an end that no edge has reached.
+  var unreached = cuts.flat_map(ends_of).filter(end => not is_on(end, square()))
   loop {
     at = waiting.find_where(number => {
-      not is_held_back(number, waiting, queues) and makes(edit next.sheet, cuts[number - 1])
+      not ends_of(cuts[number - 1]).any(end => unreached.has(end))
+        and not is_held_back(number, waiting, queues)
+        and makes(edit next.sheet, cuts[number - 1])
     }) else return next
 
+    line = edges_along(cuts[waiting[at] - 1].path)
+    unreached.retain(end => not is_on(end, line))
     next.old_numbers.push(waiting.remove(at))
   }
 }
+
+fn ends_of(cut: Cut) -> List<Point> { [cut.hinge.from, cut.hinge.to] }
+
+fn is_on(point: Point, line: [Edge]) -> Bool { line.any(edge => edge.has(point)) }
 
 fn is_held_back(number: Int, waiting: [Int], queues: [List<Int>]) -> Bool {
   queues.any(queue => queue.has(number) and queue.any(it => it < number and waiting.has(it)))
@@ -87,10 +99,9 @@ fn first_spoiled(cuts: [Cut], next: Renumbered) -> Int? {
 // The cuts that have an end on this one's line, itself among them.
 fn ending_on(cuts: [Cut], number: Int) -> List<Int> {
   line = edges_along(cuts[number - 1].path)
-  List.filled_by(cuts.size, at => at + 1).filter(other => {
-    hinge = cuts[other - 1].hinge
-    line.any(edge => edge.has(hinge.from) or edge.has(hinge.to))
-  })
+  List
+    .filled_by(cuts.size, at => at + 1)
+    .filter(other => { ends_of(cuts[other - 1]).any(end => is_on(end, line)) })
 }
 
 fn is_same_design(was: Sheet, now: Renumbered) -> Bool {

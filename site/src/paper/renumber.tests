@@ -1,5 +1,4 @@
 import ./examples
-import ./grid { Point }
 import ./layout { lay_out }
 import ./pattern { pattern_of }
 import ./samples { notch, path, sheet_with }
