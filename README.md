@@ -44,6 +44,7 @@ It's proved that a refused change leaves the sheet as it was, that any other lea
 The changed lines are cut again from a whole sheet, in the same order, so all that's proved above of scraps, hinges and limits holds for it too. It's proved that each piece then hinges between its cut's ends. The scissors' own two rules, that a cut has up to 5 m and hinges on an edge of 8 mm, are checked on every change, and that check is only tested.
 
 **Renumber changes nothing but the numbers. Pressing it a second time changes nothing, and one Undo gives every cut its old number back.**
+The lines are cut again from a whole sheet in the new order, so all that's proved above of scraps, hinges and limits still holds. A new order is checked on every press, and isn't used unless it gives the same design. With that check, it's proved that no piece is lost or added, and that each keeps its edges, its cut's line, its hinge and its holder. It's also proved that renumbering the result changes no number. The order itself is only tested, against a slow model. So are the count that's shown, the pick and Undo.
 
 The proofs rest on the checks that refuse a bad cut, such as one that crosses itself. Their quick search for crossings is proved to agree with trying every pair of edges. Nothing checks the pieces afterward. The claims and the code share the formulas in grid.stet, such as whether a point is on an edge, and the count of how often an outline goes round a point. Those are only tested.
 
@@ -74,13 +75,13 @@ These are decided:
 - A twin gets the same Width or Depth as was typed, and the same distance as was dragged or, from the depth handle, the same Depth. If a side has two twins, both are changed. A change is refused if one cut would have to follow two twins to different places.
 - Adjusting rounds each point, mostly by under 0.05 mm, so that hinges stay exactly on their edges, and now and then adds a corner that can't be seen. On a slanted hinge, a size can come out a tenth of a millimeter from the one that was typed. Bands that run within about 0.1 mm of each other there are now and then refused as crossing, and a slightly different size may do. Many changes in a row can let a line creep.
 - The numbers are the order of cutting, so Renumber leaves the order round the square where that couldn't be cut. A cut that hinges on another's edge waits for it, even on another side, and then takes the first number that it can. The page says so.
-- Rarely, a band would use up an edge that another cut needs. The later cuts that share an end with that one then wait for it. If a new order would still lose a cut or move a piece, that cut and those that end on its line keep their order among themselves, and if that's not enough, all the cuts do.
+- Rarely, a band would use up an edge that another cut needs. The later cuts that share an end with that one then wait for it. If a new order would still lose a cut or move its piece, that cut and those that end on its line keep their order among themselves. Either way, a neighbor may wait that needn't have. If even that isn't enough, no number changes.
 - Renumber compares places and sizes exactly, and not to the tenth of a millimeter that's shown. It doesn't ask again whether an edge counts as straight.
 - Undo leaves the paper's color alone, even if Open changed it.
 - A hinge needs 2 mm, and a piece needs 4 mm². A sheet takes 99 cuts, each of up to 1,500 points and 5 m. With that many points, a load or a change takes a few seconds.
 
 ## The code
 
-site/src/paper has the rules, with no vars or views. Begin at sheet.stet, which works in whole numbers on the uncut square. scissors.stet proposes a cut for a drawn line, wedge.stet steers it in to a tip, and layout.stet says where the pieces land. adjust.stet changes a cut: followers.stet and twins.stet find what goes along, stretch.stet moves it, and redraw.stet and lattice.stet round it. The lemmas are in the folder proofs, sessions.tests cuts the random sheets, and tracing.tests is the slow model of adjusting. In site/src, studio.stet holds the design, hand.stet holds the line that's being drawn, drag.stet holds a piece that's being moved, and app.stet puts the views together.
+site/src/paper has the rules, with no vars or views. Begin at sheet.stet, which works in whole numbers on the uncut square. scissors.stet proposes a cut for a drawn line, wedge.stet steers it in to a tip, and layout.stet says where the pieces land. adjust.stet changes a cut: followers.stet and twins.stet find what goes along, stretch.stet moves it, and redraw.stet and lattice.stet round it. order.stet has the order round the square, and renumber.stet cuts the sheet again in it. The lemmas are in the folder proofs, sessions.tests cuts the random sheets, and tracing.tests is the slow model of adjusting. In site/src, studio.stet holds the design, hand.stet holds the line that's being drawn, drag.stet holds a piece that's being moved, and app.stet puts the views together.
 
 The page uses Stet's look, icons, tabs, dialog, toasts, tooltips, shortcuts, file button and undo. It leaves out extra/zoomable, because that pans on a drag, and here a drag cuts. The view draws back by itself to fit the design. Adjust leaves out extra/gestures, which makes a pinch of a second finger that's ignored here, and widgets/range_slider, whose thumbs can't lie along a slanted hinge.

@@ -16,6 +16,10 @@ pub fn Renumbered.changed(self) -> Int {
 // Which cuts are held back can depend on their numbers. So this goes on until there's nothing left
 // for a second press to do. Each round lowers the first place that it changes, so the rounds end.
 pub fn renumbered(sheet: Sheet) -> Renumbered {
+  claim keeps_design(sheet, result)
+  claim improved(result.sheet) is none
+  claim if improved(sheet) is none { identical(result.sheet, sheet) and result.changed() == 0 }
+
   var best = Renumbered { sheet, old_numbers: List.filled_by(sheet.pieces.size, number => number) }
   loop {
     next = improved(best.sheet) else return best
@@ -24,8 +28,37 @@ pub fn renumbered(sheet: Sheet) -> Renumbered {
   }
 }
 
+pub proof fn second_press_changes_nothing(sheet: Sheet) {
+  claim if renumbered(sheet) returns once {
+    if renumbered(once.sheet) returns twice {
+      identical(twice.sheet, once.sheet) and twice.changed() == 0
+    }
+  }
+}
+
+// No piece is lost or added, and the square stays the square. Each piece has the edges that it had,
+// its cut has the same line and hinge, and it hangs from the same piece.
+spec fn keeps_design(was: Sheet, now: Renumbered) -> Bool {
+  Renumbered { sheet, old_numbers } = now
+  sheet.pieces.size == was.pieces.size
+    and old_numbers.size == was.pieces.size
+    and old_numbers[0] == 0
+    and (every number in 0..was.pieces.size { old_numbers.has(number) })
+    and (every number, outline in sheet.pieces {
+      was.pieces.get(old_numbers[number]) is some(before) and is_permutation(outline, before)
+    })
+    and every at, cut in sheet.cuts {
+      was.cuts.get(old_numbers[at + 1] - 1) is some(before)
+        and cut.path == before.path
+        and cut.hinge == before.hinge
+        and old_numbers[cut.holder] == before.holder
+    }
+}
+
 // The same design in an order that's nearer to the aim, if one is found.
 fn improved(sheet: Sheet) -> Renumbered? {
+  claim if result is some(next) { keeps_design(sheet, next) }
+
   if is_in_order(sheet.cuts) { return none }
   aim = round_the_square(sheet.cuts)
 
@@ -52,6 +85,8 @@ fn improved(sheet: Sheet) -> Renumbered? {
 
 // Always makes the first of the waiting cuts that can be made, and stops when none can.
 fn cut_in_turn(cuts: [Cut], take waiting: List<Int>, queues: [List<Int>]) -> Renumbered {
+  claim result.old_numbers.size == result.sheet.pieces.size and result.old_numbers[0] == 0
+
   var next = Renumbered { sheet: Sheet(), old_numbers: [0] }
 
   // Trying a cut is slow, so none is tried while it has an end that no edge has reached.
@@ -105,7 +140,14 @@ fn ending_on(cuts: [Cut], number: Int) -> List<Int> {
 }
 
 fn is_same_design(was: Sheet, now: Renumbered) -> Bool {
+  require now.old_numbers.size == now.sheet.pieces.size and now.old_numbers[0] == 0
+  claim if result { keeps_design(was, now) }
+
   if now.sheet.cuts.size != was.cuts.size { return false }
+  for number in 0..was.pieces.size {
+    if not now.old_numbers.has(number) { return false }
+  }
+
   for at, cut in now.sheet.cuts {
     if now.as_it_was(cut) != was.cuts[now.old_numbers[at + 1] - 1] { return false }
   }
@@ -122,6 +164,8 @@ fn Renumbered.as_it_was(self, cut: Cut) -> Cut { Cut { ..cut, holder: @old_numbe
 
 // Where an outline begins depends on which cut was the last to divide it.
 fn is_same_ring(a: [Edge], b: [Edge]) -> Bool {
+  claim if result { is_permutation(a, b) }
+
   start = a.find(b[0]) else return false
   a[start..] + a[..start] == b
 }
