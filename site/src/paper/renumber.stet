@@ -14,7 +14,8 @@ pub fn Renumbered.changed(self) -> Int {
 }
 
 // Which cuts are held back can depend on their numbers. So this goes on until there's nothing left
-// for a second press to do. Each round lowers the first place that it changes, so the rounds end.
+// for a second press to do. The first cut that a round moves is replaced by one that's earlier
+// round the square, so the rounds come to an end.
 pub fn renumbered(sheet: Sheet) -> Renumbered {
   claim keeps_design(sheet, result)
   claim improved(result.sheet) is none
@@ -134,9 +135,8 @@ fn first_spoiled(cuts: [Cut], next: Renumbered) -> Int? {
 // The cuts that have an end on this one's line, itself among them.
 fn ending_on(cuts: [Cut], number: Int) -> List<Int> {
   line = edges_along(cuts[number - 1].path)
-  List
-    .filled_by(cuts.size, at => at + 1)
-    .filter(other => { ends_of(cuts[other - 1]).any(end => is_on(end, line)) })
+  numbers = List.filled_by(cuts.size, at => at + 1)
+  numbers.filter(other => ends_of(cuts[other - 1]).any(end => is_on(end, line)))
 }
 
 fn is_same_design(was: Sheet, now: Renumbered) -> Bool {
