@@ -22,36 +22,58 @@ The browser keeps the current design. Undo lasts until a reload, or until anothe
 
 ## Its rules
 
+A piece's *holder* is the piece that it hangs from. A *tip* is a corner of a piece where an earlier hinge ends, and may be all that the piece has left of that edge. A cut's *twin* is the same cut, turned, on another of Repeat's sides.
+
 **Every scrap of the sheet appears exactly once, in place or flipped.**
-It's proved that, after any cuts, each scrap is in exactly one piece, where a scrap is a point on a grid of 1/20,000 mm. Each piece has a closed outline that never crosses or touches itself, and their areas add up to exactly the sheet's. It's also proved that the layout has each piece once, with all of its corners. Drawing the pieces is only tested.
+
+- Proved: after any cuts, each scrap is in exactly one piece, where a scrap is a point on a grid of 1/20,000 mm. No piece's outline is open, or crosses or touches itself. The areas add up to exactly the sheet's. Each piece is laid on the table once, with all of its corners.
 
 **A piece hinges on the edge where its cut began and ended.**
-It's proved that a new piece's hinge joins the two ends of its cut, and that each end is either on an edge of the cut piece that lies along that hinge, or at a tip. A tip is a corner of the piece where an earlier hinge on that line ends, which may be all that the piece has left of an edge. A hinge that needs a tip lies along edges of the paper or earlier hinges all the way, so a tip makes no hinge with a point that never shared a straight edge with it. The new piece's outline follows the cut, and gets from one end to the other without going behind the hinge. It hangs from the piece that it was cut from. No other piece's outline changes, and every earlier cut keeps its path and its hinge. Turning a drawn line into that cut is only tested.
+
+- Proved: a new piece's hinge joins the two ends of its cut. Each end is on an edge of the paper that runs along the hinge, or at a tip on that line. If a tip is used, edges or earlier hinges run the hinge's whole length.
+- Proved: the new piece is bounded by the cut and by old edges that don't stick out past the hinge. It hangs from the piece that it was cut from. No other piece changes shape, and every earlier cut keeps its line and its hinge.
+- Only tested: turning a drawn line into that cut.
 
 **A door takes along whatever hangs from it.**
-It's proved that a new piece takes over just those of its holder's flaps that have both ends of their hinge on it, counting an end that has lost its paper if the cut goes round it, and that following the holders always ends at the square. It's also proved that a piece's flips are over its own hinge and then each of its holders', in order. The mirroring itself is only tested. So is the result that nested bands, whichever ends they share, and any other cuts that don't touch, come out the same in any order.
+
+- Proved: of the flaps that hung from its holder, a new piece takes just those that have both ends of their hinge on it. An end that has lost its paper counts if the cut goes round it.
+- Proved: a piece flips over its own hinge, then its holder's, and so on, always ending at the square.
+- Only tested: where a flip lands a piece, and that nested bands, and cuts that don't touch, come out the same in any order.
 
 **A cut with no single straight hinge is explained and left uncut.**
-It's proved that no cut is made without such a hinge, and that a refused line leaves the sheet as it was. It's also proved that no sheet has more than 99 cuts, a cut of over 1,500 points, a hinge under 2 mm or a piece under 4 mm². That good cuts are accepted, and that each refusal gives the right reason, are only tested.
 
-**Repeat never makes a cut of a different shape from the one that was drawn.**
-Each copy is checked as it's made: it has to be the drawn cut, turned, along the same line and between the same ends to within 1 mm. It's proved that a copy that fails leaves the sheet as it was, and that each side is either cut or counted as skipped. Finding where a cut lies on the table, turning it and comparing it are only tested, as is that a copy that fits is made.
+- Proved: no cut is made without a hinge as above, and a refused line leaves the sheet as it was. No sheet has more than 99 cuts, a cut of over 1,500 points, a hinge under 2 mm or a piece under 4 mm².
+- Only tested: that a curved edge is refused as a hinge. A curve is made of straight steps of under 8 mm, and the proof allows a hinge on any step of 2 mm. So does Open.
+- Only tested: that good cuts are accepted, and that each refusal gives the right reason.
+
+**Repeat never makes a cut of a different shape from the one that was drawn.** Each copy is checked as it's made. It has to be the drawn cut, turned, to within 1 mm.
+
+- Proved: a copy that fails the check leaves the sheet as it was, and each side is either cut or counted as skipped.
+- Only tested: the check itself, and that a copy that fits is made.
 
 **Adjusting never adds, loses or renumbers a cut, or changes the line of one that doesn't go along. A refused change changes nothing.**
-It's proved that a refused change leaves the sheet as it was, that any other leaves as many cuts, and that a cut keeps its number and its exact line unless it goes along with the picked one or a twin. It's also proved that the search for those leaves none behind, and brings none that isn't taken along by another. Telling whether one cut is inside another, hinges on its edge or is its twin is only tested. So is that the cuts which go along keep their numbers and get the right change, that a good change is accepted, and that a refusal names the right cuts and leaves Undo alone.
 
-**An adjusted design is one that could have been cut.**
-The changed lines are cut again from a whole sheet, in the same order, so all that's proved above of scraps, hinges and limits holds for it too. It's proved that each piece then hinges between its cut's ends. The scissors' own two rules, that a cut has up to 5 m and hinges on an edge of 8 mm, are checked on every change, and that check is only tested.
+- Proved: a refused change leaves the sheet as it was, and any other leaves as many cuts. A cut that doesn't go along keeps its number and its exact line. A cut goes along only if it's the picked one or a twin, or is inside or hinges on one that goes along. The search for these misses none.
+- Only tested: telling whether one cut is inside another, hinges on it or is its twin.
+- Only tested: that the picked cut and those that go along get the right change and keep their numbers, that a good change is accepted, and that a refusal names the right cuts.
 
-**Renumber changes nothing but the numbers. Pressing it a second time changes nothing, and one Undo gives every cut its old number back.**
-The lines are cut again from a whole sheet in the new order, so all that's proved above of scraps, hinges and limits still holds. A new order is checked on every press, and isn't used unless it gives the same design. With that check, it's proved that no piece is lost or added, and that each keeps its edges, its cut's line, its hinge and its holder. It's also proved that renumbering the result changes no number. The order itself is only tested, against a slow model. So are the count that's shown, the pick and Undo.
+**An adjusted design is one that could have been cut.** The lines are cut again from a whole sheet, in the same order.
 
-The proofs rest on the checks that refuse a bad cut, such as one that crosses itself. Their quick search for crossings is proved to agree with trying every pair of edges. Nothing checks the pieces afterward. The claims and the code share the formulas in grid.stet, such as whether a point is on an edge, and the count of how often an outline goes round a point. Those are only tested.
+- Proved: all that's proved above of scraps, hinges and limits still holds, and each piece hinges between its cut's ends.
+- Only tested: the check, on every change, that no cut grows past 5 m and no hinge's edge shrinks below 8 mm.
+
+**Renumber changes nothing but the numbers. Pressing it a second time changes nothing, and one Undo gives every cut its old number back.** The lines are cut again in the new order. That's checked on every press, and isn't used unless it gives the same design.
+
+- Proved, thanks to that check: no piece is lost or added, and each keeps its outline, its cut's line, its hinge and its holder. All that's proved above of scraps, hinges and limits still holds.
+- Proved: a second press changes no number.
+- Only tested: that the new order goes round the square, the count that's shown, the pick and Undo.
+
+The proofs cover the paper, and not the page that draws it or its controls. They rest on the checks that refuse a bad cut, whose quick search for crossings is proved to miss none. They also take on trust a few formulas that the code uses too, such as whether a point is on an edge or inside an outline. Those are only tested.
 
 These are only tested too:
 
 - **On sheets that are cut at random:** where the pieces land, the collisions, which are compared with exact overlaps, removing a cut, replaying, saving and opening a design, Repeat, adjusting, which is compared with a slow model, and the guide's hinges and where it numbers the pieces.
-- **On examples:** the balance, the rest of the guide, the stripes, undo, the browser's copy of the design, and the controls. The 15 cm square is measured in Chromium, both on the page and in the saved guide, but not on a printer.
+- **On examples:** the balance, the rest of the guide, the stripes, Undo and that a refusal leaves it alone, the browser's copy of the design, and the controls. The 15 cm square is measured in Chromium, both on the page and in the saved guide, but not on a printer.
 
 ## Where the brief was silent
 
