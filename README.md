@@ -43,7 +43,7 @@ A piece's *holder* is the piece that it hangs from. A *tip* is a corner of a pie
 **A cut with no single straight hinge is explained and left uncut.**
 
 - Proved: no cut is made without a hinge as above, and a refused line leaves the sheet as it was. No sheet has more than 99 cuts, a cut of over 1,500 points, a hinge under 2 mm or a piece under 4 mm².
-- Only tested: that a curved edge is refused as a hinge. A curve is made of straight steps of under 8 mm, and the proof allows a hinge on any step of 2 mm. So does Open.
+- Only tested: that a curved edge is refused as a hinge. A curve is made of short straight steps, and the proof allows a hinge on any step of 2 mm. So does Open.
 - Only tested: that good cuts are accepted, and that each refusal gives the right reason.
 
 **Repeat never makes a cut of a different shape from the one that was drawn.** Each copy is checked as it's made. It has to be the drawn cut, turned, to within 1 mm.
@@ -85,7 +85,10 @@ These are decided:
 - A straight edge stays a hinge after cuts have used it up, and an end or a click within 4 mm of a tip is joined to it. A click by the far tip ends the line. If the line would clip the edges that meet at the tip, it's steered in between them, but it has to stay within 4 mm of the paper, and be mostly on it.
 - A line that can be cut from the paper along an edge is cut there, and isn't joined to a tip. So a band that parts from its neighbor at about 2° or less can start a few millimeters from their shared end, and one beside a very shallow band can hinge on that band's edge.
 - Two separate edges that are in line make one hinge while both have paper at its ends. After that, they do only if an earlier hinge has joined them.
-- An edge counts as straight from 8 mm, or if it's in line with an earlier hinge.
+- An edge counts as straight from 8 mm. A shorter one counts if it's in line with an earlier hinge, unless it's apart from that hinge and a short neighbor runs on within 10° of it, as a curve's steps do.
+- Wherever a line that's drawn with Curve bends, it's cut in steps of up to 5 mm, which count toward its 1,500 points. So it's no hinge, and nor are the examples' curves. A stretch that doesn't bend at all is one edge.
+- Where a curve can't be told from a straight edge, the 8 mm rule decides. An edge follows its line to within about 0.05 mm. So a door can hinge on a nearly flat stretch of a freehand line or of a curve from an older file, on a curve that's been stretched by more than half, or on the first few millimeters of a bend after a straight stretch. Its ends may then move by up to 4 mm, and a wider door may be told that it ends on another edge.
+- A pin doesn't snap to a curve. A clicked line that starts on one ends, and is explained, once its third pin or a later one is within 4 mm of that cut.
 - Repeat skips a side where the cut would come out differently, and says how many it skipped, with the first one's reason. The overshoot is no part of the cut. A copy that goes round an earlier gap is still the same cut.
 - A refused line is shown, and has to be drawn again. A half-made line goes when the guide is opened.
 - The browser keeps only the current design, and Save design is the way to keep more. New sheet, Open or an example replaces it, and a browser that crashes can lose the last minute's cuts.

@@ -38,6 +38,32 @@ test "a door on a gentle curve is refused, and still is after a reload or in a s
   expect_both_refused(tab)
 }
 
+test "a door on a curve is explained at its last click, even if that's a little inside the paper" {
+  tab = tab_with_curve([(0, 0), (75, 15), (150, 0)])
+  tab.click(each("Straight", "Curve"))
+  click_at(tab, [(40, 15), (40, 40), (60, 40)])
+  expect tab.count(css(".pin")) == 3
+  click_at(tab, [(60, 15)])
+  expect headline(tab) == too_curved and tab.count(css(".pin")) == 0
+}
+
+test "a line from a straight edge can still be pinned beside a curve" {
+  tab = tab_with_curve([(30, 0), (75, 15), (120, 0)])
+  rule(tab, [[(20, 0), (40, 20), (60, 15), (75, 40), (130, 0)]])
+  expect headline(tab) == "Piece 2 flipped over the top edge."
+}
+
+test "a curve that an earlier version saved opens as it did, with the door on its long step" {
+  cuts = "[[0,0],[1400000,298000],[1600000,298000],[3000000,0]],[[1400000,298000],[1500000,898000],[1600000,298000]]"
+  text = "<svg><metadata>ink \{\"cuts\":[{cuts}]}</metadata></svg>"
+  tab = blank_sheet()
+  tab.set_reduced_motion(true)
+  tab.add_file("old.svg", "image/svg+xml", text.bytes)
+  tab.type(css("input[type=file]"), "old.svg")
+  wait(1s)
+  expect areas(tab) == [21_158, 1192, 150]
+}
+
 test "the same doors hinge on a gentle shape that was clicked with Straight" {
   tab = blank_sheet()
   rule(tab, [[(0, 0), (50, 15), (100, 15), (150, 0)], narrow_door])

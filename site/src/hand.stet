@@ -2,7 +2,7 @@
 import ./paper/aim { entry_hinge, grid_mm, hinge_near, pinned_to_tips, snapped }
 import ./paper/layout { center }
 import ./paper/plane { Spot }
-import ./paper/scissors { has_come_out }
+import ./paper/scissors { has_come_out, is_back_without_hinge }
 import ./paper/strokes { curve_through, steadied }
 import ./paper/symmetry { Repeat }
 import ./studio
@@ -135,7 +135,8 @@ pub fn nudge(direction: Spot, extent: F64) {
 }
 
 // The line is cut once it comes back out of the paper, or is pinned twice in one place, or by
-// what's left of the edge that it started on.
+// what's left of the edge that it started on. A pin doesn't snap to a curve, so a door on one ends
+// as soon as it's back beside it, and is explained.
 pub fn pin() {
   aim = @cursor else return
   spot = aimed(aim)
@@ -145,7 +146,9 @@ pub fn pin() {
   is_repeat = is_last_mark(spot)
   if @marks.is_empty() { @first_aim = aim }
   if not is_repeat { @marks.push(spot) }
-  is_over = is_repeat or has_come_out(studio.pieces, shaped(@marks))
+  is_over = is_repeat
+    or has_come_out(studio.pieces, shaped(@marks))
+    or (@marks.size > 2 and is_back_without_hinge(studio.sheet, shaped(@marks)))
   joined = pinned_to_tips(studio.sheet, studio.pieces, @marks, [@first_aim, aim], it => shaped(it))
     else @marks
   if is_over or joined.last() != spot {
@@ -171,7 +174,7 @@ pub fn unpin() {
 pub fn finish() {
   line = shaped(@marks)
   drop()
-  if strokes.length(line) >= tap_distance { studio.cut(line, @repeat) }
+  if strokes.length(line) >= tap_distance { studio.cut(line, @repeat, @tool == :curve) }
 }
 
 pub fn drop() {

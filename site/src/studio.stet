@@ -49,9 +49,9 @@ pub live pieces = lay_out(@sheet)
 pub live collisions = collisions_among(@pieces)
 pub live hinges = possible_hinges(@sheet, @pieces)
 
-pub fn cut(stroke: [Spot], repeat: Repeat) {
+pub fn cut(stroke: [Spot], repeat: Repeat, is_curve: Bool) {
   var next = copy @sheet
-  skipped = cut_repeated(edit next, stroke, repeat) catch miss {
+  skipped = cut_repeated(edit next, stroke, repeat, is_curve: is_curve) catch miss {
     @notice = :refused(miss, stroke)
     return
   }

@@ -1,14 +1,16 @@
 // Which edges can be a hinge, judged by the line that was drawn and not by the steps that were cut.
 import random
 
+import ./adjust { adjust }
 import ./examples
-import ./grid { edges_along }
+import ./grid { Edge, edges_along }
 import ./layout { lay_out }
-import ./plane { Line, Spot, line_of }
+import ./plane { Line, Spot, line_of, spot_of }
 import ./refusal { Refusal }
-import ./samples { notch, path, sheet_with, spots }
+import ./samples { notch, path, sheet_with, spots, whole_corners }
 import ./scissors { cut_along, straight_edges }
 import ./sheet { Sheet }
+import ./stretch { Change, depth_of }
 import ./strokes { curve_through, sampled }
 import ./symmetry { cut_repeated, turned }
 
@@ -41,14 +43,14 @@ fn reason_for(take sheet: Sheet, door: [Spot]) -> Refusal? {
 }
 
 fn with_curve(take sheet: Sheet, curve: [Spot]) -> Sheet {
-  cut_along(edit sheet, curve)
+  cut_along(edit sheet, curve, is_curve: true)
   sheet
 }
 
 test "any door on a curve is refused as too curved, and so is one on Repeat's copy" (seed: u32) {
   var rng = random.new(seed), sheet = Sheet()
   curve = curve_through(random_arch(edit rng))
-  expect cut_repeated(edit sheet, curve, :opposite).is_empty()
+  expect cut_repeated(edit sheet, curve, :opposite, is_curve: true).is_empty()
   for _ in 0..10 {
     door = random_door(curve, edit rng)
     for quarters in [0, 2] {
@@ -66,6 +68,50 @@ test "so is one on a curve whose top is in line with an earlier hinge" {
   }
 }
 
+test "a curve gets no hinge by being mirrored, or stretched by half" (seed: u32) {
+  var rng = random.new(seed), sheet = with_curve(Sheet(), curve_through(random_arch(edit rng)))
+  for change in [Change.mirror, :depth(1.5 * depth_of(sheet.cuts[0]))] {
+    adjust(edit sheet, 1, change)
+    expect straight_edges(sheet, 1).size == 1
+  }
+}
+
+test "nor by being copied without its overshoot, which lay on other paper there" (seed: u32) {
+  var rng = random.new(seed)
+  var sheet = sheet_with([path([(40, 150), (40, 80), (110, 80), (110, 150)])])
+  overshoot = spots([(45, -65), (105, -55), (45, -45), (105, -35), (-20, -10), (-20, 20)])
+  curve = overshoot + turned(curve_through(random_arch(edit rng)), 3).reversed()
+  expect cut_repeated(edit sheet, curve, :opposite, is_curve: true).is_empty()
+  expect straight_edges(sheet, 2).size == 1 and straight_edges(sheet, 3).size == 1
+}
+
+test "dividing a curve's steps leaves its shape as it was" (seed: u32) {
+  var rng = random.new(seed), undivided = Sheet()
+  curve = curve_through(random_arch(edit rng))
+  cut_along(edit undivided, curve)
+  divided = with_curve(Sheet(), curve)
+  expect undivided.cuts[0].path.all(point => divided.cuts[0].path.has(point))
+  expect lay_out(divided)[1].area == lay_out(undivided)[1].area
+}
+
+test "a stretch of a curve that doesn't bend at all is still a hinge" {
+  pins = spots([(20, 0), (30, 30), (40, 40), (50, 40), (100, 40), (110, 40), (120, 30), (130, 0)])
+  door = spots([(55, 40), (75, 60), (95, 40)])
+  var sheet = with_curve(Sheet(), curve_through(pins))
+  cut_along(edit sheet, door)
+  Edge { from, to } = sheet.cuts[1].hinge
+  expect whole_corners([spot_of(from), spot_of(to)]) == [(55, 40), (95, 40)]
+}
+
+test "so is the short stretch of a side that's left between two shallow curves" {
+  var sheet = Sheet()
+  for left in [0, 77] {
+    sheet = with_curve(sheet, curve_through(spots([(left, 0), (left + 35, 2), (left + 70, 0)])))
+  }
+
+  expect reason_for(sheet, spots([(71, 0), (73, 30), (76, 0)])) is none
+}
+
 test "the only straight edges of the curved examples are the square's" {
   example = examples.all[each(0, 1, 2)]
   sheet = example.pattern.cut_out()
@@ -77,11 +123,20 @@ test "the only straight edges of the curved examples are the square's" {
 }
 
 test "each line that's clicked with Straight is a hinge, however little it turns" (seed: u32) {
+  expect_clicked_hinges(seed)
+}
+
+test "so is each part of one that has an unseen corner" { expect_clicked_hinges(1_912_106_911) }
+
+// Rounding an end can give the line there a corner that nobody clicked. REVIEWS.md has that bug.
+fn expect_clicked_hinges(seed: u32) {
   var rng = random.new(seed), sheet = Sheet()
   pins = random_arch(edit rng)
   cut_along(edit sheet, sampled(pins))
-  for at in 1..pins.size {
-    door = door_between(pins[at - 1].toward(pins[at], 0.4), pins[at - 1].toward(pins[at], 0.6))
+  expect pins.size <= sheet.cuts[0].path.size <= pins.size + 2
+  for line in edges_along(sheet.cuts[0].path).map(line_of) {
+    if line.length() < 15.0 { continue }
+    door = door_between(line.from.toward(line.to, 0.4), line.from.toward(line.to, 0.6))
     expect reason_for(sheet, door) is none
   }
 }

@@ -26,7 +26,8 @@ fn pattern_from(sides: [List<List<Spot>>]) -> Pattern {
   var made = Sheet()
   for quarters, lines in sides {
     for at, line in lines {
-      cut_along(edit made, turned(line, quarters)) catch miss {
+      // The straight lines come out the same, since each of their sides is a flat stretch.
+      cut_along(edit made, turned(line, quarters), is_curve: true) catch miss {
         panic("line {at} of side {quarters}: {miss.reason.title}")
       }
     }

@@ -125,7 +125,7 @@ fn shrink_tight_fan(seed: u32) fails Fault {
   for (depth, end) in [(60.0, 120.0), (-57.0, 115.0), (54.0, 110.0), (-51.0, 105.0)] {
     pins = [Spot(30.0, 0.0), Spot(70.0 + rng.float(), depth), Spot(end, 0.0)]
     line = if seed % 2 == 0 { steadied(pins) } else { curve_through(pins) }
-    cut_along(edit sheet, line) catch _ {}
+    cut_along(edit sheet, line, is_curve: seed % 2 == 1) catch _ {}
   }
 
   for _ in 0..8 { adjust(edit sheet, 1, shrinking(sheet.cuts[0], edit rng)) }

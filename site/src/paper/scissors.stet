@@ -1,7 +1,8 @@
 // Turns a line that was drawn on the table into an exact path on the sheet. It finds the piece
 // under the line and the edge that both ends share, and forgives an end that overshoots that edge
 // or stops just short. This file only proposes a path, and Sheet.cut decides.
-import ./grid { Edge, Point, side, units_per_mm }
+import ./grid { Edge, Point, edges_along, side, units_per_mm }
+import ./lattice { point_along }
 import ./layout { Piece, lay_out }
 import ./plane { Line, Spot, bounds_of, depth_in, line_of, sides_of, spot_of, surrounds }
 import ./refusal { Refusal }
@@ -12,8 +13,11 @@ import ./wedge { way_in }
 // An end that's within this many millimeters of an edge is joined to it.
 pub const reach = 4.0
 
-// Curves are made of edges that are shorter than this.
+// An edge counts as straight from this length. So a curve is cut in steps of at most
+// `longest_step` millimeters, which leaves some room to stretch it.
 pub const shortest_straight = 8 * units_per_mm
+const longest_step = 5.0
+
 pub const longest_stroke = 5000.0
 
 // Corners are rounded to a grain of 1,000 units. An edge between two such corners passes through
@@ -31,16 +35,18 @@ data Sample { home: Spot, depth: F64 }
 // the rest of the line, from there to its very end.
 data Shore { spot: Spot, crossed: Edge?, tail: List<Sample> }
 
-// The stretch of a line that's on its piece, where that piece was in the uncut sheet.
-data Course { piece: Piece, start: Shore, middle: List<Spot>, end: Shore }
+// The stretch of a line that's on its piece, where that piece was in the uncut sheet. `flats`
+// has the stretches where a curve doesn't bend, and is none for any other line.
+data Course { piece: Piece, start: Shore, middle: List<Spot>, end: Shore, flats: List<Line>? }
 
 data Landing { edge: Edge, point: Point, gap: F64 }
 
 // A line is joined to a tip only if it can't be cut from the paper along an edge.
-pub fn cut_along(edit sheet: Sheet, stroke: [Spot], uses_tips: Bool = true) fails Miss {
+pub fn cut_along(edit sheet: Sheet, stroke: [Spot], is_curve: Bool = false, uses_tips: Bool = true)
+    fails Miss {
   claim if fails { identical(sheet, old sheet) } else { sheet.cuts.size == old sheet.cuts.size + 1 }
 
-  course = course_of(sheet, stroke)
+  course = course_of(sheet, stroke, is_curve)
   cut_from_edges(edit sheet, course) catch miss {
     if not uses_tips { fail miss }
     hinge = hinge_at_tips(sheet, course) else fail miss
@@ -57,9 +63,20 @@ pub fn has_come_out(pieces: [Piece], stroke: [Spot]) -> Bool {
   samples.any(it => it.is_on_paper()) and not samples[samples.size - 1].is_on_paper()
 }
 
+// Whether the line began on an edge that's no hinge, and is within reach of that edge's cut again.
+pub fn is_back_without_hinge(sheet: Sheet, stroke: [Spot]) -> Bool {
+  course = course_of(sheet, stroke, false) catch _ { return false }
+  Course { piece, start, end, .. } = course
+  start.landings(straight_edges(sheet, piece.number)).is_empty()
+    and course.tips(sheet, start).is_empty()
+    and sheet.cuts.any(cut => {
+      [start.spot, end.spot].all(spot => edge_in_reach(edges_along(cut.path), spot) is not none)
+    })
+}
+
 pub fn piece_under(pieces: [Piece], stroke: [Spot]) -> Piece { follow(pieces, stroke).0 }
 
-fn course_of(sheet: Sheet, stroke: [Spot]) -> Course fails Miss {
+fn course_of(sheet: Sheet, stroke: [Spot], is_curve: Bool) -> Course fails Miss {
   if strokes.length(stroke) > longest_stroke { fail Miss { reason: :too_long } }
   (piece, samples) = follow(lay_out(sheet), stroke)
   (first, last) = passage(samples)
@@ -69,22 +86,49 @@ fn course_of(sheet: Sheet, stroke: [Spot]) -> Course fails Miss {
     start: shore(outline, samples[first], samples[..first].reversed()),
     middle: samples[first..last + 1].map(sample => sample.home),
     end: shore(outline, samples[last], samples[last + 1..]),
+    flats: if is_curve { flats_of(stroke.map(spot => piece.to_home(spot))) } else { none },
   }
 }
 
+fn flats_of(curve: [Spot]) -> List<Line> {
+  List
+    .filled_by(curve.size - 1, at => Line { from: curve[at], to: curve[at + 1] })
+    .filter(line => line.length() >= F64(shortest_straight) / F64(units_per_mm))
+}
+
+// The same path, with a curve's long edges divided wherever it bends. It keeps its exact shape.
+fn Course.stepped(self, path: [Point]) -> List<Point> {
+  flats = @flats else return path
+  var points: List<Point> = [path[0]]
+  for edge in edges_along(path) {
+    line = line_of(edge)
+    is_flat = flats.any(flat => flat.distance(line.middle()) <= 2.0 * grain_mm)
+    wanted = if is_flat { 1 } else { (line.length() / longest_step).ceil().to_int_clamped() }
+    steps = min(wanted, edge.steps())
+    for step in 1..=steps {
+      points.push(point_along(edge, F64(step) / F64(steps)) else panic("it's on the edge"))
+    }
+  }
+
+  points
+}
+
 fn cut_from_edges(edit sheet: Sheet, course: Course) fails Miss {
-  Course { piece, start, middle, end } = course
+  Course { piece, start, middle, end, .. } = course
   edges = straight_edges(sheet, piece.number)
   hinge = hinges_of(pairs_in_line(start.landings(edges), end.landings(edges))).first()
     else fail why_no_hinge(sheet, piece, start.spot, end.spot)
   if hinge.from == hinge.to { fail Miss { reason: :too_small } }
-  sheet.cut(exact_path(hinge.from, middle, hinge.to)) catch reason { fail Miss { reason } }
+  sheet.cut(course.stepped(exact_path(hinge.from, middle, hinge.to))) catch reason {
+    fail Miss { reason }
+  }
 }
 
 // The line is cut as it was drawn if it can be, and is otherwise steered in at its ends.
 fn cut_from_tips(edit sheet: Sheet, course: Course, hinge: Edge) fails Refusal {
-  sheet.cut(exact_path(hinge.from, course.middle, hinge.to)) catch _ {
-    sheet.cut(steered_path(sheet.pieces[course.piece.number], hinge.from, course.middle, hinge.to))
+  sheet.cut(course.stepped(exact_path(hinge.from, course.middle, hinge.to))) catch _ {
+    outline = sheet.pieces[course.piece.number]
+    sheet.cut(course.stepped(steered_path(outline, hinge.from, course.middle, hinge.to)))
   }
 }
 
@@ -153,11 +197,28 @@ fn Shore.may_join(self, edge: Edge) -> Bool {
     or [edge.from, edge.to].any(corner => spot_of(corner).distance(@spot) <= reach)
 }
 
-// A short edge counts as straight if it's what earlier cuts have left of a long one.
+// A short edge counts as straight if it's in line with an earlier hinge, as is what that hinge has
+// left of a long one. But a step of a curve can be in line with a hinge elsewhere, by chance.
 pub fn straight_edges(sheet: Sheet, piece: Int) -> List<Edge> {
-  sheet.pieces[piece].filter(edge => {
-    not edge.is_shorter_than(shortest_straight)
-      or sheet.cuts.any(cut => cut.hinge.is_in_line_with(edge))
+  outline = sheet.pieces[piece]
+  var straight = List<Edge>()
+  for at, edge in outline {
+    is_straight = not edge.is_shorter_than(shortest_straight) or sheet.cuts.any(cut => {
+      cut.hinge.is_in_line_with(edge)
+        and (cut.hinge.has(edge.from) or cut.hinge.has(edge.to) or not is_in_a_bend(outline, at))
+    })
+
+    if is_straight { straight.push(edge) }
+  }
+
+  straight
+}
+
+// Whether a short edge next to this one goes the same way, to within 10°.
+fn is_in_a_bend(outline: [Edge], at: Int) -> Bool {
+  [at - 1, at + 1].map(other => outline[other.floor_mod(outline.size)]).any(next => {
+    next.is_shorter_than(shortest_straight)
+      and line_of(next).inward().dot(line_of(outline[at]).inward()) > 10.0.to_radians().cos()
   })
 }
 

@@ -194,7 +194,7 @@ test "a curve between two others is joined to their tips, from anywhere within 4
       Spot(x, 0.0) + Spot(angle.cos(), angle.sin()) * (slip * rng.float())
     }) else panic("there are two")
 
-    cut_along(edit sheet, curve_through([start, Spot(75.0, peak), end]))
+    cut_along(edit sheet, curve_through([start, Spot(75.0, peak), end]), is_curve: true)
   }
 
   expect sheet.cuts.map(cut => cut.hinge) == List.filled(3, sheet.cuts[0].hinge)

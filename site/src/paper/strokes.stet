@@ -44,7 +44,7 @@ pub fn simplified(stroke: [Spot], tolerance: F64) -> List<Spot> {
   kept + [stroke[stroke.size - 1]]
 }
 
-// A smooth line through all of the pins.
+// A smooth line through all of the pins. A stretch that doesn't bend at all has only its two ends.
 pub fn curve_through(pins: [Spot]) -> List<Spot> {
   var curve: List<Spot> = [pins.first() else return []]
   for at in 1..pins.size {
@@ -60,7 +60,7 @@ pub fn curve_through(pins: [Spot]) -> List<Spot> {
     }
   }
 
-  curve
+  simplified(curve, 1e-6)
 }
 
 // The curve passes a pin halfway between the directions in and out.

@@ -29,33 +29,40 @@ pub fn turned(stroke: [Spot], quarters: Int) -> List<Spot> {
 }
 
 // Nothing is cut unless the line itself can be. Returns a reason for each copy that couldn't.
-pub fn cut_repeated(edit sheet: Sheet, stroke: [Spot], repeat: Repeat) -> List<Refusal> fails Miss {
+pub fn cut_repeated(
+  edit sheet: Sheet,
+  stroke: [Spot],
+  repeat: Repeat,
+  is_curve: Bool = false,
+) -> List<Refusal> fails Miss {
   claim if fails { identical(sheet, old sheet) }
   claim if succeeds {
     sheet.cuts.size + result.size == old sheet.cuts.size + repeat.sides
   }
 
-  cut_along(edit sheet, stroke)
+  cut_along(edit sheet, stroke, is_curve: is_curve)
   wanted = repeat.copies(last_cut(sheet))
   var skipped = List<Refusal>()
   for at, line in repeat.copies(stroke) {
     invariant sheet.cuts.size + skipped.size == old sheet.cuts.size + 1 + at
 
     // The line as it was drawn gives the truest copy, unless its overshoot runs into other paper.
-    cut_copy(edit sheet, line, wanted[at]) catch _ {
-      cut_copy(edit sheet, wanted[at], wanted[at]) catch miss { skipped.push(miss.reason) }
+    cut_copy(edit sheet, line, wanted[at], is_curve) catch _ {
+      cut_copy(edit sheet, wanted[at], wanted[at], is_curve) catch miss {
+        skipped.push(miss.reason)
+      }
     }
   }
 
   skipped
 }
 
-fn cut_copy(edit sheet: Sheet, line: [Spot], wanted: [Spot]) fails Miss {
+fn cut_copy(edit sheet: Sheet, line: [Spot], wanted: [Spot], is_curve: Bool) fails Miss {
   claim if fails { identical(sheet, old sheet) } else { sheet.cuts.size == old sheet.cuts.size + 1 }
   claim if succeeds { are_same_cut(last_cut(sheet), wanted) }
 
   var tried = copy sheet
-  cut_along(edit tried, line)
+  cut_along(edit tried, line, is_curve: is_curve)
   if not are_same_cut(last_cut(tried), wanted) { fail Miss { reason: :different_cut } }
   sheet = tried
 }
