@@ -1,7 +1,7 @@
 // Doors on edges that were cut with the Curve tool.
 import test_tabs { BrowserTab, css, wait }
 
-import ./gestures { areas, blank_sheet, click_at, headline, piece_count, rule }
+import ./gestures { areas, blank_sheet, click_at, headline, open_last_download, piece_count, rule }
 
 with test_tabs
 
@@ -32,9 +32,7 @@ test "a door on a gentle curve is refused, and still is after a reload or in a s
   expect_both_refused(tab)
   tab.click("Save design")
   tab.click("New sheet")
-  tab.add_file("curve.svg", "image/svg+xml", tab.downloads()[0].body)
-  tab.type(css("input[type=file]"), "curve.svg")
-  wait(1s)
+  open_last_download(tab)
   expect_both_refused(tab)
 }
 

@@ -40,6 +40,9 @@ pub fn drag(tab: BrowserTab, corners: [(Int, Int)]) {
 
 pub fn headline(tab: BrowserTab) -> Text { tab.texts(css(".coach strong")).join("") }
 
+// Both of the lines under the table.
+pub fn coaching(tab: BrowserTab) -> Text { tab.texts(css(".coach p > *")).join(" ") }
+
 pub fn piece_count(tab: BrowserTab) -> Int { tab.count(css("#stage .piece")) }
 
 pub fn corners_of(tab: BrowserTab, selector: Str) -> List<Spot> {
@@ -109,6 +112,13 @@ pub fn tab_adjusting(lines: [List<(Int, Int)>], click: (Int, Int)) -> BrowserTab
 pub fn enter(tab: BrowserTab, field: Str, text: Str) {
   tab.type(field, text)
   tab.press("enter")
+}
+
+pub fn open_last_download(tab: BrowserTab) {
+  file = tab.downloads().last() else panic("nothing was saved")
+  tab.add_file("mine.svg", "image/svg+xml", file.body)
+  tab.type(css("input[type=file]"), "mine.svg")
+  wait(1s)
 }
 
 pub fn sizes(tab: BrowserTab) -> Text { "{tab.value("Width")} by {tab.value("Depth")}" }
