@@ -1,10 +1,12 @@
 // What the page says of Undo, and what Undo then does.
+import random
 import test_tabs { BrowserTab, open_tab }
 
 import ./gestures {
   areas, blank_sheet, click_at, coaching, drag, enter, guide_lines, headline, open_last_download,
-  rule, tab_adjusting,
+  rule, tab_adjusting, tab_with,
 }
+import ./paper/samples { notch, path }
 
 with test_tabs
 
@@ -56,4 +58,90 @@ test "a mirror that does change a cut promises an Undo, which takes back only th
   expect guide_lines(tab) == ["20,0 45,30 50,0", "90,0 105,20 120,0"]
   tab.click("Undo")
   expect guide_lines(tab) == ["20,0 25,30 50,0", "90,0 105,20 120,0"]
+}
+
+type Step =
+  | mirror
+  | size
+  | nudge
+  | carry_and_return
+  | open
+  | example
+  | remove
+  | renumber
+  | undo
+  | redo
+
+fn cuts_of(tab: BrowserTab) -> Text { tab.stored(:local, "pattern") else panic("it's been stored") }
+
+// Returns false if the step's control isn't there to be used.
+fn take_step(tab: BrowserTab, step: Step, edit rng: random.Rng) -> Bool {
+  number = 1 + rng.below(2)
+  if not tab.is_visible("Piece {number}") and step is not :open | :example | :undo | :redo {
+    return false
+  }
+
+  if step is :mirror | :size | :nudge | :carry_and_return { tab.click("Piece {number}") }
+  match step {
+    :mirror => tab.click("Mirror")
+    :size => enter(tab, ["Width", "Depth"][rng.below(2)], ["30.0", "20.0", "200"][rng.below(3)])
+    :nudge => tab.press("right")
+    :carry_and_return => {
+      tab.key_down("shift")
+      for key in ["right", "left"] { tab.press(key) }
+      tab.key_up("shift")
+    }
+    :open => {
+      if rng.below(2) == 0 { tab.click("Save design") }
+      open_last_download(tab)
+    }
+    :example => tab.click("Shutters")
+    :remove => tab.click("Remove cut {number}")
+    :renumber => tab.click("Renumber")
+    :undo => tab.press("ctrl+z")
+    :redo => tab.press("ctrl+shift+z")
+  }
+
+  true
+}
+
+test "whatever is done, a promised Undo gives back the cuts from just before it" (seed: u32) {
+  set_time_limit(120s)
+  tab = tab_with([path([(90, 0), (95, 20), (120, 0)]), notch(20, 50, 30)])
+  tab.set_frame_rate(4)
+  for control in ["Adjust", "Save design"] { tab.click(control) }
+  var rng = random.new(seed), past = List<Text>(), future = List<Text>()
+  for _ in 0..20 {
+    (step, before) = (Step.all[rng.below(Step.all.size)], cuts_of(tab))
+    if not take_step(tab, step, edit rng) { continue }
+    after = cuts_of(tab)
+    if step == :undo {
+      if past.pop() is some(earlier) {
+        expect after == earlier
+        future.push(before)
+      }
+    } else if step == :redo {
+      if future.pop() is some(later) {
+        expect after == later
+        past.push(before)
+      }
+    } else if after != before {
+      past.push(before)
+      future.clear()
+    } else {
+      words = coaching(tab)
+      expect not words.contains("Undo")
+      expect ["No cut changed.", "No number changes.", "Nothing was changed."].any(
+        it => words.contains(it)
+      )
+    }
+
+    expect tab.is_disabled("Undo") == past.is_empty()
+      and tab.is_disabled("Redo") == future.is_empty()
+    if coaching(tab).contains("Undo") and step is not :undo | :redo {
+      tab.click("Undo")
+      expect cuts_of(tab) == before
+      tab.click("Redo")
+    }
+  }
 }
