@@ -68,6 +68,10 @@ A piece's *holder* is the piece that it hangs from. A *tip* is a corner of a pie
 - Proved: a second press changes no number.
 - Only tested: that the new order goes round the square, the count that's shown, the pick and Undo.
 
+**Whenever the page promises an Undo, one Undo gives back the cuts as they were just before that action.** If Adjust, Open or an example leaves every cut as it was, the page says so, and Undo and Redo stay as they were.
+
+- Only tested, on random sessions.
+
 The proofs cover the paper, and not the page that draws it or its controls. They rest on the checks that refuse a bad cut, whose quick search for crossings is proved to miss none. They also take on trust a few formulas that the code uses too, such as whether a point is on an edge or inside an outline. Those are only tested.
 
 These are only tested too:
@@ -94,7 +98,7 @@ These are decided:
 - The browser keeps only the current design, and Save design is the way to keep more. New sheet, Open or an example replaces it, and a browser that crashes can lose the last minute's cuts.
 - A collision is shown and not refused. Overlaps are measured in rows of 1/8 mm, so a thinner one may be missed, and one under 1/4 mm² is ignored.
 - Removing a cut also removes the cuts that hinged on its edges.
-- A drag moves by steps of 5 mm from where it began, or of 0.1 mm with the grid off. One that takes a handle to the other end or the hinge's line, or past it, is refused. An arrow key that's square to the hinge does nothing.
+- A drag moves by steps of 5 mm from where it began, or of 0.1 mm with the grid off. One that takes a handle to the other end or the hinge's line, or past it, is refused. An arrow key that's square to the hinge moves nothing, and the page says that no cut changed, as it does after a drag that comes back to where it began.
 - The pick stays with its cut through Undo, Renumber and the removal of others. It's dropped for another tool, another design or a change from another tab. The list picks only while Adjust is on.
 - A change is refused if it leaves a hinge on an edge that no longer counts as straight. A cut from a file that's already on such an edge, or over 5 m long, can still be changed.
 - A twin gets the same Width or Depth as was typed, and the same distance as was dragged or, from the depth handle, the same Depth. If a side has two twins, both are changed. A change is refused if one cut would have to follow two twins to different places.
@@ -102,6 +106,7 @@ These are decided:
 - The numbers are the order of cutting, so Renumber leaves the order round the square where that couldn't be cut. A cut that hinges on another's edge waits for it, even on another side, and then takes the first number that it can. The page says so.
 - Rarely, a band would use up an edge that another cut needs. The later cuts that share an end with that one then wait for it. If a new order would still lose a cut or move its piece, that cut and those that end on its line keep their order among themselves. Either way, a neighbor may wait that needn't have. If even that isn't enough, no number changes.
 - Renumber compares places and sizes exactly, and not to the tenth of a millimeter that's shown. It doesn't ask again whether an edge counts as straight.
+- Cuts are compared exactly. A curve that looks symmetric is seldom so once it's rounded, so mirroring it is usually a step of Undo.
 - Undo leaves the paper's color alone, even if Open changed it.
 - A hinge needs 2 mm, and a piece needs 4 mm². A sheet takes 99 cuts, each of up to 1,500 points and 5 m. With that many points, a load or a change takes a few seconds.
 

@@ -37,6 +37,9 @@ live holder = @hold?.start?.pointer
 // How far the grip has been moved. It's none while the press may still be a click.
 var distance: F64? = none
 
+// Whether that has been anything but zero.
+var has_moved = false
+
 live picked = pick_in(studio.sheet, studio.pieces)
 
 // What letting go would do.
@@ -87,10 +90,13 @@ pub fn move(touch: Touch) {
   if start.pointer != touch.pointer { return }
   if @distance is none and start.spot.distance(touch.spot) < slip * touch.pixel { return }
   step = if hand.uses_grid { grid_mm } else { free_step }
-  next = ((touch.spot - start.spot).dot(pick.axis(grip)) / step).round() * step
+  move_to(((touch.spot - start.spot).dot(pick.axis(grip)) / step).round() * step)
+}
 
-  // Each new distance has the whole sheet cut again.
+// Each new distance has the whole sheet cut again.
+fn move_to(next: F64) {
   if @distance != next { @distance = next }
+  if next != 0.0 { @has_moved = true }
 }
 
 pub fn release(touch: Touch) {
@@ -112,11 +118,15 @@ fn click(touch: Touch) {
 pub fn nudge(grip: Grip, direction: Spot, is_carried: Bool) {
   pick = @picked else return
   along = direction.dot(pick.axis(grip))
-  if @holder is not none or along.abs() < 0.01 { return }
+  if @holder is not none { return }
+  if along.abs() < 0.01 {
+    return studio.say_no_cut_changed("It can't move in that direction.")
+  }
+
   held = Hold { number: pick.piece.number, grip, start: none }
   so_far = if @hold == held { @distance else 0.0 } else { 0.0 }
   @hold = held
-  @distance = so_far + along.sign() * hand.key_step
+  move_to(so_far + along.sign() * hand.key_step)
   if not is_carried { finish() }
 }
 
@@ -125,10 +135,16 @@ pub fn set_down() {
 }
 
 fn finish() {
-  (held, moved) = (@hold.take(), @distance.take())
+  (held, moved, has_been_away) = (@hold.take(), @distance.take(), replace(edit @has_moved, false))
   (some(Hold { number, grip, .. }), some(by), some(pick)) = (held, moved, @picked) else return
-  if number == pick.piece.number and by != 0.0 {
-    studio.change_picked(pick.change_by(grip, by), hand.repeat)
+  if number != pick.piece.number { return }
+  if by != 0.0 {
+    return studio.change_picked(pick.change_by(grip, by), hand.repeat)
+  }
+
+  // A click that slipped needs no words, unless those of the last change would seem to be about it.
+  if has_been_away or studio.notice is :done(_, _) {
+    studio.say_no_cut_changed("Cut {number} is where it was.")
   }
 }
 
@@ -139,4 +155,5 @@ pub fn interrupt(pointer: Int) {
 pub fn drop() {
   @hold = none
   @distance = none
+  @has_moved = false
 }

@@ -1,7 +1,7 @@
 import test_tabs { BrowserTab, css, open_tab }
 
 import ./gestures {
-  areas, begin_drag, bounds_of, click_at, drag, enter, guide_lines, headline, journeys,
+  areas, begin_drag, bounds_of, click_at, coaching, drag, enter, guide_lines, headline, journeys,
   piece_bounds, piece_corners, point, sizes, tab_adjusting, tab_with,
 }
 import ./paper/samples { notch, path }
@@ -172,7 +172,7 @@ test "a piece is picked, slid, sized, stretched and mirrored with the keyboard a
   expect piece_bounds(tab, 1) == [44, -25, 124, 0]
   tab_to(tab, "Mirror")
   tab.press("enter")
-  expect headline(tab) == "Cut 1 is mirrored."
+  expect coaching(tab) == "No cut changed. Cut 1 comes out just as it was."
 }
 
 test "the arrow keys slide along a slanted hinge, the way that they point on the table" {

@@ -51,6 +51,13 @@ test "so does a drag that ends where it began, in place of the last change's pro
   expect says_no_cut_changed(tab) and areas(tab) == [21_200, 600, 300, 400]
 }
 
+test "so does an arrow key that's square to the hinge" {
+  tab = tab_with([notch(20, 50, 30)])
+  for control in ["Adjust", "Piece 1"] { tab.click(control) }
+  for key in ["right", "up"] { tab.press(key) }
+  expect says_no_cut_changed(tab) and guide_lines(tab) == ["25,0 25,30 55,30 55,0"]
+}
+
 test "a mirror that does change a cut promises an Undo, which takes back only that" {
   tab = tab_adjusting([[(20, 0), (25, 30), (50, 0)], peaks[1]], (28, -10))
   tab.click("Mirror")
@@ -105,12 +112,12 @@ fn take_step(tab: BrowserTab, step: Step, edit rng: random.Rng) -> Bool {
   true
 }
 
-test "whatever is done, a promised Undo gives back the cuts from just before it" (seed: u32) {
+test "whatever is done, a promised Undo gives back the cuts from just before it" {
   set_time_limit(120s)
   tab = tab_with([path([(90, 0), (95, 20), (120, 0)]), notch(20, 50, 30)])
   tab.set_frame_rate(4)
   for control in ["Adjust", "Save design"] { tab.click(control) }
-  var rng = random.new(seed), past = List<Text>(), future = List<Text>()
+  var rng = random.new(each(0..16)), past = List<Text>(), future = List<Text>()
   for _ in 0..20 {
     (step, before) = (Step.all[rng.below(Step.all.size)], cuts_of(tab))
     if not take_step(tab, step, edit rng) { continue }

@@ -106,6 +106,7 @@ pub fn change_picked(change: Change, repeat: Repeat) {
     return
   }
 
+  if next == @sheet { return say_no_cut_changed("Cut {number} comes out just as it was.") }
   change_to(next)
   others = report.moved.size - 1
   also: Text = if others == 0 { "" } else { ", with {others.with_noun("other cut", "other cuts")}" }
@@ -123,6 +124,9 @@ fn detail_of_change(report: Report) -> Text {
   "{collision.sentence()} The stripes show where the paper lies double."
 }
 
+// There's no step of Undo for such a change, so none may be promised.
+pub fn say_no_cut_changed(detail: Str) { @notice = :done("No cut changed.", detail) }
+
 pub fn clear_notice() { @notice = :quiet }
 
 pub fn choose_stock(chosen: Stock) { @saved_stock.set(chosen) }
@@ -130,9 +134,11 @@ pub fn choose_stock(chosen: Stock) { @saved_stock.set(chosen) }
 pub fn start_over() { change_to(Sheet()) }
 
 pub fn open(name: Str, opened: Sheet) {
+  is_same = opened == @sheet
   @picked = none
   change_to(opened)
   motion.play(@sheet, 1)
+  if is_same { return say_no_cut_changed("This is {name}, whose cuts you had already.") }
   @notice =
     :done("This is {name}.", "Replay shows how it was made, and Undo brings back what you had.")
 }
