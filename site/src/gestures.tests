@@ -75,6 +75,14 @@ pub fn click_at(tab: BrowserTab, corners: [(Int, Int)]) {
   wait(2s)
 }
 
+pub fn tap_at(tab: BrowserTab, spot: (Int, Int)) {
+  tab.finger_down(css("#stage"), F64(spot.0), F64(spot.1))
+  tab.finger_up()
+}
+
+// The name of the list's row that's marked as picked, which is empty if there's none.
+pub fn picked(tab: BrowserTab) -> Text { tab.texts(css(".pick[aria-pressed=true] strong")).join("") }
+
 pub fn piece_corners(tab: BrowserTab, number: Int) -> List<(Int, Int)> {
   whole_corners(corners_of(tab, "#stage [data-piece='{number}']"))
 }
