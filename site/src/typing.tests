@@ -1,7 +1,7 @@
 // A Width or Depth that's left in its field, without Enter.
 import test_tabs { BrowserTab, css }
 
-import ./gestures { areas, click_at, coaching, picked, tab_with, tap_at }
+import ./gestures { areas, click_at, coaching, enter, picked, tab_with, tap_at }
 import ./paper/samples { path }
 
 with test_tabs
@@ -39,4 +39,42 @@ test "a size that's refused is explained, though the pick has changed" {
   expect areas(tab) == [21_750, 450, 300] and picked(tab) == "Piece 2"
   expect coaching(tab).starts_with("Cut 1 would leave the paper.")
   expect coaching(tab).ends_with("Nothing was changed.") and tab.count(css(".at-fault")) == 1
+}
+
+// A row of the list has no spot. The others are two pieces, a handle, the square and the table.
+const targets: List<((Int, Int)?, Text)> = [
+  ((105, -7), "Piece 2"),
+  ((35, -10), "Piece 1"),
+  ((50, 0), "Piece 1"),
+  ((75, 100), ""),
+  ((-30, 80), ""),
+  (none, "Piece 2"),
+]
+
+// A Depth of 140 draws the view back, and a Width of 10 takes piece 1's handle from under the
+// press.
+test "however a field is left, it's as if Enter came first, and the pick is what was aimed at" {
+  set_time_limit(120s)
+  pointer = each(Pointer.finger, :mouse)
+  (field, size) =
+    each(("Depth", "140"), ("Width", "10"), ("Width", "99"), ("Depth", "x"), ("Width", "30.0"))
+  tab = tab_with_first_picked(pointer)
+  before = areas(tab)
+  enter(tab, field, size)
+  (wanted, words) = (tab.stored(:local, "pattern"), coaching(tab))
+  is_changed = areas(tab) != before
+  for (spot, pick) in targets {
+    if is_changed { tab.click("Undo") }
+    expect areas(tab) == before and tab.is_disabled("Undo")
+    for row in ["Piece 2", "Piece 1"] { tab.click(row) }
+    tab.type(field, size)
+    match (spot, pointer) {
+      (some(on_table), _) => press(tab, pointer, on_table)
+      (none, :finger) => tab.tap(pick)
+      (none, :mouse) => tab.click(pick)
+    }
+
+    expect tab.stored(:local, "pattern") == wanted and picked(tab) == pick
+    expect is_changed or coaching(tab) == words
+  }
 }
