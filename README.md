@@ -99,6 +99,7 @@ These are decided:
 - A collision is shown and not refused. Overlaps are measured in rows of 1/8 mm, so a thinner one may be missed, and one under 1/4 mm² is ignored.
 - Removing a cut also removes the cuts that hinged on its edges.
 - A drag moves by steps of 5 mm from where it began, or of 0.1 mm with the grid off. One that takes a handle to the other end or the hinge's line, or past it, is refused. An arrow key that's square to the hinge moves nothing, and the page says that no cut changed, as it does after a drag that comes back to where it began.
+- A typed Width or Depth is applied by Enter, by leaving its field, or by a press anywhere on the table. That press picks what was under it before the size was applied. If the size is refused or changes nothing, the page still says so after that pick, on the table or in the list.
 - The pick stays with its cut through Undo, Renumber and the removal of others. It's dropped for another tool, another design or a change from another tab. The list picks only while Adjust is on.
 - A change is refused if it leaves a hinge on an edge that no longer counts as straight. A cut from a file that's already on such an edge, or over 5 m long, can still be changed.
 - A twin gets the same Width or Depth as was typed, and the same distance as was dragged or, from the depth handle, the same Depth. If a side has two twins, both are changed. A change is refused if one cut would have to follow two twins to different places.

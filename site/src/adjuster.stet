@@ -11,7 +11,7 @@ import ./paper/layout { center }
 import ./paper/plane { Spot, spot_of }
 import ./paper/sheet { Cut }
 import ./paper/stretch { Measure, depth_of, width_of }
-import ./studio
+import ./studio { Typed }
 import ./svg { closed_path, line_path, open_path }
 
 pub view Adjuster() {
@@ -32,11 +32,27 @@ pub view Adjuster() {
   </section>
 }
 
+// This has no on.change. That would come before a mouse's press on the table but after a finger's,
+// and the table has to see where a press was aimed before the size moves anything.
 view SizeField(measure: Measure, cut: Cut) {
-  // A field keeps Undo's keys for its own text, but there's none to undo once a size is entered.
+  live text = if studio.typed is some(typed) and typed.measure == measure {
+    typed.text
+  } else {
+    measure.shown(cut)
+  }
+
+  fn keep(entry: Text) {
+    studio.set_typed(
+      if entry == measure.shown(cut) { none } else { Typed { measure, text: entry } }
+    )
+  }
+
   fn hear(event: KeyEvent) {
+    if event.key == "Enter" { return commands.run(:enter_size) }
+
+    // A field keeps Undo's keys for its own text, but there's none to undo once a size is entered.
     keys = shortcuts.keys_of(event) else return
-    if keys is not "mod+z" | "mod+shift+z" { return }
+    if studio.typed is not none or keys is not "mod+z" | "mod+shift+z" { return }
     event.prevent_default()
     commands.run(if event.shift { :redo } else { :undo })
   }
@@ -48,9 +64,10 @@ view SizeField(measure: Measure, cut: Cut) {
         inputmode="decimal"
         autocomplete="off"
         aria-label={measure.label}
-        value={measure.shown(cut)}
-        on.change={commands.run(:resize(measure, value))}
-        on.keydown={if value == measure.shown(cut) { hear(event) }}
+        value={@text}
+        on.input={keep(value)}
+        on.keydown={hear(event)}
+        on.blur={commands.run(:leave_size)}
       />
       <span>"mm"</span>
     </span>

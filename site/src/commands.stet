@@ -7,7 +7,6 @@ import ./motion
 import ./paper/examples { Example }
 import ./paper/handles { Grip }
 import ./paper/plane { Spot }
-import ./paper/stretch { Measure }
 import ./studio
 
 pub type Action =
@@ -19,7 +18,8 @@ pub type Action =
   | new_sheet
   | remove(Int)
   | mirror
-  | resize(Measure, Text)
+  | enter_size
+  | leave_size
   | renumber
   | replay
   | show(Example)
@@ -74,7 +74,8 @@ pub fn run(action: Action) {
     :new_sheet => studio.start_over()
     :remove(number) => studio.remove(number)
     :mirror => studio.change_picked(:mirror, hand.repeat)
-    :resize(measure, typed) => studio.resize(measure, typed, hand.repeat)
+    :enter_size => studio.enter_size(hand.repeat)
+    :leave_size => studio.leave_size(hand.repeat)
     :renumber => studio.renumber()
     :replay => studio.replay()
     :show(example) => studio.open(example.name, example.pattern.cut_out())

@@ -15,17 +15,20 @@ import ./studio
 // With the grid off, a drag goes in tenths of a millimeter, as the sizes are shown.
 const free_step = 0.1
 
-// These are in pixels. A press is a click until it has moved by `slip`.
+// These are in pixels. A press is a click until it has moved by `slip`, and one that stays within
+// `tap_radius` may have been meant as one.
 const slip = 2.0
+const tap_radius = 10.0
 const handle_radius = 8.0
 const mouse_reach = 12.0
 const finger_reach = 24.0
 
-// Where a pointer is on the table, and how many millimeters a pixel is there.
-pub data Touch { pointer: Int, spot: Spot, pixel: F64, is_finger: Bool }
+// Where a pointer is on the table and on the screen, and how many millimeters a pixel is. Its
+// movement is measured on the screen, since a press that applies a size can move the view.
+pub data Touch { pointer: Int, spot: Spot, on_screen: Spot, pixel: F64, is_finger: Bool }
 
-// `start` is none if it's held by the keyboard.
-data Hold { number: Int, grip: Grip, start: Touch? }
+// `start` is none if it's held by the keyboard. `clicked` is what to pick if the press is a click.
+data Hold { number: Int, grip: Grip, start: Touch?, clicked: Int? = none }
 
 // `line` is where a refused cut would have gone on the table.
 pub type Trial = fits(Sheet) | refused(fault: Fault, line: List<Spot>)
@@ -37,7 +40,7 @@ live holder = @hold?.start?.pointer
 // How far the grip has been moved. It's none while the press may still be a click.
 var distance: F64? = none
 
-// Whether that has been anything but zero.
+// Whether it has been a drag beyond doubt, even if it's back at zero.
 var has_moved = false
 
 live picked = pick_in(studio.sheet, studio.pieces)
@@ -74,23 +77,36 @@ fn try_out() -> Trial? {
   :fits(next)
 }
 
+// A press is aimed at the design as it's shown, before any typed size is applied.
 pub fn press(touch: Touch) {
   if @holder is some(other) and other != touch.pointer { return }
   drop()
   reach = touch.pixel * (if touch.is_finger { finger_reach } else { mouse_reach })
   grip = @picked?.grip_at(touch.spot, reach)
-  if grip is none { studio.pick(offcut_at(studio.pieces, touch.spot)) }
+  clicked = clicked_by(touch)
+  studio.leave_size(hand.repeat)
+  if grip is none { studio.pick(clicked) }
   number = studio.picked else return
-  @hold = Hold { number, grip: grip else :body, start: touch }
+  @hold = Hold { number, grip: grip else :body, start: touch, clicked }
+}
+
+// A press by a handle, or on the picked piece where it's under another, may have been meant to
+// pick.
+fn clicked_by(touch: Touch) -> Int? {
+  grip = @picked?.grip_at(touch.spot, handle_radius * touch.pixel)
+  if grip is none or grip == :body { offcut_at(studio.pieces, touch.spot) } else { studio.picked }
 }
 
 pub fn move(touch: Touch) {
   some(Hold { grip, start: some(start), .. }) = @hold else return
   pick = @picked else return
   if start.pointer != touch.pointer { return }
-  if @distance is none and start.spot.distance(touch.spot) < slip * touch.pixel { return }
+  pixels = start.on_screen.distance(touch.on_screen)
+  if @distance is none and pixels < slip { return }
+  if pixels > tap_radius { @has_moved = true }
   step = if hand.uses_grid { grid_mm } else { free_step }
-  move_to(((touch.spot - start.spot).dot(pick.axis(grip)) / step).round() * step)
+  along = (touch.on_screen - start.on_screen).dot(pick.axis(grip)) * touch.pixel
+  move_to((along / step).round() * step)
 }
 
 // Each new distance has the whole sheet cut again.
@@ -102,15 +118,8 @@ fn move_to(next: F64) {
 pub fn release(touch: Touch) {
   if @holder != touch.pointer { return }
   move(touch)
-  if @distance is none { click(touch) }
+  if @distance is none and @hold is some(hold) { studio.pick(hold.clicked) }
   finish()
-}
-
-// A press by a handle, or on the picked piece where it's under another, may have been meant to
-// pick.
-fn click(touch: Touch) {
-  grip = @picked?.grip_at(touch.spot, handle_radius * touch.pixel)
-  if grip is none or grip == :body { studio.pick(offcut_at(studio.pieces, touch.spot)) }
 }
 
 // An arrow key moves the grip by one step. With Shift, the steps add up until that's let go, so
@@ -139,11 +148,8 @@ fn finish() {
   (some(Hold { number, grip, .. }), some(by), some(pick)) = (held, moved, @picked) else return
   if number != pick.piece.number { return }
   if by != 0.0 {
-    return studio.change_picked(pick.change_by(grip, by), hand.repeat)
-  }
-
-  // A click that slipped needs no words, unless those of the last change would seem to be about it.
-  if has_been_away or studio.notice is :done(_, _) {
+    studio.change_picked(pick.change_by(grip, by), hand.repeat)
+  } else if has_been_away {
     studio.say_no_cut_changed("Cut {number} is where it was.")
   }
 }

@@ -43,6 +43,13 @@ pub var history = History<Version>.new(max_steps: 200)
 // The number of the cut that Adjust works on.
 pub var picked: Int? = none
 
+// A size for that cut which is in its field, and hasn't been applied yet.
+pub data Typed { measure: Measure, text: Text }
+pub var typed: Typed? = none
+
+// Whether the notice outlasts the next pick, because it says why a size has changed nothing.
+var keeps_notice = false
+
 pub live sheet = @version.sheet
 pub live stock = @saved_stock.value
 pub live pieces = lay_out(@sheet)
@@ -86,13 +93,28 @@ fn detail_for(first: Int, skipped: [Refusal]) -> Text {
 }
 
 pub fn pick(number: Int?) {
-  if number != @picked { clear_notice() }
+  if number != @picked {
+    if not @keeps_notice { clear_notice() }
+    @typed = none
+  }
+
   @picked = number
+  @keeps_notice = false
 }
 
-pub fn resize(measure: Measure, typed: Str, repeat: Repeat) {
-  number = @picked else return
-  match measure.change_to(typed) {
+pub fn set_typed(size: Typed?) { @typed = size }
+
+// The press that leaves a field may go on to pick another piece.
+pub fn leave_size(repeat: Repeat) {
+  if @typed is none { return }
+  was = copy @sheet
+  enter_size(repeat)
+  @keeps_notice = @sheet == was
+}
+
+pub fn enter_size(repeat: Repeat) {
+  (some(number), some(Typed { measure, text })) = (@picked, @typed.take()) else return
+  match measure.change_to(text) {
     some(change) => change_picked(change, repeat)
     none => @notice = :unchanged(:not_a_size(number, measure))
   }
@@ -127,7 +149,10 @@ fn detail_of_change(report: Report) -> Text {
 // There's no step of Undo for such a change, so none may be promised.
 pub fn say_no_cut_changed(detail: Str) { @notice = :done("No cut changed.", detail) }
 
-pub fn clear_notice() { @notice = :quiet }
+pub fn clear_notice() {
+  @notice = :quiet
+  @keeps_notice = false
+}
 
 pub fn choose_stock(chosen: Stock) { @saved_stock.set(chosen) }
 
@@ -218,5 +243,6 @@ fn follow_other_tab() {
 
 fn forget_last_sheet() {
   motion.settle()
+  @typed = none
   clear_notice()
 }

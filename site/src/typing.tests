@@ -1,7 +1,7 @@
 // A Width or Depth that's left in its field, without Enter.
 import test_tabs { BrowserTab, css }
 
-import ./gestures { areas, click_at, coaching, enter, picked, tab_with, tap_at }
+import ./gestures { areas, click_at, coaching, enter, headline, picked, sizes, tab_with, tap_at }
 import ./paper/samples { path }
 
 with test_tabs
@@ -77,4 +77,35 @@ test "however a field is left, it's as if Enter came first, and the pick is what
     expect tab.stored(:local, "pattern") == wanted and picked(tab) == pick
     expect is_changed or coaching(tab) == words
   }
+}
+
+test "a size is applied once when Tab leaves its field, and not at all if it's typed back" {
+  tab = tab_with_first_picked(:mouse)
+  tab.type("Width", "40")
+  tab.press("tab")
+  for size in ["60", "30"] { tab.type("Depth", size) }
+  click_at(tab, [(105, -7)])
+  expect areas(tab) == [21_600, 600, 300] and sizes(tab) == "30 by 20"
+  tab.click("Undo")
+  expect tab.is_disabled("Undo")
+}
+
+test "a reason goes with the next pick, once it has been seen" {
+  tab = tab_with_first_picked(:mouse)
+  enter(tab, "Depth", "200")
+  click_at(tab, [(105, -7)])
+  expect headline(tab) == "Piece 2 is picked."
+  tab.type("Depth", "200")
+  click_at(tab, [(35, -10)])
+  expect headline(tab) == "Cut 2 would leave the paper."
+  click_at(tab, [(105, -7)])
+  expect headline(tab) == "Piece 2 is picked."
+}
+
+test "a size isn't applied to another piece after another tab has changed the sheet" {
+  tab = tab_with_first_picked(:finger)
+  tab.type("Depth", "60")
+  tab.store(:local, "pattern", `{"cuts":[[[1800000,0],[2100000,400000],[2400000,0]]]}`)
+  for _ in 0..2 { tap_at(tab, (105, -7)) }
+  expect areas(tab) == [22_200, 300] and sizes(tab) == "30 by 20"
 }
