@@ -1,4 +1,5 @@
 // Telling a finger's tap from its drag, with Adjust.
+import random
 import test_tabs { BrowserTab, css }
 
 import ./gestures { headline, picked, piece_bounds, tab_with }
@@ -42,4 +43,42 @@ test "a finger that moves 20 pixels slides the piece" {
   tab = tab_of_size(390, 800)
   roll(tab, Spot(45.0, -15.0), [Spot(20.0, 0.0)])
   expect picked(tab) == "Piece 1" and piece_bounds(tab, 1) == [35, -40, 85, 0]
+}
+
+fn at_angle(degrees: F64) -> Spot { Spot(degrees.to_radians().cos(), degrees.to_radians().sin()) }
+
+// The piece's middle, a spot just inside its edge, and its three handles.
+const grips = [
+  Spot(45.0, -15.0), Spot(56.0, -21.0), Spot(20.0, 0.0), Spot(70.0, 0.0), Spot(45.0, -40.0),
+]
+
+test "however a finger wanders within 10 pixels, on a piece or a handle, it moves nothing" {
+  set_time_limit(120s)
+  (width, height) = each((390, 800), (1180, 820))
+  tab = tab_of_size(width, height)
+  if each(true, false) { tab.tap("Snap to a grid") }
+  var rng = random.new(width)
+  for start in grips[..] + grips {
+    roll(tab, start, [10.0 * rng.float(), 10.0].map(reach => at_angle(360.0 * rng.float()) * reach))
+    expect headline(tab) == "Piece 1 is picked." and tab.is_disabled("Undo")
+  }
+}
+
+test "once it has gone further it drags, and can come back to make a small move" {
+  tab = tab_of_size(390, 800)
+  roll(tab, grips[0], [Spot(10.5, 0.0), Spot(6.0, 0.0)])
+  expect piece_bounds(tab, 1) == [25, -40, 75, 0]
+  roll(tab, Spot(50.0, -40.0), [Spot(10.5, 0.0), Spot(0.0, -6.0)])
+  expect piece_bounds(tab, 1) == [25, -45, 75, 0]
+}
+
+test "a mouse drags from 2 pixels" {
+  (pixels, left) = each((1.5, 20), (2.5, 22))
+  tab = tab_of_size(390, 800)
+  tab.click("Snap to a grid")
+  tab.point_at(stage, 45.0, -15.0)
+  tab.pointer_down()
+  tab.point_at(stage, 45.0 + pixels * pixel_of(tab), -15.0)
+  tab.pointer_up()
+  expect piece_bounds(tab, 1)[0] == left
 }
