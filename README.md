@@ -98,6 +98,7 @@ These are decided:
 - The browser keeps only the current design, and Save design is the way to keep more. New sheet, Open or an example replaces it, and a browser that crashes can lose the last minute's cuts.
 - A collision is shown and not refused. Overlaps are measured in rows of 1/8 mm, so a thinner one may be missed, and one under 1/4 mm² is ignored.
 - Removing a cut also removes the cuts that hinged on its edges.
+- With Adjust, a finger that stays within 10 pixels of where it came down is a tap, and picks what it came down on. A mouse or a pen drags from 2 pixels. Either can come back from there to make a smaller move.
 - A drag moves by steps of 5 mm from where it began, or of 0.1 mm with the grid off. One that takes a handle to the other end or the hinge's line, or past it, is refused. An arrow key that's square to the hinge moves nothing, and the page says that no cut changed, as it does after a drag that comes back to where it began.
 - A typed Width or Depth is applied by Enter, by leaving its field, or by a press anywhere on the table. That press picks what was under it before the size was applied. If the size is refused or changes nothing, the page still says so after that pick, on the table or in the list.
 - The pick stays with its cut through Undo, Renumber and the removal of others. It's dropped for another tool, another design or a change from another tab. The list picks only while Adjust is on.

@@ -15,10 +15,11 @@ import ./studio
 // With the grid off, a drag goes in tenths of a millimeter, as the sizes are shown.
 const free_step = 0.1
 
-// These are in pixels. A press is a click until it has moved by `slip`, and one that stays within
-// `tap_radius` may have been meant as one.
-const slip = 2.0
-const tap_radius = 10.0
+// These are in pixels. A mouse's press is a click until it has moved by `mouse_slip`, and a
+// finger's until it has left `tap_radius`. The hair is for rounding, so that exactly 10 is always a
+// tap.
+const mouse_slip = 2.0
+const tap_radius = 10.001
 const handle_radius = 8.0
 const mouse_reach = 12.0
 const finger_reach = 24.0
@@ -102,7 +103,8 @@ pub fn move(touch: Touch) {
   pick = @picked else return
   if start.pointer != touch.pointer { return }
   pixels = start.on_screen.distance(touch.on_screen)
-  if @distance is none and pixels < slip { return }
+  is_click = if touch.is_finger { pixels <= tap_radius } else { pixels < mouse_slip }
+  if @distance is none and is_click { return }
   if pixels > tap_radius { @has_moved = true }
   step = if hand.uses_grid { grid_mm } else { free_step }
   along = (touch.on_screen - start.on_screen).dot(pick.axis(grip)) * touch.pixel
