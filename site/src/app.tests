@@ -1,7 +1,8 @@
 import test_tabs { css, open_tab, wait }
 
 import ./gestures {
-  begin_drag, blank_sheet, bounds_of, drag, headline, piece_bounds, piece_count, point,
+  areas, begin_drag, blank_sheet, bounds_of, coaching, drag, headline, piece_bounds, piece_count,
+  point, rule,
 }
 
 with test_tabs
@@ -25,6 +26,26 @@ test "a cut across a corner is explained and left uncut" {
   expect tab.count(css(".refused")) == 1 and tab.count(css(".blamed")) == 2
   drag(tab, [(30, -9), (50, 40), (70, -9)])
   expect tab.count(css(".refused")) == 0 and piece_count(tab) == 2
+}
+
+test "a band that's drawn in the gap is told to go on the flap" {
+  tab = blank_sheet()
+  rule(tab, [[(25, 0), (75, 60), (125, 0)]])
+  tab.click("Freehand")
+  for y in [-3, 0] {
+    drag(tab, [(50, y), (75, 30), (100, y)])
+    expect headline(tab) == "That line doesn't cut into the paper." and piece_count(tab) == 2
+    expect coaching(tab).contains("The paper there has flipped, so draw on the flap.")
+  }
+
+  drag(tab, [(10, 0), (10, 20), (140, 20), (140, 0)])
+  expect headline(tab) == "That cut leaves the paper and comes back."
+  drag(tab, [(-30, 60), (-20, 80), (-30, 100)])
+  expect headline(tab) == "That line doesn't cut into the paper."
+    and not coaching(tab).contains("flap")
+  drag(tab, [(50, 0), (75, -30), (100, 0)])
+  [square, band, middle] = areas(tab) else panic("there are three")
+  expect square == 19_500 and band + middle == 3000 and (middle - 750).abs() <= 5
 }
 
 test "Escape drops a line that's being dragged" {
