@@ -94,6 +94,7 @@ These are decided:
 - Where a curve can't be told from a straight edge, the 8 mm rule decides. An edge follows its line to within about 0.05 mm. So a door can hinge on a nearly flat stretch of a freehand line or of a curve from an older file, on a curve that's been stretched by more than half, or on the first few millimeters of a bend after a straight stretch. Its ends may then move by up to 4 mm, and a wider door may be told that it ends on another edge.
 - A pin doesn't snap to a curve. A clicked line that starts on one ends, and is explained, once its third pin or a later one is within 4 mm of that cut.
 - Repeat skips a side where the cut would come out differently, and says how many it skipped, with the first one's reason. The overshoot is no part of the cut. A copy that goes round an earlier gap is still the same cut.
+- A refused line is told to go on the flap if its middle is in a gap, in the square or in a flap, and it touches paper only within 4 mm of its ends.
 - A refused line is shown, and has to be drawn again. A half-made line goes when the guide is opened.
 - The browser keeps only the current design, and Save design is the way to keep more. New sheet, Open or an example replaces it, and a browser that crashes can lose the last minute's cuts.
 - A collision is shown and not refused. Overlaps are measured in rows of 1/8 mm, so a thinner one may be missed, and one under 1/4 mm² is ignored.

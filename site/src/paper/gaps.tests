@@ -1,12 +1,11 @@
 import random
 
 import ./layout { lay_out }
-import ./plane { Spot, depth_in, sides_of }
 import ./samples { notch, path, sheet_with, spots }
 import ./scissors { Miss, cut_along }
 import ./sessions { Style, random_sheet, random_stroke }
 import ./sheet { Sheet }
-import ./strokes { sampled, steadied }
+import ./strokes { steadied }
 import ./symmetry { turned }
 
 fn is_sent_to_flap(take sheet: Sheet, stroke: [Spot]) -> Bool {

@@ -1,6 +1,7 @@
 // Each reason for leaving the paper uncut, with what a student is told about it.
 pub table Refusal | title: Str                                         | advice: Str {
   misses_paper    | "That line doesn't cut into the paper."            | "Start on an edge, travel over the dark paper, and come back to that edge."
+  in_gap          | "That line doesn't cut into the paper."            | "The paper there has flipped, so draw on the flap."
   island          | "That shape never reaches an edge."                | "An island has nothing to hinge on. Start on an edge, and come back to it."
   starts_inside   | "That cut starts in the middle of the paper."      | "Scissors have to come in from an edge, so start on one or just outside it."
   ends_inside     | "That cut stops in the middle of the paper."       | "A slit frees nothing. Carry on until you're back at the edge where you started."

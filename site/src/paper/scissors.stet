@@ -1,6 +1,7 @@
 // Turns a line that was drawn on the table into an exact path on the sheet. It finds the piece
 // under the line and the edge that both ends share, and forgives an end that overshoots that edge
 // or stops just short. This file only proposes a path, and Sheet.cut decides.
+import ./gaps { runs_in_gap }
 import ./grid { Edge, Point, edges_along, side, units_per_mm }
 import ./lattice { point_along }
 import ./layout { Piece, lay_out }
@@ -41,12 +42,20 @@ data Course { piece: Piece, start: Shore, middle: List<Spot>, end: Shore, flats:
 
 data Landing { edge: Edge, point: Point, gap: F64 }
 
-// A line is joined to a tip only if it can't be cut from the paper along an edge.
+// A refused line that runs in a gap is told so, whatever its ends ran into.
 pub fn cut_along(edit sheet: Sheet, stroke: [Spot], is_curve: Bool = false, uses_tips: Bool = true)
     fails Miss {
   claim if fails { identical(sheet, old sheet) } else { sheet.cuts.size == old sheet.cuts.size + 1 }
 
-  course = course_of(sheet, stroke, is_curve)
+  cut_course(edit sheet, course_of(sheet, stroke, is_curve), uses_tips) catch miss {
+    fail if runs_in_gap(lay_out(sheet), stroke) { Miss { ..miss, reason: :in_gap } } else { miss }
+  }
+}
+
+// A line is joined to a tip only if it can't be cut from the paper along an edge.
+fn cut_course(edit sheet: Sheet, course: Course, uses_tips: Bool) fails Miss {
+  claim if fails { identical(sheet, old sheet) } else { sheet.cuts.size == old sheet.cuts.size + 1 }
+
   cut_from_edges(edit sheet, course) catch miss {
     if not uses_tips { fail miss }
     hinge = hinge_at_tips(sheet, course) else fail miss
