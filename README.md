@@ -18,7 +18,7 @@ It's written in Stet, whose pages are experimental. This one has been tried only
 - **Renumber** numbers the cuts clockwise round the square from the top, so that the guide finishes one side before the next. A cut belongs to the side that's nearest to the middle of its hinge, and is placed by whichever of its ends is met first. Ties go to the greater Width, the greater Depth and then the lower number. A new cut still takes the next number.
 - **Save design** gives an SVG picture, which Open reads back. **Save guide** gives a page to print, with the numbered cuts at true size on a 15 cm square.
 
-The browser keeps the current design. Undo lasts until a reload, or until another tab changes the sheet.
+The browser keeps the current design. Undo keeps the last 200 steps, until a reload or until another tab changes the sheet.
 
 ## Its rules
 
@@ -91,7 +91,6 @@ These are decided:
 - Two separate edges that are in line make one hinge while both have paper at its ends. After that, they do only if an earlier hinge has joined them.
 - An edge counts as straight from 8 mm. A shorter one counts if it's in line with an earlier hinge, unless it's apart from that hinge and a short neighbor runs on within 10° of it, as a curve's steps do.
 - Wherever a line that's drawn with Curve bends, it's cut in steps of up to 5 mm, which count toward its 1,500 points. So it's no hinge, and nor are the examples' curves. A stretch that doesn't bend at all is one edge.
-- Where a curve can't be told from a straight edge, the 8 mm rule decides. An edge follows its line to within about 0.05 mm. So a door can hinge on a nearly flat stretch of a freehand line or of a curve from an older file, on a curve that's been stretched by more than half, or on the first few millimeters of a bend after a straight stretch. Its ends may then move by up to 4 mm, and a wider door may be told that it ends on another edge.
 - A pin doesn't snap to a curve. A clicked line that starts on one ends, and is explained, once its third pin or a later one is within 4 mm of that cut.
 - Repeat skips a side where the cut would come out differently, and says how many it skipped, with the first one's reason. The overshoot is no part of the cut. A copy that goes round an earlier gap is still the same cut.
 - A refused line is told to go on the flap if its middle is in a gap, in the square or in a flap, and it touches paper only within 4 mm of its ends.
@@ -105,16 +104,24 @@ These are decided:
 - The pick stays with its cut through Undo, Renumber and the removal of others. It's dropped for another tool, another design or a change from another tab. The list picks only while Adjust is on.
 - A change is refused if it leaves a hinge on an edge that no longer counts as straight. A cut from a file that's already on such an edge, or over 5 m long, can still be changed.
 - A twin gets the same Width or Depth as was typed, and the same distance as was dragged or, from the depth handle, the same Depth. If a side has two twins, both are changed. A change is refused if one cut would have to follow two twins to different places.
-- Adjusting rounds each point, mostly by under 0.05 mm, so that hinges stay exactly on their edges, and now and then adds a corner that can't be seen. On a slanted hinge, a size can come out a tenth of a millimeter from the one that was typed. Bands that run within about 0.1 mm of each other there are now and then refused as crossing, and a slightly different size may do. Many changes in a row can let a line creep.
+- Adjusting rounds each point, mostly by under 0.05 mm, so that hinges stay exactly on their edges, and now and then adds a corner that can't be seen. On a slanted hinge, a size can come out a tenth of a millimeter from the one that was typed. Bands that run within about 0.1 mm of each other there are now and then refused as crossing, and a slightly different size may do.
 - The numbers are the order of cutting, so Renumber leaves the order round the square where that couldn't be cut. A cut that hinges on another's edge waits for it, even on another side, and then takes the first number that it can. The page says so.
 - Rarely, a band would use up an edge that another cut needs. The later cuts that share an end with that one then wait for it. If a new order would still lose a cut or move its piece, that cut and those that end on its line keep their order among themselves. Either way, a neighbor may wait that needn't have. If even that isn't enough, no number changes.
 - Renumber compares places and sizes exactly, and not to the tenth of a millimeter that's shown. It doesn't ask again whether an edge counts as straight.
 - Cuts are compared exactly. A curve that looks symmetric is seldom so once it's rounded, so mirroring it is usually a step of Undo.
 - Undo leaves the paper's color alone, even if Open changed it.
+
+## Its limits
+
 - A hinge needs 2 mm, and a piece needs 4 mm². A sheet takes 99 cuts, each of up to 1,500 points and 5 m. With that many points, a load or a change takes a few seconds.
+- Open doesn't hold a file's cuts to 5 m, so a hand-made file can be very slow.
+- Undo keeps 200 steps, and each arrow key in Adjust is one.
+- A line can creep in as few as two changes. Making a cut very shallow and then deep again can move a corner by a millimeter or more.
+- A curve that's stretched a lot shows flat sides.
+- Where a curve can't be told from a straight edge, the 8 mm rule decides. An edge follows its line to within about 0.05 mm. So a door can hinge on a nearly flat stretch of a freehand line or of a curve from an older file, on a curve that's been stretched by more than half, or on the first few millimeters of a bend after a straight stretch. Its ends may then move by up to 4 mm, and a wider door may be told that it ends on another edge.
 
 ## The code
 
-site/src/paper has the rules, with no vars or views. Begin at sheet.stet, which works in whole numbers on the uncut square. scissors.stet proposes a cut for a drawn line, wedge.stet steers it in to a tip, and layout.stet says where the pieces land. adjust.stet changes a cut: followers.stet and twins.stet find what goes along, stretch.stet moves it, and redraw.stet and lattice.stet round it. order.stet has the order round the square, and renumber.stet cuts the sheet again in it. The lemmas are in the folder proofs, sessions.tests cuts the random sheets, and tracing.tests is the slow model of adjusting. In site/src, studio.stet holds the design, hand.stet holds the line that's being drawn, drag.stet holds a piece that's being moved, and app.stet puts the views together.
+site/src/paper has the rules, with no vars or views. Begin at sheet.stet, which works in whole numbers on the uncut square. scissors.stet proposes a cut for a drawn line, wedge.stet steers it in to a tip, gaps.stet tells whether a refused one ran in a gap, and layout.stet says where the pieces land. adjust.stet changes a cut: followers.stet and twins.stet find what goes along, stretch.stet moves it, and redraw.stet and lattice.stet round it. order.stet has the order round the square, and renumber.stet cuts the sheet again in it. The lemmas are in the folder proofs, sessions.tests cuts the random sheets, and tracing.tests is the slow model of adjusting. In site/src, studio.stet holds the design, hand.stet holds the line that's being drawn, drag.stet holds a piece that's being moved, and app.stet puts the views together.
 
 The page uses Stet's look, icons, tabs, dialog, toasts, tooltips, shortcuts, file button and undo. It leaves out extra/zoomable, because that pans on a drag, and here a drag cuts. The view draws back by itself to fit the design. Adjust leaves out extra/gestures, which makes a pinch of a second finger that's ignored here, and widgets/range_slider, whose thumbs can't lie along a slanted hinge.
