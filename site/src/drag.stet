@@ -28,8 +28,9 @@ const finger_reach = 24.0
 // movement is measured on the screen, since a press that applies a size can move the view.
 pub data Touch { pointer: Int, spot: Spot, on_screen: Spot, pixel: F64, is_finger: Bool }
 
-// `start` is none if it's held by the keyboard. `clicked` is what to pick if the press is a click.
-data Hold { number: Int, grip: Grip, start: Touch?, clicked: Int? = none }
+// `start` is none if it's held by the keyboard. `clicked` is what to pick if the press is a click,
+// and `had_size` is whether the press applied a typed size.
+data Hold { number: Int, grip: Grip, start: Touch?, clicked: Int? = none, had_size: Bool = false }
 
 // `line` is where a refused cut would have gone on the table.
 pub type Trial = fits(Sheet) | refused(fault: Fault, line: List<Spot>)
@@ -84,11 +85,11 @@ pub fn press(touch: Touch) {
   drop()
   reach = touch.pixel * (if touch.is_finger { finger_reach } else { mouse_reach })
   grip = @picked?.grip_at(touch.spot, reach)
-  clicked = clicked_by(touch)
+  (clicked, had_size) = (clicked_by(touch), studio.typed is not none)
   studio.leave_size(hand.repeat)
   if grip is none { studio.pick(clicked) }
   number = studio.picked else return
-  @hold = Hold { number, grip: grip else :body, start: touch, clicked }
+  @hold = Hold { number, grip: grip else :body, start: touch, clicked, had_size }
 }
 
 // A press by a handle, or on the picked piece where it's under another, may have been meant to
@@ -147,11 +148,12 @@ pub fn set_down() {
 
 fn finish() {
   (held, moved, has_been_away) = (@hold.take(), @distance.take(), replace(edit @has_moved, false))
-  (some(Hold { number, grip, .. }), some(by), some(pick)) = (held, moved, @picked) else return
+  (some(Hold { number, grip, had_size, .. }), some(by), some(pick)) =
+    (held, moved, @picked) else return
   if number != pick.piece.number { return }
   if by != 0.0 {
     studio.change_picked(pick.change_by(grip, by), hand.repeat)
-  } else if has_been_away {
+  } else if has_been_away and not had_size {
     studio.say_no_cut_changed("Cut {number} is where it was.")
   }
 }

@@ -81,7 +81,9 @@ pub fn tap_at(tab: BrowserTab, spot: (Int, Int)) {
 }
 
 // The name of the list's row that's marked as picked, which is empty if there's none.
-pub fn picked(tab: BrowserTab) -> Text { tab.texts(css(".pick[aria-pressed=true] strong")).join("") }
+pub fn picked(tab: BrowserTab) -> Text {
+  tab.texts(css(".pick[aria-pressed=true] strong")).join("")
+}
 
 pub fn piece_corners(tab: BrowserTab, number: Int) -> List<(Int, Int)> {
   whole_corners(corners_of(tab, "#stage [data-piece='{number}']"))

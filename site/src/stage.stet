@@ -39,7 +39,13 @@ fn spot_at(event: PointerEvent) -> Spot {
 fn pixel_of(event: PointerEvent) -> F64 { 2.0 * @extent / max(1.0, min(event.width, event.height)) }
 
 fn touch_of(event: PointerEvent) -> Touch {
-  Touch { pointer: event.id, spot: spot_at(event), on_screen: Spot(event.client_x, event.client_y), pixel: pixel_of(event), is_finger: event.touch }
+  Touch {
+    pointer: event.id,
+    spot: spot_at(event),
+    on_screen: Spot(event.client_x, event.client_y),
+    pixel: pixel_of(event),
+    is_finger: event.touch,
+  }
 }
 
 // Any swing ends first, so that the line is drawn on the sheet that it will cut.

@@ -128,7 +128,10 @@ pub fn change_picked(change: Change, repeat: Repeat) {
     return
   }
 
-  if next == @sheet { return say_no_cut_changed("Cut {number} comes out just as it was.") }
+  if next == @sheet {
+    return say_no_cut_changed("Cut {number} comes out just as it was.")
+  }
+
   change_to(next)
   others = report.moved.size - 1
   also: Text = if others == 0 { "" } else { ", with {others.with_noun("other cut", "other cuts")}" }
@@ -163,7 +166,10 @@ pub fn open(name: Str, opened: Sheet) {
   @picked = none
   change_to(opened)
   motion.play(@sheet, 1)
-  if is_same { return say_no_cut_changed("This is {name}, whose cuts you had already.") }
+  if is_same {
+    return say_no_cut_changed("This is {name}, whose cuts you had already.")
+  }
+
   @notice =
     :done("This is {name}.", "Replay shows how it was made, and Undo brings back what you had.")
 }

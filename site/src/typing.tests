@@ -1,7 +1,9 @@
 // A Width or Depth that's left in its field, without Enter.
 import test_tabs { BrowserTab, css }
 
-import ./gestures { areas, click_at, coaching, enter, headline, picked, sizes, tab_with, tap_at }
+import ./gestures {
+  areas, click_at, coaching, drag, enter, headline, picked, sizes, tab_with, tap_at,
+}
 import ./paper/samples { path }
 
 with test_tabs
@@ -88,6 +90,14 @@ test "a size is applied once when Tab leaves its field, and not at all if it's t
   expect areas(tab) == [21_600, 600, 300] and sizes(tab) == "30 by 20"
   tab.click("Undo")
   expect tab.is_disabled("Undo")
+}
+
+test "what became of a size is still said after a drag that moves nothing" {
+  (size, words) = each(("60", "Cut 1 is adjusted."), ("200", "Cut 1 would leave the paper."))
+  tab = tab_with_first_picked(:mouse)
+  tab.type("Depth", size)
+  drag(tab, [(35, -10), (35, -25)])
+  expect headline(tab) == words
 }
 
 test "a reason goes with the next pick, once it has been seen" {
