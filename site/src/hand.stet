@@ -148,7 +148,7 @@ pub fn pin() {
   if not is_repeat { @marks.push(spot) }
   is_over = is_repeat
     or has_come_out(studio.pieces, shaped(@marks))
-    or (@marks.size > 2 and is_back_without_hinge(studio.sheet, shaped(@marks)))
+    or (@marks.size > 2 and is_back_without_hinge(studio.sheet, studio.pieces, shaped(@marks)))
   joined = pinned_to_tips(studio.sheet, studio.pieces, @marks, [@first_aim, aim], it => shaped(it))
     else @marks
   if is_over or joined.last() != spot {

@@ -1,8 +1,11 @@
 // Tells whether a line was drawn in a gap, which is a place that paper has flipped out of.
 import ./layout { Piece }
-import ./plane { Spot, bounds_of, depth_in, sides_of, surrounds }
+import ./plane { Bounds, Spot, bounds_of, depth_in, sides_of, surrounds }
 import ./scissors { grain_mm, reach }
 import ./strokes { sampled }
+
+// A spot that's this many millimeters from an edge is on it, but for rounding.
+const hair = 1e-6
 
 // The line's middle is in a gap, and it touches paper only within reach of its ends.
 pub fn runs_in_gap(pieces: [Piece], stroke: [Spot]) -> Bool {
@@ -26,9 +29,16 @@ fn has_flipped_from(piece: Piece, spot: Spot) -> Bool {
 }
 
 fn touches_paper(pieces: [Piece], spots: [Spot]) -> Bool {
+  if spots.is_empty() { return false }
+  Bounds { low, high } = bounds_of(spots)
   pieces.any(piece => {
-    (bounds, sides) = (bounds_of(piece.corners), sides_of(piece.corners))
-    spots.any(spot => bounds.has(spot) and depth_in(sides, spot) > -1e-6)
+    bounds = bounds_of(piece.corners)
+
+    // A side that's above or below all of the spots can't touch one or help to surround it.
+    sides = sides_of(piece.corners).filter(
+      it => max(it.from.y, it.to.y) > low.y - hair and min(it.from.y, it.to.y) < high.y + hair
+    )
+    spots.any(spot => bounds.has(spot) and depth_in(sides, spot) > -hair)
   })
 }
 

@@ -73,7 +73,10 @@ pub fn has_come_out(pieces: [Piece], stroke: [Spot]) -> Bool {
 }
 
 // Whether the line began on an edge that's no hinge, and is within reach of that edge's cut again.
-pub fn is_back_without_hinge(sheet: Sheet, stroke: [Spot]) -> Bool {
+pub fn is_back_without_hinge(sheet: Sheet, pieces: [Piece], stroke: [Spot]) -> Bool {
+  // Following the line can be slow, and most pins are near no edge.
+  last = stroke.last() else return false
+  if pieces.all(piece => depth_in(sides_of(piece.corners), last).abs() > reach) { return false }
   course = course_of(sheet, stroke, false) catch _ { return false }
   Course { piece, start, end, .. } = course
   start.landings(straight_edges(sheet, piece.number)).is_empty()
