@@ -1,8 +1,8 @@
 import test_tabs { css, open_tab, wait }
 
 import ./gestures {
-  areas, bounds_of, click_at, enter, guide_lines, headline, piece_count, rule, sizes, tab_adjusting,
-  tab_storing, tab_with,
+  areas, bounds_of, click_at, coaching, enter, guide_lines, headline, piece_count, rule, sizes,
+  tab_adjusting, tab_storing, tab_with,
 }
 import ./paper/samples { corner_band, jagged_tooth, notch, wobbly_band }
 
@@ -105,6 +105,14 @@ test "Four sides changes each twin in one step, and says how many sides had none
   tab.click("One side")
   enter(tab, "Depth", "50")
   expect areas(tab) == [19_750, 1250, 750, 750]
+}
+
+test "a size may have a comma, and a cut with no twins is changed by itself" {
+  tab = tab_adjusting([[(50, 0), (75, 30), (100, 0)]], (75, -10))
+  tab.click("Four sides")
+  enter(tab, "Depth", "12,4")
+  expect coaching(tab) == "Cut 1 is adjusted. 3 sides had no twin to change."
+  expect sizes(tab) == "50 by 12.4" and areas(tab) == [22_190, 310]
 }
 
 test "Lotus's petals are made shallower, and the guide, the balance and the saved design follow" {

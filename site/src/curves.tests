@@ -1,7 +1,9 @@
 // Doors on edges that were cut with the Curve tool.
 import test_tabs { BrowserTab, css, wait }
 
-import ./gestures { areas, blank_sheet, click_at, headline, open_last_download, piece_count, rule }
+import ./gestures {
+  areas, blank_sheet, click_at, drag, enter, headline, open_last_download, piece_count, rule,
+}
 
 with test_tabs
 
@@ -43,6 +45,16 @@ test "a door on a curve is explained at its last click, even if that's a little 
   expect tab.count(css(".pin")) == 3
   click_at(tab, [(60, 15)])
   expect headline(tab) == too_curved and tab.count(css(".pin")) == 0
+}
+
+test "a freehand door is refused on a curve that has been made deeper" {
+  tab = tab_with_curve([(0, 0), (75, 15), (150, 0)])
+  for control in ["Adjust", "Piece 1"] { tab.click(control) }
+  enter(tab, "Depth", "20")
+  expect headline(tab) == "Cut 1 is adjusted."
+  tab.click("Freehand")
+  drag(tab, [(70, 17), (75, 45), (80, 17)])
+  expect headline(tab) == too_curved and piece_count(tab) == 2
 }
 
 test "a line from a straight edge can still be pinned beside a curve" {

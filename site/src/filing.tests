@@ -1,6 +1,8 @@
 import test_tabs { css, wait }
 
-import ./gestures { headline, piece_bounds, piece_count, tab_with }
+import ./gestures {
+  areas, blank_sheet, headline, open_last_download, piece_bounds, piece_count, rule, tab_with,
+}
 import ./paper/samples { notch, wobbly_band }
 
 with test_tabs
@@ -22,6 +24,20 @@ test "a saved design shows each piece where it lies, and opens again" {
   expect headline(tab) == "This is mine.svg."
   expect piece_count(tab) == 3 and piece_bounds(tab, 2) == [45, 0, 105, 30]
   expect tab.attribute(css("#stage .paper"), "fill") == "#143b30"
+}
+
+test "a file brings its paper even if no cut changes, and Undo leaves the paper alone" {
+  tab = blank_sheet()
+  rule(tab, [[(20, 0), (35, 30), (50, 0)]])
+  for control in ["Pine", "Save design", "Ink"] { tab.click(control) }
+  open_last_download(tab)
+  expect headline(tab) == "No cut changed." and tab.attribute("Pine", "aria-pressed") == "true"
+  tab.click("Ink")
+  rule(tab, [[(90, 0), (105, 20), (120, 0)]])
+  open_last_download(tab)
+  expect areas(tab) == [22_050, 450] and tab.attribute("Pine", "aria-pressed") == "true"
+  tab.click("Undo")
+  expect areas(tab) == [21_750, 450, 300] and tab.attribute("Pine", "aria-pressed") == "true"
 }
 
 test "a saved guide has the numbered template and the steps" {

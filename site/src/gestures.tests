@@ -40,6 +40,8 @@ pub fn drag(tab: BrowserTab, corners: [(Int, Int)]) {
 
 pub fn headline(tab: BrowserTab) -> Text { tab.texts(css(".coach strong")).join("") }
 
+pub fn detail(tab: BrowserTab) -> Text { tab.texts(css(".coach p > span")).join("") }
+
 // Both of the lines under the table.
 pub fn coaching(tab: BrowserTab) -> Text { tab.texts(css(".coach p > *")).join(" ") }
 

@@ -1,6 +1,6 @@
 import test_tabs { css }
 
-import ./gestures { blank_sheet, bounds_of, click_at, tab_with }
+import ./gestures { blank_sheet, bounds_of, click_at, piece_corners, rule, tab_with }
 import ./paper/plane { Spot }
 import ./paper/samples { notch, path }
 
@@ -24,6 +24,16 @@ test "the guide numbers each cut where it's made, and each piece where it lands"
   expect bounds_of(tab, ".finished [data-piece='3']") == [40, 20, 70, 40]
   expect tab.attribute(css(".finished text", text: "1"), "y")?.starts_with("-") == true
   expect tab.is_visible("It fits on a light sheet 27 cm square.")
+}
+
+test "a door on a flap's far edge is flipped twice, and the light sheet has room for it" {
+  tab = blank_sheet()
+  rule(tab, [[(30, 0), (30, 60), (120, 60), (120, 0)], [(50, -60), (60, -50), (70, -60)]])
+  expect piece_corners(tab, 2) == [(50, -60), (60, -70), (70, -60)]
+  tab.click("Cutting guide")
+  expect tab.texts(css(".guide li"))[1]
+    == "Cut from an edge of cut 1. Flip it over an edge of cut 1, then over the top edge."
+  expect tab.is_visible("It fits on a light sheet 29 cm square.")
 }
 
 test "the numbers of narrow bands don't cover one another in the finished design" {

@@ -1,11 +1,11 @@
 import test_tabs { BrowserTab, css, open_tab, wait }
 
 import ./gestures {
-  areas, blank_sheet, click_at, corners_of, drag, headline, journeys, rule, piece_bounds,
-  piece_corners, piece_count, tab_with,
+  areas, blank_sheet, click_at, corners_of, detail, drag, guide_lines, headline, journeys,
+  piece_bounds, piece_corners, piece_count, rule, tab_with,
 }
 import ./paper/plane { Spot }
-import ./paper/samples { notch, path }
+import ./paper/samples { all_round, notch, path }
 
 with test_tabs
 
@@ -199,6 +199,20 @@ test "a copy that doesn't fit is explained, and the rest are cut" {
   click_at(tab, [(30, 0), (50, 20), (80, 0)])
   expect piece_count(tab) == 5
   expect tab.has_text(css(".coach"), "It was left uncut on 1 side. That cut leaves the paper")
+}
+
+test "Repeat stops at the 99th cut, and says how many sides it left" {
+  set_time_limit(120s)
+  top = List.filled_by(24, at => [(20 + 4 * at, 0), (22 + 4 * at, 5), (24 + 4 * at, 0)])
+  teeth = top.flat_map(tooth => all_round(path(tooth)))
+  tab = tab_with(teeth + [path([(10, 0), (12, 5), (14, 0)])])
+  tab.click("Four sides")
+  rule(tab, [[(125, 0), (130, 5), (135, 0)]])
+  expect headline(tab) == "Pieces 98 to 99 are cut and flipped."
+  expect detail(tab) == "It was left uncut on 2 sides. This sheet has all the cuts it can hold."
+  expect guide_lines(tab)[98..] == ["150,125 145,130 150,135"]
+  tab.click("Undo")
+  expect piece_count(tab) == 1 + 97
 }
 
 test "a line's overshoot doesn't nick a side that has no flap" {

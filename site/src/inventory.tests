@@ -1,7 +1,8 @@
 import test_tabs { BrowserTab, css, wait }
 
 import ./gestures {
-  begin_drag, blank_sheet, bounds_of, headline, piece_bounds, piece_count, tab_with,
+  areas, begin_drag, blank_sheet, bounds_of, coaching, headline, piece_bounds, piece_count, rule,
+  tab_with,
 }
 import ./paper/samples { notch, path }
 
@@ -50,6 +51,21 @@ test "removing a cut says what went with it, and can be undone" {
   tab.click("Undo")
   tab.click("Remove cut 3")
   expect headline(tab) == "Cut 3 is removed." and piece_count(tab) == 3
+}
+
+test "removing a cut takes the door on its edge, and the door on that one's edge" {
+  tab = blank_sheet()
+  rule(tab, [
+    [(30, 0), (30, 40), (60, 40), (60, 0)],
+    [(60, 10), (90, 10), (90, 30), (60, 30)],
+    [(90, 15), (100, 20), (90, 25)],
+    [(100, 0), (110, 5), (120, 0)],
+  ])
+  expect areas(tab) == [20_600, 1200, 600, 50, 50]
+  tab.click("Remove cut 1")
+  expect coaching(tab)
+    == "Cut 1 is removed, with 2 cuts that hinged on it. Undo will bring it back."
+  expect areas(tab) == [22_450, 50]
 }
 
 test "a replay makes the cuts again one at a time" {

@@ -67,6 +67,19 @@ test "a mirror that does change a cut promises an Undo, which takes back only th
   expect guide_lines(tab) == ["20,0 25,30 50,0", "90,0 105,20 120,0"]
 }
 
+test "Undo keeps the last 200 steps, and each arrow key is one" {
+  set_time_limit(120s)
+  tab = tab_with([path([(20, 0), (25, 20), (30, 0)])])
+  for control in ["Adjust", "Snap to a grid", "Piece 1"] { tab.click(control) }
+  for key in List.filled(101, "right") + List.filled(100, "left") { tab.press(key) }
+  for _ in 0..200 {
+    expect not tab.is_disabled("Undo")
+    tab.click("Undo")
+  }
+
+  expect tab.is_disabled("Undo") and guide_lines(tab) == ["21,0 26,20 31,0"]
+}
+
 type Step =
   | mirror
   | size

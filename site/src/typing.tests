@@ -2,7 +2,8 @@
 import test_tabs { BrowserTab, css }
 
 import ./gestures {
-  areas, click_at, coaching, drag, enter, headline, picked, sizes, tab_with, tap_at,
+  areas, click_at, coaching, drag, enter, guide_lines, headline, picked, sizes, tab_adjusting,
+  tab_with, tap_at,
 }
 import ./paper/samples { path }
 
@@ -90,6 +91,30 @@ test "a size is applied once when Tab leaves its field, and not at all if it's t
   expect areas(tab) == [21_600, 600, 300] and sizes(tab) == "30 by 20"
   tab.click("Undo")
   expect tab.is_disabled("Undo")
+}
+
+fn tab_with_depth_typed() -> BrowserTab {
+  tab = tab_adjusting([[(20, 0), (25, 30), (50, 0)]], (28, -10))
+  tab.type("Depth", "60")
+  tab
+}
+
+test "a click on Mirror applies a typed size first, as its own step of Undo" {
+  tab = tab_with_depth_typed()
+  tab.click("Mirror")
+  expect guide_lines(tab) == ["20,0 45,60 50,0"]
+  for line in ["20,0 25,60 50,0", "20,0 25,30 50,0"] {
+    tab.click("Undo")
+    expect guide_lines(tab) == [line]
+  }
+}
+
+test "a click on a tool, on Save design or on the guide applies a typed size" {
+  tab = tab_with_depth_typed()
+  control = each("Straight", "Save design", "Cutting guide")
+  tab.click(control)
+  if control == "Save design" { expect tab.downloads()[0].text().contains("25,-60") }
+  expect guide_lines(tab) == ["20,0 25,60 50,0"]
 }
 
 test "what became of a size is still said after a drag that moves nothing" {

@@ -34,6 +34,14 @@ pub fn jagged_tooth(number: Int) -> List<Point> {
   if number < 50 { tooth } else { tooth.map(point => Point { ..point, y: side - point.y }) }
 }
 
+// The line on another side of the square, going clockwise.
+pub fn turn(line: [Point], quarters: Int) -> List<Point> {
+  if quarters == 0 { return line }
+  turn(line.map(point => Point { x: side - point.y, y: point.x }), quarters - 1)
+}
+
+pub fn all_round(line: [Point]) -> List<List<Point>> { List.filled_by(4, at => turn(line, at)) }
+
 pub fn sheet_with(paths: [List<Point>]) -> Sheet {
   var made = Sheet()
   for each_path in paths {

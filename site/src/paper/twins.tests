@@ -1,16 +1,9 @@
 import ./adjust { adjust }
 import ./examples
 import ./fault { Fault }
-import ./grid { Point, side }
+import ./grid { Point }
 import ./layout { lay_out }
-import ./samples { notch, path, sheet_with }
-
-fn turn(line: [Point], quarters: Int) -> List<Point> {
-  if quarters == 0 { return line }
-  turn(line.map(point => Point { x: side - point.y, y: point.x }), quarters - 1)
-}
-
-fn all_round(line: [Point]) -> List<List<Point>> { List.filled_by(4, at => turn(line, at)) }
+import ./samples { all_round, notch, path, sheet_with, turn }
 
 const lopsided = path([(50, 0), (60, 30), (100, 0)])
 
