@@ -7,10 +7,10 @@ import ./outline { double_area, square }
 import ./plane { spot_of }
 import ./redraw { Rounding, attainable, redrawn }
 import ./refusal { Refusal }
-import ./scissors { longest_stroke, shortest_straight }
+import ./scissors { shortest_straight }
 import ./sheet { Cut, Sheet, shortest_hinge, smallest_area }
 import ./stretch { Change }
-import ./strokes
+import ./strokes { longest_stroke }
 import ./symmetry { Repeat }
 import ./twins { Twin, twins_by_side }
 

@@ -1,8 +1,8 @@
 // Tells whether a line was drawn in a gap, which is a place that paper has flipped out of.
+import ./grain { grain_mm }
 import ./layout { Piece }
 import ./plane { Bounds, Spot, bounds_of, depth_in, sides_of, surrounds }
-import ./scissors { grain_mm, reach }
-import ./strokes { sampled }
+import ./strokes { reach, sampled }
 
 // A spot that's this many millimeters from an edge is on it, but for rounding.
 const hair = 1e-6

@@ -1,8 +1,8 @@
-// Finds whole points for the corners and ends of a cut that has been stretched. A hinge has to be
-// exactly on its edge, so an edge is only of use if it passes through plenty of whole points.
+// Finds whole points along an edge, and for the corners of a cut that has been stretched. A hinge
+// has to be exactly on its edge, so an edge is only of use if it has plenty of whole points.
+import ./grain { grain, on_grain }
 import ./grid { Coordinate, Edge, Point }
 import ./plane { Spot, line_of, nearest_point, spot_of }
-import ./scissors { grain, on_grain }
 
 // An edge with a whole point this often, in millimeters, can take a hinge anywhere.
 const spacing = 0.1

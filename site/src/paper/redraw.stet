@@ -2,10 +2,11 @@
 // exactly on its edge. This file only proposes the lines, and Sheet.cut decides.
 import ./fault { Fault }
 import ./followers { support_of }
+import ./grain { on_grain }
 import ./grid { Edge, Point, edges_along, side_mm, units_per_mm }
 import ./lattice { corner_near, is_coarse, is_whole, point_along }
 import ./plane { Bounds, Spot, line_of, nearest_point, spot_of }
-import ./scissors { on_grain, shortest_straight }
+import ./scissors { shortest_straight }
 import ./sheet { Cut }
 import ./stretch { Change, Stretch, depth_of, stretch_for }
 

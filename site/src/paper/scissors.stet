@@ -2,29 +2,20 @@
 // under the line and the edge that both ends share, and forgives an end that overshoots that edge
 // or stops just short. This file only proposes a path, and Sheet.cut decides.
 import ./gaps { runs_in_gap }
-import ./grid { Edge, Point, edges_along, side, units_per_mm }
+import ./grain { exact_path, grain_mm }
+import ./grid { Edge, Point, edges_along, units_per_mm }
 import ./lattice { point_along }
 import ./layout { Piece, lay_out }
 import ./plane { Line, Spot, bounds_of, depth_in, line_of, sides_of, spot_of, surrounds }
 import ./refusal { Refusal }
 import ./sheet { Sheet }
-import ./strokes { sampled, simplified }
+import ./strokes { longest_stroke, reach, sampled }
 import ./wedge { way_in }
-
-// An end that's within this many millimeters of an edge is joined to it.
-pub const reach = 4.0
 
 // An edge counts as straight from this length. So a curve is cut in steps of at most
 // `longest_step` millimeters, which leaves some room to stretch it.
 pub const shortest_straight = 8 * units_per_mm
 const longest_step = 5.0
-
-pub const longest_stroke = 5000.0
-
-// Corners are rounded to a grain of 1,000 units. An edge between two such corners passes through
-// at least 1,000 whole points, whatever its slope, so a later cut can end exactly on it.
-pub const grain = 1000
-pub const grain_mm = F64(grain) / F64(units_per_mm)
 
 // `edges` are the ones to point at, on the table, while the reason is explained.
 pub data Miss { reason: Refusal, edges: List<Line> = [] }
@@ -291,10 +282,7 @@ fn point_on(edge: Edge, spot: Spot) -> Point {
   nearest = line.nearest(spot.rounded(grain_mm))
   if nearest.distance(line.from) < 1.0 { return edge.from }
   if nearest.distance(line.to) < 1.0 { return edge.to }
-  (across, down) = (edge.to.x - edge.from.x, edge.to.y - edge.from.y)
-  steps = across.gcd(down)
-  step = (line.share(nearest) * F64(steps)).round().to_int_clamped()
-  Point { x: edge.from.x + across / steps * step, y: edge.from.y + down / steps * step }
+  point_along(edge, line.share(nearest)) else panic("it's on the edge")
 }
 
 fn why_no_hinge(sheet: Sheet, piece: Piece, start: Spot, end: Spot) -> Miss {
@@ -317,20 +305,8 @@ fn why_no_hinge(sheet: Sheet, piece: Piece, start: Spot, end: Spot) -> Miss {
 }
 
 fn edge_in_reach(outline: [Edge], spot: Spot) -> Edge? {
-  landings(outline, spot).min_by(landing => landing.gap)?.edge
-}
-
-// An end that's off the grain gets a short edge of its own, so that the long ones stay on it.
-fn exact_path(from: Point, middle: [Spot], to: Point) -> List<Point> {
-  var line: List<Spot> = middle
-  if is_on_grain(from) { line.insert(0, spot_of(from)) }
-  if is_on_grain(to) { line.push(spot_of(to)) }
-  var path: List<Point> = [from]
-  for point in simplified(line, grain_mm).map(on_grain) + [to] {
-    if path.last() != point { path.push(point) }
-  }
-
-  path
+  nearest = try outline.min_by(edge => line_of(edge).distance(spot))
+  if line_of(nearest).distance(spot) <= reach { nearest } else { none }
 }
 
 // The same, but within reach of each end it's steered between the edges that meet there.
@@ -343,12 +319,4 @@ fn steered_path(outline: [Edge], from: Point, middle: [Spot], to: Point) -> List
   head[..head.size - 1]
     + exact_path(head[head.size - 1], middle[first..last + 1], tail[0])
     + tail[1..]
-}
-
-fn is_on_grain(point: Point) -> Bool { point.x % grain == 0 and point.y % grain == 0 }
-
-pub fn on_grain(spot: Spot) -> Point {
-  x = (spot.x / grain_mm).round().to_int_clamped(0, side / grain)
-  y = (spot.y / grain_mm).round().to_int_clamped(0, side / grain)
-  Point { x: x * grain, y: y * grain }
 }

@@ -1,5 +1,7 @@
 import random
 
+import ./grain { grain, is_on_grain }
+import ./grid { side }
 import ./outline { winding }
 import ./samples { notch, path, sheet_with, spots, whole_corners }
 import ./sessions { Style, random_sheet, random_stroke }

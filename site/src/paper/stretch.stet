@@ -1,7 +1,7 @@
 // The ways to change a cut, and where each one sends the points of the uncut sheet.
+import ./grain { grain_mm }
 import ./grid { Edge, units_per_mm }
 import ./plane { Line, Spot, line_of, spot_of }
-import ./scissors { grain_mm }
 import ./sheet { Cut }
 
 // These are in millimeters. A slide or a move goes along the hinge, from its start toward its end.

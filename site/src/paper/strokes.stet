@@ -1,5 +1,11 @@
-// Ways to tidy a drawn line before it's cut.
+// A line that's drawn on the table, and ways to tidy it before it's cut.
 import ./plane { Line, Spot }
+
+// An end that's within this many millimeters of an edge is joined to it.
+pub const reach = 4.0
+
+// A line can be up to this many millimeters long.
+pub const longest_stroke = 5000.0
 
 pub fn length(stroke: [Spot]) -> F64 {
   var total = 0.0
