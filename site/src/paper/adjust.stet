@@ -1,14 +1,14 @@
 // Changes a cut that has been made, by cutting every line again from a whole sheet.
 import ./fault { Fault }
-import ./followers { going_along, support_of }
+import ./followers { going_along }
 import ./crossings { crosses_itself, touch }
 import ./grid { Edge, Point, edges_along }
 import ./outline { double_area, square }
 import ./plane { spot_of }
 import ./redraw { Rounding, attainable, redrawn }
 import ./refusal { Refusal }
-import ./scissors { shortest_straight }
 import ./sheet { Cut, Sheet, shortest_hinge, smallest_area }
+import ./straight { has_straight_hinge }
 import ./stretch { Change }
 import ./strokes { longest_stroke }
 import ./symmetry { Repeat }
@@ -132,18 +132,10 @@ fn check_scissors(was: [Cut], now: [Cut]) fails Fault {
   for at, cut in now {
     number = at + 1
     if is_too_long(cut) and not is_too_long(was[at]) { fail Fault.too_long(number) }
-    if not has_straight_edge(now, number) and has_straight_edge(was, number) {
+    if not has_straight_hinge(now, number) and has_straight_hinge(was, number) {
       fail Fault.loses_hinge(number)
     }
   }
 }
 
 fn is_too_long(cut: Cut) -> Bool { strokes.length(cut.path.map(spot_of)) > longest_stroke }
-
-fn has_straight_edge(cuts: [Cut], number: Int) -> Bool {
-  hinge = cuts[number - 1].hinge
-  cuts[..number - 1].any(earlier => earlier.hinge.is_in_line_with(hinge))
-    or [hinge.from, hinge.to].all(end => {
-      not support_of(cuts, number, end).edge.is_shorter_than(shortest_straight)
-    })
-}

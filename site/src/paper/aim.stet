@@ -1,8 +1,9 @@
 // Guesses at the hinge of a line that isn't finished yet, to help whoever is drawing it.
 import ./layout { Piece }
 import ./plane { Line, Spot, line_of, sides_of, spot_of, surrounds }
-import ./scissors { cut_along, piece_under, straight_edges }
+import ./scissors { cut_along, piece_under }
 import ./sheet { Sheet }
+import ./straight { straight_edges }
 import ./strokes { reach, sampled }
 
 pub const grid_mm = 5.0

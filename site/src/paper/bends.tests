@@ -8,8 +8,9 @@ import ./layout { lay_out }
 import ./plane { Line, Spot, line_of, spot_of }
 import ./refusal { Refusal }
 import ./samples { notch, path, sheet_with, spots, whole_corners }
-import ./scissors { cut_along, straight_edges }
+import ./scissors { cut_along }
 import ./sheet { Sheet }
+import ./straight { straight_edges }
 import ./stretch { Change, depth_of }
 import ./strokes { curve_through, sampled }
 import ./symmetry { cut_repeated, turned }

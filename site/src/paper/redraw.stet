@@ -3,11 +3,11 @@
 import ./fault { Fault }
 import ./followers { support_of }
 import ./grain { on_grain }
-import ./grid { Edge, Point, edges_along, side_mm, units_per_mm }
+import ./grid { Edge, Point, edges_along, side_mm }
 import ./lattice { corner_near, is_coarse, is_whole, point_along }
 import ./plane { Bounds, Spot, line_of, nearest_point, spot_of }
-import ./scissors { shortest_straight }
 import ./sheet { Cut }
+import ./straight { is_long, shortest_straight_mm }
 import ./stretch { Change, Stretch, depth_of, stretch_for }
 
 const paper = Bounds { low: Spot(-1e-9, -1e-9), high: Spot(1.0, 1.0) * (F64(side_mm) + 1e-9) }
@@ -17,7 +17,7 @@ const paper = Bounds { low: Spot(-1e-9, -1e-9), high: Spot(1.0, 1.0) * (F64(side
 const farthest_rounding = 0.5
 
 // An edge this long could count as straight once it's rounded.
-const straight_mm = F64(shortest_straight) / F64(units_per_mm) - farthest_rounding
+const straight_mm = shortest_straight_mm - farthest_rounding
 
 // `swing` is how far an edge may be turned to put its end on the grain, in radians.
 pub table Rounding | swing: F64 {
@@ -130,8 +130,7 @@ fn Drawing.may_hinge(self, number: Int) -> List<Bool> {
 fn Drawing.finished(self, number: Int) -> List<Point> {
   var line: List<Point> = [@lines[number][0]]
   for at, edge in edges_along(@lines[number]) {
-    is_long = not edge.is_shorter_than(shortest_straight)
-    if is_long and is_coarse(edge) and not @may_hinge(number)[at] {
+    if is_long(edge) and is_coarse(edge) and not @may_hinge(number)[at] {
       line.push(corner_near(line_of(edge.reversed()).at(0.5), [edge.from], 0.0))
     }
 
@@ -237,8 +236,8 @@ fn Draft.place(edit self, at: Int, across: Point? = none) -> Point {
 // grain, which keeps them in line with each other.
 fn Draft.squared(self, at: Int) -> Spot {
   others = [at - 1, at + 1].filter(other => @is_square(at, other))
-  is_long = others.any(other => @is_straight(at, other))
-  var spot = if is_long { grained(@sketch[at], spot_of(@was[at])) } else { @spots[at] }
+  is_on_long_edge = others.any(other => @is_straight(at, other))
+  var spot = if is_on_long_edge { grained(@sketch[at], spot_of(@was[at])) } else { @spots[at] }
   for other in others {
     (neighbor, run) = (spot_of(@points[other] else continue), @sketch[at] - @sketch[other])
     spot = if run.x.abs() < run.y.abs() {

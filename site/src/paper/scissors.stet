@@ -1,21 +1,18 @@
 // Turns a line that was drawn on the table into an exact path on the sheet. It finds the piece
 // under the line and the edge that both ends share, and forgives an end that overshoots that edge
 // or stops just short. This file only proposes a path, and Sheet.cut decides.
+import ./curves { flats_of, in_short_steps }
 import ./gaps { runs_in_gap }
 import ./grain { exact_path, grain_mm }
-import ./grid { Edge, Point, edges_along, units_per_mm }
+import ./grid { Edge, Point, edges_along }
 import ./lattice { point_along }
 import ./layout { Piece, lay_out }
 import ./plane { Line, Spot, bounds_of, depth_in, line_of, sides_of, spot_of, surrounds }
 import ./refusal { Refusal }
 import ./sheet { Sheet }
+import ./straight { straight_edges }
 import ./strokes { longest_stroke, reach, sampled }
 import ./wedge { way_in }
-
-// An edge counts as straight from this length. So a curve is cut in steps of at most
-// `longest_step` millimeters, which leaves some room to stretch it.
-pub const shortest_straight = 8 * units_per_mm
-const longest_step = 5.0
 
 // `edges` are the ones to point at, on the table, while the reason is explained.
 pub data Miss { reason: Refusal, edges: List<Line> = [] }
@@ -93,27 +90,8 @@ fn course_of(sheet: Sheet, stroke: [Spot], is_curve: Bool) -> Course fails Miss 
   }
 }
 
-fn flats_of(curve: [Spot]) -> List<Line> {
-  List
-    .filled_by(curve.size - 1, at => Line { from: curve[at], to: curve[at + 1] })
-    .filter(line => line.length() >= F64(shortest_straight) / F64(units_per_mm))
-}
-
-// The same path, with a curve's long edges divided wherever it bends. It keeps its exact shape.
 fn Course.stepped(self, path: [Point]) -> List<Point> {
-  flats = @flats else return path
-  var points: List<Point> = [path[0]]
-  for edge in edges_along(path) {
-    line = line_of(edge)
-    is_flat = flats.any(flat => flat.distance(line.middle()) <= 2.0 * grain_mm)
-    wanted = if is_flat { 1 } else { (line.length() / longest_step).ceil().to_int_clamped() }
-    steps = min(wanted, edge.steps())
-    for step in 1..=steps {
-      points.push(point_along(edge, F64(step) / F64(steps)) else panic("it's on the edge"))
-    }
-  }
-
-  points
+  if @flats is some(flats) { in_short_steps(path, flats) } else { path }
 }
 
 fn cut_from_edges(edit sheet: Sheet, course: Course) fails Miss {
@@ -198,31 +176,6 @@ fn Shore.may_join(self, edge: Edge) -> Bool {
   crossed = @crossed else return true
   crossed.is_in_line_with(edge)
     or [edge.from, edge.to].any(corner => spot_of(corner).distance(@spot) <= reach)
-}
-
-// A short edge counts as straight if it's in line with an earlier hinge, as is what that hinge has
-// left of a long one. But a step of a curve can be in line with a hinge elsewhere, by chance.
-pub fn straight_edges(sheet: Sheet, piece: Int) -> List<Edge> {
-  outline = sheet.pieces[piece]
-  var straight = List<Edge>()
-  for at, edge in outline {
-    is_straight = not edge.is_shorter_than(shortest_straight) or sheet.cuts.any(cut => {
-      cut.hinge.is_in_line_with(edge)
-        and (cut.hinge.has(edge.from) or cut.hinge.has(edge.to) or not is_in_a_bend(outline, at))
-    })
-
-    if is_straight { straight.push(edge) }
-  }
-
-  straight
-}
-
-// Whether a short edge next to this one goes the same way, to within 10°.
-fn is_in_a_bend(outline: [Edge], at: Int) -> Bool {
-  [at - 1, at + 1].map(other => outline[other.floor_mod(outline.size)]).any(next => {
-    next.is_shorter_than(shortest_straight)
-      and line_of(next).inward().dot(line_of(outline[at]).inward()) > 10.0.to_radians().cos()
-  })
 }
 
 fn Shore.landings(self, edges: [Edge]) -> List<Landing> {

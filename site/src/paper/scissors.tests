@@ -219,14 +219,6 @@ test "an end that stops just over 4 mm short isn't joined" {
   expect after(Sheet(), stroke) fails Miss { reason: :ends_inside, .. }
 }
 
-test "an edge is straight from 8 mm, or if it's in line with an earlier hinge" {
-  gap = path([(40, 0), (40, 8), (60, 8), (70, 7), (70, 0)])
-  [left, _, _, right] = grid.edges_along(gap) else panic("it has four edges")
-  straight = straight_edges(sheet_with([gap, path([(43, 8), (50, 20), (57, 8)])]), 0)
-  expect straight.has(left) and not straight.has(right)
-  expect straight.has(Edge { from: gap[1], to: path([(43, 8)])[0] })
-}
-
 test "a line may be 5 m long, and no longer" {
   // 49 runs of 98 mm and 49 steps of 2 mm, after a first run of 100 mm, come to 5,000 mm.
   var comb: List<(Int, Int)> = [(10, 0)]

@@ -4,8 +4,9 @@ import random
 import ./grid { Edge, Point, side, units_per_mm }
 import ./layout { lay_out }
 import ./plane { Spot, line_of }
-import ./scissors { cut_along, straight_edges }
+import ./scissors { cut_along }
 import ./sheet { Sheet }
+import ./straight { straight_edges }
 import ./strokes { curve_through, steadied }
 
 // Ruled cuts join the dots of a coarse grid, so they often share their ends or fall in line. Drawn
