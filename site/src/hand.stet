@@ -1,8 +1,10 @@
 // The line that's being drawn, from the first press until it's cut or dropped.
-import ./paper/aim { entry_hinge, grid_mm, hinge_near, pinned_to_tips, snapped }
+import ./paper/aim {
+  entry_hinge, grid_mm, hinge_near, is_back_without_hinge, pinned_to_tips, snapped,
+}
+import ./paper/course { has_come_out }
 import ./paper/layout { center }
 import ./paper/plane { Spot }
-import ./paper/scissors { has_come_out, is_back_without_hinge }
 import ./paper/strokes { curve_through, steadied }
 import ./paper/symmetry { Repeat }
 import ./studio

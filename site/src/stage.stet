@@ -9,9 +9,9 @@ import ./motion
 import ./paper/aim { grid_mm }
 import ./paper/examples
 import ./paper/layout { Piece, center }
+import ./paper/miss { Miss }
 import ./paper/pattern { pattern_of }
 import ./paper/plane { Line, Spot }
-import ./paper/scissors { Miss }
 import ./studio
 import ./svg { closed_path, line_path, open_path, view_box }
 

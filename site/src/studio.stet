@@ -9,12 +9,12 @@ import ./paper/collisions { collisions_among }
 import ./paper/examples
 import ./paper/fault { Fault }
 import ./paper/layout { lay_out }
+import ./paper/miss { Miss }
 import ./paper/order { is_in_order }
 import ./paper/pattern { pattern_of, without_cut }
 import ./paper/plane { Spot }
 import ./paper/refusal { Refusal }
 import ./paper/renumber { renumbered }
-import ./paper/scissors { Miss }
 import ./paper/sheet { Sheet }
 import ./paper/stretch { Change, Measure }
 import ./paper/symmetry { Repeat, cut_repeated }

@@ -1,7 +1,10 @@
 // Guesses at the hinge of a line that isn't finished yet, to help whoever is drawing it.
+import ./course { course_of, edge_in_reach, piece_under }
+import ./grid { edges_along }
+import ./landings { may_start_hinge }
 import ./layout { Piece }
-import ./plane { Line, Spot, line_of, sides_of, spot_of, surrounds }
-import ./scissors { cut_along, piece_under }
+import ./plane { Line, Spot, depth_in, line_of, sides_of, spot_of, surrounds }
+import ./scissors { cut_along }
 import ./sheet { Sheet }
 import ./straight { straight_edges }
 import ./strokes { reach, sampled }
@@ -37,6 +40,19 @@ pub fn snapped(hinges: [Line], spot: Spot, uses_grid: Bool) -> Spot {
   on_grid = if uses_grid { spot.rounded(grid_mm) } else { spot }
   edge = hinge_near(hinges, spot) else return on_grid
   if edge.distance(spot) <= grid_mm / 2.0 { edge.nearest(on_grid) } else { on_grid }
+}
+
+// Whether the line began on an edge that's no hinge, and is within reach of that edge's cut again.
+pub fn is_back_without_hinge(sheet: Sheet, pieces: [Piece], stroke: [Spot]) -> Bool {
+  // Following the line can be slow, and most pins are near no edge.
+  last = stroke.last() else return false
+  if pieces.all(piece => depth_in(sides_of(piece.corners), last).abs() > reach) { return false }
+  course = course_of(sheet, stroke, false) catch _ { return false }
+  not may_start_hinge(sheet, course) and sheet.cuts.any(cut => {
+    [course.start.spot, course.end.spot].all(
+      spot => edge_in_reach(edges_along(cut.path), spot) is not none
+    )
+  })
 }
 
 // The pins with each end moved onto the tip that it was aimed at, if that's what makes them a cut.

@@ -1,8 +1,9 @@
 import random
 
 import ./layout { lay_out }
+import ./miss { Miss }
 import ./samples { notch, path, sheet_with, spots }
-import ./scissors { Miss, cut_along }
+import ./scissors { cut_along }
 import ./sessions { Style, random_sheet, random_stroke }
 import ./sheet { Sheet }
 import ./strokes { steadied }

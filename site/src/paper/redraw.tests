@@ -3,8 +3,9 @@ import random
 import ./adjust { adjust }
 import ./examples
 import ./followers { going_along }
+import ./miss { Miss }
 import ./samples { path, sheet_with }
-import ./scissors { Miss, cut_along }
+import ./scissors { cut_along }
 import ./sessions { Style, random_sheet }
 import ./sheet { Sheet }
 import ./stretch { width_of }

@@ -2,7 +2,9 @@ import random
 
 import ./grain { grain, is_on_grain }
 import ./grid { side }
+import ./layout { lay_out }
 import ./outline { winding }
+import ./plane { sides_of, spot_of, surrounds }
 import ./samples { notch, path, sheet_with, spots, whole_corners }
 import ./sessions { Style, random_sheet, random_stroke }
 import ./strokes { curve_through, steadied }

@@ -1,8 +1,9 @@
 // Makes one cut on several sides of the sheet, by turning it about the middle.
 import ./layout { center, last_cut }
+import ./miss { Miss }
 import ./plane { Line, Spot }
 import ./refusal { Refusal }
-import ./scissors { Miss, cut_along }
+import ./scissors { cut_along }
 import ./sheet { Sheet }
 import ./strokes { sampled }
 

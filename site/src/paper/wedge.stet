@@ -2,16 +2,29 @@
 // a drawn line often clip one of its two walls, so this finds a way in that keeps between them.
 import math { pi }
 
+import ./grain { exact_path }
 import ./grid { Edge, Point }
 import ./plane { Line, Spot, nearest_point, spot_of }
-import ./strokes { sampled }
+import ./strokes { reach, sampled }
 
 // The way keeps this many millimeters from each wall, where there's room.
 const clearance = 0.25
 
+// The line's exact path, steered within reach of each end between the edges that meet there.
+pub fn steered_path(outline: [Edge], from: Point, middle: [Spot], to: Point) -> List<Point> {
+  first = middle.find_where(spot => spot.distance(spot_of(from)) > reach) else 0
+  last = middle.find_last_where(spot => spot.distance(spot_of(to)) > reach) else 0
+  if first >= last { return exact_path(from, middle, to) }
+  (head, tail) =
+    (way_in(outline, from, middle[first]), way_in(outline, to, middle[last]).reversed())
+  head[..head.size - 1]
+    + exact_path(head[head.size - 1], middle[first..last + 1], tail[0])
+    + tail[1..]
+}
+
 // A path from a point on the outline toward a spot on the paper, which stops just short of that
 // spot. It's only the point itself if that's partway along an edge.
-pub fn way_in(outline: [Edge], start: Point, goal: Spot) -> List<Point> {
+fn way_in(outline: [Edge], start: Point, goal: Spot) -> List<Point> {
   var way: List<Point> = [start], reached = 0.0
   at = outline.find_where(edge => edge.from == start) else return way
   ring = (outline[at..] + outline[..at + 1]).map(edge => spot_of(edge.from))
