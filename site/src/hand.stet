@@ -5,7 +5,7 @@ import ./paper/aim {
 import ./paper/course { has_come_out }
 import ./paper/layout { center }
 import ./paper/plane { Spot }
-import ./paper/strokes { curve_through, steadied }
+import ./paper/strokes { Stroke, sampled, steadied }
 import ./paper/symmetry { Repeat }
 import ./studio
 
@@ -50,9 +50,9 @@ pub live is_pinning = @tool != :freehand and not @marks.is_empty()
 
 // The line so far, and on to where its next pin would go.
 pub live stroke = if @is_pinning and @tip is some(spot) and not is_last_mark(spot) {
-  shaped(@marks + [spot])
+  shaped(@marks + [spot]).spots
 } else {
-  shaped(@marks)
+  shaped(@marks).spots
 }
 
 // The edge that the line would hinge on, or before there's a line, the one under the pointer.
@@ -62,12 +62,12 @@ pub live hinge = if @stroke.size <= 1 and @tip is some(spot) {
   entry_hinge(studio.pieces, studio.hinges, @stroke)
 }
 
-fn shaped(spots: [Spot]) -> List<Spot> {
+fn shaped(spots: [Spot]) -> Stroke {
   match @tool {
-    :freehand => steadied(spots)
-    :straight => strokes.sampled(spots)
-    :curve => curve_through(spots)
-    :adjust => []
+    :freehand => Stroke.plain(steadied(spots))
+    :straight => Stroke.plain(sampled(spots))
+    :curve => Stroke.curve(spots)
+    :adjust => Stroke.plain([])
   }
 }
 
@@ -149,10 +149,15 @@ pub fn pin() {
   if @marks.is_empty() { @first_aim = aim }
   if not is_repeat { @marks.push(spot) }
   is_over = is_repeat
-    or has_come_out(studio.pieces, shaped(@marks))
+    or has_come_out(studio.pieces, shaped(@marks).spots)
     or (@marks.size > 2 and is_back_without_hinge(studio.sheet, studio.pieces, shaped(@marks)))
-  joined = pinned_to_tips(studio.sheet, studio.pieces, @marks, [@first_aim, aim], it => shaped(it))
-    else @marks
+  joined = pinned_to_tips(
+    studio.sheet,
+    studio.pieces,
+    @marks,
+    [@first_aim, aim],
+    it => shaped(it).spots,
+  ) else @marks
   if is_over or joined.last() != spot {
     @marks = joined
     finish()
@@ -176,7 +181,7 @@ pub fn unpin() {
 pub fn finish() {
   line = shaped(@marks)
   drop()
-  if strokes.length(line) >= tap_distance { studio.cut(line, @repeat, @tool == :curve) }
+  if strokes.length(line.spots) >= tap_distance { studio.cut(line, @repeat) }
 }
 
 pub fn drop() {

@@ -17,6 +17,7 @@ import ./paper/refusal { Refusal }
 import ./paper/renumber { renumbered }
 import ./paper/sheet { Sheet }
 import ./paper/stretch { Change, Measure }
+import ./paper/strokes { Stroke }
 import ./paper/symmetry { Repeat, cut_repeated }
 import ./paper/wording { journey }
 import ./stock { Stock }
@@ -56,10 +57,10 @@ pub live pieces = lay_out(@sheet)
 pub live collisions = collisions_among(@pieces)
 pub live hinges = possible_hinges(@sheet, @pieces)
 
-pub fn cut(stroke: [Spot], repeat: Repeat, is_curve: Bool) {
+pub fn cut(stroke: Stroke, repeat: Repeat) {
   var next = copy @sheet
-  skipped = cut_repeated(edit next, stroke, repeat, is_curve: is_curve) catch miss {
-    @notice = :refused(miss, stroke)
+  skipped = cut_repeated(edit next, stroke, repeat) catch miss {
+    @notice = :refused(miss, stroke.spots)
     return
   }
 

@@ -7,7 +7,7 @@ import ./plane { Line, Spot, depth_in, line_of, sides_of, spot_of, surrounds }
 import ./scissors { cut_along }
 import ./sheet { Sheet }
 import ./straight { straight_edges }
-import ./strokes { reach, sampled }
+import ./strokes { Stroke, reach, sampled }
 
 pub const grid_mm = 5.0
 
@@ -43,11 +43,11 @@ pub fn snapped(hinges: [Line], spot: Spot, uses_grid: Bool) -> Spot {
 }
 
 // Whether the line began on an edge that's no hinge, and is within reach of that edge's cut again.
-pub fn is_back_without_hinge(sheet: Sheet, pieces: [Piece], stroke: [Spot]) -> Bool {
+pub fn is_back_without_hinge(sheet: Sheet, pieces: [Piece], stroke: Stroke) -> Bool {
   // Following the line can be slow, and most pins are near no edge.
-  last = stroke.last() else return false
+  last = stroke.spots.last() else return false
   if pieces.all(piece => depth_in(sides_of(piece.corners), last).abs() > reach) { return false }
-  course = course_of(sheet, stroke, false) catch _ { return false }
+  course = course_of(sheet, stroke) catch _ { return false }
   not may_start_hinge(sheet, course) and sheet.cuts.any(cut => {
     [course.start.spot, course.end.spot].all(
       spot => edge_in_reach(edges_along(cut.path), spot) is not none
@@ -87,7 +87,8 @@ fn tip_near(sheet: Sheet, piece: Piece, spot: Spot) -> Spot? {
   piece.to_table(try tips.map(spot_of).min_by(tip => tip.distance(home)))
 }
 
-fn is_cut(take sheet: Sheet, stroke: [Spot], uses_tips: Bool = true) -> Bool {
-  cut_along(edit sheet, stroke, uses_tips: uses_tips) catch _ { return false }
+// This is only a trial, so it doesn't divide a curve into short steps.
+fn is_cut(take sheet: Sheet, take line: List<Spot>, uses_tips: Bool = true) -> Bool {
+  cut_along(edit sheet, Stroke.plain(line), uses_tips: uses_tips) catch _ { return false }
   true
 }

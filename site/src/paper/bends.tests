@@ -7,12 +7,12 @@ import ./grid { Edge, edges_along }
 import ./layout { lay_out }
 import ./plane { Line, Spot, line_of, spot_of }
 import ./refusal { Refusal }
-import ./samples { notch, path, sheet_with, spots, whole_corners }
+import ./samples { line_through, notch, path, sheet_with, spots, whole_corners }
 import ./scissors { cut_along }
 import ./sheet { Sheet }
 import ./straight { straight_edges }
 import ./stretch { Change, depth_of }
-import ./strokes { curve_through, sampled }
+import ./strokes { Stroke, sampled }
 import ./symmetry { cut_repeated, turned }
 
 // The pins of an arch on the top edge, which may be as shallow as 6 mm in 150.
@@ -39,21 +39,21 @@ fn random_door(line: [Spot], edit rng: random.Rng) -> List<Spot> {
 }
 
 fn reason_for(take sheet: Sheet, door: [Spot]) -> Refusal? {
-  cut_along(edit sheet, door) catch miss { return miss.reason }
+  cut_along(edit sheet, Stroke.plain(door)) catch miss { return miss.reason }
   none
 }
 
-fn with_curve(take sheet: Sheet, curve: [Spot]) -> Sheet {
-  cut_along(edit sheet, curve, is_curve: true)
+fn with_curve(take sheet: Sheet, curve: Stroke) -> Sheet {
+  cut_along(edit sheet, curve)
   sheet
 }
 
 test "any door on a curve is refused as too curved, and so is one on Repeat's copy" (seed: u32) {
   var rng = random.new(seed), sheet = Sheet()
-  curve = curve_through(random_arch(edit rng))
-  expect cut_repeated(edit sheet, curve, :opposite, is_curve: true).is_empty()
+  curve = Stroke.curve(random_arch(edit rng))
+  expect cut_repeated(edit sheet, curve, :opposite).is_empty()
   for _ in 0..10 {
-    door = random_door(curve, edit rng)
+    door = random_door(curve.spots, edit rng)
     for quarters in [0, 2] {
       expect reason_for(sheet, turned(door, quarters)) == :curved_edge
     }
@@ -62,7 +62,7 @@ test "any door on a curve is refused as too curved, and so is one on Repeat's co
 
 test "so is one on a curve whose top is in line with an earlier hinge" {
   sheet = sheet_with([notch(2, 12, 15), path([(2, 15), (7, 20), (12, 15)])])
-  curve = curve_through(spots([(each(15..35), 0), (85, 15), (each(140, 145, 150), 0)]))
+  curve = Stroke.curve(spots([(each(15..35), 0), (85, 15), (each(140, 145, 150), 0)]))
   for width in 2..6 {
     door = door_between(Spot(F64(85 - width), 15.0), Spot(F64(85 + width), 15.0))
     expect reason_for(with_curve(sheet, curve), door) == :curved_edge
@@ -70,7 +70,7 @@ test "so is one on a curve whose top is in line with an earlier hinge" {
 }
 
 test "a curve gets no hinge by being mirrored, or stretched by half" (seed: u32) {
-  var rng = random.new(seed), sheet = with_curve(Sheet(), curve_through(random_arch(edit rng)))
+  var rng = random.new(seed), sheet = with_curve(Sheet(), Stroke.curve(random_arch(edit rng)))
   for change in [Change.mirror, :depth(1.5 * depth_of(sheet.cuts[0]))] {
     adjust(edit sheet, 1, change)
     expect straight_edges(sheet, 1).size == 1
@@ -81,15 +81,16 @@ test "nor by being copied without its overshoot, which lay on other paper there"
   var rng = random.new(seed)
   var sheet = sheet_with([path([(40, 150), (40, 80), (110, 80), (110, 150)])])
   overshoot = spots([(45, -65), (105, -55), (45, -45), (105, -35), (-20, -10), (-20, 20)])
-  curve = overshoot + turned(curve_through(random_arch(edit rng)), 3).reversed()
-  expect cut_repeated(edit sheet, curve, :opposite, is_curve: true).is_empty()
+  arch = Stroke.curve(random_arch(edit rng))
+  curve = arch.along(overshoot + turned(arch.spots, 3).reversed())
+  expect cut_repeated(edit sheet, curve, :opposite).is_empty()
   expect straight_edges(sheet, 2).size == 1 and straight_edges(sheet, 3).size == 1
 }
 
 test "dividing a curve's steps leaves its shape as it was" (seed: u32) {
   var rng = random.new(seed), undivided = Sheet()
-  curve = curve_through(random_arch(edit rng))
-  cut_along(edit undivided, curve)
+  curve = Stroke.curve(random_arch(edit rng))
+  cut_along(edit undivided, Stroke.plain(curve.spots))
   divided = with_curve(Sheet(), curve)
   expect undivided.cuts[0].path.all(point => divided.cuts[0].path.has(point))
   expect lay_out(divided)[1].area == lay_out(undivided)[1].area
@@ -97,8 +98,8 @@ test "dividing a curve's steps leaves its shape as it was" (seed: u32) {
 
 test "a stretch of a curve that doesn't bend at all is still a hinge" {
   pins = spots([(20, 0), (30, 30), (40, 40), (50, 40), (100, 40), (110, 40), (120, 30), (130, 0)])
-  door = spots([(55, 40), (75, 60), (95, 40)])
-  var sheet = with_curve(Sheet(), curve_through(pins))
+  door = line_through([(55, 40), (75, 60), (95, 40)])
+  var sheet = with_curve(Sheet(), Stroke.curve(pins))
   cut_along(edit sheet, door)
   Edge { from, to } = sheet.cuts[1].hinge
   expect whole_corners([spot_of(from), spot_of(to)]) == [(55, 40), (95, 40)]
@@ -107,7 +108,7 @@ test "a stretch of a curve that doesn't bend at all is still a hinge" {
 test "so is the short stretch of a side that's left between two shallow curves" {
   var sheet = Sheet()
   for left in [0, 77] {
-    sheet = with_curve(sheet, curve_through(spots([(left, 0), (left + 35, 2), (left + 70, 0)])))
+    sheet = with_curve(sheet, Stroke.curve(spots([(left, 0), (left + 35, 2), (left + 70, 0)])))
   }
 
   expect reason_for(sheet, spots([(71, 0), (73, 30), (76, 0)])) is none
@@ -133,7 +134,7 @@ test "so is each part of one that has an unseen corner" { expect_clicked_hinges(
 fn expect_clicked_hinges(seed: u32) {
   var rng = random.new(seed), sheet = Sheet()
   pins = random_arch(edit rng)
-  cut_along(edit sheet, sampled(pins))
+  cut_along(edit sheet, Stroke.plain(sampled(pins)))
   expect pins.size <= sheet.cuts[0].path.size <= pins.size + 2
   for line in edges_along(sheet.cuts[0].path).map(line_of) {
     if line.length() < 15.0 { continue }

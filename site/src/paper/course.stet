@@ -6,7 +6,7 @@ import ./layout { Piece, lay_out }
 import ./plane { Line, Spot, bounds_of, depth_in, line_of, sides_of, surrounds }
 import ./refusal { Refusal }
 import ./sheet { Sheet }
-import ./strokes { longest_stroke, reach, sampled }
+import ./strokes { Stroke, longest_stroke, reach, sampled }
 
 // `depth` is how far the spot is inside the piece, and is negative outside it.
 pub data Sample { home: Spot, depth: F64 }
@@ -19,9 +19,10 @@ pub data Shore { spot: Spot, crossed: Edge?, tail: List<Sample> }
 // has the stretches where a curve doesn't bend, and is none for any other line.
 pub data Course { piece: Piece, start: Shore, middle: List<Spot>, end: Shore, flats: List<Line>? }
 
-pub fn course_of(sheet: Sheet, stroke: [Spot], is_curve: Bool) -> Course fails Refusal {
-  if strokes.length(stroke) > longest_stroke { fail Refusal.too_long }
-  (piece, samples) = follow(lay_out(sheet), stroke)
+pub fn course_of(sheet: Sheet, stroke: Stroke) -> Course fails Refusal {
+  Stroke { spots, is_curve } = stroke
+  if strokes.length(spots) > longest_stroke { fail Refusal.too_long }
+  (piece, samples) = follow(lay_out(sheet), spots)
   (first, last) = passage(samples)
   outline = sheet.pieces[piece.number]
   Course {
@@ -29,21 +30,21 @@ pub fn course_of(sheet: Sheet, stroke: [Spot], is_curve: Bool) -> Course fails R
     start: shore(outline, samples[first], samples[..first].reversed()),
     middle: samples[first..last + 1].map(sample => sample.home),
     end: shore(outline, samples[last], samples[last + 1..]),
-    flats: if is_curve { flats_of(stroke.map(spot => piece.to_home(spot))) } else { none },
+    flats: if is_curve { flats_of(spots.map(spot => piece.to_home(spot))) } else { none },
   }
 }
 
 // Whether the line has been on the paper, and has now reached an edge or gone past one.
-pub fn has_come_out(pieces: [Piece], stroke: [Spot]) -> Bool {
-  (_, samples) = follow(pieces, stroke)
+pub fn has_come_out(pieces: [Piece], line: [Spot]) -> Bool {
+  (_, samples) = follow(pieces, line)
   samples.any(it => it.is_on_paper()) and not samples[samples.size - 1].is_on_paper()
 }
 
-pub fn piece_under(pieces: [Piece], stroke: [Spot]) -> Piece { follow(pieces, stroke).0 }
+pub fn piece_under(pieces: [Piece], line: [Spot]) -> Piece { follow(pieces, line).0 }
 
 // Scissors cut one piece at a time: the one that has most of the line, or the top one in a tie.
-fn follow(pieces: [Piece], stroke: [Spot]) -> (Piece, List<Sample>) {
-  spots = sampled(stroke)
+fn follow(pieces: [Piece], line: [Spot]) -> (Piece, List<Sample>) {
+  spots = sampled(line)
   piece = pieces.max_by(piece => {
     (bounds, sides) = (bounds_of(piece.corners), sides_of(piece.corners))
     (spots.count(spot => bounds.has(spot) and surrounds(sides, spot)), piece.number)

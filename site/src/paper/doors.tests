@@ -9,6 +9,7 @@ import ./samples { notch, path, sheet_with, whole_corners }
 import ./scissors { cut_along }
 import ./sessions { Style, random_sheet }
 import ./sheet { Sheet }
+import ./strokes { Stroke }
 
 // Where a scatter of the sheet's points have gone, whatever the pieces are numbered.
 fn landings(sheet: Sheet) -> List<Spot> {
@@ -108,7 +109,8 @@ test "so do they when each is drawn where its paper then lies" (seed: u32) {
   rng.shuffle(edit shuffled)
   for band in shuffled {
     holder = sheet.pieces.find_where(piece => winding(piece, band[1]) == 1) else panic("it's lost")
-    cut_along(edit sheet, band.map(point => lay_out(sheet)[holder].to_table(spot_of(point))))
+    on_table = band.map(point => lay_out(sheet)[holder].to_table(spot_of(point)))
+    cut_along(edit sheet, Stroke.plain(on_table))
   }
 
   expect look_alike(sheet, sheet_with(first + inward))

@@ -5,14 +5,14 @@ import ./pattern { Pattern, pattern_of }
 import ./plane { Spot }
 import ./scissors { cut_along }
 import ./sheet { Sheet }
-import ./strokes { curve_through }
+import ./strokes { Stroke }
 import ./symmetry { turned }
 
 pub data Example { key name: Text, pattern: Pattern }
 
 // This is what a first visit shows. Its left side is free, for a first cut along `first_cut`.
 pub const starter = pattern_from([tulip(), sun(), waves()])
-pub const first_cut = turned(curve([(52, -8), (57, 20), (75, 32), (93, 20), (98, -8)]), 3)
+pub const first_cut = turned(curve([(52, -8), (57, 20), (75, 32), (93, 20), (98, -8)]).spots, 3)
 
 pub const all: List<Example> = [
   Example { name: "Garden", pattern: starter },
@@ -22,12 +22,11 @@ pub const all: List<Example> = [
 ]
 
 // The lines for each side in turn, clockwise from the top.
-fn pattern_from(sides: [List<List<Spot>>]) -> Pattern {
+fn pattern_from(sides: [List<Stroke>]) -> Pattern {
   var made = Sheet()
   for quarters, lines in sides {
     for at, line in lines {
-      // The straight lines come out the same, since each of their sides is a flat stretch.
-      cut_along(edit made, turned(line, quarters), is_curve: true) catch miss {
+      cut_along(edit made, line.along(turned(line.spots, quarters))) catch miss {
         panic("line {at} of side {quarters}: {miss.reason.title}")
       }
     }
@@ -36,24 +35,37 @@ fn pattern_from(sides: [List<List<Spot>>]) -> Pattern {
   pattern_of(made)
 }
 
-fn straight(corners: [(Int, Int)]) -> List<Spot> { corners.map(((x, y)) => Spot(F64(x), F64(y))) }
+fn spots_of(pins: [(Int, Int)]) -> List<Spot> { pins.map(((x, y)) => Spot(F64(x), F64(y))) }
 
-fn curve(pins: [(Int, Int)]) -> List<Spot> { curve_through(straight(pins)) }
+fn straight(corners: [(Int, Int)]) -> Stroke { Stroke.plain(spots_of(corners)) }
 
-fn mirrored(line: [Spot]) -> List<Spot> { line.map(spot => Spot(F64(side_mm) - spot.x, spot.y)) }
+fn curve(pins: [(Int, Int)]) -> Stroke { Stroke.curve(spots_of(pins)) }
 
-fn symmetric(left_half: [Spot]) -> List<Spot> { left_half + mirrored(left_half).reversed() }
+// Two curves that meet at a point.
+fn pointed(first: [(Int, Int)], second: [(Int, Int)]) -> Stroke {
+  Stroke { spots: curve(first).spots + curve(second).spots, is_curve: true }
+}
+
+fn mirrored(line: Stroke) -> Stroke {
+  line.along(line.spots.map(spot => Spot(F64(side_mm) - spot.x, spot.y)))
+}
+
+fn symmetric(left_half: Stroke) -> Stroke {
+  left_half.along(left_half.spots + mirrored(left_half).spots.reversed())
+}
 
 // A negative radius puts it on the flap.
-fn half_circle(middle: F64, radius: F64) -> List<Spot> {
-  List.filled_by(91, step => {
+fn half_circle(middle: F64, radius: F64) -> Stroke {
+  spots = List.filled_by(91, step => {
     angle = (2.0 * F64(step)).to_radians()
     Spot(middle + radius * angle.cos(), radius * angle.sin())
   })
+
+  Stroke { spots, is_curve: true }
 }
 
-fn tulip() -> List<List<Spot>> {
-  leaf = curve([(24, 0), (20, 14), (24, 34)]) + curve([(24, 34), (37, 17), (38, 0)])
+fn tulip() -> List<Stroke> {
+  leaf = pointed([(24, 0), (20, 14), (24, 34)], [(24, 34), (37, 17), (38, 0)])
   [
     symmetric(curve([(50, 0), (47, 17), (57, 33), (69, 43), (75, 56)])),
     symmetric(curve([(58, 0), (55, -16), (63, -28), (71, -35), (75, -42)])),
@@ -63,18 +75,17 @@ fn tulip() -> List<List<Spot>> {
   ]
 }
 
-fn sun() -> List<List<Spot>> {
+fn sun() -> List<Stroke> {
   [40.0, -31.0, 22.0, -12.0].map(radius => half_circle(75.0, radius))
 }
 
-fn waves() -> List<List<Spot>> {
-  wave =
-    curve([(0, 0), (6, 18), (20, 29), (36, 24)]) + curve([(36, 24), (24, 20), (22, 9), (32, 0)])
-  [14.0, 54.0, 94.0].map(x => wave.map(spot => spot + Spot(x, 0.0)))
+fn waves() -> List<Stroke> {
+  wave = pointed([(0, 0), (6, 18), (20, 29), (36, 24)], [(36, 24), (24, 20), (22, 9), (32, 0)])
+  [14.0, 54.0, 94.0].map(x => wave.along(wave.spots.map(spot => spot + Spot(x, 0.0))))
 }
 
-fn lotus() -> List<List<Spot>> {
-  petal = curve([(12, 0), (20, 12), (38, 28)]) + curve([(38, 28), (33, 13), (34, 0)])
+fn lotus() -> List<Stroke> {
+  petal = pointed([(12, 0), (20, 12), (38, 28)], [(38, 28), (33, 13), (34, 0)])
   [
     symmetric(curve([(42, 0), (44, 22), (58, 40), (70, 52), (75, 65)])),
     symmetric(curve([(50, 0), (52, -19), (63, -33), (71, -42), (75, -50)])),
@@ -85,19 +96,21 @@ fn lotus() -> List<List<Spot>> {
   ]
 }
 
-fn breaker() -> List<List<Spot>> {
+fn breaker() -> List<Stroke> {
   [
-    curve([(34, 0), (48, 30), (76, 53), (102, 46), (104, 26)])
-      + curve([(104, 26), (94, 34), (82, 28), (84, 11), (104, 0)]),
-    curve([(46, 0), (57, -26), (84, -44)]) + curve([(84, -44), (71, -25), (76, 0)]),
-    curve([(55, 0), (58, 11), (64, 23)]) + curve([(64, 23), (64, 11), (67, 0)]),
+    pointed(
+      [(34, 0), (48, 30), (76, 53), (102, 46), (104, 26)],
+      [(104, 26), (94, 34), (82, 28), (84, 11), (104, 0)],
+    ),
+    pointed([(46, 0), (57, -26), (84, -44)], [(84, -44), (71, -25), (76, 0)]),
+    pointed([(55, 0), (58, 11), (64, 23)], [(64, 23), (64, 11), (67, 0)]),
     half_circle(120.0, 8.0),
     half_circle(138.0, 4.0),
   ]
 }
 
 // The small doors hinge on the big one's sides, and the last two collide in the gap that it left.
-fn shutters() -> List<List<Spot>> {
+fn shutters() -> List<Stroke> {
   wing = straight([(50, -12), (68, -45), (50, -45)])
   door = straight([(50, 24), (16, 30), (50, 44)])
   [
@@ -110,6 +123,6 @@ fn shutters() -> List<List<Spot>> {
   ]
 }
 
-fn peaks() -> List<List<Spot>> {
+fn peaks() -> List<Stroke> {
   [(40, 40), (52, -26), (64, 13)].map(((x, y)) => symmetric(straight([(x, 0), (75, y)])))
 }

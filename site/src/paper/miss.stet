@@ -2,10 +2,11 @@
 import ./course { Course, edge_in_reach }
 import ./gaps { runs_in_gap }
 import ./layout { lay_out }
-import ./plane { Line, Spot, line_of }
+import ./plane { Line, line_of }
 import ./refusal { Refusal }
 import ./sheet { Sheet }
 import ./straight { straight_edges }
+import ./strokes { Stroke }
 
 // `edges` are the ones to point at, on the table, while the reason is explained.
 pub data Miss { reason: Refusal, edges: List<Line> = [] }
@@ -31,6 +32,6 @@ pub fn why_no_hinge(sheet: Sheet, course: Course) -> Miss {
 }
 
 // A refused line that runs in a gap is told so, whatever its ends ran into.
-pub fn Miss.unless_in_gap(self, sheet: Sheet, line: [Spot]) -> Miss {
-  if runs_in_gap(lay_out(sheet), line) { Miss { ..self, reason: :in_gap } } else { self }
+pub fn Miss.unless_in_gap(self, sheet: Sheet, stroke: Stroke) -> Miss {
+  if runs_in_gap(lay_out(sheet), stroke.spots) { Miss { ..self, reason: :in_gap } } else { self }
 }

@@ -9,7 +9,7 @@ import ./scissors { cut_along }
 import ./sessions { Style, random_sheet }
 import ./sheet { Sheet }
 import ./stretch { width_of }
-import ./strokes { curve_through, steadied }
+import ./strokes { Stroke, steadied }
 
 fn farthest_apart(a: Sheet, b: Sheet) -> F64 {
   var gap = 0.0
@@ -31,7 +31,8 @@ fn shrinking(cut: Cut, edit rng: random.Rng) -> Change {
 // Doors on slanted edges, each of which hinges on the one before.
 fn chain_of_doors(edit rng: random.Rng) -> Sheet {
   var sheet = Sheet()
-  cut_along(edit sheet, [Spot(50.0, 0.0), Spot(70.0 + rng.float() * 9.0, 110.0), Spot(100.0, 0.0)])
+  peak = Spot(70.0 + rng.float() * 9.0, 110.0)
+  cut_along(edit sheet, Stroke.plain([Spot(50.0, 0.0), peak, Spot(100.0, 0.0)]))
   for at in 0..3 {
     sides = edges_along(sheet.cuts[at].path).map(line_of)
     edge = sides.max_by(it => it.length()) else panic("a cut has edges")
@@ -39,7 +40,7 @@ fn chain_of_doors(edit rng: random.Rng) -> Sheet {
       edge.from.toward(edge.to, on) + edge.inward() * (off * edge.length())
     })
 
-    cut_along(edit sheet, pins)
+    cut_along(edit sheet, Stroke.plain(pins))
   }
 
   sheet
@@ -78,7 +79,7 @@ test "every straight edge can still take a hinge after a change" (style: Style, 
 }
 
 test "so can one that only reaches 8 mm by rounding" {
-  expect edges_take_hinges(:drawn, 2_605_922_295)
+  expect edges_take_hinges(:older, 2_605_922_295)
 }
 
 test "so can one that ends at a corner which has to stay in line with another cut" {
@@ -125,8 +126,8 @@ fn shrink_tight_fan(seed: u32) fails Fault {
   var rng = random.new(seed), sheet = Sheet()
   for (depth, end) in [(60.0, 120.0), (-57.0, 115.0), (54.0, 110.0), (-51.0, 105.0)] {
     pins = [Spot(30.0, 0.0), Spot(70.0 + rng.float(), depth), Spot(end, 0.0)]
-    line = if seed % 2 == 0 { steadied(pins) } else { curve_through(pins) }
-    cut_along(edit sheet, line, is_curve: seed % 2 == 1) catch _ {}
+    line = if seed % 2 == 0 { Stroke.plain(steadied(pins)) } else { Stroke.curve(pins) }
+    cut_along(edit sheet, line) catch _ {}
   }
 
   for _ in 0..8 { adjust(edit sheet, 1, shrinking(sheet.cuts[0], edit rng)) }

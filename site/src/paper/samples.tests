@@ -2,6 +2,7 @@
 import ./grid { Point, side, units_per_mm }
 import ./plane { Spot }
 import ./sheet { Sheet }
+import ./strokes { Stroke }
 
 pub fn path(corners: [(Int, Int)]) -> List<Point> {
   corners.map(((x, y)) => Point { x: x * units_per_mm, y: y * units_per_mm })
@@ -52,6 +53,8 @@ pub fn sheet_with(paths: [List<Point>]) -> Sheet {
 }
 
 pub fn spots(corners: [(Int, Int)]) -> List<Spot> { corners.map(((x, y)) => Spot(F64(x), F64(y))) }
+
+pub fn line_through(corners: [(Int, Int)]) -> Stroke { Stroke.plain(spots(corners)) }
 
 // The corners to the nearest millimeter, sorted, so that it doesn't matter where a ring starts.
 pub fn whole_corners(corners: [Spot]) -> List<(Int, Int)> {

@@ -7,16 +7,15 @@ import ./grain { exact_path }
 import ./grid { Edge, Point }
 import ./landings { hinge_at_tips, hinge_on_edges }
 import ./miss { Miss, why_no_hinge }
-import ./plane { Spot }
 import ./refusal { Refusal }
 import ./sheet { Sheet }
+import ./strokes { Stroke }
 import ./wedge { steered_path }
 
-pub fn cut_along(edit sheet: Sheet, stroke: [Spot], is_curve: Bool = false, uses_tips: Bool = true)
-    fails Miss {
+pub fn cut_along(edit sheet: Sheet, stroke: Stroke, uses_tips: Bool = true) fails Miss {
   claim if fails { identical(sheet, old sheet) } else { sheet.cuts.size == old sheet.cuts.size + 1 }
 
-  course = course_of(sheet, stroke, is_curve) catch reason {
+  course = course_of(sheet, stroke) catch reason {
     fail Miss { reason }.unless_in_gap(sheet, stroke)
   }
 

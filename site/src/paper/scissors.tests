@@ -1,21 +1,21 @@
 import random
 
 import ./grain { grain, is_on_grain }
-import ./grid { side }
+import ./grid { edges_along, side }
 import ./layout { lay_out }
 import ./outline { winding }
-import ./plane { sides_of, spot_of, surrounds }
-import ./samples { notch, path, sheet_with, spots, whole_corners }
+import ./plane { Spot, sides_of, spot_of, surrounds }
+import ./samples { line_through, notch, path, sheet_with, spots, whole_corners }
 import ./sessions { Style, random_sheet, random_stroke }
-import ./strokes { curve_through, steadied }
+import ./strokes { steadied }
 
-fn after(take sheet: Sheet, stroke: [Spot]) -> Sheet {
-  cut_along(edit sheet, stroke)
+fn after(take sheet: Sheet, line: [Spot]) -> Sheet {
+  cut_along(edit sheet, Stroke.plain(line))
   sheet
 }
 
 fn reason_for(take sheet: Sheet, corners: [(Int, Int)]) -> Refusal? {
-  cut_along(edit sheet, spots(corners)) catch miss { return miss.reason }
+  cut_along(edit sheet, line_through(corners)) catch miss { return miss.reason }
   none
 }
 
@@ -74,7 +74,9 @@ test "an end that just misses a corner, and leaves by the next edge, still goes 
 }
 
 test "a curved edge is no hinge" {
-  arch = after(Sheet(), curve_through(spots([(40, 0), (50, 25), (75, 35), (100, 25), (110, 0)])))
+  curve = Stroke.curve(spots([(40, 0), (50, 25), (75, 35), (100, 25), (110, 0)]))
+  var arch = Sheet()
+  cut_along(edit arch, each(curve, Stroke.plain(curve.spots)))
   expect reason_for(arch, [(60, 20), (75, 70), (90, 20)]) == :curved_edge
 }
 
@@ -85,7 +87,7 @@ test "the short stretch of a side that's left between two gaps isn't called curv
 
 test "a cut between two edges of a flap points at both, where they lie" {
   var sheet = sheet_with([notch(40, 100, 30)])
-  cut_along(edit sheet, spots([(30, -10), (70, -40)])) catch miss {
+  cut_along(edit sheet, line_through([(30, -10), (70, -40)])) catch miss {
     ends = miss.edges.map(line => whole_corners([line.from, line.to]))
     expect ends == [[(40, -30), (40, 0)], [(40, -30), (100, -30)]]
   }
@@ -127,7 +129,7 @@ test "a shaky hand can still cut nested bands" {
       trail.push(Spot(75.0 + rng.float(), rng.float()) + Spot(angle.cos(), angle.sin()) * radius)
     }
 
-    cut_along(edit sheet, steadied(trail))
+    cut_along(edit sheet, Stroke.plain(steadied(trail)))
   }
 
   expect lay_out(sheet).map(piece => piece.is_in_place()) == [true, false, true, false, true]
@@ -198,7 +200,7 @@ test "a curve between two others is joined to their tips, from anywhere within 4
       Spot(x, 0.0) + Spot(angle.cos(), angle.sin()) * (slip * rng.float())
     }) else panic("there are two")
 
-    cut_along(edit sheet, curve_through([start, Spot(75.0, peak), end]), is_curve: true)
+    cut_along(edit sheet, Stroke.curve([start, Spot(75.0, peak), end]))
   }
 
   expect sheet.cuts.map(cut => cut.hinge) == List.filled(3, sheet.cuts[0].hinge)
@@ -243,10 +245,17 @@ test "a cut is made where its line was drawn, on any piece" (style: Style, seed:
   var rng = random.new(seed), cuts = 0
   while cuts < 3 {
     stroke = random_stroke(sheet, edit rng)
-    next = after(sheet, stroke) catch _ { continue }
+    cut = (after(sheet, stroke.spots) catch _ { continue }).cuts[sheet.cuts.size]
     cuts += 1
-    cut = next.cuts[sheet.cuts.size]
-    (holder, drawn) = (lay_out(sheet)[cut.holder], sides_of(stroke))
+
+    // A curve gets more points than these, which are exactly on the edges between them.
+    var divided = copy sheet
+    cut_along(edit divided, stroke)
+    (steps, edges) = (divided.cuts[sheet.cuts.size].path, edges_along(cut.path))
+    expect steps.filter(point => cut.path.has(point)) == cut.path
+    expect steps.all(point => edges.any(edge => edge.has(point)))
+
+    (holder, drawn) = (lay_out(sheet)[cut.holder], sides_of(stroke.spots))
     is_from_tip = [cut.hinge.from, cut.hinge.to].any(end => {
       sheet.cuts.any(earlier => earlier.hinge.from == end or earlier.hinge.to == end)
     })
@@ -272,11 +281,13 @@ test "a line that runs on past the paper hinges where it crosses the edge, or by
   var rng = random.new(seed), cuts = 0
   while cuts < 8 {
     stroke = random_stroke(sheet, edit rng)
-    ends = [stroke.first(), stroke.last()].filter_map(end => end)
+    ends = [stroke.spots.first(), stroke.spots.last()].filter_map(end => end)
     if pieces.any(piece => ends.any(end => surrounds(sides_of(piece.corners), end))) { continue }
-    cut = (after(sheet, stroke) catch _ { continue }).cuts[sheet.cuts.size]
+    var next = copy sheet
+    cut_along(edit next, stroke) catch _ { continue }
     cuts += 1
-    (holder, drawn) = (pieces[cut.holder], sides_of(stroke)[..stroke.size - 1])
+    cut = next.cuts[sheet.cuts.size]
+    (holder, drawn) = (pieces[cut.holder], sides_of(stroke.spots)[..stroke.spots.size - 1])
     for end in [cut.hinge.from, cut.hinge.to].map(point => holder.to_table(spot_of(point))) {
       // The line is followed in steps of a millimeter.
       is_crossed = drawn.any(line => line.distance(end) <= 1.0)

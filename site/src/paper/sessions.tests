@@ -7,13 +7,14 @@ import ./plane { Spot, line_of }
 import ./scissors { cut_along }
 import ./sheet { Sheet }
 import ./straight { straight_edges }
-import ./strokes { curve_through, steadied }
+import ./strokes { Stroke, steadied }
 
 // Ruled cuts join the dots of a coarse grid, so they often share their ends or fall in line. Drawn
 // ones go through the scissors, and have curves and awkward slopes. Stepped ones turn only at right
 // angles, so a door often has part of another's hinge, and they keep clear of all sides but the
-// top. Fanned ones mostly start at an end of an earlier hinge, so they use up their edges.
-pub type Style = ruled | drawn | stepped | fanned
+// top. Fanned ones mostly start at an end of an earlier hinge, so they use up their edges. Older
+// ones are drawn, but their curves aren't divided into short steps, as in an older file.
+pub type Style = ruled | drawn | stepped | fanned | older
 
 const dot_spacing = 10 * units_per_mm
 
@@ -24,6 +25,7 @@ pub fn random_sheet(style: Style, seed: u32, cuts: Int = 14, tries: Int = 20_000
     match style {
       :ruled => sheet.cut(ruled_path(sheet, edit rng)) catch _ {}
       :drawn => cut_along(edit sheet, random_stroke(sheet, edit rng)) catch _ {}
+      :older => cut_along(edit sheet, Stroke.plain(random_stroke(sheet, edit rng).spots)) catch _ {}
       :stepped => sheet.cut(stepped_path(sheet, edit rng)) catch _ {}
       :fanned => sheet.cut(fanned_path(sheet, edit rng)) catch _ {}
     }
@@ -95,18 +97,18 @@ fn dot_near(anchor: Point, offset: Spot, edit rng: random.Rng) -> Point {
 }
 
 // A line from a random straight edge back to it, which may run into anything on its way.
-pub fn random_stroke(sheet: Sheet, edit rng: random.Rng) -> List<Spot> {
+pub fn random_stroke(sheet: Sheet, edit rng: random.Rng) -> Stroke {
   piece = lay_out(sheet)[rng.below(sheet.pieces.size)]
   edges = straight_edges(sheet, piece.number)
-  line = line_of(edges.get(rng.below(edges.size + 1)) else return [])
+  line = line_of(edges.get(rng.below(edges.size + 1)) else return Stroke.plain([]))
   depth = rng.float() * line.length() * 0.6
   pins = [-1.0, depth, depth * rng.float(), -1.0].map(inward => {
     piece.to_table(line.from.toward(line.to, rng.float()) + line.inward() * inward)
   })
 
   match rng.below(4) {
-    0 => curve_through(pins)
-    1 => steadied(pins)
-    else => pins
+    0 => Stroke.curve(pins)
+    1 => Stroke.plain(steadied(pins))
+    else => Stroke.plain(pins)
   }
 }

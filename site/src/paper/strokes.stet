@@ -7,17 +7,32 @@ pub const reach = 4.0
 // A line can be up to this many millimeters long.
 pub const longest_stroke = 5000.0
 
-pub fn length(stroke: [Spot]) -> F64 {
+// A line to cut. It says whether it's a curve, since the scissors keep a curve from being a hinge.
+pub data Stroke { spots: List<Spot>, is_curve: Bool }
+
+// A freehand or straight line, whose edges count as straight wherever they're long enough.
+pub fn Stroke.plain(take spots: List<Spot>) -> Stroke { Stroke { spots, is_curve: false } }
+
+pub fn Stroke.curve(pins: [Spot]) -> Stroke {
+  Stroke { spots: curve_through(pins), is_curve: true }
+}
+
+// The same kind of line, somewhere else.
+pub fn Stroke.along(self, take spots: List<Spot>) -> Stroke {
+  Stroke { spots, is_curve: @is_curve }
+}
+
+pub fn length(line: [Spot]) -> F64 {
   var total = 0.0
-  for at in 1..stroke.size { total += stroke[at - 1].distance(stroke[at]) }
+  for at in 1..line.size { total += line[at - 1].distance(line[at]) }
   total
 }
 
 // The same line, with a spot at least every millimeter.
-pub fn sampled(stroke: [Spot]) -> List<Spot> {
-  var samples: List<Spot> = [stroke.first() else return []]
-  for at in 1..stroke.size {
-    (from, to) = (stroke[at - 1], stroke[at])
+pub fn sampled(line: [Spot]) -> List<Spot> {
+  var samples: List<Spot> = [line.first() else return []]
+  for at in 1..line.size {
+    (from, to) = (line[at - 1], line[at])
     steps = from.distance(to).ceil().to_int_clamped()
     for step in 1..=steps { samples.push(from.toward(to, F64(step) / F64(steps))) }
   }
@@ -26,7 +41,7 @@ pub fn sampled(stroke: [Spot]) -> List<Spot> {
 }
 
 // Takes the tremble out of a freehand line, and leaves its ends where they are.
-pub fn steadied(stroke: [Spot]) -> List<Spot> { blurred(blurred(blurred(sampled(stroke)))) }
+pub fn steadied(line: [Spot]) -> List<Spot> { blurred(blurred(blurred(sampled(line)))) }
 
 fn blurred(spots: [Spot]) -> List<Spot> {
   List.filled_by(spots.size, at => {
@@ -36,22 +51,22 @@ fn blurred(spots: [Spot]) -> List<Spot> {
 }
 
 // Drops the spots that are within `tolerance` of a straight line between the ones that are kept.
-pub fn simplified(stroke: [Spot], tolerance: F64) -> List<Spot> {
-  if stroke.size < 3 { return stroke }
-  var kept: List<Spot> = [stroke[0]], anchor = 0
-  for at in 2..stroke.size {
-    shortcut = Line { from: stroke[anchor], to: stroke[at] }
-    if stroke[anchor..at].any(spot => shortcut.distance(spot) > tolerance) {
+pub fn simplified(line: [Spot], tolerance: F64) -> List<Spot> {
+  if line.size < 3 { return line }
+  var kept: List<Spot> = [line[0]], anchor = 0
+  for at in 2..line.size {
+    shortcut = Line { from: line[anchor], to: line[at] }
+    if line[anchor..at].any(spot => shortcut.distance(spot) > tolerance) {
       anchor = at - 1
-      kept.push(stroke[anchor])
+      kept.push(line[anchor])
     }
   }
 
-  kept + [stroke[stroke.size - 1]]
+  kept + [line[line.size - 1]]
 }
 
 // A smooth line through all of the pins. A stretch that doesn't bend at all has only its two ends.
-pub fn curve_through(pins: [Spot]) -> List<Spot> {
+fn curve_through(pins: [Spot]) -> List<Spot> {
   var curve: List<Spot> = [pins.first() else return []]
   for at in 1..pins.size {
     (from, to) = (pins[at - 1], pins[at])

@@ -15,7 +15,7 @@ test "steadying flattens a tremble, and keeps the ends" {
 
 test "a curve passes through its pins, and bulges between them" {
   pins = spots([(0, 0), (30, 40), (60, 0)])
-  curve = curve_through(pins)
+  curve = Stroke.curve(pins).spots
   expect pins.all(pin => curve.any(spot => spot.distance(pin) < 1e-9))
   expect curve.all(spot => spot.y <= 40.0)
   expect length(pins) == 100.0 and length(curve) > 103.0

@@ -5,7 +5,7 @@ import ./plane { Line, Spot }
 import ./refusal { Refusal }
 import ./scissors { cut_along }
 import ./sheet { Sheet }
-import ./strokes { sampled }
+import ./strokes { Stroke, sampled }
 
 // A copy may be a millimeter off. The hair is for rounding, so that exactly 1 mm always counts.
 const tolerance = 1.000001
@@ -17,12 +17,12 @@ pub table Repeat | label: Str   | sides: Int {
 }
 
 // The line's copies, going clockwise. The line itself isn't among them.
-pub fn Repeat.copies(self, stroke: [Spot]) -> List<List<Spot>> {
-  List.filled_by(@sides - 1, at => turned(stroke, (at + 1) * 4 / @sides))
+pub fn Repeat.copies(self, line: [Spot]) -> List<List<Spot>> {
+  List.filled_by(@sides - 1, at => turned(line, (at + 1) * 4 / @sides))
 }
 
-pub fn turned(stroke: [Spot], quarters: Int) -> List<Spot> {
-  stroke.map(spot => {
+pub fn turned(line: [Spot], quarters: Int) -> List<Spot> {
+  line.map(spot => {
     var offset = spot - center
     for _ in 0..quarters { offset = Spot(-offset.y, offset.x) }
     center + offset
@@ -30,26 +30,21 @@ pub fn turned(stroke: [Spot], quarters: Int) -> List<Spot> {
 }
 
 // Nothing is cut unless the line itself can be. Returns a reason for each copy that couldn't.
-pub fn cut_repeated(
-  edit sheet: Sheet,
-  stroke: [Spot],
-  repeat: Repeat,
-  is_curve: Bool = false,
-) -> List<Refusal> fails Miss {
+pub fn cut_repeated(edit sheet: Sheet, stroke: Stroke, repeat: Repeat) -> List<Refusal> fails Miss {
   claim if fails { identical(sheet, old sheet) }
   claim if succeeds {
     sheet.cuts.size + result.size == old sheet.cuts.size + repeat.sides
   }
 
-  cut_along(edit sheet, stroke, is_curve: is_curve)
+  cut_along(edit sheet, stroke)
   wanted = repeat.copies(last_cut(sheet))
   var skipped = List<Refusal>()
-  for at, line in repeat.copies(stroke) {
+  for at, line in repeat.copies(stroke.spots) {
     invariant sheet.cuts.size + skipped.size == old sheet.cuts.size + 1 + at
 
     // The line as it was drawn gives the truest copy, unless its overshoot runs into other paper.
-    cut_copy(edit sheet, line, wanted[at], is_curve) catch _ {
-      cut_copy(edit sheet, wanted[at], wanted[at], is_curve) catch miss {
+    cut_copy(edit sheet, stroke.along(line), wanted[at]) catch _ {
+      cut_copy(edit sheet, stroke.along(wanted[at]), wanted[at]) catch miss {
         skipped.push(miss.reason)
       }
     }
@@ -58,12 +53,12 @@ pub fn cut_repeated(
   skipped
 }
 
-fn cut_copy(edit sheet: Sheet, line: [Spot], wanted: [Spot], is_curve: Bool) fails Miss {
+fn cut_copy(edit sheet: Sheet, stroke: Stroke, wanted: [Spot]) fails Miss {
   claim if fails { identical(sheet, old sheet) } else { sheet.cuts.size == old sheet.cuts.size + 1 }
   claim if succeeds { are_same_cut(last_cut(sheet), wanted) }
 
   var tried = copy sheet
-  cut_along(edit tried, line, is_curve: is_curve)
+  cut_along(edit tried, stroke)
   if not are_same_cut(last_cut(tried), wanted) { fail Miss { reason: :different_cut } }
   sheet = tried
 }

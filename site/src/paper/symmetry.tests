@@ -4,7 +4,7 @@ import ./grid { Point, side }
 import ./layout { lay_out }
 import ./pattern { stages }
 import ./plane { spot_of }
-import ./samples { notch, path, sheet_with, spots }
+import ./samples { line_through, notch, path, sheet_with, spots }
 import ./sessions { Style, random_sheet, random_stroke }
 import ./strokes { steadied }
 
@@ -52,7 +52,7 @@ test "each copy is the drawn cut turned to a side of its own, and every other si
   }
 }
 
-const notch_line = spots([(50, 0), (50, 30), (80, 30), (80, 0)])
+const notch_line = line_through([(50, 0), (50, 30), (80, 30), (80, 0)])
 
 test "a copy may be 1 mm off, and no more" {
   for (depth, count) in [(20_000, 3), (22_000, 2)] {
@@ -65,14 +65,14 @@ test "a copy may be 1 mm off, and no more" {
 
 test "a copy is made even if the line's overshoot lies on other paper there" {
   var sheet = sheet_with([path([(105, 150), (105, 80), (145, 80), (145, 150)])])
-  line = spots([(10, -60), (40, -60), (10, -40), (40, -10)]) + notch_line
+  line = Stroke.plain(spots([(10, -60), (40, -60), (10, -40), (40, -10)]) + notch_line.spots)
   expect cut_repeated(edit sheet, line, :opposite).is_empty()
   expect sheet.cuts[2].path == path([(100, 150), (100, 120), (70, 120), (70, 150)])
 }
 
 test "a copy is made on a side where its edge is used up" {
   var sheet = sheet_with([path([(0, 150), (75, 140), (150, 150)])])
-  expect cut_repeated(edit sheet, spots([(0, 0), (75, 30), (150, 0)]), :opposite).is_empty()
+  expect cut_repeated(edit sheet, line_through([(0, 0), (75, 30), (150, 0)]), :opposite).is_empty()
   expect lay_out(sheet).map(piece => piece.area) == [18_000.0, 750.0, 2250.0, 1500.0]
 }
 
@@ -84,7 +84,7 @@ test "a sheet that's alike on every side takes every copy" (seed: u32) {
     pins = [Spot(75.0 - width, 0.0), Spot(75.0, depth), Spot(75.0 + width, 0.0)].map(
       spot => spot + Spot(rng.float() - 0.5, rng.float() - 0.5) * 4.0
     )
-    line = if rng.below(2) == 0 { steadied(pins) } else { pins }
+    line = Stroke.plain(if rng.below(2) == 0 { steadied(pins) } else { pins })
     expect cut_repeated(edit sheet, line, :all_round).is_empty()
   }
 
