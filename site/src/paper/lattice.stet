@@ -7,7 +7,7 @@ import ./plane { Spot, line_of, nearest_point, spot_of }
 // An edge with a whole point this often, in millimeters, can take a hinge anywhere.
 const spacing = 0.1
 
-pub fn is_whole(spot: Spot) -> Bool { spot_of(nearest_point(spot)).distance(spot) < 1e-9 }
+pub fn is_whole(spot: Spot) -> Bool { spot_of(nearest_point(spot)).is_at(spot) }
 
 // Whether its whole points are further apart than they ever are on a long edge from the scissors.
 pub fn is_coarse(edge: Edge) -> Bool { line_of(edge).length() / F64(edge.steps()) >= 0.25 }

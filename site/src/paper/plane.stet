@@ -1,6 +1,9 @@
 // Geometry on the table, in millimeters. The sheet lies with its top left corner at (0, 0).
 import ./grid { Edge, Point, side, units_per_mm }
 
+// Two figures that are this close differ only by the error of floating-point arithmetic.
+pub const float_error = 1e-9
+
 pub data Spot { x: F64, y: F64 }
 pub Spot is vector
 
@@ -16,6 +19,8 @@ pub fn nearest_point(spot: Spot) -> Point {
 pub fn Spot.dot(self, other: Spot) -> F64 { @x * other.x + @y * other.y }
 
 pub fn Spot.distance(self, other: Spot) -> F64 { (other - self).dot(other - self).sqrt() }
+
+pub fn Spot.is_at(self, other: Spot) -> Bool { @distance(other) < float_error }
 
 pub fn Spot.toward(self, other: Spot, share: F64) -> Spot { self + (other - self) * share }
 
@@ -46,7 +51,7 @@ pub fn Line.share(self, spot: Spot) -> F64 {
 // The closest spot on the line, as if that went on past its ends.
 pub fn Line.foot(self, spot: Spot) -> Spot { @from.toward(@to, @share(spot)) }
 
-pub fn Line.passes(self, spot: Spot) -> Bool { @foot(spot).distance(spot) < 1e-9 }
+pub fn Line.passes(self, spot: Spot) -> Bool { @foot(spot).is_at(spot) }
 
 pub fn Line.nearest(self, spot: Spot) -> Spot { @from.toward(@to, @share(spot).clamp(0.0, 1.0)) }
 

@@ -1,16 +1,31 @@
-// Stretches a group of cuts as one drawing, and puts it back on whole points with every hinge
-// exactly on its edge. This file only proposes the lines, and Sheet.cut decides.
+// Stretches a group of cuts as one drawing, and puts it back on whole points. This file only
+// proposes the lines, and Sheet.cut decides.
+//
+// Rounding each point by itself won't do. A hinge has to be exactly on its edge, edges that share a
+// hinge have to stay exactly in line, and a straight edge needs plenty of whole points for a later
+// hinge. Nor should level edges tilt, or lines creep from one change to the next. So the steps are:
+//
+// 1. Sketch where each cut would run if nothing were rounded. If the size is kept and that's all on
+//    whole points, it's the answer.
+// 2. Find the Rails, which are the lines of the hinges that reach from one edge to another.
+// 3. Add the cuts to a Drawing in order, so that each one's edge is already in place. Its two ends
+//    go on that edge, and a Draft then rounds its corners: first those on a rail, and then the
+//    rest, each to suit the neighbors that are in place.
+// 4. Give an extra corner to any long edge that's still short of whole points.
 import ./fault { Fault }
 import ./followers { support_of }
 import ./grain { on_grain }
 import ./grid { Edge, Point, edges_along, side_mm }
 import ./lattice { corner_near, is_coarse, is_whole, point_along }
-import ./plane { Bounds, Spot, line_of, nearest_point, spot_of }
+import ./plane { Bounds, Spot, float_error, line_of, nearest_point, spot_of }
 import ./sheet { Cut }
 import ./straight { is_long, shortest_straight_mm }
 import ./stretch { Change, Stretch, depth_of, stretch_for }
 
-const paper = Bounds { low: Spot(-1e-9, -1e-9), high: Spot(1.0, 1.0) * (F64(side_mm) + 1e-9) }
+const paper = Bounds {
+  low: Spot(-float_error, -float_error),
+  high: Spot(1.0, 1.0) * (F64(side_mm) + float_error),
+}
 
 // Rounding moves a point by a few hundredths of a millimeter. It would take more than this only on
 // an edge with hardly any whole points, such as a file could have.
@@ -19,14 +34,17 @@ const farthest_rounding = 0.5
 // An edge this long could count as straight once it's rounded.
 const straight_mm = shortest_straight_mm - farthest_rounding
 
+// Tidy rounding moves points onto the grain where it can, which stops them from creeping. That can
+// push together two bands that are a hair apart. So if cuts that moved come out crossing each
+// other, adjust.stet tries once more with close rounding, which keeps as near the sketch as it can.
 // `swing` is how far an edge may be turned to put its end on the grain, in radians.
 pub table Rounding | swing: F64 {
   tidy             | 0.004
   close            | 0.0
 }
 
-// Rounding changes a cut's depth a little. If the cuts that go along were scaled by the depth that
-// was asked for, they would creep away from it with each change.
+// The stretch that the picked cut will really get. Rounding changes its depth a little, and if the
+// cuts that go along were scaled by the depth that was asked for, they would creep away from it.
 pub fn attainable(cuts: [Cut], picked: Int, change: Change, rounding: Rounding) -> Stretch
     fails Fault {
   cut = cuts[picked - 1]
@@ -43,7 +61,7 @@ pub fn attainable(cuts: [Cut], picked: Int, change: Change, rounding: Rounding) 
   stretch
 }
 
-// `lines` has the cuts that are in place so far, by their numbers.
+// The group, while its cuts are added. `lines` has those that are in place, by their numbers.
 type Drawing {
   cuts: [Cut],
   group: [Int],
@@ -54,6 +72,7 @@ type Drawing {
 }
 
 // The line of a hinge that reaches from one edge to another. Those have to stay exactly in line.
+// `now` is none until a cut has placed it.
 data Rail { was: Edge, now: Edge? }
 
 // The new line of each cut in the group, by its number.
@@ -76,7 +95,6 @@ pub fn redrawn(
     return Map.of(group, number => (number, sketches[number].map(nearest_point)))
   }
 
-  // A cut comes after those that it hinges on, so its edge is already in place.
   var drawing = Drawing { cuts, group, stretch, rounding, rails: rails_of(cuts, group, stretch) }
   for number in group.sorted() { drawing.add(number, sketches[number]) }
   Map.of(group, number => (number, drawing.finished(number)))
@@ -104,7 +122,7 @@ fn Drawing.add(edit self, number: Int, sketch: [Spot]) fails Fault {
     sketch,
     rounding: @rounding,
     spots: pulled_to(from, to, sketch, @rounding),
-    may_hinge: @may_hinge(number),
+    has_hinge: @edges_with_hinges(number),
     points: List.filled(path.size, none),
   }
 
@@ -119,7 +137,7 @@ fn Drawing.add(edit self, number: Int, sketch: [Spot]) fails Fault {
 }
 
 // Says of each of the cut's edges whether a hinge is on its line.
-fn Drawing.may_hinge(self, number: Int) -> List<Bool> {
+fn Drawing.edges_with_hinges(self, number: Int) -> List<Bool> {
   edges_along(@cuts[number - 1].path).map(edge => {
     @group.any(other => @cuts[other - 1].hinge.has_on_its_line(edge))
   })
@@ -130,7 +148,7 @@ fn Drawing.may_hinge(self, number: Int) -> List<Bool> {
 fn Drawing.finished(self, number: Int) -> List<Point> {
   var line: List<Point> = [@lines[number][0]]
   for at, edge in edges_along(@lines[number]) {
-    if is_long(edge) and is_coarse(edge) and not @may_hinge(number)[at] {
+    if is_long(edge) and is_coarse(edge) and not @edges_with_hinges(number)[at] {
       line.push(corner_near(line_of(edge.reversed()).at(0.5), [edge.from], 0.0))
     }
 
@@ -140,10 +158,11 @@ fn Drawing.finished(self, number: Int) -> List<Point> {
   line
 }
 
+// Where an end of a hinge goes, on the edge that it was on.
 fn Drawing.new_end(self, number: Int, end: Point) -> Point fails Fault {
   support = support_of(@cuts, number, end)
   (was, spot) = (line_of(support.edge), @stretch.moved(spot_of(end)))
-  slack = if was.foot(spot).distance(spot_of(end)) < 1e-9 { 0.0 } else { @slack_at(end) }
+  slack = if was.foot(spot).is_at(spot_of(end)) { 0.0 } else { @slack_at(end) }
   if @lines.get(support.number) is some(line) {
     edge = Edge { from: line[support.at], to: line[support.at + 1] }
     if edge.from == edge.to { fail Fault.too_small(number) }
@@ -162,12 +181,13 @@ fn Drawing.new_end(self, number: Int, end: Point) -> Point fails Fault {
   }
 
   // The edge stays where it is. An end that leaves its line can only hope to land on another.
-  is_exact = [spot_of(end), @stretch.now.from, @stretch.now.to].any(it => it.distance(spot) < 1e-9)
+  is_exact = [spot_of(end), @stretch.now.from, @stretch.now.to].any(it => it.is_at(spot))
   if is_exact or not was.passes(spot) { return nearest_point(spot) }
   point_along(support.edge, was.share(spot), slack: slack) else fail Fault.leaves_paper(number)
 }
 
-// Bands can share an end, so the shortest edge that any of them has there counts for all.
+// How far an end may move to be on the grain. Bands can share an end, so the shortest edge that any
+// of them has there counts for all.
 fn Drawing.slack_at(self, end: Point) -> F64 {
   var shortest = F64.infinity()
   for number in @group {
@@ -182,13 +202,14 @@ fn Drawing.slack_at(self, end: Point) -> F64 {
   shortest * @rounding.swing
 }
 
-// One cut, while its points are rounded. `spots` is where they're wanted.
+// One cut, while its points are rounded. `spots` is where they're wanted, which is the sketch
+// pulled to the new ends, and `points` has those that are in place. `has_hinge` is for each edge.
 data Draft {
   was: List<Point>,
   sketch: List<Spot>,
   rounding: Rounding,
   spots: List<Spot>,
-  may_hinge: List<Bool>,
+  has_hinge: List<Bool>,
   points: List<Point?>,
 }
 
@@ -254,19 +275,20 @@ fn Draft.squared(self, at: Int) -> Spot {
 fn grained(spot: Spot, was: Spot) -> Spot {
   tidy = spot_of(on_grain(spot_of(nearest_point(spot))))
   Spot(
-    if spot.x.is_near(was.x, 1e-9) { was.x } else { tidy.x },
-    if spot.y.is_near(was.y, 1e-9) { was.y } else { tidy.y },
+    if spot.x.is_near(was.x, float_error) { was.x } else { tidy.x },
+    if spot.y.is_near(was.y, float_error) { was.y } else { tidy.y },
   )
 }
 
+// Whether the edge has a hinge or could take one, and so needs plenty of whole points.
 fn Draft.is_straight(self, at: Int, other: Int) -> Bool {
-  @may_hinge[min(at, other)] or @sketch[at].distance(@sketch[other]) >= straight_mm
+  @has_hinge[min(at, other)] or @sketch[at].distance(@sketch[other]) >= straight_mm
 }
 
 // Whether the edge is level or upright.
 fn Draft.is_square(self, at: Int, other: Int) -> Bool {
   run = @sketch[at] - @sketch[other]
-  min(run.x.abs(), run.y.abs()) < 1e-9
+  min(run.x.abs(), run.y.abs()) < float_error
 }
 
 // Rounding has moved the ends a little. The rest goes with them, to keep clear of the edge and of

@@ -1,7 +1,7 @@
 // The ways to change a cut, and where each one sends the points of the uncut sheet.
 import ./grain { grain_mm }
 import ./grid { Edge, units_per_mm }
-import ./plane { Line, Spot, line_of, spot_of }
+import ./plane { Line, Spot, float_error, line_of, spot_of }
 import ./sheet { Cut }
 
 // These are in millimeters. A slide or a move goes along the hinge, from its start toward its end.
@@ -54,7 +54,7 @@ pub fn stretch_for(cut: Cut, change: Change) -> Stretch? {
     :mirror => return Stretch { was: hinge, now: line_of(cut.hinge.reversed()), scale: 1.0 }
   }
 
-  if not (width + growth > 1e-9 and scale > 0.0) { return none }
+  if not (width + growth > float_error and scale > 0.0) { return none }
   now = Line { from: hinge.at(start), to: hinge.at(start + width + growth) }
   Stretch { was: hinge, now, scale }
 }
@@ -62,7 +62,7 @@ pub fn stretch_for(cut: Cut, change: Change) -> Stretch? {
 fn in_steps(distance: F64, step: F64) -> F64 { (distance / step).round() * step }
 
 pub fn Stretch.keeps_size(self) -> Bool {
-  @now.length().is_near(@was.length(), 1e-9) and @scale.is_near(1.0, 1e-9)
+  @now.length().is_near(@was.length(), float_error) and @scale.is_near(1.0, float_error)
 }
 
 pub fn Stretch.moved(self, spot: Spot) -> Spot {
