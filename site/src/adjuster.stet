@@ -10,7 +10,8 @@ import ./paper/handles { Grip, Pick, handles }
 import ./paper/layout { center }
 import ./paper/plane { Spot, spot_of }
 import ./paper/sheet { Cut }
-import ./paper/stretch { Measure, depth_of, width_of }
+import ./paper/sizes { depth_of, width_of }
+import ./paper/stretch { Measure }
 import ./studio { Typed }
 import ./svg { closed_path, line_path, open_path }
 

@@ -10,8 +10,9 @@ import ./refusal { Refusal }
 import ./samples { line_through, notch, path, sheet_with, spots, whole_corners }
 import ./scissors { cut_along }
 import ./sheet { Sheet }
+import ./sizes { depth_of }
 import ./straight { straight_edges }
-import ./stretch { Change, depth_of }
+import ./stretch { Change }
 import ./strokes { Stroke, sampled }
 import ./symmetry { cut_repeated, turned }
 

@@ -2,7 +2,8 @@
 import ./layout { Piece }
 import ./plane { Line, Spot, line_of, sides_of, spot_of, surrounds }
 import ./sheet { Cut }
-import ./stretch { Change, depth_of, width_of }
+import ./sizes { deepest, depth_of, width_of }
+import ./stretch { Change }
 
 pub type Grip = body | start | end | depth
 
@@ -36,14 +37,6 @@ pub fn Pick.name_of(self, grip: Grip) -> Str {
   }
 
   if out.y < 0.0 { "Upper end" } else { "Lower end" }
-}
-
-// The point that's farthest from the hinge's line, or the middle of a flat stretch there.
-fn deepest(cut: Cut) -> Spot {
-  reaches = cut.path.map(point => cut.hinge.turn(point).abs())
-  first = reaches.find(reaches.max() else panic("a cut has points")) else panic("it's there")
-  last = if reaches[first + 1] == reaches[first] { first + 1 } else { first }
-  spot_of(cut.path[first]).toward(spot_of(cut.path[last]), 0.5)
 }
 
 // One millimeter in the direction that the grip moves on the table.

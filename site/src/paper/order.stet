@@ -2,6 +2,7 @@
 // and works in whole numbers so that ties are exact.
 import ./grid { Edge, Point, side }
 import ./sheet { Cut }
+import ./sizes { depth_times_width }
 
 type Side = top | right | bottom | left
 
@@ -18,14 +19,12 @@ pub fn is_in_order(cuts: [Cut]) -> Bool {
 
 // The side, how far along it the first end is, and then the Width and Depth, greatest first.
 fn place_of(cut: Cut) -> (Int, Int, Int, Int) {
-  Cut { path, hinge, .. } = cut
+  hinge = cut.hinge
   nearest = side_of(hinge)
   start = min(nearest.progress(hinge.from), nearest.progress(hinge.to))
 
-  // These are the Width squared, and the Depth times the Width. They sort just as the sizes do.
-  width = hinge.progress(hinge.to)
-  depth = path.map(point => hinge.turn(point).abs()).max() else panic("a cut has points")
-  (Int(nearest), start, -width, -depth)
+  // The Width squared, and the Depth times the Width, sort just as the sizes do.
+  (Int(nearest), start, -hinge.progress(hinge.to), -depth_times_width(cut))
 }
 
 fn side_of(hinge: Edge) -> Side {

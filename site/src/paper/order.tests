@@ -1,7 +1,7 @@
 import ./plane { Line, Spot, line_of, spot_of }
 import ./samples { path }
 import ./sessions { Style, random_sheet }
-import ./stretch { depth_of, width_of }
+import ./sizes { depth_of, width_of }
 
 // Where a cut goes doesn't depend on whether it could be made, so these needn't be on a sheet.
 fn order_of(lines: [List<(Int, Int)>]) -> List<Int> {
@@ -53,7 +53,7 @@ test "of cuts that start together, the wider is first, then the deeper, and then
   ]) == [4, 3, 1, 2]
 }
 
-// The ticket's words, in millimeters.
+// A slow model of README.md's order for Renumber, in millimeters.
 fn comes_before(a: Cut, b: Cut) -> Bool {
   for at, figure in figures_of(a) {
     other = figures_of(b)[at]
@@ -73,7 +73,17 @@ fn figures_of(cut: Cut) -> List<F64> {
   }
 
   shares = [cut.hinge.from, cut.hinge.to].map(end => sides[nearest].share(spot_of(end)))
-  [F64(nearest), min(shares[0], shares[1]), -width_of(cut), -depth_of(cut)]
+  [F64(nearest), min(shares[0], shares[1]), -width_of(cut), -plain_depth(cut)]
+}
+
+// The page's Depth shares its formula with the order, so the model has its own.
+fn plain_depth(cut: Cut) -> F64 {
+  var depth = 0.0
+  for spot in cut.path.map(spot_of) {
+    depth = max(depth, line_of(cut.hinge).foot(spot).distance(spot))
+  }
+
+  depth
 }
 
 test "on random sheets, the order is the one that the page's own measures give" (
@@ -84,4 +94,5 @@ test "on random sheets, the order is the one that the page's own measures give" 
   var expected = List.filled_by(cuts.size, at => at + 1)
   expected.sort_with((a, b) => comes_before(cuts[a - 1], cuts[b - 1]))
   expect round_the_square(cuts) == expected
+  expect cuts.all(cut => depth_of(cut).is_near(plain_depth(cut), 1e-10))
 }

@@ -19,8 +19,9 @@ import ./grid { Edge, Point, edges_along, side_mm }
 import ./lattice { corner_near, is_coarse, is_whole, point_along }
 import ./plane { Bounds, Spot, float_error, line_of, nearest_point, spot_of }
 import ./sheet { Cut }
+import ./sizes { depth_of }
 import ./straight { is_long, shortest_straight_mm }
-import ./stretch { Change, Stretch, depth_of, stretch_for }
+import ./stretch { Change, Stretch, stretch_for }
 
 const paper = Bounds {
   low: Spot(-float_error, -float_error),

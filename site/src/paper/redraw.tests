@@ -8,7 +8,7 @@ import ./samples { path, sheet_with }
 import ./scissors { cut_along }
 import ./sessions { Style, random_sheet }
 import ./sheet { Sheet }
-import ./stretch { width_of }
+import ./sizes { width_of }
 import ./strokes { Stroke, steadied }
 
 fn farthest_apart(a: Sheet, b: Sheet) -> F64 {

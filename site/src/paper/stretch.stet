@@ -1,8 +1,8 @@
 // The ways to change a cut, and where each one sends the points of the uncut sheet.
 import ./grain { grain_mm }
-import ./grid { Edge, units_per_mm }
 import ./plane { Line, Spot, float_error, line_of, spot_of }
 import ./sheet { Cut }
+import ./sizes { depth_of, width_of }
 
 // These are in millimeters. A slide or a move goes along the hinge, from its start toward its end.
 pub type Change = slide(F64) | move_start(F64) | move_end(F64) | width(F64) | depth(F64) | mirror
@@ -10,14 +10,6 @@ pub type Change = slide(F64) | move_start(F64) | move_end(F64) | width(F64) | de
 // The ends of `was` go to those of `now`, which is on the same line, and each point's distance from
 // that line is multiplied by `scale`.
 pub data Stretch { was: Line, now: Line, scale: F64 }
-
-pub fn width_of(cut: Cut) -> F64 { line_of(cut.hinge).length() }
-
-// A cut can go round a corner, so its farthest point may be behind its hinge.
-pub fn depth_of(cut: Cut) -> F64 {
-  farthest = cut.path.map(point => cut.hinge.turn(point).abs()).max() else panic("a cut has points")
-  F64(farthest) / width_of(cut) / F64(units_per_mm * units_per_mm)
-}
 
 pub table Measure | label: Str {
   width           | "Width"

@@ -8,6 +8,7 @@ import ./outline { square }
 import ./plane { Line, Spot, depth_in, line_of, nearest_point, sides_of, spot_of }
 import ./sessions { Style, random_sheet }
 import ./sheet { Cut, Sheet }
+import ./sizes { depth_of, width_of }
 import ./stretch { Change }
 
 fn is_inside(cut: Cut, outer: Cut) -> Bool {
@@ -97,8 +98,8 @@ fn random_change(cut: Cut, edit rng: random.Rng) -> Change {
     Change.slide(by),
     :move_start(by),
     :move_end(by),
-    :width((stretch.width_of(cut) * share).ceil()),
-    :depth((stretch.depth_of(cut) * share).ceil()),
+    :width((width_of(cut) * share).ceil()),
+    :depth((depth_of(cut) * share).ceil()),
     :mirror,
   ][rng.below(6)]
 }
@@ -174,7 +175,7 @@ test "a change that needs no rounding is made just when its lines could be cut" 
   sheet = random_sheet([Style.ruled, :stepped, :fanned][rng.below(3)], seed, cuts: 8)
   for picked, cut in sheet.cuts {
     if cut.hinge.from.x != cut.hinge.to.x and cut.hinge.from.y != cut.hinge.to.y { continue }
-    (width, depth) = (stretch.width_of(cut), stretch.depth_of(cut))
+    (width, depth) = (width_of(cut), depth_of(cut))
     slide = Change.slide(F64(5 * rng.below(13) - 30))
     for change in [slide, :mirror, :move_end(width), :width(2.0 * width), :depth(2.0 * depth)] {
       expect adjusted(sheet, picked, change)

@@ -13,7 +13,7 @@ pub fn route(sheet: Sheet, piece: Piece) -> Text {
   var hinges = List<Edge>()
   for flip in piece.flips {
     hinge = sheet.cuts[flip.number - 1].hinge
-    if hinges.last() is some(previous) and share_a_line(previous, hinge) {
+    if hinges.last() is some(previous) and previous.has_on_its_line(hinge) {
       _ = hinges.pop()
     } else {
       hinges.push(hinge)
@@ -21,10 +21,6 @@ pub fn route(sheet: Sheet, piece: Piece) -> Text {
   }
 
   hinges.map(hinge => "over {hinge_name(sheet, hinge)}").join(", then ")
-}
-
-fn share_a_line(a: Edge, b: Edge) -> Bool {
-  a.is_in_line_with(b) or a.is_in_line_with(b.reversed())
 }
 
 pub fn hinge_name(sheet: Sheet, hinge: Edge) -> Text {
@@ -35,7 +31,7 @@ pub fn hinge_name(sheet: Sheet, hinge: Edge) -> Text {
 
   // A hinge that reaches from one edge to another is named for the cut that it starts on.
   at = cut_with_edge(sheet, edge => edge.has(hinge.from) and edge.has(hinge.to))
-    else cut_with_edge(sheet, edge => edge.has(hinge.from) and share_a_line(edge, hinge))
+    else cut_with_edge(sheet, edge => edge.has(hinge.from) and edge.has_on_its_line(hinge))
     else panic("every inner edge was made by a cut")
   "an edge of cut {at + 1}"
 }
