@@ -3,23 +3,28 @@ import icons { Icon }
 
 import ./drag
 import ./hand
-import ./studio { Notice }
+import ./notices { Notice }
+import ./studio
 
 // A drag is spoken of in place of whatever happened before it.
 live notice: Notice = match drag.trial {
-  some(:refused(fault, _)) => :unchanged(fault)
+  some(:refused(fault, _)) => :change_refused(fault)
   some(:fits(_)) => :quiet
-  none => studio.notice
+  none => notices.current
 }
 
 pub view Coach() {
-  <div class="coach" class.refusing={@notice is :refused(_, _) | :unchanged(_)} role="status">
+  <div
+    class="coach"
+    class.refusing={@notice is :cut_refused(_, _) | :change_refused(_)}
+    role="status"
+  >
     match @notice {
-      :refused(miss, _) => {
+      :cut_refused(miss, _) => {
         <Icon name={icons.circle_slash}/>
         <Words title={miss.reason.title} detail="{miss.reason.advice} Nothing was cut."/>
       }
-      :unchanged(fault) => {
+      :change_refused(fault) => {
         <Icon name={icons.circle_slash}/>
         outcome = if drag.trial is none {
           "Nothing was changed."
@@ -28,7 +33,7 @@ pub view Coach() {
         }
         <Words title={fault.title()} detail="{fault.advice()} {outcome}"/>
       }
-      :done(title, detail) => {
+      :outcome(title, detail) => {
         <Icon name={icons.check}/>
         <Words title={title} detail={detail}/>
       }

@@ -1,6 +1,7 @@
 // A drag of the picked piece or one of its handles, by a pointer or the arrow keys. Nothing changes
 // until it's let go.
 import ./hand
+import ./notices
 import ./paper/adjust { adjust }
 import ./paper/aim { grid_mm }
 import ./paper/collisions { collisions_among }
@@ -10,6 +11,7 @@ import ./paper/layout { Piece, lay_out }
 import ./paper/plane { Spot }
 import ./paper/sheet { Sheet }
 import ./paper/stretch { stretch_for }
+import ./sentences
 import ./studio
 
 // With the grid off, a drag goes in tenths of a millimeter, as the sizes are shown.
@@ -131,9 +133,7 @@ pub fn nudge(grip: Grip, direction: Spot, is_carried: Bool) {
   pick = @picked else return
   along = direction.dot(pick.axis(grip))
   if @holder is not none { return }
-  if along.abs() < 0.01 {
-    return studio.say_no_cut_changed("It can't move in that direction.")
-  }
+  if along.abs() < 0.01 { return notices.say(sentences.wrong_direction()) }
 
   held = Hold { number: pick.piece.number, grip, start: none }
   so_far = if @hold == held { @distance else 0.0 } else { 0.0 }
@@ -154,7 +154,7 @@ fn finish() {
   if by != 0.0 {
     studio.change_picked(pick.change_by(grip, by), hand.repeat)
   } else if has_been_away and not had_size {
-    studio.say_no_cut_changed("Cut {number} is where it was.")
+    notices.say(sentences.same_place(number))
   }
 }
 

@@ -1,4 +1,5 @@
 // The line that's being drawn, from the first press until it's cut or dropped.
+import ./notices
 import ./paper/aim {
   entry_hinge, grid_mm, hinge_near, is_back_without_hinge, pinned_to_tips, snapped,
 }
@@ -83,7 +84,7 @@ pub fn choose(chosen: Tool) {
   if @tool == :freehand or chosen is :freehand | :adjust { drop() }
   if chosen == :adjust { leave() } else { studio.pick(none) }
   @tool = chosen
-  studio.clear_notice()
+  notices.clear()
 }
 
 pub fn set_grid(is_on: Bool) { @uses_grid = is_on }
@@ -95,7 +96,7 @@ pub fn press(pointer: Int, spot: Spot) {
   @holder = pointer
   @cursor = spot
   if @tool != :freehand { return pin() }
-  studio.clear_notice()
+  notices.clear()
   @marks = [spot]
 }
 
@@ -144,7 +145,7 @@ pub fn pin() {
   spot = aimed(aim)
   if @tool == :freehand { return }
   if @fresh_end is some(end) and end.distance(spot) < tap_distance { return }
-  studio.clear_notice()
+  notices.clear()
   is_repeat = is_last_mark(spot)
   if @marks.is_empty() { @first_aim = aim }
   if not is_repeat { @marks.push(spot) }

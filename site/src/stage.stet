@@ -6,6 +6,7 @@ import ./drawings { Overlaps, Pieces }
 import ./hand
 import ./inventory
 import ./motion
+import ./notices
 import ./paper/aim { grid_mm }
 import ./paper/examples
 import ./paper/layout { Piece, center }
@@ -131,11 +132,11 @@ pub view Stage() {
     if motion.swing is none and hand.hinge is some(hinge) {
       <Preview hinge={hinge} stroke={hand.stroke}/>
     }
-    if studio.notice is :refused(miss, stroke) { <RefusedLine miss={miss} stroke={stroke}/> }
+    if notices.current is :cut_refused(miss, line) { <RefusedLine miss={miss} stroke={line}/> }
     if drag.trial is some(:refused(fault, line)) {
       <Blamed fault={fault}/>
       <path class="line refused" d={open_path(line)}/>
-    } else if drag.trial is none and studio.notice is :unchanged(fault) {
+    } else if drag.trial is none and notices.current is :change_refused(fault) {
       <Blamed fault={fault}/>
     }
     if motion.swing is none and drag.shown_pick is some(pick) {

@@ -1,32 +1,22 @@
-// The design that's being worked on, and what the page has to say about the last thing done to it.
+// The design that's being worked on, and each thing that can be done to it.
 import storage
 import extra/undo { History }
 
 import ./motion
-import ./paper/adjust { Report }
+import ./notices
+import ./paper/adjust { adjust }
 import ./paper/aim { possible_hinges }
 import ./paper/collisions { collisions_among }
 import ./paper/examples
-import ./paper/fault { Fault }
 import ./paper/layout { lay_out }
-import ./paper/miss { Miss }
-import ./paper/order { is_in_order }
 import ./paper/pattern { pattern_of, without_cut }
-import ./paper/plane { Spot }
-import ./paper/refusal { Refusal }
 import ./paper/renumber { renumbered }
 import ./paper/sheet { Sheet }
 import ./paper/stretch { Change, Measure }
 import ./paper/strokes { Stroke }
 import ./paper/symmetry { Repeat, cut_repeated }
-import ./paper/wording { journey }
+import ./sentences
 import ./stock { Stock }
-
-pub type Notice =
-  | quiet
-  | done(title: Text, detail: Text)
-  | refused(miss: Miss, stroke: List<Spot>)
-  | unchanged(Fault)
 
 // What Undo steps through. Two sheets alone can't show that Renumber came between them, since
 // Mirror can swap two cuts' lines too.
@@ -38,7 +28,6 @@ live saved_pattern =
 live saved_stock = storage.slot("stock", Stock.ink)
 
 var version = Version { sheet: @saved_pattern.value.cut_out() }
-pub var notice = Notice.quiet
 pub var history = History<Version>.new(max_steps: 200)
 
 // The number of the cut that Adjust works on.
@@ -47,9 +36,6 @@ pub var picked: Int? = none
 // A size for that cut which is in its field, and hasn't been applied yet.
 pub data Typed { measure: Measure, text: Text }
 pub var typed: Typed? = none
-
-// Whether the notice outlasts the next pick, because it says why a size has changed nothing.
-var keeps_notice = false
 
 pub live sheet = @version.sheet
 pub live stock = @saved_stock.value
@@ -60,47 +46,19 @@ pub live hinges = possible_hinges(@sheet, @pieces)
 pub fn cut(stroke: Stroke, repeat: Repeat) {
   var next = copy @sheet
   skipped = cut_repeated(edit next, stroke, repeat) catch miss {
-    @notice = :refused(miss, stroke.spots)
-    return
+    return notices.say(:cut_refused(miss, stroke.spots))
   }
 
   first = @sheet.cuts.size + 1
   change_to(next)
   motion.play(@sheet, first)
-  @notice = :done(title_for(first), detail_for(first, skipped))
-}
-
-// These two describe the cuts from number `first` on, which have just been made.
-fn title_for(first: Int) -> Text {
-  if first < @sheet.cuts.size {
-    return "Pieces {first} to {@sheet.cuts.size} are cut and flipped."
-  }
-
-  "Piece {first} {journey(@sheet, @pieces[first])}."
-}
-
-fn detail_for(first: Int, skipped: [Refusal]) -> Text {
-  if skipped.first() is some(reason) {
-    return "It was left uncut on {skipped.size.with_noun("side", "sides")}. {reason.title}"
-  }
-
-  for collision in @collisions {
-    if @pieces[collision.over].swings_since(first) or @pieces[collision.under].swings_since(first) {
-      return "{collision.sentence()} The stripes show where the paper lies double."
-    }
-  }
-
-  "Cut a piece again from the same edge, and its middle flips the other way."
+  notices.say(sentences.cuts_made(@sheet, @pieces, @collisions, first, skipped))
 }
 
 pub fn pick(number: Int?) {
-  if number != @picked {
-    if not @keeps_notice { clear_notice() }
-    @typed = none
-  }
-
+  notices.after_pick(number != @picked)
+  if number != @picked { @typed = none }
   @picked = number
-  @keeps_notice = false
 }
 
 pub fn set_typed(size: Typed?) { @typed = size }
@@ -110,52 +68,27 @@ pub fn leave_size(repeat: Repeat) {
   if @typed is none { return }
   was = copy @sheet
   enter_size(repeat)
-  @keeps_notice = @sheet == was
+  if @sheet == was { notices.keep_through_next_pick() }
 }
 
 pub fn enter_size(repeat: Repeat) {
   (some(number), some(Typed { measure, text })) = (@picked, @typed.take()) else return
   match measure.change_to(text) {
     some(change) => change_picked(change, repeat)
-    none => @notice = :unchanged(:not_a_size(number, measure))
+    none => notices.say(:change_refused(:not_a_size(number, measure)))
   }
 }
 
 pub fn change_picked(change: Change, repeat: Repeat) {
   number = @picked else return
   var next = copy @sheet
-  report = adjust.adjust(edit next, number, change, repeat: repeat) catch fault {
-    @notice = :unchanged(fault)
-    return
+  report = adjust(edit next, number, change, repeat: repeat) catch fault {
+    return notices.say(:change_refused(fault))
   }
 
-  if next == @sheet {
-    return say_no_cut_changed("Cut {number} comes out just as it was.")
-  }
-
+  if next == @sheet { return notices.say(sentences.same_cut(number)) }
   change_to(next)
-  others = report.moved.size - 1
-  also: Text = if others == 0 { "" } else { ", with {others.with_noun("other cut", "other cuts")}" }
-  done = if change == :mirror { "mirrored" } else { "adjusted" }
-  @notice = :done("Cut {number} is {done}{also}.", detail_of_change(report))
-}
-
-fn detail_of_change(report: Report) -> Text {
-  if report.sides_without_twin > 0 {
-    return "{report.sides_without_twin.with_noun("side", "sides")} had no twin to change."
-  }
-
-  collision = @collisions.first_where(it => report.moved.has(it.over) or report.moved.has(it.under))
-    else return "Undo will take it back."
-  "{collision.sentence()} The stripes show where the paper lies double."
-}
-
-// There's no step of Undo for such a change, so none may be promised.
-pub fn say_no_cut_changed(detail: Str) { @notice = :done("No cut changed.", detail) }
-
-pub fn clear_notice() {
-  @notice = :quiet
-  @keeps_notice = false
+  notices.say(sentences.cut_adjusted(number, change, report, @collisions))
 }
 
 pub fn choose_stock(chosen: Stock) { @saved_stock.set(chosen) }
@@ -167,43 +100,24 @@ pub fn open(name: Str, opened: Sheet) {
   @picked = none
   change_to(opened)
   motion.play(@sheet, 1)
-  if is_same {
-    return say_no_cut_changed("This is {name}, whose cuts you had already.")
-  }
-
-  @notice =
-    :done("This is {name}.", "Replay shows how it was made, and Undo brings back what you had.")
+  notices.say(if is_same { sentences.same_design(name) } else { sentences.design_opened(name) })
 }
 
 pub fn remove(number: Int) {
   count = @sheet.cuts.size
   change_to(without_cut(@sheet, number))
-  others = count - 1 - @sheet.cuts.size
-  also: Text = if others == 0 {
-    ""
-  } else {
-    ", with {others.with_noun("cut", "cuts")} that hinged on it"
-  }
-
-  @notice = :done("Cut {number} is removed{also}.", "Undo will bring it back.")
+  notices.say(sentences.cut_removed(number, count - 1 - @sheet.cuts.size))
 }
 
 pub fn renumber() {
   next = renumbered(@sheet)
   changed = next.changed()
   if changed > 0 { change_to(next.sheet, is_renumbered: true) }
-  title: Text = if changed == 0 { "No number changes." } else { "{changed} cuts got a new number." }
-  detail = if is_in_order(@sheet.cuts) {
-    "The cuts go clockwise round the square, from the top."
-  } else {
-    "The cuts go clockwise, except where one has to wait for another to be cut."
-  }
-
-  @notice = :done(title, detail)
+  notices.say(sentences.cuts_renumbered(@sheet, changed))
 }
 
 pub fn replay() {
-  clear_notice()
+  notices.clear()
   motion.replay(@sheet)
 }
 
@@ -251,5 +165,5 @@ fn follow_other_tab() {
 fn forget_last_sheet() {
   motion.settle()
   @typed = none
-  clear_notice()
+  notices.clear()
 }
