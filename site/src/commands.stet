@@ -69,8 +69,8 @@ pub fn run(action: Action) {
     :unpin => hand.unpin()
     :drop => drop()
     :undo if drag.trial is not none => drag.drop()
-    :undo => if hand.marks.is_empty() { studio.step_back() } else { hand.unpin() }
-    :redo => studio.step_forward()
+    :undo => if hand.marks.is_empty() { studio.undo() } else { hand.unpin() }
+    :redo => studio.redo()
     :new_sheet => studio.start_over()
     :remove(number) => studio.remove(number)
     :mirror => studio.change_picked(:mirror, hand.repeat)

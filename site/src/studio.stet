@@ -1,7 +1,7 @@
 // The design that's being worked on, and each thing that can be done to it.
 import storage
-import extra/undo { History }
 
+import ./history { Version }
 import ./motion
 import ./notices
 import ./paper/adjust { adjust }
@@ -18,17 +18,12 @@ import ./paper/symmetry { Repeat, cut_repeated }
 import ./sentences
 import ./stock { Stock }
 
-// What Undo steps through. Two sheets alone can't show that Renumber came between them, since
-// Mirror can swap two cuts' lines too.
-pub data Version { sheet: Sheet, renumberings: Int = 0 }
-
 live saved_pattern =
   storage.slot("pattern", examples.starter, on.outside_change: follow_other_tab())
 
 live saved_stock = storage.slot("stock", Stock.ink)
 
 var version = Version { sheet: @saved_pattern.value.cut_out() }
-pub var history = History<Version>.new(max_steps: 200)
 
 // The number of the cut that Adjust works on.
 pub var picked: Int? = none
@@ -121,35 +116,26 @@ pub fn replay() {
   motion.replay(@sheet)
 }
 
-pub fn step_back() {
+pub fn undo() {
   was = copy @version
-  if @history.undo(edit @version) { save(was) }
+  if history.step_back(edit @version) { catch_up(was) }
 }
 
-pub fn step_forward() {
+pub fn redo() {
   was = copy @version
-  if @history.redo(edit @version) { save(was) }
+  if history.step_forward(edit @version) { catch_up(was) }
 }
 
 fn change_to(next: Sheet, is_renumbered: Bool = false) {
   was = copy @version
-  @history.change(edit @version, it => {
-    it.sheet = next
-    if is_renumbered { it.renumberings += 1 }
-  })
-
-  save(was)
+  history.change(edit @version, next, is_renumbered)
+  catch_up(was)
 }
 
-// If cuts have come, gone or been renumbered, the pick follows its line to whichever number that
-// has now.
-fn save(was: Version) {
-  if @picked is some(number)
-      and (@sheet.cuts.size != was.sheet.cuts.size or @version.renumberings != was.renumberings) {
-    line = was.sheet.cuts[number - 1].path
-    @picked = @sheet.cuts.find_where(cut => cut.path == line).map(at => at + 1)
-  }
-
+// Brings the pick, the browser's copy and the rest of the page up to the version that's now
+// current.
+fn catch_up(was: Version) {
+  if @picked is some(number) { @picked = @version.number_of(was, number) }
   @saved_pattern.set(pattern_of(@sheet))
   forget_last_sheet()
 }
@@ -158,7 +144,7 @@ fn save(was: Version) {
 fn follow_other_tab() {
   @version = Version { sheet: @saved_pattern.value.cut_out() }
   @picked = none
-  @history.clear()
+  history.clear()
   forget_last_sheet()
 }
 

@@ -5,6 +5,7 @@ import ./adjuster { Adjuster }
 import ./commands
 import ./gallery { Gallery }
 import ./hand { Tool }
+import ./history
 import ./paper/symmetry { Repeat }
 import ./stock { Stock }
 import ./studio
@@ -100,7 +101,7 @@ pub view TableButtons() {
       class="icon"
       aria-label="Undo"
       data-tip="Undo"
-      disabled={not studio.history.can_undo() and not hand.is_pinning}
+      disabled={not history.can_undo and not hand.is_pinning}
       on.click={commands.run(:undo)}
     >
       <Icon name={icons.undo_2}/>
@@ -109,7 +110,7 @@ pub view TableButtons() {
       class="icon"
       aria-label="Redo"
       data-tip="Redo"
-      disabled={not studio.history.can_redo()}
+      disabled={not history.can_redo}
       on.click={commands.run(:redo)}
     >
       <Icon name={icons.redo_2}/>
