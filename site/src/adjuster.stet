@@ -1,6 +1,5 @@
 // The Adjust tool's controls, and its marks on the table.
 import icons { Icon }
-import widgets/shortcuts
 
 import ./commands
 import ./drag
@@ -9,11 +8,11 @@ import ./paper/grid { side_mm }
 import ./paper/handles { Grip, Pick, handles }
 import ./paper/layout { center }
 import ./paper/plane { Spot, spot_of }
-import ./paper/sheet { Cut }
 import ./paper/sizes { depth_of, width_of }
 import ./paper/stretch { Measure }
-import ./studio { Typed }
+import ./studio
 import ./svg { closed_path, line_path, open_path }
+import ./typing { SizeField }
 
 pub view Adjuster() {
   <section class="adjuster">
@@ -31,48 +30,6 @@ pub view Adjuster() {
       <p class="muted">"No piece is picked. Click one, or choose it in the list."</p>
     }
   </section>
-}
-
-// This has no on.change. That would come before a mouse's press on the table but after a finger's,
-// and the table has to see where a press was aimed before the size moves anything.
-view SizeField(measure: Measure, cut: Cut) {
-  live text = if studio.typed is some(typed) and typed.measure == measure {
-    typed.text
-  } else {
-    measure.shown(cut)
-  }
-
-  fn keep(entry: Text) {
-    studio.set_typed(
-      if entry == measure.shown(cut) { none } else { Typed { measure, text: entry } }
-    )
-  }
-
-  fn hear(event: KeyEvent) {
-    if event.key == "Enter" { return commands.run(:enter_size) }
-
-    // A field keeps Undo's keys for its own text, but there's none to undo once a size is entered.
-    keys = shortcuts.keys_of(event) else return
-    if studio.typed is not none or keys is not "mod+z" | "mod+shift+z" { return }
-    event.prevent_default()
-    commands.run(if event.shift { :redo } else { :undo })
-  }
-
-  <label>
-    {measure.label}
-    <span class="input">
-      <input
-        inputmode="decimal"
-        autocomplete="off"
-        aria-label={measure.label}
-        value={@text}
-        on.input={keep(value)}
-        on.keydown={hear(event)}
-        on.blur={commands.run(:leave_size)}
-      />
-      <span>"mm"</span>
-    </span>
-  </label>
 }
 
 // `extent` is how far the view reaches, which the marks grow with so as to look the same size.

@@ -18,8 +18,6 @@ pub type Action =
   | new_sheet
   | remove(Int)
   | mirror
-  | enter_size
-  | leave_size
   | renumber
   | replay
   | show(Example)
@@ -74,8 +72,6 @@ pub fn run(action: Action) {
     :new_sheet => studio.start_over()
     :remove(number) => studio.remove(number)
     :mirror => studio.change_picked(:mirror, hand.repeat)
-    :enter_size => studio.enter_size(hand.repeat)
-    :leave_size => studio.leave_size(hand.repeat)
     :renumber => studio.renumber()
     :replay => studio.replay()
     :show(example) => studio.open(example.name, example.pattern.cut_out())

@@ -27,19 +27,22 @@ const mouse_reach = 12.0
 const finger_reach = 24.0
 
 // Where a pointer is on the table and on the screen, and how many millimeters a pixel is. Its
-// movement is measured on the screen, since a press that applies a size can move the view.
+// movement is measured on the screen, since the view can move just after a press.
 pub data Touch { pointer: Int, spot: Spot, on_screen: Spot, pixel: F64, is_finger: Bool }
 
-// `start` is none if it's held by the keyboard. `clicked` is what to pick if the press is a click,
-// and `had_size` is whether the press applied a typed size.
-data Hold { number: Int, grip: Grip, start: Touch?, clicked: Int? = none, had_size: Bool = false }
+// What a press was aimed at. `grip` is the part of the picked piece that it's on, and `clicked` is
+// what to pick if it's a click. A quiet press says nothing if it ends up moving nothing.
+pub data Press { start: Touch, grip: Grip?, clicked: Int?, is_quiet: Bool = false }
+
+// `press` is none if the piece is held by the keyboard.
+data Hold { number: Int, grip: Grip, press: Press? }
 
 // `line` is where a refused cut would have gone on the table.
 pub type Trial = fits(Sheet) | refused(fault: Fault, line: List<Spot>)
 
 var hold: Hold? = none
 
-live holder = @hold?.start?.pointer
+live holder = @hold?.press?.start.pointer
 
 // How far the grip has been moved. It's none while the press may still be a click.
 var distance: F64? = none
@@ -81,17 +84,11 @@ fn try_out() -> Trial? {
   :fits(next)
 }
 
-// A press is aimed at the design as it's shown, before any typed size is applied.
-pub fn press(touch: Touch) {
-  if @holder is some(other) and other != touch.pointer { return }
-  drop()
+// This is none while another pointer is holding a piece.
+pub fn aim(touch: Touch) -> Press? {
+  if @holder is some(other) and other != touch.pointer { return none }
   reach = touch.pixel * (if touch.is_finger { finger_reach } else { mouse_reach })
-  grip = @picked?.grip_at(touch.spot, reach)
-  (clicked, had_size) = (clicked_by(touch), studio.typed is not none)
-  studio.leave_size(hand.repeat)
-  if grip is none { studio.pick(clicked) }
-  number = studio.picked else return
-  @hold = Hold { number, grip: grip else :body, start: touch, clicked, had_size }
+  Press { start: touch, grip: @picked?.grip_at(touch.spot, reach), clicked: clicked_by(touch) }
 }
 
 // A press by a handle, or on the picked piece where it's under another, may have been meant to
@@ -101,8 +98,15 @@ fn clicked_by(touch: Touch) -> Int? {
   if grip is none or grip == :body { offcut_at(studio.pieces, touch.spot) } else { studio.picked }
 }
 
+pub fn begin(press: Press) {
+  drop()
+  if press.grip is none { studio.pick(press.clicked) }
+  number = studio.picked else return
+  @hold = Hold { number, grip: press.grip else :body, press }
+}
+
 pub fn move(touch: Touch) {
-  some(Hold { grip, start: some(start), .. }) = @hold else return
+  some(Hold { grip, press: some(Press { start, .. }), .. }) = @hold else return
   pick = @picked else return
   if start.pointer != touch.pointer { return }
   pixels = start.on_screen.distance(touch.on_screen)
@@ -123,7 +127,7 @@ fn move_to(next: F64) {
 pub fn release(touch: Touch) {
   if @holder != touch.pointer { return }
   move(touch)
-  if @distance is none and @hold is some(hold) { studio.pick(hold.clicked) }
+  if @distance is none and @hold?.press is some(press) { studio.pick(press.clicked) }
   finish()
 }
 
@@ -135,7 +139,7 @@ pub fn nudge(grip: Grip, direction: Spot, is_carried: Bool) {
   if @holder is not none { return }
   if along.abs() < 0.01 { return notices.say(sentences.wrong_direction()) }
 
-  held = Hold { number: pick.piece.number, grip, start: none }
+  held = Hold { number: pick.piece.number, grip, press: none }
   so_far = if @hold == held { @distance else 0.0 } else { 0.0 }
   @hold = held
   move_to(so_far + along.sign() * hand.key_step)
@@ -148,12 +152,11 @@ pub fn set_down() {
 
 fn finish() {
   (held, moved, has_been_away) = (@hold.take(), @distance.take(), replace(edit @has_moved, false))
-  (some(Hold { number, grip, had_size, .. }), some(by), some(pick)) =
-    (held, moved, @picked) else return
+  (some(Hold { number, grip, press }), some(by), some(pick)) = (held, moved, @picked) else return
   if number != pick.piece.number { return }
   if by != 0.0 {
     studio.change_picked(pick.change_by(grip, by), hand.repeat)
-  } else if has_been_away and not had_size {
+  } else if has_been_away and press?.is_quiet != true {
     notices.say(sentences.same_place(number))
   }
 }

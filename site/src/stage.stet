@@ -15,6 +15,7 @@ import ./paper/pattern { pattern_of }
 import ./paper/plane { Line, Spot }
 import ./studio
 import ./svg { closed_path, line_path, open_path, view_box }
+import ./typing
 
 live shown = if motion.swing is some(swing) { swing.shown() } else { drag.pieces }
 
@@ -53,10 +54,10 @@ fn touch_of(event: PointerEvent) -> Touch {
 fn press(event: PointerEvent) {
   if event.button != 0 { return }
   motion.settle()
-  if hand.tool == :adjust {
-    drag.press(touch_of(event))
-  } else {
+  if hand.tool != :adjust {
     hand.press(event.id, spot_at(event))
+  } else if drag.aim(touch_of(event)) is some(aimed) {
+    drag.begin(typing.leave_for(aimed))
   }
 }
 

@@ -12,7 +12,7 @@ import ./paper/layout { lay_out }
 import ./paper/pattern { pattern_of, without_cut }
 import ./paper/renumber { renumbered }
 import ./paper/sheet { Sheet }
-import ./paper/stretch { Change, Measure }
+import ./paper/stretch { Change }
 import ./paper/strokes { Stroke }
 import ./paper/symmetry { Repeat, cut_repeated }
 import ./sentences
@@ -28,9 +28,8 @@ var version = Version { sheet: @saved_pattern.value.cut_out() }
 // The number of the cut that Adjust works on.
 pub var picked: Int? = none
 
-// A size for that cut which is in its field, and hasn't been applied yet.
-pub data Typed { measure: Measure, text: Text }
-pub var typed: Typed? = none
+// This goes up whenever the pick or the sheet is replaced.
+pub var revision = 0
 
 pub live sheet = @version.sheet
 pub live stock = @saved_stock.value
@@ -52,38 +51,27 @@ pub fn cut(stroke: Stroke, repeat: Repeat) {
 
 pub fn pick(number: Int?) {
   notices.after_pick(number != @picked)
-  if number != @picked { @typed = none }
+  if number != @picked { @revision += 1 }
   @picked = number
 }
 
-pub fn set_typed(size: Typed?) { @typed = size }
-
-// The press that leaves a field may go on to pick another piece.
-pub fn leave_size(repeat: Repeat) {
-  if @typed is none { return }
-  was = copy @sheet
-  enter_size(repeat)
-  if @sheet == was { notices.keep_through_next_pick() }
-}
-
-pub fn enter_size(repeat: Repeat) {
-  (some(number), some(Typed { measure, text })) = (@picked, @typed.take()) else return
-  match measure.change_to(text) {
-    some(change) => change_picked(change, repeat)
-    none => notices.say(:change_refused(:not_a_size(number, measure)))
-  }
-}
-
-pub fn change_picked(change: Change, repeat: Repeat) {
-  number = @picked else return
+// Returns whether a cut has changed.
+pub fn change_picked(change: Change, repeat: Repeat) -> ignorable Bool {
+  number = @picked else return false
   var next = copy @sheet
   report = adjust(edit next, number, change, repeat: repeat) catch fault {
-    return notices.say(:change_refused(fault))
+    notices.say(:change_refused(fault))
+    return false
   }
 
-  if next == @sheet { return notices.say(sentences.same_cut(number)) }
+  if next == @sheet {
+    notices.say(sentences.same_cut(number))
+    return false
+  }
+
   change_to(next)
   notices.say(sentences.cut_adjusted(number, change, report, @collisions))
+  true
 }
 
 pub fn choose_stock(chosen: Stock) { @saved_stock.set(chosen) }
@@ -150,6 +138,6 @@ fn follow_other_tab() {
 
 fn forget_last_sheet() {
   motion.settle()
-  @typed = none
+  @revision += 1
   notices.clear()
 }

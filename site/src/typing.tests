@@ -1,4 +1,3 @@
-// A Width or Depth that's left in its field, without Enter.
 import test_tabs { BrowserTab, css }
 
 import ./gestures {
