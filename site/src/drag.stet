@@ -37,18 +37,24 @@ pub data Press { start: Touch, grip: Grip?, clicked: Int?, is_quiet: Bool = fals
 // `press` is none if the piece is held by the keyboard.
 data Hold { number: Int, grip: Grip, press: Press? }
 
+// A press starts as a click. A mouse that has gone too far for one, but not by a step or past
+// `tap_radius`, has only slipped. Once it has moved, it stays a drag even if it comes back to zero.
+type Travel = click | slip | moved(F64)
+
 // `line` is where a refused cut would have gone on the table.
 pub type Trial = fits(Sheet) | refused(fault: Fault, line: List<Spot>)
 
 var hold: Hold? = none
+var travel = Travel.click
 
-live holder = @hold?.press?.start.pointer
+live held_pointer = @hold?.press?.start.pointer
 
-// How far the grip has been moved. It's none while the press may still be a click.
-var distance: F64? = none
-
-// Whether it has been a drag beyond doubt, even if it's back at zero.
-var has_moved = false
+// How far the grip has been moved. Each new distance has the whole sheet cut again.
+live distance: F64? = match @travel {
+  :click => none
+  :slip => 0.0
+  :moved(by) => by
+}
 
 live picked = pick_in(studio.sheet, studio.pieces)
 
@@ -86,7 +92,7 @@ fn try_out() -> Trial? {
 
 // This is none while another pointer is holding a piece.
 pub fn aim(touch: Touch) -> Press? {
-  if @holder is some(other) and other != touch.pointer { return none }
+  if @held_pointer is some(other) and other != touch.pointer { return none }
   reach = touch.pixel * (if touch.is_finger { finger_reach } else { mouse_reach })
   Press { start: touch, grip: @picked?.grip_at(touch.spot, reach), clicked: clicked_by(touch) }
 }
@@ -111,23 +117,20 @@ pub fn move(touch: Touch) {
   if start.pointer != touch.pointer { return }
   pixels = start.on_screen.distance(touch.on_screen)
   is_click = if touch.is_finger { pixels <= tap_radius } else { pixels < mouse_slip }
-  if @distance is none and is_click { return }
-  if pixels > tap_radius { @has_moved = true }
+  if @travel == :click and is_click { return }
   step = if hand.uses_grid { grid_mm } else { free_step }
   along = (touch.on_screen - start.on_screen).dot(pick.axis(grip)) * touch.pixel
-  move_to((along / step).round() * step)
-}
 
-// Each new distance has the whole sheet cut again.
-fn move_to(next: F64) {
-  if @distance != next { @distance = next }
-  if next != 0.0 { @has_moved = true }
+  // Adding zero turns a negative zero, which would count as a new distance, into a plain one.
+  by = (along / step).round() * step + 0.0
+  is_slip = by == 0.0 and pixels <= tap_radius and @travel is not :moved(_)
+  @travel = if is_slip { :slip } else { :moved(by) }
 }
 
 pub fn release(touch: Touch) {
-  if @holder != touch.pointer { return }
+  if @held_pointer != touch.pointer { return }
   move(touch)
-  if @distance is none and @hold?.press is some(press) { studio.pick(press.clicked) }
+  if @travel == :click and @hold?.press is some(press) { studio.pick(press.clicked) }
   finish()
 }
 
@@ -136,37 +139,41 @@ pub fn release(touch: Touch) {
 pub fn nudge(grip: Grip, direction: Spot, is_carried: Bool) {
   pick = @picked else return
   along = direction.dot(pick.axis(grip))
-  if @holder is not none { return }
+  if @held_pointer is not none { return }
   if along.abs() < 0.01 { return notices.say(sentences.wrong_direction()) }
-
   held = Hold { number: pick.piece.number, grip, press: none }
   so_far = if @hold == held { @distance else 0.0 } else { 0.0 }
   @hold = held
-  move_to(so_far + along.sign() * hand.key_step)
+  @travel = :moved(so_far + along.sign() * hand.key_step)
   if not is_carried { finish() }
 }
 
 pub fn set_down() {
-  if @holder is none { finish() }
+  if @held_pointer is none { finish() }
 }
 
 fn finish() {
-  (held, moved, has_been_away) = (@hold.take(), @distance.take(), replace(edit @has_moved, false))
-  (some(Hold { number, grip, press }), some(by), some(pick)) = (held, moved, @picked) else return
+  make_move()
+  drop()
+}
+
+fn make_move() {
+  Hold { number, grip, press } = @hold else return
+  :moved(by) = @travel else return
+  pick = @picked else return
   if number != pick.piece.number { return }
   if by != 0.0 {
     studio.change_picked(pick.change_by(grip, by), hand.repeat)
-  } else if has_been_away and press?.is_quiet != true {
+  } else if press?.is_quiet != true {
     notices.say(sentences.same_place(number))
   }
 }
 
 pub fn interrupt(pointer: Int) {
-  if @holder == pointer { drop() }
+  if @held_pointer == pointer { drop() }
 }
 
 pub fn drop() {
   @hold = none
-  @distance = none
-  @has_moved = false
+  @travel = :click
 }

@@ -42,7 +42,7 @@ pub live tip = @cursor.map(spot => aimed(spot))
 var first_aim = center
 
 // The pointer that's held down. Others are ignored until it's lifted.
-var holder: Int? = none
+var held_pointer: Int? = none
 
 // Where a line has only just ended, so that a double click there doesn't start another.
 var fresh_end: Spot? = none
@@ -92,8 +92,8 @@ pub fn set_grid(is_on: Bool) { @uses_grid = is_on }
 pub fn set_repeat(chosen: Repeat) { @repeat = chosen }
 
 pub fn press(pointer: Int, spot: Spot) {
-  if @holder is some(other) and other != pointer { return }
-  @holder = pointer
+  if @held_pointer is some(other) and other != pointer { return }
+  @held_pointer = pointer
   @cursor = spot
   if @tool != :freehand { return pin() }
   notices.clear()
@@ -101,15 +101,15 @@ pub fn press(pointer: Int, spot: Spot) {
 }
 
 pub fn move(pointer: Int, spot: Spot) {
-  if @holder is none or @holder == pointer { @cursor = spot }
-  if @holder != pointer or @tool != :freehand { return }
+  if @held_pointer is none or @held_pointer == pointer { @cursor = spot }
+  if @held_pointer != pointer or @tool != :freehand { return }
   if @marks.last() is some(last) and last.distance(spot) >= 1.0 { @marks.push(spot) }
 }
 
 pub fn release(pointer: Int, spot: Spot) {
-  if @holder != pointer { return }
+  if @held_pointer != pointer { return }
   move(pointer, spot)
-  @holder = none
+  @held_pointer = none
   if @tool == :freehand { return finish() }
 
   // Dragging with a tool that takes clicks puts a pin at each end of the drag.
@@ -117,7 +117,7 @@ pub fn release(pointer: Int, spot: Spot) {
 }
 
 pub fn interrupt(pointer: Int) {
-  if @holder == pointer { drop() }
+  if @held_pointer == pointer { drop() }
 }
 
 pub fn leave() { @cursor = none }
@@ -186,6 +186,6 @@ pub fn finish() {
 }
 
 pub fn drop() {
-  @holder = none
+  @held_pointer = none
   @marks = []
 }

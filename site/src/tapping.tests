@@ -82,3 +82,13 @@ test "a mouse drags from 2 pixels" {
   tab.pointer_up()
   expect piece_bounds(tab, 1)[0] == left
 }
+
+test "a mouse that slips by less than a step says nothing, unless it has gone past 10 pixels" {
+  (pixels, words) = each((9.0, "Piece 1 is picked."), (11.0, "No cut changed."))
+  tab = tab_of_size(390, 800)
+  tab.point_at(stage, 45.0, -15.0)
+  tab.pointer_down()
+  for offset in [pixels, 3.0] { tab.point_at(stage, 45.0, -15.0 - offset * pixel_of(tab)) }
+  tab.pointer_up()
+  expect headline(tab) == words and tab.is_disabled("Undo")
+}
