@@ -3,6 +3,7 @@ import icons { Icon }
 
 import ./commands
 import ./drag
+import ./keyboard
 import ./paper/fault { Fault }
 import ./paper/grid { side_mm }
 import ./paper/handles { Grip, Pick, handles }
@@ -52,7 +53,7 @@ pub view PickMarks(pick: Pick, extent: F64) {
         (if grip == :depth { depth_of(pick.cut) } else { width_of(pick.cut) }).round_to(1)
       }
       aria-valuemax={2 * side_mm}
-      on.keydown={commands.steer(grip, event)}
+      on.keydown={keyboard.steer(grip, event)}
     />
   }
 }

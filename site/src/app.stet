@@ -10,6 +10,7 @@ import ./filing { FileButtons }
 import ./guide { Guide }
 import ./help { Help }
 import ./inventory { Inventory }
+import ./keyboard
 import ./stage { Stage }
 import ./studio
 import ./toolbox { TableButtons, Toolbox }
@@ -29,7 +30,7 @@ fn show(chosen: Screen) {
 view Page() {
   <div
     class="app"
-    on.keydown={commands.hear(event)}
+    on.keydown={keyboard.hear(event)}
     on.keyup={if event.key == "Shift" { drag.set_down() }}
   >
     <header class="masthead">
@@ -57,7 +58,7 @@ view Page() {
 }
 
 view Workshop() {
-  <main class="workshop" on.keydown={commands.steer(:body, event)}>
+  <main class="workshop" on.keydown={keyboard.steer(:body, event)}>
     <Toolbox/>
     <div class="bench">
       <Stage/>

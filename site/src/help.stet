@@ -3,7 +3,7 @@ import icons { Icon }
 import widgets/dialog { Dialog }
 import widgets/shortcuts
 
-import ./commands
+import ./keyboard
 
 pub view Help() {
   var is_open = false
@@ -51,7 +51,7 @@ pub view Help() {
         "With Adjust, the arrow keys slide the picked piece, or move the handle that has the focus. "
         "Hold Shift to carry it past other cuts."
       </p>
-      <shortcuts.Sheet commands={commands.all}/>
+      <shortcuts.Sheet commands={keyboard.all_shortcuts}/>
       <footer><button class="primary" on.click={@is_open = false}>"Close"</button></footer>
     </Dialog>
   }

@@ -1,10 +1,10 @@
 // The table that the sheet lies on, where cuts are drawn.
 import ./adjuster { Blamed, PickMarks }
-import ./commands
 import ./drag { Touch }
 import ./drawings { Overlaps, Pieces }
 import ./hand
 import ./inventory
+import ./keyboard
 import ./motion
 import ./notices
 import ./paper/aim { grid_mm }
@@ -90,7 +90,7 @@ fn pin() {
 
 fn steer(event: KeyEvent) {
   if event.alt or event.ctrl or event.meta or hand.tool == :adjust { return }
-  if commands.arrow_of(event) is some(direction) {
+  if keyboard.arrow_of(event) is some(direction) {
     hand.nudge(direction, @extent)
   } else if event.key is not "Enter" | " " {
     return
