@@ -1,17 +1,12 @@
 import test_tabs { css, open_tab, wait }
 
 import ./gestures {
-  areas, bounds_of, click_at, coaching, enter, guide_lines, headline, piece_count, rule, sizes,
-  tab_adjusting, tab_storing, tab_with,
+  areas, bounds_of, click_at, coaching, enter, guide_lines, headline, open_last_download,
+  piece_count, rule, sizes, tab_adjusting, tab_storing, tab_with,
 }
-import ./paper/samples { corner_band, jagged_tooth, notch, wobbly_band }
+import ./paper/samples { corner_band, jagged_tooth, notch, two_peaks, wobbly_band }
 
 with test_tabs
-
-const two_peaks: List<List<(Int, Int)>> = [
-  [(20, 0), (35, 30), (50, 0)],
-  [(70, 0), (85, 30), (100, 0)],
-]
 
 test "a click picks a piece, but not the square or the table, and never cuts" {
   tab = tab_adjusting([[(30, 0), (50, 40), (70, 0)]], (50, -20))
@@ -131,9 +126,7 @@ test "Lotus's petals are made shallower, and the guide, the balance and the save
 
   tab.click("Save design")
   tab.click("New sheet")
-  tab.add_file("lotus.svg", "image/svg+xml", tab.downloads()[0].body)
-  tab.type(css("input[type=file]"), "lotus.svg")
-  wait(1s)
+  open_last_download(tab)
   expect guide_lines(tab) == after and areas(tab) == shallow
   tab.reload()
   tab.click("Replay")

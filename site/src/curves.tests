@@ -2,7 +2,8 @@
 import test_tabs { BrowserTab, css, wait }
 
 import ./gestures {
-  areas, blank_sheet, click_at, drag, enter, headline, open_last_download, piece_count, rule,
+  areas, blank_sheet, click_at, drag, enter, headline, open_file, open_last_download, piece_count,
+  rule,
 }
 
 with test_tabs
@@ -68,9 +69,7 @@ test "a curve that an earlier version saved opens as it did, with the door on it
   text = "<svg><metadata>ink \{\"cuts\":[{cuts}]}</metadata></svg>"
   tab = blank_sheet()
   tab.set_reduced_motion(true)
-  tab.add_file("old.svg", "image/svg+xml", text.bytes)
-  tab.type(css("input[type=file]"), "old.svg")
-  wait(1s)
+  open_file(tab, "old.svg", text.bytes)
   expect areas(tab) == [21_158, 1192, 150]
 }
 

@@ -4,16 +4,11 @@ import ./gestures {
   areas, begin_drag, bounds_of, click_at, coaching, drag, enter, guide_lines, headline, journeys,
   piece_bounds, piece_corners, point, sizes, tab_adjusting, tab_with,
 }
-import ./paper/samples { notch, path }
+import ./paper/samples { notch, path, two_peaks }
 
 with test_tabs
 
 const peak: List<(Int, Int)> = [(30, 0), (50, 40), (70, 0)]
-
-const two_peaks: List<List<(Int, Int)>> = [
-  [(20, 0), (35, 30), (50, 0)],
-  [(70, 0), (85, 30), (100, 0)],
-]
 
 test "a piece is slid, sized and stretched, and each is one step of Undo" {
   tab = tab_adjusting([peak], (50, -20))

@@ -2,8 +2,8 @@
 import test_tabs { css, wait }
 
 import ./gestures {
-  areas, blank_sheet, bounds_of, click_at, point, headline, journeys, piece_corners, piece_count,
-  rule, tab_with,
+  areas, blank_sheet, bounds_of, click_at, headline, journeys, open_last_download, piece_corners,
+  piece_count, point, rule, tab_with,
 }
 import ./paper/samples { notch, path }
 
@@ -114,9 +114,7 @@ test "a band goes round one that has used up the edge, and is saved, opened and 
   expect areas(tab) == [18_750, 1500, 2250] and journeys(tab) == [back_in_place, flipped_out]
   tab.click("Save design")
   tab.click("New sheet")
-  tab.add_file("bands.svg", "image/svg+xml", tab.downloads()[0].body)
-  tab.type(css("input[type=file]"), "bands.svg")
-  wait(2s)
+  open_last_download(tab)
   tab.reload()
   tab.click("Replay")
   wait(2s)

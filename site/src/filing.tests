@@ -1,7 +1,8 @@
 import test_tabs { css, wait }
 
 import ./gestures {
-  areas, blank_sheet, headline, open_last_download, piece_bounds, piece_count, rule, tab_with,
+  areas, blank_sheet, headline, open_file, open_last_download, piece_bounds, piece_count, rule,
+  tab_with,
 }
 import ./paper/samples { notch, wobbly_band }
 
@@ -18,9 +19,7 @@ test "a saved design shows each piece where it lies, and opens again" {
 
   tab.click("New sheet")
   tab.click("Ink")
-  tab.add_file("mine.svg", "image/svg+xml", text.bytes)
-  tab.type(css("input[type=file]"), "mine.svg")
-  wait(1s)
+  open_last_download(tab)
   expect headline(tab) == "This is mine.svg."
   expect piece_count(tab) == 3 and piece_bounds(tab, 2) == [45, 0, 105, 30]
   expect tab.attribute(css("#stage .paper"), "fill") == "#143b30"
@@ -56,8 +55,7 @@ test "a file that isn't a whole design is refused, and the sheet stays as it was
     `<svg><metadata>ink {"cuts":[[[0,900000],[800000,800000],[900000,0]]]}</metadata></svg>`,
   )
   tab = tab_with([notch(30, 120, 60)])
-  tab.add_file("odd.svg", "image/svg+xml", text.bytes)
-  tab.type(css("input[type=file]"), "odd.svg")
+  open_file(tab, "odd.svg", text.bytes)
   expect tab.has_text(css(".toasts"), "odd.svg isn't a design that was saved here")
   expect piece_count(tab) == 2
 }
@@ -68,9 +66,7 @@ test "a design with many curved cuts opens exactly as it was saved" {
   tab.click("Save design")
   saved = tab.downloads()[0]
   tab.click("New sheet")
-  tab.add_file("lotus.svg", "image/svg+xml", saved.body)
-  tab.type(css("input[type=file]"), "lotus.svg")
-  wait(1s)
+  open_last_download(tab)
   tab.reload()
   tab.click("Save design")
   expect piece_count(tab) == 25 and tab.downloads().last() == saved
@@ -83,8 +79,6 @@ test "a full sheet opens whole" {
   tab.click("Save design")
   tab.click("New sheet")
   expect piece_count(tab) == 1
-  tab.add_file("full.svg", "image/svg+xml", tab.downloads()[0].body)
-  tab.type(css("input[type=file]"), "full.svg")
-  wait(1s)
+  open_last_download(tab)
   expect piece_count(tab) == 100
 }

@@ -126,11 +126,15 @@ pub fn enter(tab: BrowserTab, field: Str, text: Str) {
   tab.press("enter")
 }
 
+pub fn open_file(tab: BrowserTab, name: Str, contents: [u8]) {
+  tab.add_file(name, "image/svg+xml", contents)
+  tab.type(css("input[type=file]"), name)
+  wait(1s)
+}
+
 pub fn open_last_download(tab: BrowserTab) {
   file = tab.downloads().last() else panic("nothing was saved")
-  tab.add_file("mine.svg", "image/svg+xml", file.body)
-  tab.type(css("input[type=file]"), "mine.svg")
-  wait(1s)
+  open_file(tab, "mine.svg", file.body)
 }
 
 pub fn sizes(tab: BrowserTab) -> Text { "{tab.value("Width")} by {tab.value("Depth")}" }

@@ -2,8 +2,8 @@
 import test_tabs { BrowserTab, css, open_tab, wait }
 
 import ./gestures {
-  areas, blank_sheet, bounds_of, click_at, guide_lines, headline, journeys, piece_bounds,
-  piece_count, rule, sizes, tab_adjusting, tab_storing, tab_with,
+  areas, blank_sheet, bounds_of, click_at, guide_lines, headline, journeys, open_last_download,
+  picked, piece_bounds, piece_count, rule, sizes, tab_adjusting, tab_storing, tab_with,
 }
 import ./paper/grid { Point, side, units_per_mm }
 import ./paper/samples { corner_band, jagged_tooth, notch, path }
@@ -23,10 +23,6 @@ fn renumber_cuts(lines: [List<(Int, Int)>]) -> BrowserTab {
   rule(tab, lines)
   tab.click("Renumber")
   tab
-}
-
-fn picked(tab: BrowserTab) -> Text {
-  tab.texts(css(".offcuts [aria-pressed='true'] strong")).join("")
 }
 
 test "petals that were cut on four sides at once are numbered a side at a time" {
@@ -157,9 +153,7 @@ test "Lotus's new numbers outlast saving and opening, and a reload" {
 
   tab.click("Save design")
   tab.click("New sheet")
-  tab.add_file("lotus.svg", "image/svg+xml", tab.downloads()[0].body)
-  tab.type(css("input[type=file]"), "lotus.svg")
-  wait(1s)
+  open_last_download(tab)
   expect guide_lines(tab) == expected
 }
 

@@ -1,11 +1,10 @@
-import json
 import test_tabs { css, open_tab, wait }
 
 import ./gestures {
-  begin_drag, blank_sheet, click_at, drag, headline, piece_bounds, piece_count, tab_with,
+  begin_drag, blank_sheet, click_at, drag, headline, open_last_download, piece_bounds, piece_count,
+  tab_storing, tab_with,
 }
 import ./paper/grid { Point }
-import ./paper/pattern { Pattern }
 import ./paper/samples { corner_band, jagged_tooth, wobbly_band }
 
 with test_tabs
@@ -89,31 +88,27 @@ test "the page takes a 99th cut, and explains why it won't take another" {
 // These take a few seconds for each step. The time limit is what finds a step that takes minutes.
 test "the fullest sheet of cuts side by side can be loaded, changed, saved and printed" {
   set_time_limit(120s)
-  work_on(List.filled_by(99, number => jagged_tooth(number)))
+  change_save_and_print(List.filled_by(99, number => jagged_tooth(number)))
 }
 
 test "so can the fullest sheet of nested cuts" {
   set_time_limit(120s)
-  work_on(List.filled_by(99, number => wobbly_band(number, steps: 1497)))
+  change_save_and_print(List.filled_by(99, number => wobbly_band(number, steps: 1497)))
 }
 
 test "so can the fullest sheet of bands on an edge that the first has used up" {
   set_time_limit(120s)
-  work_on(List.filled_by(99, number => corner_band(number)))
+  change_save_and_print(List.filled_by(99, number => corner_band(number)))
 }
 
-fn work_on(paths: [List<Point>]) {
+fn change_save_and_print(paths: [List<Point>]) {
   expect paths.all(path => path.size == 1500)
-  tab = open_tab("/")
+  tab = tab_storing(paths)
   tab.set_reduced_motion(true)
-  cuts = paths.map(path => path.map(point => (point.x, point.y)))
-  tab.store(:local, "pattern", json.encode(Pattern { cuts }))
   tab.click("Save design")
   tab.click("Remove cut 5")
   expect piece_count(tab) == 99
-  tab.add_file("full.svg", "image/svg+xml", tab.downloads()[0].body)
-  tab.type(css("input[type=file]"), "full.svg")
-  wait(1s)
+  open_last_download(tab)
   tab.click("Cutting guide")
   expect tab.count(css(".guide li")) == 99
 }

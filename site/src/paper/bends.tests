@@ -6,8 +6,9 @@ import ./examples
 import ./grid { Edge, edges_along }
 import ./layout { lay_out }
 import ./plane { Line, Spot, line_of, spot_of }
-import ./refusal { Refusal }
-import ./samples { line_through, notch, path, sheet_with, spots, whole_corners }
+import ./samples {
+  after_cutting, line_through, notch, path, reason_for, sheet_with, spots, whole_corners,
+}
 import ./scissors { cut_along }
 import ./sheet { Sheet }
 import ./sizes { depth_of }
@@ -28,25 +29,15 @@ fn random_arch(edit rng: random.Rng) -> List<Spot> {
 }
 
 // A door into the square, between two spots of a line that runs from left to right.
-fn door_between(from: Spot, to: Spot) -> List<Spot> {
-  [from, Line { from, to }.middle() + Line { from, to }.inward() * 12.0, to]
+fn door_between(from: Spot, to: Spot) -> Stroke {
+  Stroke.plain([from, Line { from, to }.middle() + Line { from, to }.inward() * 12.0, to])
 }
 
 // Its ends keep clear of the line's own, which are on the square's straight edge.
-fn random_door(line: [Spot], edit rng: random.Rng) -> List<Spot> {
+fn random_door(line: [Spot], edit rng: random.Rng) -> Stroke {
   width = 3 + rng.below(30)
   first = 25 + rng.below(line.size - 50 - width)
   door_between(line[first], line[first + width])
-}
-
-fn reason_for(take sheet: Sheet, door: [Spot]) -> Refusal? {
-  cut_along(edit sheet, Stroke.plain(door)) catch miss { return miss.reason }
-  none
-}
-
-fn with_curve(take sheet: Sheet, curve: Stroke) -> Sheet {
-  cut_along(edit sheet, curve)
-  sheet
 }
 
 test "any door on a curve is refused as too curved, and so is one on Repeat's copy" (seed: u32) {
@@ -56,7 +47,7 @@ test "any door on a curve is refused as too curved, and so is one on Repeat's co
   for _ in 0..10 {
     door = random_door(curve.spots, edit rng)
     for quarters in [0, 2] {
-      expect reason_for(sheet, turned(door, quarters)) == :curved_edge
+      expect reason_for(sheet, door.along(turned(door.spots, quarters))) == :curved_edge
     }
   }
 }
@@ -66,12 +57,12 @@ test "so is one on a curve whose top is in line with an earlier hinge" {
   curve = Stroke.curve(spots([(each(15..35), 0), (85, 15), (each(140, 145, 150), 0)]))
   for width in 2..6 {
     door = door_between(Spot(F64(85 - width), 15.0), Spot(F64(85 + width), 15.0))
-    expect reason_for(with_curve(sheet, curve), door) == :curved_edge
+    expect reason_for(after_cutting(sheet, curve), door) == :curved_edge
   }
 }
 
 test "a curve gets no hinge by being mirrored, or stretched by half" (seed: u32) {
-  var rng = random.new(seed), sheet = with_curve(Sheet(), Stroke.curve(random_arch(edit rng)))
+  var rng = random.new(seed), sheet = after_cutting(Sheet(), Stroke.curve(random_arch(edit rng)))
   for change in [Change.mirror, :depth(1.5 * depth_of(sheet.cuts[0]))] {
     adjust(edit sheet, 1, change)
     expect straight_edges(sheet, 1).size == 1
@@ -92,7 +83,7 @@ test "dividing a curve's steps leaves its shape as it was" (seed: u32) {
   var rng = random.new(seed), undivided = Sheet()
   curve = Stroke.curve(random_arch(edit rng))
   cut_along(edit undivided, Stroke.plain(curve.spots))
-  divided = with_curve(Sheet(), curve)
+  divided = after_cutting(Sheet(), curve)
   expect undivided.cuts[0].path.all(point => divided.cuts[0].path.has(point))
   expect lay_out(divided)[1].area == lay_out(undivided)[1].area
 }
@@ -100,7 +91,7 @@ test "dividing a curve's steps leaves its shape as it was" (seed: u32) {
 test "a stretch of a curve that doesn't bend at all is still a hinge" {
   pins = spots([(20, 0), (30, 30), (40, 40), (50, 40), (100, 40), (110, 40), (120, 30), (130, 0)])
   door = line_through([(55, 40), (75, 60), (95, 40)])
-  var sheet = with_curve(Sheet(), Stroke.curve(pins))
+  var sheet = after_cutting(Sheet(), Stroke.curve(pins))
   cut_along(edit sheet, door)
   Edge { from, to } = sheet.cuts[1].hinge
   expect whole_corners([spot_of(from), spot_of(to)]) == [(55, 40), (95, 40)]
@@ -109,10 +100,10 @@ test "a stretch of a curve that doesn't bend at all is still a hinge" {
 test "so is the short stretch of a side that's left between two shallow curves" {
   var sheet = Sheet()
   for left in [0, 77] {
-    sheet = with_curve(sheet, Stroke.curve(spots([(left, 0), (left + 35, 2), (left + 70, 0)])))
+    sheet = after_cutting(sheet, Stroke.curve(spots([(left, 0), (left + 35, 2), (left + 70, 0)])))
   }
 
-  expect reason_for(sheet, spots([(71, 0), (73, 30), (76, 0)])) is none
+  expect reason_for(sheet, line_through([(71, 0), (73, 30), (76, 0)])) is none
 }
 
 test "the only straight edges of the curved examples are the square's" {

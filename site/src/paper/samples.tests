@@ -1,12 +1,20 @@
 // Cuts for the tests to share. Their arguments are measured in millimeters.
 import ./grid { Point, side, units_per_mm }
+import ./miss { Miss }
 import ./plane { Spot }
+import ./refusal { Refusal }
+import ./scissors { cut_along }
 import ./sheet { Sheet }
 import ./strokes { Stroke }
 
 pub fn path(corners: [(Int, Int)]) -> List<Point> {
   corners.map(((x, y)) => Point { x: x * units_per_mm, y: y * units_per_mm })
 }
+
+pub const two_peaks: List<List<(Int, Int)>> = [
+  [(20, 0), (35, 30), (50, 0)],
+  [(70, 0), (85, 30), (100, 0)],
+]
 
 // A rectangle that's cut from the top edge.
 pub fn notch(left: Int, right: Int, depth: Int) -> List<Point> {
@@ -50,6 +58,17 @@ pub fn sheet_with(paths: [List<Point>]) -> Sheet {
   }
 
   made
+}
+
+pub fn after_cutting(take sheet: Sheet, stroke: Stroke) -> Sheet fails Miss {
+  cut_along(edit sheet, stroke)
+  sheet
+}
+
+// Why the scissors refuse the line. It's none if they cut it.
+pub fn reason_for(take sheet: Sheet, stroke: Stroke) -> Refusal? {
+  cut_along(edit sheet, stroke) catch miss { return miss.reason }
+  none
 }
 
 pub fn spots(corners: [(Int, Int)]) -> List<Spot> { corners.map(((x, y)) => Spot(F64(x), F64(y))) }
