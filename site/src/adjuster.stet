@@ -6,7 +6,7 @@ import ./drag
 import ./keyboard
 import ./paper/fault { Fault }
 import ./paper/grid { side_mm }
-import ./paper/handles { Grip, Pick, handles }
+import ./paper/handles { Pick, handles }
 import ./paper/layout { center }
 import ./paper/plane { Spot, spot_of }
 import ./paper/sizes { depth_of, width_of }

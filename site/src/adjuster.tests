@@ -1,10 +1,10 @@
 import test_tabs { css, open_tab, wait }
 
-import ./gestures {
-  areas, bounds_of, click_at, coaching, enter, guide_lines, headline, open_last_download,
-  piece_count, rule, sizes, tab_adjusting, tab_storing, tab_with,
+import ./helpers/page {
+  areas, bounds_of, click_at, coaching, cut_straight, enter, guide_lines, headline,
+  open_last_download, piece_count, sizes, tab_adjusting, tab_storing, tab_with,
 }
-import ./paper/samples { corner_band, jagged_tooth, notch, two_peaks, wobbly_band }
+import ./paper/helpers/samples { corner_band, jagged_tooth, notch, two_peaks, wobbly_band }
 
 with test_tabs
 
@@ -79,14 +79,14 @@ test "a new cut can hinge on an edge that has been stretched to an awkward slope
   tab = tab_adjusting([[(30, 0), (90, 80), (100, 0)]], (80, -20))
   enter(tab, "Width", "73.3")
   enter(tab, "Depth", "77.7")
-  rule(tab, [[(44, 20), (30, 55), (76, 60)]])
+  cut_straight(tab, [[(44, 20), (30, 55), (76, 60)]])
   expect headline(tab) == "Piece 2 flipped over an edge of cut 1."
 }
 
 test "Four sides changes each twin in one step, and says how many sides had none" {
   tab = tab_with([])
   tab.click("Four sides")
-  rule(tab, [[(50, 0), (75, 30), (100, 0)]])
+  cut_straight(tab, [[(50, 0), (75, 30), (100, 0)]])
   tab.click("Remove cut 3")
   tab.click("Adjust")
   tab.click("Piece 1")

@@ -1,8 +1,8 @@
 import test_tabs { css, open_tab, wait }
 
-import ./gestures {
-  areas, begin_drag, blank_sheet, bounds_of, coaching, drag, headline, piece_bounds, piece_count,
-  point, rule,
+import ./helpers/page {
+  areas, begin_drag, blank_sheet, bounds_of, coaching, cut_straight, drag, headline, piece_bounds,
+  piece_count, point,
 }
 
 with test_tabs
@@ -30,7 +30,7 @@ test "a cut across a corner is explained and left uncut" {
 
 test "a band that's drawn in the gap is told to go on the flap" {
   tab = blank_sheet()
-  rule(tab, [[(25, 0), (75, 60), (125, 0)]])
+  cut_straight(tab, [[(25, 0), (75, 60), (125, 0)]])
   tab.click("Freehand")
   for y in [-3, 0] {
     drag(tab, [(50, y), (75, 30), (100, y)])

@@ -1,9 +1,9 @@
 // Doors on edges that were cut with the Curve tool.
 import test_tabs { BrowserTab, css, wait }
 
-import ./gestures {
-  areas, blank_sheet, click_at, drag, enter, headline, open_file, open_last_download, piece_count,
-  rule,
+import ./helpers/page {
+  areas, blank_sheet, click_at, cut_straight, drag, enter, headline, open_file, open_last_download,
+  piece_count,
 }
 
 with test_tabs
@@ -23,7 +23,7 @@ fn tab_with_curve(pins: [(Int, Int)]) -> BrowserTab {
 
 fn expect_both_refused(tab: BrowserTab) {
   for door in [narrow_door, wide_door] {
-    rule(tab, [door])
+    cut_straight(tab, [door])
     expect headline(tab) == too_curved and piece_count(tab) == 2 and tab.count(css(".pin")) == 0
   }
 }
@@ -60,7 +60,7 @@ test "a freehand door is refused on a curve that has been made deeper" {
 
 test "a line from a straight edge can still be pinned beside a curve" {
   tab = tab_with_curve([(30, 0), (75, 15), (120, 0)])
-  rule(tab, [[(20, 0), (40, 20), (60, 15), (75, 40), (130, 0)]])
+  cut_straight(tab, [[(20, 0), (40, 20), (60, 15), (75, 40), (130, 0)]])
   expect headline(tab) == "Piece 2 flipped over the top edge."
 }
 
@@ -75,9 +75,9 @@ test "a curve that an earlier version saved opens as it did, with the door on it
 
 test "the same doors hinge on a gentle shape that was clicked with Straight" {
   tab = blank_sheet()
-  rule(tab, [[(0, 0), (50, 15), (100, 15), (150, 0)], narrow_door])
+  cut_straight(tab, [[(0, 0), (50, 15), (100, 15), (150, 0)], narrow_door])
   expect areas(tab) == [20_850, 1500, 150]
   tab.click("Undo")
-  rule(tab, [wide_door])
+  cut_straight(tab, [wide_door])
   expect areas(tab) == [20_550, 1500, 450]
 }

@@ -1,6 +1,6 @@
+import ./paper/helpers/random_sheets { Style, random_sheet }
+import ./paper/helpers/samples { notch, sheet_with }
 import ./paper/plane { Spot }
-import ./paper/samples { notch, sheet_with }
-import ./paper/sessions { Style, random_sheet }
 
 // The numbers in each attribute that has this name.
 fn numbers_in(text: Str, name: Str) -> List<List<F64>> {

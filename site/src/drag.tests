@@ -1,10 +1,10 @@
 import test_tabs { BrowserTab, css, open_tab }
 
-import ./gestures {
+import ./helpers/page {
   areas, begin_drag, bounds_of, click_at, coaching, drag, enter, guide_lines, headline, journeys,
   piece_bounds, piece_corners, point, sizes, tab_adjusting, tab_with,
 }
-import ./paper/samples { notch, path, two_peaks }
+import ./paper/helpers/samples { notch, path, two_peaks }
 
 with test_tabs
 

@@ -1,11 +1,11 @@
 // Bands that share their ends, as a student cuts them on the page.
 import test_tabs { css, wait }
 
-import ./gestures {
-  areas, blank_sheet, bounds_of, click_at, headline, journeys, open_last_download, piece_corners,
-  piece_count, point, rule, tab_with,
+import ./helpers/page {
+  areas, blank_sheet, bounds_of, click_at, cut_straight, headline, journeys, open_last_download,
+  piece_corners, piece_count, point, tab_with,
 }
-import ./paper/samples { notch, path }
+import ./paper/helpers/samples { notch, path }
 
 with test_tabs
 
@@ -19,7 +19,7 @@ const shallow_band: List<(Int, Int)> = [(0, 0), (75, 20), (150, 0)]
 
 test "a petal goes between two that share an end with it" {
   tab = blank_sheet()
-  rule(tab, [large_petal, small_petal, middle_petal])
+  cut_straight(tab, [large_petal, small_petal, middle_petal])
   expect headline(tab) == "Piece 3 flipped back into place."
   expect areas(tab) == [20_400, 900, 300, 900]
   expect journeys(tab) == [flipped_out, flipped_out, back_in_place]
@@ -46,7 +46,7 @@ test "a fan's picture is the same in all six orders" {
   for at, petal in order {
     // Each larger petal that's already cut has flipped this one's paper once.
     way = if order[..at].count(other => other < petal) % 2 == 0 { 1 } else { -1 }
-    rule(tab, [petals[petal].map(((x, y)) => (x, y.abs() * way))])
+    cut_straight(tab, [petals[petal].map(((x, y)) => (x, y.abs() * way))])
   }
 
   expect piece_count(tab) == 4
@@ -55,7 +55,7 @@ test "a fan's picture is the same in all six orders" {
 
 test "a freehand petal is joined to the fan's point" {
   tab = blank_sheet()
-  rule(tab, [large_petal, small_petal])
+  cut_straight(tab, [large_petal, small_petal])
   tab.click("Freehand")
   tab.point_at(css("#stage"), 41.5, -2.0)
   tab.pointer_down()
@@ -96,13 +96,13 @@ test "a click on the paper by the other point ends the line" {
 
 test "a pin by the fan's point stays where it is for a cut on the paper beside it" {
   tab = blank_sheet()
-  rule(tab, [large_petal, small_petal, [(37, 0), (20, 20), (10, 0)]])
+  cut_straight(tab, [large_petal, small_petal, [(37, 0), (20, 20), (10, 0)]])
   expect piece_corners(tab, 3) == [(10, 0), (20, -20), (35, 0)]
 }
 
 test "a ghost shows where a band from a used-up edge would land" {
   tab = blank_sheet()
-  rule(tab, [shallow_band, [(0, 0), (75, 50)]])
+  cut_straight(tab, [shallow_band, [(0, 0), (75, 50)]])
   point(tab, 140, 10)
   expect bounds_of(tab, ".hinge") == [0, 0, 150, 0]
   expect bounds_of(tab, ".reflection") == [0, -50, 140, 0]
@@ -110,7 +110,7 @@ test "a ghost shows where a band from a used-up edge would land" {
 
 test "a band goes round one that has used up the edge, and is saved, opened and kept" {
   tab = blank_sheet()
-  rule(tab, [shallow_band, [(0, 0), (75, 50), (150, 0)]])
+  cut_straight(tab, [shallow_band, [(0, 0), (75, 50), (150, 0)]])
   expect areas(tab) == [18_750, 1500, 2250] and journeys(tab) == [back_in_place, flipped_out]
   tab.click("Save design")
   tab.click("New sheet")
@@ -125,7 +125,7 @@ test "a band goes round one that has used up the edge, and is saved, opened and 
 
 test "a band goes between two that share both of its ends" {
   tab = blank_sheet()
-  rule(tab, [large_petal, [(40, 0), (75, -20), (110, 0)], [(40, 0), (75, -40), (110, 0)]])
+  cut_straight(tab, [large_petal, [(40, 0), (75, -20), (110, 0)], [(40, 0), (75, -40), (110, 0)]])
   expect areas(tab) == [20_400, 700, 700, 700]
   expect journeys(tab) == [flipped_out, flipped_out, back_in_place]
 }
@@ -134,7 +134,7 @@ test "two corners that never had a straight edge between them are no hinge" {
   lines: List<List<(Int, Int)>> =
     each([shallow_band, [(0, 0), (60, 80), (150, 80)]], [large_petal, [(0, 0), (20, 70), (75, 60)]])
   tab = blank_sheet()
-  rule(tab, lines)
+  cut_straight(tab, lines)
   expect headline(tab) == "That cut starts on one edge and ends on another."
   expect piece_count(tab) == 2 and tab.count(css(".blamed")) == 2
 }
@@ -147,7 +147,7 @@ test "a fan is repeated on four sides" {
     [(40, 0), (60, -15), (80, 0)],
     [(40, 0), (70, -30), (100, 0)],
   ] {
-    rule(tab, [line])
+    cut_straight(tab, [line])
     expect not tab.has_text(css(".coach"), "left uncut")
   }
 

@@ -1,10 +1,10 @@
 import test_tabs { css, wait }
 
-import ./gestures {
-  areas, blank_sheet, headline, open_file, open_last_download, piece_bounds, piece_count, rule,
-  tab_with,
+import ./helpers/page {
+  areas, blank_sheet, cut_straight, headline, open_file, open_last_download, piece_bounds,
+  piece_count, tab_with,
 }
-import ./paper/samples { notch, wobbly_band }
+import ./paper/helpers/samples { notch, wobbly_band }
 
 with test_tabs
 
@@ -27,12 +27,12 @@ test "a saved design shows each piece where it lies, and opens again" {
 
 test "a file brings its paper even if no cut changes, and Undo leaves the paper alone" {
   tab = blank_sheet()
-  rule(tab, [[(20, 0), (35, 30), (50, 0)]])
+  cut_straight(tab, [[(20, 0), (35, 30), (50, 0)]])
   for control in ["Pine", "Save design", "Ink"] { tab.click(control) }
   open_last_download(tab)
   expect headline(tab) == "No cut changed." and tab.attribute("Pine", "aria-pressed") == "true"
   tab.click("Ink")
-  rule(tab, [[(90, 0), (105, 20), (120, 0)]])
+  cut_straight(tab, [[(90, 0), (105, 20), (120, 0)]])
   open_last_download(tab)
   expect areas(tab) == [22_050, 450] and tab.attribute("Pine", "aria-pressed") == "true"
   tab.click("Undo")

@@ -1,7 +1,7 @@
 import test_tabs { css, open_tab, wait }
 
-import ./gestures { corners_of, drag, headline, piece_count, tab_with }
-import ./paper/samples { notch }
+import ./helpers/page { corners_of, drag, headline, piece_count, tab_with }
+import ./paper/helpers/samples { notch }
 
 with test_tabs
 

@@ -1,8 +1,8 @@
 import test_tabs { css }
 
-import ./gestures { blank_sheet, bounds_of, click_at, piece_corners, rule, tab_with }
+import ./helpers/page { blank_sheet, bounds_of, click_at, cut_straight, piece_corners, tab_with }
+import ./paper/helpers/samples { notch, path }
 import ./paper/plane { Spot }
-import ./paper/samples { notch, path }
 
 with test_tabs
 
@@ -28,7 +28,7 @@ test "the guide numbers each cut where it's made, and each piece where it lands"
 
 test "a door on a flap's far edge is flipped twice, and the light sheet has room for it" {
   tab = blank_sheet()
-  rule(tab, [[(30, 0), (30, 60), (120, 60), (120, 0)], [(50, -60), (60, -50), (70, -60)]])
+  cut_straight(tab, [[(30, 0), (30, 60), (120, 60), (120, 0)], [(50, -60), (60, -50), (70, -60)]])
   expect piece_corners(tab, 2) == [(50, -60), (60, -70), (70, -60)]
   tab.click("Cutting guide")
   expect tab.texts(css(".guide li"))[1]

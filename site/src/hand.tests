@@ -1,11 +1,11 @@
 import test_tabs { BrowserTab, css, open_tab, wait }
 
-import ./gestures {
-  areas, blank_sheet, click_at, corners_of, detail, drag, guide_lines, headline, journeys,
-  piece_bounds, piece_corners, piece_count, rule, tab_with,
+import ./helpers/page {
+  areas, blank_sheet, click_at, corners_of, cut_straight, detail, drag, guide_lines, headline,
+  journeys, piece_bounds, piece_corners, piece_count, tab_with,
 }
+import ./paper/helpers/samples { all_round, notch, path }
 import ./paper/plane { Spot }
-import ./paper/samples { all_round, notch, path }
 
 with test_tabs
 
@@ -207,7 +207,7 @@ test "Repeat stops at the 99th cut, and says how many sides it left" {
   teeth = top.flat_map(tooth => all_round(path(tooth)))
   tab = tab_with(teeth + [path([(10, 0), (12, 5), (14, 0)])])
   tab.click("Four sides")
-  rule(tab, [[(125, 0), (130, 5), (135, 0)]])
+  cut_straight(tab, [[(125, 0), (130, 5), (135, 0)]])
   expect headline(tab) == "Pieces 98 to 99 are cut and flipped."
   expect detail(tab) == "It was left uncut on 2 sides. This sheet has all the cuts it can hold."
   expect guide_lines(tab)[98..] == ["150,125 145,130 150,135"]
@@ -231,7 +231,7 @@ test "a line's overshoot doesn't nick a side that has no flap" {
 test "a copy that would come out shorter, on another hinge, is skipped" {
   tab = tab_with([path([(30, 150), (30, 140), (120, 140), (120, 150)])])
   tab.click("Two sides")
-  rule(tab, [[(50, 0), (50, 30), (80, 30), (80, 0)]])
+  cut_straight(tab, [[(50, 0), (50, 30), (80, 30), (80, 0)]])
   expect areas(tab) == [20_700, 900, 900] and tab.count(css(".overlap")) == 0
   expect tab.has_text(
     css(".coach"),
@@ -244,7 +244,7 @@ test "a copy that would come out shorter, on another hinge, is skipped" {
 test "a copy that goes round an earlier gap is the same cut, and takes that flap along" {
   tab = tab_with([path([(80, 150), (80, 140), (90, 140), (90, 150)])])
   tab.click("Two sides")
-  rule(tab, [[(50, 0), (50, 30), (80, 30), (80, 0)]])
+  cut_straight(tab, [[(50, 0), (50, 30), (80, 30), (80, 0)]])
   expect areas(tab) == [20_700, 100, 900, 800] and journeys(tab)[0] == "flipped back into place"
   expect not tab.has_text(css(".coach"), "left uncut")
 }

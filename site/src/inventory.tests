@@ -1,10 +1,10 @@
 import test_tabs { BrowserTab, css, wait }
 
-import ./gestures {
-  areas, begin_drag, blank_sheet, bounds_of, coaching, headline, piece_bounds, piece_count, rule,
-  tab_with,
+import ./helpers/page {
+  areas, begin_drag, blank_sheet, bounds_of, coaching, cut_straight, headline, piece_bounds,
+  piece_count, tab_with,
 }
-import ./paper/samples { notch, path }
+import ./paper/helpers/samples { notch, path }
 
 with test_tabs
 
@@ -55,7 +55,7 @@ test "removing a cut says what went with it, and can be undone" {
 
 test "removing a cut takes the door on its edge, and the door on that one's edge" {
   tab = blank_sheet()
-  rule(tab, [
+  cut_straight(tab, [
     [(30, 0), (30, 40), (60, 40), (60, 0)],
     [(60, 10), (90, 10), (90, 30), (60, 30)],
     [(90, 15), (100, 20), (90, 25)],

@@ -1,12 +1,13 @@
 // The Renumber button, from the page.
 import test_tabs { BrowserTab, css, open_tab, wait }
 
-import ./gestures {
-  areas, blank_sheet, bounds_of, click_at, guide_lines, headline, journeys, open_last_download,
-  picked, piece_bounds, piece_count, rule, sizes, tab_adjusting, tab_storing, tab_with,
+import ./helpers/page {
+  areas, blank_sheet, bounds_of, click_at, cut_straight, guide_lines, headline, journeys,
+  open_last_download, picked, piece_bounds, piece_count, sizes, tab_adjusting, tab_storing,
+  tab_with,
 }
 import ./paper/grid { Point, side, units_per_mm }
-import ./paper/samples { corner_band, jagged_tooth, notch, path }
+import ./paper/helpers/samples { corner_band, jagged_tooth, notch, path }
 
 with test_tabs
 
@@ -20,7 +21,7 @@ const scattered: List<List<(Int, Int)>> = [
 
 fn renumber_cuts(lines: [List<(Int, Int)>]) -> BrowserTab {
   tab = blank_sheet()
-  rule(tab, lines)
+  cut_straight(tab, lines)
   tab.click("Renumber")
   tab
 }
@@ -29,7 +30,7 @@ test "petals that were cut on four sides at once are numbered a side at a time" 
   tab = blank_sheet()
   expect tab.is_disabled("Renumber")
   tab.click("Four sides")
-  rule(tab, [[(45, 0), (75, 50), (105, 0)], [(60, 0), (75, -25), (90, 0)]])
+  cut_straight(tab, [[(45, 0), (75, 50), (105, 0)], [(60, 0), (75, -25), (90, 0)]])
   tab.click("Renumber")
   expect headline(tab) == "6 cuts got a new number."
   expect tab.texts(css(".coach span")) == ["The cuts go clockwise round the square, from the top."]
@@ -49,7 +50,7 @@ test "petals that were cut on four sides at once are numbered a side at a time" 
 
 test "the bottom and the left are walked clockwise too" {
   tab = blank_sheet()
-  rule(tab, scattered)
+  cut_straight(tab, scattered)
   expect areas(tab) == [20_500, 200, 300, 400, 500, 600]
   tab.click("Renumber")
   expect headline(tab) == "3 cuts got a new number."
@@ -112,9 +113,9 @@ test "the list and the collisions use the new numbers, and a new cut takes the n
   expect journeys(tab)[1] == "flipped over an edge of cut 1"
   expect tab.has_text(css(".collisions"), "Piece 2 collides with the square.")
   expect tab.texts(css(".collisions small")) == ["They overlap by about 200 mm²."]
-  rule(tab, [[(0, 100), (20, 110), (0, 120)]])
+  cut_straight(tab, [[(0, 100), (20, 110), (0, 120)]])
   expect headline(tab) == "Piece 4 flipped over the left edge."
-  rule(tab, [[(5, 0), (10, 10), (15, 0)]])
+  cut_straight(tab, [[(5, 0), (10, 10), (15, 0)]])
   expect headline(tab) == "Piece 5 flipped over the top edge."
 }
 

@@ -1,11 +1,11 @@
 import test_tabs { css, open_tab, wait }
 
-import ./gestures {
+import ./helpers/page {
   begin_drag, blank_sheet, click_at, drag, headline, open_last_download, piece_bounds, piece_count,
   tab_storing, tab_with,
 }
 import ./paper/grid { Point }
-import ./paper/samples { corner_band, jagged_tooth, wobbly_band }
+import ./paper/helpers/samples { corner_band, jagged_tooth, wobbly_band }
 
 with test_tabs
 

@@ -2,9 +2,9 @@
 import random
 import test_tabs { BrowserTab, css }
 
-import ./gestures { headline, picked, piece_bounds, tab_with }
+import ./helpers/page { headline, picked, piece_bounds, tab_with }
+import ./paper/helpers/samples { path }
 import ./paper/plane { Spot }
-import ./paper/samples { path }
 
 with test_tabs
 

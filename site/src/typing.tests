@@ -1,10 +1,10 @@
 import test_tabs { BrowserTab, css }
 
-import ./gestures {
+import ./helpers/page {
   areas, click_at, coaching, drag, enter, guide_lines, headline, picked, sizes, tab_adjusting,
   tab_with, tap_at,
 }
-import ./paper/samples { path }
+import ./paper/helpers/samples { path }
 
 with test_tabs
 

@@ -1,6 +1,6 @@
 import ./collisions { collisions_among }
+import ./helpers/samples { notch, path, sheet_with }
 import ./layout { lay_out }
-import ./samples { notch, path, sheet_with }
 
 fn after(take sheet: Sheet, picked: Int, changes: [Change]) -> Sheet fails Fault {
   for change in changes { adjust(edit sheet, picked, change) }

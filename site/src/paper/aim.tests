@@ -1,5 +1,5 @@
+import ./helpers/samples { notch, sheet_with, spots, whole_corners }
 import ./layout { lay_out }
-import ./samples { notch, sheet_with, spots, whole_corners }
 
 fn entered_by(sheet: Sheet, corners: [(Int, Int)]) -> List<(Int, Int)> {
   pieces = lay_out(sheet)

@@ -1,8 +1,8 @@
 import ./grid { Point }
+import ./helpers/random_sheets { Style, random_sheet }
+import ./helpers/samples { notch, path, sheet_with }
 import ./layout { lay_out }
 import ./plane { Line, Spot, bounds_of }
-import ./samples { notch, path, sheet_with }
-import ./sessions { Style, random_sheet }
 
 test "nested bands and neighbors that touch don't collide" {
   slanted = [path([(0, 150), (40, 100), (30, 150)]), path([(30, 150), (70, 100), (60, 150)])]

@@ -2,12 +2,12 @@
 import random
 
 import ./grid { Edge, Point, edges_along, side }
+import ./helpers/random_sheets { Style, random_sheet }
+import ./helpers/samples { notch, path, sheet_with, whole_corners }
 import ./layout { lay_out }
 import ./outline { square, winding }
 import ./plane { Spot, spot_of }
-import ./samples { notch, path, sheet_with, whole_corners }
 import ./scissors { cut_along }
-import ./sessions { Style, random_sheet }
 import ./sheet { Sheet }
 import ./strokes { Stroke }
 

@@ -1,5 +1,5 @@
-import ./samples { notch, path, sheet_with }
-import ./sessions { Style, random_sheet }
+import ./helpers/random_sheets { Style, random_sheet }
+import ./helpers/samples { notch, path, sheet_with }
 
 fn group_of(paths: [List<Point>], picked: Int) -> List<Int> {
   going_along(sheet_with(paths).cuts, picked).sorted()

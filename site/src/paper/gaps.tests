@@ -1,10 +1,10 @@
 import random
 
+import ./helpers/random_sheets { Style, random_sheet, random_stroke }
+import ./helpers/samples { line_through, notch, path, sheet_with, spots }
 import ./layout { lay_out }
 import ./miss { Miss }
-import ./samples { line_through, notch, path, sheet_with, spots }
 import ./scissors { cut_along }
-import ./sessions { Style, random_sheet, random_stroke }
 import ./sheet { Sheet }
 import ./strokes { Stroke, steadied }
 import ./symmetry { turned }

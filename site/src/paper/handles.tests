@@ -1,6 +1,6 @@
 import ./grid { Point }
+import ./helpers/samples { notch, path, sheet_with }
 import ./layout { lay_out }
-import ./samples { notch, path, sheet_with }
 
 fn last_of(paths: [List<Point>]) -> Pick {
   sheet = sheet_with(paths)

@@ -1,7 +1,7 @@
+import ./helpers/random_sheets { Style, random_sheet }
+import ./helpers/samples { notch, path, sheet_with }
 import ./layout { lay_out }
 import ./plane { surrounds }
-import ./samples { notch, path, sheet_with }
-import ./sessions { Style, random_sheet }
 
 const thin_bands = [notch(30, 120, 60), notch(32, 118, 58), notch(34, 116, 56)]
 

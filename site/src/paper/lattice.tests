@@ -1,7 +1,7 @@
 import random
 
 import ./grid { side }
-import ./samples { path }
+import ./helpers/samples { path }
 
 fn random_spot(edit rng: random.Rng) -> Spot {
   Spot(rng.float(), rng.float()) * 148.0 + Spot(1.0, 1.0)

@@ -1,6 +1,6 @@
 import ./grid { Point }
-import ./samples { notch, path, sheet_with, whole_corners }
-import ./sessions { Style, random_sheet }
+import ./helpers/random_sheets { Style, random_sheet }
+import ./helpers/samples { notch, path, sheet_with, whole_corners }
 
 test "a piece flips outward over whichever side it was cut from" {
   pieces = lay_out(sheet_with([

@@ -1,6 +1,6 @@
+import ./helpers/random_sheets { Style, random_sheet }
+import ./helpers/samples { path }
 import ./plane { Line, Spot, line_of, spot_of }
-import ./samples { path }
-import ./sessions { Style, random_sheet }
 import ./sizes { depth_of, width_of }
 
 // Where a cut goes doesn't depend on whether it could be made, so these needn't be on a sheet.

@@ -1,7 +1,7 @@
 import ./grid { edges_along }
+import ./helpers/random_sheets { Style, random_sheet }
+import ./helpers/samples { notch, path, sheet_with }
 import ./outline { square }
-import ./samples { notch, path, sheet_with }
-import ./sessions { Style, random_sheet }
 
 test "a sheet comes back from its saved text" {
   sheet = sheet_with([notch(45, 105, 45), notch(30, 120, 60), path([(0, 90), (9, 99), (0, 120)])])

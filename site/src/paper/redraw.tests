@@ -3,10 +3,10 @@ import random
 import ./adjust { adjust }
 import ./examples
 import ./followers { going_along }
+import ./helpers/random_sheets { Style, random_sheet }
+import ./helpers/samples { path, sheet_with }
 import ./miss { Miss }
-import ./samples { path, sheet_with }
 import ./scissors { cut_along }
-import ./sessions { Style, random_sheet }
 import ./sheet { Sheet }
 import ./sizes { width_of }
 import ./strokes { Stroke, steadied }

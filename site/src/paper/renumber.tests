@@ -1,8 +1,8 @@
 import ./examples
+import ./helpers/random_sheets { Style, random_sheet }
+import ./helpers/samples { notch, path, sheet_with }
 import ./layout { lay_out }
 import ./pattern { pattern_of }
-import ./samples { notch, path, sheet_with }
-import ./sessions { Style, random_sheet }
 
 // The cuts' old numbers in their new order, once it's checked that nothing else has changed.
 fn new_order(sheet: Sheet) -> List<Int> {

@@ -2,13 +2,13 @@ import random
 
 import ./grain { grain, is_on_grain }
 import ./grid { edges_along, side }
+import ./helpers/random_sheets { Style, random_sheet, random_stroke }
+import ./helpers/samples {
+  after_cutting, line_through, notch, path, reason_for, sheet_with, spots, whole_corners,
+}
 import ./layout { lay_out }
 import ./outline { winding }
 import ./plane { Spot, sides_of, spot_of, surrounds }
-import ./samples {
-  after_cutting, line_through, notch, path, reason_for, sheet_with, spots, whole_corners,
-}
-import ./sessions { Style, random_sheet, random_stroke }
 import ./strokes { steadied }
 
 test "an end may overshoot its edge, meet it or stop just short" {

@@ -1,4 +1,4 @@
-import ./samples { notch, path, sheet_with }
+import ./helpers/samples { notch, path, sheet_with }
 
 fn areas(sheet: Sheet) -> List<Int> {
   sheet.pieces.map(piece => double_area(piece) / (2 * units_per_mm * units_per_mm))

@@ -1,5 +1,5 @@
 import ./grid { edges_along }
-import ./samples { path, sheet_with }
+import ./helpers/samples { path, sheet_with }
 
 test "an edge is straight from 8 mm, or if it's in line with an earlier hinge" {
   gap = path([(40, 0), (40, 8), (60, 8), (70, 7), (70, 0)])

@@ -1,4 +1,4 @@
-import ./samples { path, sheet_with, spots }
+import ./helpers/samples { path, sheet_with, spots }
 
 const peak = path([(30, 0), (40, 40), (70, 0)])
 

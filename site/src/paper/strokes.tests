@@ -1,4 +1,4 @@
-import ./samples { spots, whole_corners }
+import ./helpers/samples { spots, whole_corners }
 
 test "simplifying a sampled line gives its corners back" {
   corners = spots([(0, 0), (7, 30), (50, 30), (41, 2)])

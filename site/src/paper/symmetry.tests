@@ -1,11 +1,11 @@
 import random
 
 import ./grid { Point, side }
+import ./helpers/random_sheets { Style, random_sheet, random_stroke }
+import ./helpers/samples { line_through, path, sheet_with, spots }
 import ./layout { lay_out }
 import ./pattern { stages }
 import ./plane { spot_of }
-import ./samples { line_through, notch, path, sheet_with, spots }
-import ./sessions { Style, random_sheet, random_stroke }
 import ./strokes { steadied }
 
 // Where the newest cut ran on the table, found from the sheet as it lay before that cut.

@@ -2,8 +2,8 @@ import ./adjust { adjust }
 import ./examples
 import ./fault { Fault }
 import ./grid { Point }
+import ./helpers/samples { all_round, notch, path, sheet_with, turn }
 import ./layout { lay_out }
-import ./samples { all_round, notch, path, sheet_with, turn }
 
 const lopsided = path([(50, 0), (60, 30), (100, 0)])
 

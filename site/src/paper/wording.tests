@@ -1,6 +1,6 @@
+import ./helpers/random_sheets { Style, random_sheet }
+import ./helpers/samples { notch, path, sheet_with }
 import ./layout { lay_out }
-import ./samples { notch, path, sheet_with }
-import ./sessions { Style, random_sheet }
 
 fn journeys(sheet: Sheet) -> List<Text> { lay_out(sheet)[1..].map(piece => journey(sheet, piece)) }
 

@@ -2,10 +2,10 @@
 import json
 import test_tabs { BrowserTab, css, open_tab, wait }
 
-import ./paper/grid { Point }
-import ./paper/pattern { Pattern, pattern_of }
-import ./paper/plane { Spot, sides_of }
-import ./paper/samples { sheet_with, whole_corners }
+import ../paper/grid { Point }
+import ../paper/helpers/samples { sheet_with, whole_corners }
+import ../paper/pattern { Pattern, pattern_of }
+import ../paper/plane { Spot, sides_of }
 
 pub fn tab_with(paths: [List<Point>]) -> BrowserTab {
   tab = open_tab("/")
@@ -105,8 +105,8 @@ pub fn areas(tab: BrowserTab) -> List<Int> {
 
 pub fn journeys(tab: BrowserTab) -> List<Text> { tab.texts(css(".offcuts small")) }
 
-// Cuts each line with the Straight tool.
-pub fn rule(tab: BrowserTab, lines: [List<(Int, Int)>]) {
+// Clicks out each line with the Straight tool.
+pub fn cut_straight(tab: BrowserTab, lines: [List<(Int, Int)>]) {
   tab.click("Straight")
   for line in lines { click_at(tab, line) }
 }
@@ -115,7 +115,7 @@ pub fn rule(tab: BrowserTab, lines: [List<(Int, Int)>]) {
 pub fn tab_adjusting(lines: [List<(Int, Int)>], click: (Int, Int)) -> BrowserTab {
   tab = blank_sheet()
   tab.set_reduced_motion(true)
-  rule(tab, lines)
+  cut_straight(tab, lines)
   tab.click("Adjust")
   click_at(tab, [click])
   tab

@@ -1,13 +1,13 @@
 // Sheets that have been cut at random, for the tests to share.
 import random
 
-import ./grid { Edge, Point, side, units_per_mm }
-import ./layout { lay_out }
-import ./plane { Spot, line_of }
-import ./scissors { cut_along }
-import ./sheet { Sheet }
-import ./straight { straight_edges }
-import ./strokes { Stroke, steadied }
+import ../grid { Edge, Point, side, units_per_mm }
+import ../layout { lay_out }
+import ../plane { Spot, line_of }
+import ../scissors { cut_along }
+import ../sheet { Sheet }
+import ../straight { straight_edges }
+import ../strokes { Stroke, steadied }
 
 // Ruled cuts join the dots of a coarse grid, so they often share their ends or fall in line. Drawn
 // ones go through the scissors, and have curves and awkward slopes. Stepped ones turn only at right

@@ -4,9 +4,9 @@ import random
 
 import ./adjust { adjust }
 import ./grid { Point, edges_along }
+import ./helpers/random_sheets { Style, random_sheet }
 import ./outline { square }
 import ./plane { Line, Spot, depth_in, line_of, nearest_point, sides_of, spot_of }
-import ./sessions { Style, random_sheet }
 import ./sheet { Cut, Sheet }
 import ./sizes { depth_of, width_of }
 import ./stretch { Change }

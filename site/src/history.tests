@@ -2,11 +2,11 @@
 import random
 import test_tabs { BrowserTab, open_tab }
 
-import ./gestures {
-  areas, blank_sheet, click_at, coaching, drag, enter, guide_lines, headline, open_last_download,
-  rule, tab_adjusting, tab_with,
+import ./helpers/page {
+  areas, blank_sheet, click_at, coaching, cut_straight, drag, enter, guide_lines, headline,
+  open_last_download, tab_adjusting, tab_with,
 }
-import ./paper/samples { notch, path }
+import ./paper/helpers/samples { notch, path }
 
 with test_tabs
 
@@ -22,7 +22,7 @@ fn says_no_cut_changed(tab: BrowserTab) -> Bool {
 
 test "a mirror, a size and a file that change no cut say so, and leave Redo alone" {
   tab = blank_sheet()
-  rule(tab, peaks)
+  cut_straight(tab, peaks)
   for control in ["Undo", "Adjust"] { tab.click(control) }
   click_at(tab, [(35, -10)])
   tab.click("Mirror")

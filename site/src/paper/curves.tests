@@ -4,11 +4,11 @@ import random
 import ./adjust { adjust }
 import ./examples
 import ./grid { Edge, edges_along }
-import ./layout { lay_out }
-import ./plane { Line, Spot, line_of, spot_of }
-import ./samples {
+import ./helpers/samples {
   after_cutting, line_through, notch, path, reason_for, sheet_with, spots, whole_corners,
 }
+import ./layout { lay_out }
+import ./plane { Line, Spot, line_of, spot_of }
 import ./scissors { cut_along }
 import ./sheet { Sheet }
 import ./sizes { depth_of }
@@ -122,7 +122,7 @@ test "each line that's clicked with Straight is a hinge, however little it turns
 
 test "so is each part of one that has an unseen corner" { expect_clicked_hinges(1_912_106_911) }
 
-// Rounding an end can give the line there a corner that nobody clicked. REVIEWS.md has that bug.
+// Rounding an end can give the line a corner that nobody clicked, as README.md's limits say.
 fn expect_clicked_hinges(seed: u32) {
   var rng = random.new(seed), sheet = Sheet()
   pins = random_arch(edit rng)

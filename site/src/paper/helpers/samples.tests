@@ -1,11 +1,12 @@
-// Cuts for the tests to share. Their arguments are measured in millimeters.
-import ./grid { Point, side, units_per_mm }
-import ./miss { Miss }
-import ./plane { Spot }
-import ./refusal { Refusal }
-import ./scissors { cut_along }
-import ./sheet { Sheet }
-import ./strokes { Stroke }
+// Sample cuts, and ways to make them, for the tests to share. Their arguments are measured in
+// millimeters.
+import ../grid { Point, side, units_per_mm }
+import ../miss { Miss }
+import ../plane { Spot }
+import ../refusal { Refusal }
+import ../scissors { cut_along }
+import ../sheet { Sheet }
+import ../strokes { Stroke }
 
 pub fn path(corners: [(Int, Int)]) -> List<Point> {
   corners.map(((x, y)) => Point { x: x * units_per_mm, y: y * units_per_mm })
