@@ -170,7 +170,7 @@ test "the fullest sheet of nested cuts can be adjusted as one drawing" {
   expect headline(tab) == "Cut 1 is adjusted, with 98 other cuts." and sizes(tab) == "149 by 93"
 }
 
-test "so can the fullest sheet of bands that share both ends" {
+test "the fullest sheet of bands that share both ends can be adjusted as one drawing" {
   set_time_limit(120s)
   tab = tab_storing(List.filled_by(99, number => corner_band(number)))
   for control in ["Adjust", "Piece 99"] { tab.click(control) }
@@ -178,7 +178,7 @@ test "so can the fullest sheet of bands that share both ends" {
   expect headline(tab) == "Cut 99 is adjusted, with 98 other cuts."
 }
 
-test "so can one of the fullest sheet of cuts side by side, with its twin" {
+test "one cut of the fullest sheet of cuts side by side can be adjusted with its twin" {
   set_time_limit(120s)
   tab = tab_storing(List.filled_by(99, number => jagged_tooth(number)))
   for control in ["Adjust", "Two sides", "Piece 9"] { tab.click(control) }

@@ -73,7 +73,7 @@ test "a curve that an earlier version saved opens as it did, with the door on it
   expect areas(tab) == [21_158, 1192, 150]
 }
 
-test "the same doors hinge on a gentle shape that was clicked with Straight" {
+test "doors that a curve refuses hinge on a like shape that was clicked with Straight" {
   tab = blank_sheet()
   cut_straight(tab, [[(0, 0), (50, 15), (100, 15), (150, 0)], narrow_door])
   expect areas(tab) == [20_850, 1500, 150]

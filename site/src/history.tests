@@ -37,13 +37,13 @@ test "a mirror, a size and a file that change no cut say so, and leave Redo alon
   expect areas(tab) == [21_350, 450, 300, 400]
 }
 
-test "so does the example that's already there" {
+test "the example that's already there says that no cut changed" {
   tab = open_tab("/")
   tab.click("Garden")
   expect says_no_cut_changed(tab) and tab.is_disabled("Undo")
 }
 
-test "so does a drag that ends where it began, in place of the last change's promise" {
+test "a drag that ends where it began says that no cut changed, in place of the last promise" {
   tab = tab_adjusting(peaks, (35, -10))
   enter(tab, "Depth", "40")
   expect coaching(tab) == "Cut 1 is adjusted. Undo will take it back."
@@ -51,7 +51,7 @@ test "so does a drag that ends where it began, in place of the last change's pro
   expect says_no_cut_changed(tab) and areas(tab) == [21_200, 600, 300, 400]
 }
 
-test "so does an arrow key that's square to the hinge" {
+test "an arrow key that's square to the hinge says that no cut changed" {
   tab = tab_with([notch(20, 50, 30)])
   for control in ["Adjust", "Piece 1"] { tab.click(control) }
   for key in ["right", "up"] { tab.press(key) }

@@ -166,14 +166,14 @@ test "the fullest sheet of bands that share both ends can be numbered from the o
   expect headline(tab) == "98 cuts got a new number." and piece_count(tab) == 100
 }
 
-test "so can the fullest sheet of cuts side by side" {
+test "the fullest sheet of cuts side by side can be renumbered" {
   set_time_limit(120s)
   tab = tab_storing(List.filled_by(99, number => jagged_tooth(98 - number)))
   tab.click("Renumber")
   expect headline(tab) == "98 cuts got a new number." and piece_count(tab) == 100
 }
 
-test "so can a full sheet where half of the cuts wait for the other half" {
+test "a full sheet can be renumbered where half of the cuts wait for the other half" {
   set_time_limit(120s)
   gap = path([(14, 150), (1, 100), (1, 2), (149, 2), (149, 10), (130, 15), (130, 150)])
   doors = List.filled_by(48, at => {

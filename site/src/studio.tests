@@ -91,12 +91,12 @@ test "the fullest sheet of cuts side by side can be loaded, changed, saved and p
   change_save_and_print(List.filled_by(99, number => jagged_tooth(number)))
 }
 
-test "so can the fullest sheet of nested cuts" {
+test "the fullest sheet of nested cuts can be loaded, changed, saved and printed" {
   set_time_limit(120s)
   change_save_and_print(List.filled_by(99, number => wobbly_band(number, steps: 1497)))
 }
 
-test "so can the fullest sheet of bands on an edge that the first has used up" {
+test "the fullest sheet of bands on a used-up edge can be loaded, changed, saved and printed" {
   set_time_limit(120s)
   change_save_and_print(List.filled_by(99, number => corner_band(number)))
 }

@@ -64,7 +64,7 @@ test "however a finger wanders within 10 pixels, on a piece or a handle, it move
   }
 }
 
-test "once it has gone further it drags, and can come back to make a small move" {
+test "a finger that has gone past 10 pixels drags, and can come back to make a small move" {
   tab = tab_of_size(390, 800)
   roll(tab, grips[0], [Spot(10.5, 0.0), Spot(6.0, 0.0)])
   expect piece_bounds(tab, 1) == [25, -40, 75, 0]

@@ -111,9 +111,11 @@ test "the cuts that go along end up where the model says, and no other moves at 
   compare_with_model(style, seed)
 }
 
-test "so does a long cut on a hinge of 4 mm" { compare_with_model(:older, 2_184_851_594) }
+test "a long cut on a hinge of 4 mm ends up where the model says" {
+  compare_with_model(:older, 2_184_851_594)
+}
 
-test "so do upright edges that are in line but off the grain" {
+test "upright edges that are in line but off the grain end up where the model says" {
   compare_with_model(:stepped, 65_537)
 }
 

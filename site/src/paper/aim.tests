@@ -14,7 +14,7 @@ test "the hinge is the edge that the line came in by, wherever it has got to" {
   expect entered_by(flap, [(60, -50), (60, -20)]) == [(40, -30), (100, -30)]
 }
 
-test "there's none for a line that's off the paper, or began in the middle of it" {
+test "no hinge is guessed for a line that's off the paper, or began in the middle of it" {
   expect entered_by(Sheet(), [(50, -40), (50, -10)]).is_empty()
   expect entered_by(Sheet(), [(50, 40), (50, -10)]).is_empty()
 }

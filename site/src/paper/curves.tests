@@ -52,7 +52,7 @@ test "any door on a curve is refused as too curved, and so is one on Repeat's co
   }
 }
 
-test "so is one on a curve whose top is in line with an earlier hinge" {
+test "a door is refused on a curve whose top is in line with an earlier hinge" {
   sheet = sheet_with([notch(2, 12, 15), path([(2, 15), (7, 20), (12, 15)])])
   curve = Stroke.curve(spots([(each(15..35), 0), (85, 15), (each(140, 145, 150), 0)]))
   for width in 2..6 {
@@ -69,7 +69,9 @@ test "a curve gets no hinge by being mirrored, or stretched by half" (seed: u32)
   }
 }
 
-test "nor by being copied without its overshoot, which lay on other paper there" (seed: u32) {
+test "a curve gets no hinge by being copied without an overshoot that lay on other paper" (
+  seed: u32,
+) {
   var rng = random.new(seed)
   var sheet = sheet_with([path([(40, 150), (40, 80), (110, 80), (110, 150)])])
   overshoot = spots([(45, -65), (105, -55), (45, -45), (105, -35), (-20, -10), (-20, 20)])
@@ -97,7 +99,7 @@ test "a stretch of a curve that doesn't bend at all is still a hinge" {
   expect whole_corners([spot_of(from), spot_of(to)]) == [(55, 40), (95, 40)]
 }
 
-test "so is the short stretch of a side that's left between two shallow curves" {
+test "the short stretch of a side that's left between two shallow curves is still a hinge" {
   var sheet = Sheet()
   for left in [0, 77] {
     sheet = after_cutting(sheet, Stroke.curve(spots([(left, 0), (left + 35, 2), (left + 70, 0)])))
@@ -120,7 +122,9 @@ test "each line that's clicked with Straight is a hinge, however little it turns
   expect_clicked_hinges(seed)
 }
 
-test "so is each part of one that has an unseen corner" { expect_clicked_hinges(1_912_106_911) }
+test "each part of a clicked line that has an unseen corner is a hinge" {
+  expect_clicked_hinges(1_912_106_911)
+}
 
 // Rounding an end can give the line a corner that nobody clicked, as README.md's limits say.
 fn expect_clicked_hinges(seed: u32) {

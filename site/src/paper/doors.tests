@@ -102,7 +102,7 @@ test "nested bands come out the same in any order, whichever ends they share" (s
   expect look_alike(sheet_with(first + shuffled), sheet_with(first + inward))
 }
 
-test "so do they when each is drawn where its paper then lies" (seed: u32) {
+test "nested bands come out the same in any order, each drawn where its paper lies" (seed: u32) {
   var rng = random.new(seed)
   (first, inward) = random_fans(edit rng)
   var shuffled = copy inward, sheet = sheet_with(first)

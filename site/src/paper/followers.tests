@@ -12,7 +12,7 @@ test "the bands inside a cut go along, whether they were made before or after it
   expect group_of(bands, 3) == [1, 3] and group_of(bands, 4) == [4]
 }
 
-test "so do the doors on both sides of its edges, and whatever those take along" {
+test "the doors on both sides of a cut's edges go along, with whatever those take along" {
   cuts = [
     notch(40, 80, 60),
     path([(80, 20), (100, 30), (80, 40)]),

@@ -48,7 +48,7 @@ test "a band in any gap is sent to the flap, unless it overshoots by more than 4
   expect is_sent_to_flap(nested(bands, quarters), line) == (max(start, end) <= 4.0)
 }
 
-test "the 4 mm have a twentieth of a millimeter to spare, for the scissors' grain" {
+test "a line in a gap may overshoot by a grain more than 4 mm, and no more" {
   (overshoot, is_sent) = each((4.04, true), (4.06, false))
   line = Stroke.plain([Spot(60.0, -overshoot), Spot(60.0, 60.0)])
   expect is_sent_to_flap(sheet_with([notch(30, 120, 60)]), line) == is_sent

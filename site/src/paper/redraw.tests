@@ -50,11 +50,13 @@ test "doors on slanted edges are never refused for a rounding, and don't creep" 
   expect creep_of_doors(seed) < 0.25
 }
 
-test "nor do they if the depth rounds another way once it's been rounded" {
+test "doors don't creep if the depth rounds another way once it's been rounded" {
   expect creep_of_doors(4115) < 0.25
 }
 
-test "nor does an edge of under 8 mm gain a corner" { expect creep_of_doors(262_164) < 0.25 }
+test "a door's edge of under 8 mm gains no corner through many changes" {
+  expect creep_of_doors(262_164) < 0.25
+}
 
 // How far the doors end up from where they were drawn, after a change is made and reversed 20
 // times.
@@ -78,11 +80,11 @@ test "every straight edge can still take a hinge after a change" (style: Style, 
   expect edges_take_hinges(style, seed)
 }
 
-test "so can one that only reaches 8 mm by rounding" {
+test "an edge that only reaches 8 mm by rounding can take a hinge" {
   expect edges_take_hinges(:older, 2_605_922_295)
 }
 
-test "so can one that ends at a corner which has to stay in line with another cut" {
+test "an edge can still take a hinge if its corner has to stay in line with another cut" {
   expect edges_take_hinges(:ruled, 1_591_763_334)
 }
 
@@ -100,7 +102,7 @@ fn edges_take_hinges(style: Style, seed: u32) -> Bool {
 
 test "level and upright edges stay that way" (seed: u32) { expect stays_square(seed) }
 
-test "so do those that end on a hinge which is shared by two edges" {
+test "level and upright edges stay that way if they end on a hinge that two edges share" {
   expect stays_square(2_575_913_037)
 }
 
@@ -118,7 +120,7 @@ test "the bands of a tight fan keep clear of each other" (seed: u32) {
   expect shrink_tight_fan(seed) succeeds
 }
 
-test "so do two that the grain would push together" {
+test "two bands that the grain would push together keep clear of each other" {
   expect shrink_tight_fan(1_235_096_993) succeeds
 }
 
@@ -177,7 +179,7 @@ test "two slanted edges that share a hinge stay in line" (seed: u32) {
   }
 }
 
-test "so do the edges of two cuts, whichever of them is changed" (seed: u32) {
+test "the edges of two cuts that share a hinge stay in line, whichever is changed" (seed: u32) {
   gap = path([(40, 0), (80, 30), (50, 70), (10, 40), (20, 0)])
   beside = path([(74, 38), (114, 68), (90, 100), (50, 70)])
   door = path([(30, 55), (35, 90), (70, 85)])

@@ -45,7 +45,7 @@ test "a door waits for the edge that it hinges on, and no longer" {
   expect new_order(sheet) == [4, 2, 3, 1]
 }
 
-test "so does a door that's nearest to another side, and one that hinges on that door" {
+test "a door that's nearest to another side waits for its edge, as does a door on that door" {
   gap = path([(90, 150), (90, 30), (60, 30), (60, 150)])
   (door, tab) = ([(85, 30), (85, 20), (65, 20), (65, 30)], [(70, 20), (75, 10), (80, 20)])
   left = path([(0, 100), (20, 110), (0, 120)])
