@@ -1,11 +1,29 @@
 import test_tabs { css, open_tab, wait }
 
 import ./helpers/page {
-  areas, begin_drag, blank_sheet, bounds_of, coaching, cut_straight, drag, headline, piece_bounds,
-  piece_count, point,
+  areas, begin_drag, blank_sheet, bounds_of, coaching, cut_straight, drag, headline,
+  open_last_download, piece_bounds, piece_count, point,
 }
 
 with test_tabs
+
+test "README.md's first design comes out as it says" {
+  tab = open_tab("/")
+  tab.click("New sheet")
+  cut_straight(tab, [[(0, 0), (75, 75), (150, 0)]])
+  expect headline(tab) == "Piece 1 flipped over the top edge."
+  cut_straight(tab, [[(40, 0), (75, -30), (110, 0)]])
+  expect headline(tab) == "Piece 2 flipped back into place."
+  for control in ["Save design", "New sheet"] { tab.click(control) }
+  open_last_download(tab)
+  expect areas(tab) == [16_875, 4575, 1050]
+  tab.click("Save guide")
+  wait(1s)
+  [design, guide] = tab.downloads() else panic("there are two")
+  expect design.name == "offcuts-design.svg" and guide.name == "offcuts-guide.html"
+  expect guide.text().contains("<li>Cut from the top edge. Flip it over the top edge.</li>")
+  expect guide.text().contains("<li>Cut from the top edge. Leave it in place.</li>")
+}
 
 test "a dragged cut flips outward, and cutting the flap flips its middle back" {
   tab = blank_sheet()
